@@ -1,0 +1,107 @@
+// How a cable's fibers are told apart: by the color of the tube, and then of the fiber in it.
+import unicode
+
+// Colors in the order that a manufacturer uses them.
+pub type Sequence { pub readonly names: List<Text>, positions: Map<Text, Size> }
+  // No color comes twice.
+  claim every i in 0..@names.size {
+    every j in 0..i { @names[j] != @names[i] }
+  }
+
+pub data RepeatedColor { name: Text }
+
+// Names that differ only in case are the same color to a technician, so they count as a repeat.
+pub fn Sequence.new(names: [Text]) -> Sequence {
+  claim if succeeds { result.names == names }
+
+  var positions = Map<Text, Size>()
+  for position, name in names {
+    invariant every i in 0..position { positions.has(unicode.name_key(names[i])) }
+    invariant every i in 0..position {
+      every j in 0..i { names[j] != names[i] }
+    }
+
+    key = unicode.name_key(name)
+    if positions.has(key) { fail RepeatedColor { name } }
+    positions[key] = position
+  }
+
+  Sequence { names: copy names, positions }
+}
+
+fn Sequence.position(self, color: Str) -> Size? { @positions.get(unicode.name_key(color)) }
+
+pub data Colors { tube: Text, fiber: Text }
+
+// Fibers are numbered from 1, and fill one tube after another. The last tube may be partly full.
+pub type ColorCode {
+  pub readonly fiber_count: Int,
+  pub readonly per_tube: Int,
+  tube_colors: Frozen<Sequence>,
+  fiber_colors: Frozen<Sequence>,
+}
+  // There's a color for every tube, and for every fiber in a tube.
+  claim 1 <= @per_tube <= @fiber_colors.names.size
+  claim 1 <= @fiber_count <= @per_tube * @tube_colors.names.size
+
+pub type TooFewColors = for_tubes(needed: Int) | for_fibers(needed: Int)
+
+pub fn ColorCode.new(
+  fiber_count: Int,
+  per_tube: Int,
+  take tube_colors: Frozen<Sequence>,
+  take fiber_colors: Frozen<Sequence>,
+) -> ColorCode {
+  require fiber_count >= 1, per_tube >= 1
+  claim fails
+    == (per_tube > (old fiber_colors).names.size
+      or fiber_count > per_tube * (old tube_colors).names.size)
+  claim if succeeds {
+    result.fiber_count == fiber_count and result.per_tube == per_tube
+  }
+
+  claim if succeeds { result.tube_colors.names == (old tube_colors).names }
+  claim if succeeds { result.fiber_colors.names == (old fiber_colors).names }
+
+  tube_count = fiber_count.ceil_div(per_tube)
+  if per_tube > fiber_colors.names.size { fail TooFewColors.for_fibers(per_tube) }
+  if tube_count > tube_colors.names.size { fail TooFewColors.for_tubes(tube_count) }
+  ColorCode { fiber_count, per_tube, tube_colors, fiber_colors }
+}
+
+pub fn ColorCode.has(self, number: Int) -> Bool { 1 <= number <= @fiber_count }
+
+pub fn ColorCode.colors(self, number: Int) -> Colors {
+  require @has(number)
+
+  Colors {
+    tube: @tube_colors.names[(number - 1) / @per_tube],
+    fiber: @fiber_colors.names[(number - 1) % @per_tube],
+  }
+}
+
+// Someone who counts past `tube` full tubes, and then past `place` fibers, sees the colors we give.
+pub proof fn colors_follow_the_count(code: ColorCode, number: Int, tube: Size, place: Size) {
+  require code.has(number), place < code.per_tube, number == tube * code.per_tube + place + 1
+  claim code.colors(number).tube == code.tube_colors.names[tube]
+  claim code.colors(number).fiber == code.fiber_colors.names[place]
+}
+
+// A technician who follows the colors can't pick up some other fiber of the cable.
+pub proof fn colors_fit_one_fiber(code: ColorCode, a: Int, b: Int) {
+  require code.has(a), code.has(b), a != b
+  claim code.colors(a) != code.colors(b)
+}
+
+// Returns the numbers of the first and last fibers in the tube of this color.
+pub fn ColorCode.find_tube(self, color: Str) -> (Int, Int)? {
+  before = (try @tube_colors.position(color)) * @per_tube
+  if before >= @fiber_count { return none }
+  (before + 1, min(before + @per_tube, @fiber_count))
+}
+
+pub fn ColorCode.find_fiber(self, tube_color: Str, fiber_color: Str) -> Int? {
+  (first, last) = try @find_tube(tube_color)
+  number = first + try @fiber_colors.position(fiber_color)
+  if number <= last { number } else { none }
+}
