@@ -1,0 +1,42 @@
+fn mistakes_in(text: Str) -> List<Text> {
+  var mistakes = List<Mistake>()
+  _ = read_file("plan", text, edit mistakes)
+  mistakes.map(mistake => mistake.text())
+}
+
+expect split_words(`  spare   F1:1 # not "this`) == ["spare", "F1:1"]
+expect split_words(`on "Main St #2":4`) == ["on", "Main St #2:4"]
+
+test "fields come in any order, after a byte-order mark, comments and CR LF" {
+  var mistakes = List<Mistake>()
+  text = "\u{feff}# Oak\r\n\r\nsplitter S1\tloss 7dB at Oak\r\n"
+  [splitter] = read_file("plan", text, edit mistakes) else panic("there's one statement")
+  expect mistakes.is_empty()
+  expect splitter.location.text() == "plan:3" and splitter.subject() == "S1"
+  expect splitter.required("at") == "Oak" and splitter.optional("loss") == "7dB"
+  expect splitter.required("outputs") fails Invalid { message: "this splitter needs `outputs`" }
+}
+
+test "every malformed line is reported" {
+  text = """
+    closure Oak Street
+    closure "Oak
+    closure " "
+    closure
+    splitter S1 at
+    splitter S1 at Oak at Elm
+    splitter S1 in Oak
+    closure O\u{1b}ak
+    """
+  expect mistakes_in(text) == [
+    "plan:1: unexpected `Street`: put quotes around a name that has spaces",
+    "plan:2: a quote isn't closed",
+    "plan:3: a name can't be blank",
+    "plan:4: `closure` needs something after it",
+    "plan:5: `at` needs a value",
+    "plan:6: `at` is given twice",
+    "plan:7: unexpected `in`: the fields of `splitter` are at, outputs, loss",
+    "plan:8: the control character U+001b can't be in a word",
+  ]
+  expect mistakes_in("tube T1")[0].starts_with("plan:1: unexpected `tube`: a line begins with")
+}
