@@ -1,0 +1,187 @@
+// Reads a plan's files into a network, or says what's wrong with them.
+import ./color_code { ColorCode, Sequence }
+import ./names { Names }
+import ./network { Cable, CableId, Network, Place, PlaceId, PlaceKind, Splitter, SplitterId }
+import ./statement { Invalid, Keyword, Location, Mistake, Statement }
+import ./units { Attenuation, Count, Length, Loss }
+
+pub data File { name: Text, text: Text }
+pub data Rejected { mistakes: List<Mistake> }
+
+// Cables and splitters share their names, since a splice can name either.
+type Part = cable(CableId) | splitter(SplitterId)
+
+type Reader {
+  network: Network = Network {},
+  sequences: Names<Frozen<Sequence>> = Names("color sequence"),
+  places: Names<PlaceId> = Names("place"),
+  parts: Names<Part> = Names("cable or splitter"),
+  office: Location? = none,
+  defaults: Statement? = none,
+}
+
+// A statement only names things from earlier stages, so lines and files can come in any order.
+table stage_of(keyword: Keyword) -> Int {
+  :colors or :office or :closure or :premises or :defaults => 1
+  :cable or :splitter                                      => 2
+  :splice or :customer or :spare                           => 3
+}
+
+// Reading stops after a stage that has mistakes, since the next would only report their echoes.
+pub fn read_network(files: [File]) -> Network {
+  var mistakes = List<Mistake>(), statements = List<Statement>(), reader = Reader {}
+  for file in files {
+    statements.append(statement.read_file(file.name, file.text, edit mistakes))
+  }
+
+  for stage in 1..=3 {
+    if not mistakes.is_empty() { break }
+    for line in statements {
+      if stage_of(line.keyword) != stage { continue }
+      reader.add(line) catch invalid {
+        mistakes.push(Mistake { location: line.location, message: invalid.message })
+      }
+    }
+
+    if reader.office is none {
+      mistakes.push(Mistake { location: none, message: "the plan has no `office` line" })
+    }
+  }
+
+  if not mistakes.is_empty() { fail Rejected { mistakes } }
+  take reader.network
+}
+
+fn Reader.add(edit self, line: Statement) {
+  match line.keyword {
+    :colors => @add_sequence(line)
+    :office => @add_office(line)
+    :closure => @add_place(line, :closure)
+    :premises => @add_place(line, :premises)
+    :defaults => @add_defaults(line)
+    :cable => @add_cable(line)
+    :splitter => @add_splitter(line)
+    :splice | :customer | :spare => fail Invalid { message: "this isn't supported yet" }
+  }
+}
+
+fn Reader.add_sequence(edit self, line: Statement) {
+  colors = line.operands[1..]
+  if colors.is_empty() {
+    fail Invalid { message: "list the colors after the sequence's name" }
+  }
+
+  for color in colors {
+    // It has to be told from the numbers and separators in F1:1-4,Blue/Red.
+    if color[0].is_digit() or color.has(',') or color.has('/') or color.has(':') {
+      fail Invalid { message: "the color `{color}` can't begin with a digit or have , / or :" }
+    }
+  }
+
+  sequence = Sequence(colors) catch repeated {
+    fail Invalid { message: "the color `{repeated.name}` comes twice in this sequence" }
+  }
+
+  @sequences.declare(line, Frozen.of(sequence))
+}
+
+fn Reader.add_office(edit self, line: Statement) {
+  if @office is some(earlier) {
+    fail Invalid { message: "there's already an office, at {earlier}" }
+  }
+
+  @office = line.location
+  @add_place(line, :office)
+}
+
+fn Reader.add_place(edit self, line: Statement, kind: PlaceKind) {
+  @network.places.push(Place { name: line.subject(), kind })
+  @places.declare(line, PlaceId.at(@network.places, @network.places.size - 1))
+}
+
+fn Reader.add_defaults(edit self, line: Statement) {
+  if @defaults is some(earlier) {
+    fail Invalid { message: "there's already a `defaults` line, at {earlier.location}" }
+  }
+
+  // A bad value is reported here, and not on each line that would use it.
+  if line.optional("attenuation") is some(word) { _ = attenuation_from(word) }
+  if line.optional("splice-loss") is some(word) { _ = loss_from(word) }
+  if line.optional("limit") is some(word) { _ = loss_from(word) }
+  @defaults = line
+}
+
+// Returns the line's own value for a field, or else the plan's. The tool has no values of its own.
+fn Reader.setting(self, line: Statement, field: Str, default_field: Str) -> Text {
+  line.optional(field) else @defaults?.optional(default_field) else fail Invalid {
+    message: "this {line.keyword.name} needs `{field}`, or `{default_field}` in a `defaults` line",
+  }
+}
+
+fn Reader.add_cable(edit self, line: Statement) {
+  from = @places.find(line.required("from"))
+  to = @places.find(line.required("to"))
+  if from == to {
+    fail Invalid { message: "a cable's two ends have to be in different places" }
+  }
+
+  length = length_from(line.required("length"))
+  attenuation = attenuation_from(@setting(line, "attenuation", "attenuation"))
+  code = @color_code(line)
+  @network.cables.push(Cable { name: line.subject(), from, to, length, attenuation, code })
+  @parts.declare(line, :cable(CableId.at(@network.cables, @network.cables.size - 1)))
+}
+
+fn Reader.color_code(self, line: Statement) -> ColorCode {
+  fiber_count = count_from(line.required("fibers"))
+  per_tube = count_from(line.required("per-tube"))
+  for_fibers = line.required("colors")
+  for_tubes = line.optional("tube-colors") else for_fibers
+  tube_colors = @sequences.find(for_tubes)
+  fiber_colors = @sequences.find(for_fibers)
+  ColorCode(fiber_count, per_tube, tube_colors, fiber_colors) catch shortage {
+    message = match shortage {
+      :for_tubes(needed) => "`{for_tubes}` has too few colors for {needed} tubes"
+      :for_fibers(needed) => "`{for_fibers}` has too few colors for {needed} fibers in a tube"
+    }
+
+    fail Invalid { message }
+  }
+}
+
+fn Reader.add_splitter(edit self, line: Statement) {
+  closure = @closure(line)
+  output_count = count_from(line.required("outputs"))
+  loss = loss_from(line.required("loss"))
+  @network.splitters.push(Splitter { name: line.subject(), closure, output_count, loss })
+  @parts.declare(line, :splitter(SplitterId.at(@network.splitters, @network.splitters.size - 1)))
+}
+
+// Returns the closure that the line's `at` names.
+fn Reader.closure(self, line: Statement) -> PlaceId {
+  name = line.required("at")
+  id = @places.find(name)
+  if @network.places[id].kind != :closure {
+    fail Invalid { message: "a {line.keyword.name} has to be in a closure, and `{name}` isn't one" }
+  }
+
+  id
+}
+
+fn unexpected(word: Str, form: Str) -> Invalid { Invalid { message: "`{word}` isn't {form}" } }
+
+fn loss_from(word: Str) -> Loss {
+  units.read_loss(word) else fail unexpected(word, units.loss_form)
+}
+
+fn attenuation_from(word: Str) -> Attenuation {
+  units.read_attenuation(word) else fail unexpected(word, units.attenuation_form)
+}
+
+fn length_from(word: Str) -> Length {
+  units.read_length(word) else fail unexpected(word, units.length_form)
+}
+
+fn count_from(word: Str) -> Count {
+  units.read_count(word) else fail unexpected(word, units.count_form)
+}
