@@ -1,10 +1,12 @@
 // The network that a plan describes.
 import ./color_code { ColorCode }
 import ./units { Attenuation, Count, Length, Loss }
+import ./wiring { End, Fiber, Side, Wiring }
 
 pub type PlaceId = index of Network.places
 pub type CableId = index of Network.cables
 pub type SplitterId = index of Network.splitters
+pub type CustomerId = index of Network.customers
 
 pub type PlaceKind = office | closure | premises
 pub data Place { name: Text, kind: PlaceKind }
@@ -22,8 +24,47 @@ pub data Cable {
 // `loss` is from the input to any one output.
 pub data Splitter { name: Text, closure: PlaceId, output_count: Count, loss: Loss }
 
+// `end` is the fiber end or the splitter output that serves the customer.
+pub data Customer { name: Text, end: End, limit: Loss }
+
+pub data Splice { left: End, right: End }
+
 pub data Network {
   places: List<Place> = [],
   cables: List<Cable> = [],
   splitters: List<Splitter> = [],
+  customers: List<Customer> = [],
+  splices: List<Splice> = [],
+  spares: Set<Fiber> = Set(),
+  wiring: Wiring = Wiring.empty(),
+}
+
+pub fn Cable.place(self, side: Side) -> PlaceId {
+  if side == :from { @from } else { @to }
+}
+
+pub fn Cable.side_at(self, place: PlaceId) -> Side? {
+  if place == @from { :from } else if place == @to { :to } else { none }
+}
+
+pub fn Network.place_of(self, end: End) -> PlaceId {
+  match end {
+    :fiber(fiber, side) => @cables[fiber.cable].place(side)
+    :input(splitter) | :output(splitter, _) => @splitters[splitter].closure
+  }
+}
+
+pub fn Network.place_name(self, end: End) -> Str { @places[@place_of(end)].name }
+
+// Names an end as a plan does, and adds a fiber's colors, as in "F1:14 (Orange/Orange)".
+pub fn Network.label(self, end: End) -> Text {
+  match end {
+    :fiber(fiber, _) => {
+      cable = @cables[fiber.cable]
+      colors = cable.code.colors(fiber.number)
+      "{cable.name}:{fiber.number} ({colors.tube}/{colors.fiber})"
+    }
+    :input(splitter) => "{@splitters[splitter].name}:in"
+    :output(splitter, number) => "{@splitters[splitter].name}:{number}"
+  }
 }

@@ -1,9 +1,14 @@
 // Reads a plan's files into a network, or says what's wrong with them.
 import ./color_code { ColorCode, Sequence }
 import ./names { Names }
-import ./network { Cable, CableId, Network, Place, PlaceId, PlaceKind, Splitter, SplitterId }
+import ./network {
+  Cable, CableId, Customer, CustomerId, Network, Place, PlaceId, PlaceKind, Splice, Splitter,
+  SplitterId,
+}
+import ./selection
 import ./statement { Invalid, Keyword, Location, Mistake, Statement }
 import ./units { Attenuation, Count, Length, Loss }
+import ./wiring { Assignment, End, Fiber, Wiring }
 
 pub data File { name: Text, text: Text }
 pub data Rejected { mistakes: List<Mistake> }
@@ -16,6 +21,8 @@ type Reader {
   sequences: Names<Frozen<Sequence>> = Names("color sequence"),
   places: Names<PlaceId> = Names("place"),
   parts: Names<Part> = Names("cable or splitter"),
+  customers: Names<CustomerId> = Names("customer"),
+  assignments: List<Assignment> = [],
   office: Location? = none,
   defaults: Statement? = none,
 }
@@ -48,8 +55,32 @@ pub fn read_network(files: [File]) -> Network {
     }
   }
 
+  wired = Wiring(reader.assignments) catch doubled {
+    fail Rejected { mistakes: mistakes + doubled.clashes.map(clash => reader.explain(clash)) }
+  }
+
   if not mistakes.is_empty() { fail Rejected { mistakes } }
+  reader.network.wiring = wired
   take reader.network
+}
+
+fn Reader.explain(self, clash: wiring.Clash) -> Mistake {
+  first = @assignments[clash.first]
+  second = @assignments[clash.second]
+  message = """
+    {@network.label(first.end)} is assigned twice at {@network.place_name(first.end)}:
+      {first.location}: {@purpose(first)}
+      {second.location}: {@purpose(second)}
+    """
+  Mistake { location: second.location, message }
+}
+
+fn Reader.purpose(self, assignment: Assignment) -> Text {
+  match assignment.target {
+    :office => "connected in the office"
+    :splice(other, _) => "spliced to {@network.label(other)}"
+    :customer(id) => "serves customer {@network.customers[id].name}"
+  }
 }
 
 fn Reader.add(edit self, line: Statement) {
@@ -61,7 +92,9 @@ fn Reader.add(edit self, line: Statement) {
     :defaults => @add_defaults(line)
     :cable => @add_cable(line)
     :splitter => @add_splitter(line)
-    :splice | :customer | :spare => fail Invalid { message: "this isn't supported yet" }
+    :splice => @add_splices(line)
+    :customer => @add_customer(line)
+    :spare => @add_spares(line)
   }
 }
 
@@ -129,7 +162,21 @@ fn Reader.add_cable(edit self, line: Statement) {
   attenuation = attenuation_from(@setting(line, "attenuation", "attenuation"))
   code = @color_code(line)
   @network.cables.push(Cable { name: line.subject(), from, to, length, attenuation, code })
-  @parts.declare(line, :cable(CableId.at(@network.cables, @network.cables.size - 1)))
+  id = CableId.at(@network.cables, @network.cables.size - 1)
+  @parts.declare(line, :cable(id))
+  @connect_office(id, line.location)
+}
+
+// Every fiber that ends in the office is connected there.
+fn Reader.connect_office(edit self, id: CableId, location: Location) {
+  cable = @network.cables[id]
+  for side in wiring.Side.all {
+    if @network.places[cable.place(side)].kind != :office { continue }
+    for number in 1..=cable.code.fiber_count {
+      end = End.fiber(Fiber { cable: id, number }, side)
+      @assignments.push(Assignment { end, target: :office, location })
+    }
+  }
 }
 
 fn Reader.color_code(self, line: Statement) -> ColorCode {
@@ -155,6 +202,76 @@ fn Reader.add_splitter(edit self, line: Statement) {
   loss = loss_from(line.required("loss"))
   @network.splitters.push(Splitter { name: line.subject(), closure, output_count, loss })
   @parts.declare(line, :splitter(SplitterId.at(@network.splitters, @network.splitters.size - 1)))
+}
+
+// The first end on the left is spliced to the first on the right, and so on.
+fn Reader.add_splices(edit self, line: Statement) {
+  closure = @closure(line)
+  lefts = @ends(line.subject(), closure)
+  rights = @ends(line.required("to"), closure)
+  if lefts.size != rights.size {
+    fail Invalid { message: "can't splice {lefts.size.with_noun("end", "ends")} to {rights.size}" }
+  }
+
+  loss = loss_from(@setting(line, "loss", "splice-loss"))
+  location = line.location
+  for index, left in lefts {
+    right = rights[index]
+    @network.splices.push(Splice { left, right })
+    @assignments.push(Assignment { end: left, target: :splice(right, loss), location })
+    @assignments.push(Assignment { end: right, target: :splice(left, loss), location })
+  }
+}
+
+fn Reader.add_customer(edit self, line: Statement) {
+  place = @places.find(line.required("at"))
+  if @network.places[place].kind == :office {
+    fail Invalid { message: "a customer has to be at premises or a closure, and not the office" }
+  }
+
+  [end] = @ends(line.required("on"), place)
+    else fail Invalid { message: "a customer is on exactly one fiber or splitter output" }
+
+  if end is :input(_) {
+    fail Invalid { message: "a customer can't be on a splitter's input" }
+  }
+
+  limit = loss_from(@setting(line, "limit", "limit"))
+  @network.customers.push(Customer { name: line.subject(), end, limit })
+  id = CustomerId.at(@network.customers, @network.customers.size - 1)
+  @customers.declare(line, id)
+  @assignments.push(Assignment { end, target: :customer(id), location: line.location })
+}
+
+fn Reader.add_spares(edit self, line: Statement) {
+  (name, items) = selection.split(line.subject())
+  :cable(cable) = @parts.find(name) else fail Invalid { message: "only fibers can be spare" }
+  for number in selection.fibers(@network.cables[cable], items) {
+    @network.spares.add(Fiber { cable, number })
+  }
+}
+
+// Returns the ends in `place` that a word such as F1:1-12 or S1:in selects.
+fn Reader.ends(self, word: Str, place: PlaceId) -> List<End> {
+  (name, items) = selection.split(word)
+  place_name = @network.places[place].name
+  match @parts.find(name) {
+    :cable(id) => {
+      cable = @network.cables[id]
+      side = cable.side_at(place)
+        else fail Invalid { message: "cable `{name}` doesn't end at `{place_name}`" }
+      selection.fibers(cable, items).map(number => End.fiber(Fiber { cable: id, number }, side))
+    }
+    :splitter(id) => {
+      splitter = @network.splitters[id]
+      if splitter.closure != place {
+        fail Invalid { message: "splitter `{name}` isn't at `{place_name}`" }
+      }
+
+      if items == "in" { return [:input(id)] }
+      selection.outputs(splitter, items).map(number => End.output(id, number))
+    }
+  }
 }
 
 // Returns the closure that the line's `at` names.

@@ -59,3 +59,49 @@ test "the planner has to supply the office and the losses" {
     == "plan:3: this cable needs `attenuation`, or `attenuation` in a `defaults` line"
   expect mistake_alone("office CO\ndefaults limit 28") == "plan:2: `28` isn't {units.loss_form}"
 }
+
+const parts = """
+  cable F from CO to Oak length 2km fibers 12 per-tube 6 colors Std
+  cable D from Oak to Elm length 1km fibers 12 per-tube 4 colors Std
+  splitter S at Oak outputs 4 loss 7dB
+  """
+
+table BadUse     | text: Str                      | message: Str {
+  uneven         | "splice F:1-3 to D:1-2 at Oak" | "can't splice 3 ends to 2"
+  wrong_closure  | "splice F:1 to D:1 at Elm"     | "cable `F` doesn't end at `Elm`"
+  far_splitter   | "splice D:1 to S:in at Elm"    | "splitter `S` isn't at `Elm`"
+  in_office      | "splice F:1 to F:2 at CO"      | "a splice has to be in a closure, and `CO` isn't one"
+  unknown_part   | "splice F:1 to X:1 at Oak"     | "there's no cable or splitter named `X`"
+  no_output      | "splice S:5 to D:1 at Oak"     | "splitter `S` has no output `5`: its ports are `in` and 1-4"
+  two_fibers     | "customer Ann on D:1-2 at Elm" | "a customer is on exactly one fiber or splitter output"
+  on_input       | "customer Ann on S:in at Oak"  | "a customer can't be on a splitter's input"
+  at_office      | "customer Ann on F:1 at CO"    | "a customer has to be at premises or a closure, and not the office"
+  spare_splitter | "spare S:1"                    | "only fibers can be spare"
+}
+
+test "a bad splice, customer or spare is refused" {
+  line = each(BadUse.all)
+  expect mistakes_in("{parts}\n{line.text}") == ["plan:4: {line.message}"]
+}
+
+test "an end that's assigned twice is an error that names both assignments" {
+  expect mistakes_in("{parts}\nsplice F:5-6 to D:4-5 at Oak\ncustomer Ann on D:Orange/Blue at Oak")
+    == [
+      """
+        plan:5: D:5 (Orange/Blue) is assigned twice at Oak:
+          plan:4: spliced to F:6 (Blue/White)
+          plan:5: serves customer Ann
+        """,
+    ]
+}
+
+test "every repeat is reported, even of an end whose first splice was itself a repeat" {
+  splices = "splice F:1 to S:in at Oak\nsplice F:2 to S:in at Oak\nsplice F:2 to D:1 at Oak"
+  expect mistakes_in("{parts}\n{splices}").map(message => message.lines()[0][..]).join("; ")
+    == "plan:5: S:in is assigned twice at Oak:; plan:6: F:2 (Blue/Orange) is assigned twice at Oak:"
+}
+
+test "an end can't be spliced to itself, but a fiber's two ends are assigned separately" {
+  expect mistakes_in("{parts}\nsplice D:1 to D:1 at Oak").size == 1
+  expect mistakes_in("{parts}\nsplice D:1 to D:2 at Oak\nsplice D:1 to D:2 at Elm").is_empty()
+}

@@ -1,0 +1,79 @@
+// What each end is joined to. No end is joined to two things.
+import ./network { CableId, CustomerId, SplitterId }
+import ./statement { Location }
+import ./units { Loss }
+
+pub data Fiber { cable: CableId, number: Int }
+
+// The ends of a cable, as its line in the plan names them.
+pub type Side = from | to
+
+// Anything that can be spliced: one end of a fiber, or a splitter's input or numbered output.
+pub type End = fiber(Fiber, Side) | input(SplitterId) | output(SplitterId, Int)
+
+pub type Target = office | splice(End, Loss) | customer(CustomerId)
+
+// A splice makes two assignments, one for each of its ends.
+pub data Assignment { end: End, target: Target, location: Location }
+
+// The positions of two assignments of the same end.
+pub data Clash { first: Size, second: Size }
+pub data DoublyAssigned { clashes: List<Clash> }
+
+// Pairs each repeat with the first assignment of its end.
+fn find_clashes(assignments: [Assignment]) -> List<Clash> {
+  // No false alarms.
+  claim every clash in result {
+    clash.first < clash.second < assignments.size
+      and assignments[clash.first].end == assignments[clash.second].end
+  }
+
+  // No repeat is missed.
+  claim every later in 0..assignments.size {
+    every earlier in 0..later {
+      if assignments[earlier].end == assignments[later].end {
+        any clash in result { clash.second == later }
+      }
+    }
+  }
+
+  var firsts = Map<End, Size>(), clashes = List<Clash>()
+  for position, assignment in assignments {
+    if firsts.get(assignment.end) is some(first) {
+      clashes.push(Clash { first, second: position })
+    } else {
+      firsts[assignment.end] = position
+    }
+  }
+
+  clashes
+}
+
+pub type Wiring { pub readonly targets: Map<End, Target> }
+
+pub fn Wiring.empty() -> Wiring { Wiring { targets: Map() } }
+
+pub fn Wiring.new(assignments: [Assignment]) -> Wiring {
+  claim succeeds == every later in 0..assignments.size {
+    every earlier in 0..later { assignments[earlier].end != assignments[later].end }
+  }
+
+  // No assignment is lost or overwritten, and none is made up.
+  claim if succeeds {
+    every given in assignments { result.targets.get(given.end) == given.target }
+  }
+
+  claim if succeeds { result.targets.size == assignments.size }
+
+  clashes = find_clashes(assignments)
+  if not clashes.is_empty() { fail DoublyAssigned { clashes } }
+  var targets = Map<End, Target>()
+  for position, assignment in assignments {
+    invariant targets.size == position
+    invariant every later in position..assignments.size { not targets.has(assignments[later].end) }
+
+    targets[assignment.end] = assignment.target
+  }
+
+  Wiring { targets }
+}
