@@ -1,0 +1,174 @@
+// Follows the wiring back toward the office. Light only passes a splitter from its input to its
+// outputs, so the light that leaves an end has just one way to have come.
+import ./wiring { End, Wiring }
+
+// Returns the end by which light entered a fiber or a splitter, if it's to leave by `outlet`.
+pub fn inlet(outlet: End) -> End? {
+  match outlet {
+    :fiber(fiber, :from) => :fiber(fiber, :to)
+    :fiber(fiber, :to) => :fiber(fiber, :from)
+    :output(splitter, _) => :input(splitter)
+    :input(_) => none
+  }
+}
+
+pub type Feed = office | splice_from(End) | nothing
+
+// Takes one step back from `outlet`, through its fiber or splitter and whatever joint comes next.
+pub fn feed(joints: Wiring, outlet: End) -> Feed {
+  entry = inlet(outlet) else return :nothing
+  match joints.targets.get(entry) {
+    some(:office) => :office
+    some(:splice(other, _)) => :splice_from(other)
+    some(:customer(_)) | none => :nothing
+  }
+}
+
+spec fn reaches_office(joints: Wiring, outlet: End, splices: Int) -> Bool {
+  if splices < 0 { return false }
+  match feed(joints, outlet) {
+    :office => true
+    :splice_from(earlier) => reaches_office(joints, earlier, splices - 1)
+    :nothing => false
+  }
+}
+
+pub spec data Splices { count: Int }
+
+// Some number of splices leads from this end back to the office.
+pub spec fn has_path(joints: Wiring, outlet: End) -> Bool {
+  any splices: Splices { reaches_office(joints, outlet, splices.count) }
+}
+
+// Where the way back from an end leads. A dead end holds the last outlet on the way, and a ring
+// holds one of its outlets, which is the same for every end that leads into it that way around.
+pub type Origin = office | dead_end(End) | ring(End)
+
+pub spec fn are_right(joints: Wiring, origins: Map<End, Origin>) -> Bool {
+  every end, origin in origins { (origin is :office) == has_path(joints, end) }
+}
+
+// Finds the origin of each of `outlets`, and of the ends on their ways. No end is visited twice.
+pub fn find_origins(joints: Wiring, outlets: [End]) -> Map<End, Origin> {
+  claim every outlet in outlets { result.has(outlet) }
+  claim are_right(joints, result)
+  claim terminates
+
+  var origins = Map<End, Origin>()
+  for position, outlet in outlets {
+    invariant are_right(joints, origins)
+    invariant every done in outlets[..position] { origins.has(done) }
+
+    if origins.has(outlet) { continue }
+    (way, origin) = walk_back(joints, origins, outlet)
+    for end in way { origins[end] = origin }
+  }
+
+  origins
+}
+
+// Returns the ends passed on the way back from `start`, and the origin that they share.
+fn walk_back(joints: Wiring, known: Map<End, Origin>, start: End) -> (Set<End>, Origin) {
+  proved require are_right(joints, known)
+  claim result.0.has(start)
+  claim terminates
+  claim every end in result.0 { (result.1 is :office) == has_path(joints, end) }
+
+  spec stops = could_visit(joints, start)
+  var way = Set<End>(), outlet = start
+  loop {
+    decreases stops.size - way.size
+    invariant stops.has(outlet) and every end in way { stops.has(end) }
+    invariant outlet == start or way.has(start)
+    invariant every end in way { has_path(joints, end) == has_path(joints, outlet) }
+    invariant every end in way {
+      feed(joints, end) is :splice_from(earlier) and (earlier == outlet or way.has(earlier))
+    }
+
+    if way.has(outlet) {
+      prove every splices: Splices { not reaches_office(joints, outlet, splices.count) } by {
+        no_way_out(joints, way, outlet, splices.count)
+      }
+
+      return (way, :ring(outlet))
+    }
+
+    way.add(outlet)
+    if known.get(outlet) is some(origin) { return (way, origin) }
+    proof pigeonhole(way.keys(), end => end, stops)
+    proof one_step(joints, outlet)
+    match feed(joints, outlet) {
+      :office => return (way, :office)
+      :nothing => return (way, :dead_end(outlet))
+      :splice_from(earlier) => outlet = earlier
+    }
+  }
+}
+
+proof fn path_of(joints: Wiring, outlet: End, splices: Splices) {
+  claim if reaches_office(joints, outlet, splices.count) { has_path(joints, outlet) }
+}
+
+proof fn one_step(joints: Wiring, outlet: End) {
+  claim has_path(joints, outlet) == match feed(joints, outlet) {
+    :office => true
+    :splice_from(earlier) => has_path(joints, earlier)
+    :nothing => false
+  }
+
+  path_of(joints, outlet, Splices { count: 0 })
+  if feed(joints, outlet) is :splice_from(earlier) {
+    prove every splices: Splices {
+      if reaches_office(joints, earlier, splices.count) { has_path(joints, outlet) }
+    } by {
+      path_of(joints, outlet, Splices { count: splices.count + 1 })
+    }
+
+    prove every splices: Splices {
+      if reaches_office(joints, outlet, splices.count) { has_path(joints, earlier) }
+    } by {
+      path_of(joints, earlier, Splices { count: splices.count - 1 })
+    }
+  }
+}
+
+// The ends that a walk from `start` could ever come to.
+spec fn could_visit(joints: Wiring, start: End) -> [End] {
+  [start]
+    + joints.targets.values().map(target => if target is :splice(end, _) { end } else { start })
+}
+
+// Ends that are only fed by each other never reach the office.
+proof fn no_way_out(joints: Wiring, ends: Set<End>, outlet: End, splices: Int) {
+  require every end in ends {
+    feed(joints, end) is :splice_from(earlier) and ends.has(earlier)
+  }
+
+  require ends.has(outlet)
+  claim not reaches_office(joints, outlet, splices)
+
+  if splices >= 0 and feed(joints, outlet) is :splice_from(earlier) {
+    no_way_out(joints, ends, earlier, splices - 1)
+  }
+}
+
+// Lists the outlets that light leaves by on its way from the office to `last`, in that order.
+pub fn route(joints: Wiring, last: End) -> List<End> {
+  proved require has_path(joints, last)
+  claim result.size > 0 and feed(joints, result[0]) is :office and result[result.size - 1] == last
+  claim every i in 1..result.size { feed(joints, result[i]) == :splice_from(result[i - 1]) }
+
+  var outlets: List<End> = [last]
+  loop {
+    invariant outlets.size > 0 and outlets[0] == last
+    invariant every i in 1..outlets.size {
+      feed(joints, outlets[i - 1]) == :splice_from(outlets[i])
+    }
+
+    match feed(joints, outlets[outlets.size - 1]) {
+      :office => return outlets.reversed()
+      :nothing => panic("a route is only asked for if its origin is the office")
+      :splice_from(earlier) => outlets.push(earlier)
+    }
+  }
+}
