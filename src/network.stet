@@ -47,6 +47,34 @@ pub fn Cable.side_at(self, place: PlaceId) -> Side? {
   if place == @from { :from } else if place == @to { :to } else { none }
 }
 
+// Lists the fibers of every cable, in order.
+pub fn Network.fibers(self) -> List<Fiber> {
+  claim every fiber: Fiber { result.has(fiber) == @has_fiber(fiber) }
+
+  var fibers = List<Fiber>()
+  for id: CableId, cable in @cables {
+    invariant every fiber: Fiber {
+      fibers.has(fiber) == (@has_fiber(fiber) and Int(fiber.cable) < id)
+    }
+
+    for before in 0..cable.code.fiber_count {
+      invariant every fiber: Fiber {
+        fibers.has(fiber)
+          == (@has_fiber(fiber)
+            and (fiber.cable < id or fiber.cable == id and fiber.number <= before))
+      }
+
+      fibers.push(Fiber { cable: id, number: before + 1 })
+    }
+  }
+
+  fibers
+}
+
+spec fn Network.has_fiber(self, fiber: Fiber) -> Bool {
+  @cables.get(Int(fiber.cable)) is some(cable) and 1 <= fiber.number <= cable.code.fiber_count
+}
+
 pub fn Network.place_of(self, end: End) -> PlaceId {
   match end {
     :fiber(fiber, side) => @cables[fiber.cable].place(side)
