@@ -1,0 +1,51 @@
+// Lists fibers compactly, with a row for each run of neighbors in one tube.
+import ./network { Network }
+import ./page { Cell, Page }
+import ./wiring { Fiber }
+
+type Run { first: Fiber, last: Int, note: Text }
+
+// `note` fills a last column, titled `note_title`. Fibers only share a row if their notes are
+// equal.
+pub fn add(
+  edit out: Page,
+  net: Network,
+  heading: Str,
+  fibers: [Fiber],
+  note_title: Str,
+  note: fn(Fiber) -> Text,
+) {
+  var runs = List<Run>()
+  for fiber in fibers {
+    next = Run { first: fiber, last: fiber.number, note: note(fiber) }
+    if runs.last() is some(run) and continues(net, run, next) {
+      runs[runs.size - 1].last = next.last
+    } else {
+      runs.push(next)
+    }
+  }
+
+  titles = ["Cable", "Fibers", "Tube", "From", "Through", note_title]
+  out.table(heading, titles, runs.map(run => row(net, run)))
+}
+
+fn continues(net: Network, run: Run, next: Run) -> Bool {
+  code = net.cables[run.first.cable].code
+  next.first == Fiber { cable: run.first.cable, number: run.last + 1 }
+    and code.colors(next.last).tube == code.colors(run.last).tube
+    and next.note == run.note
+}
+
+fn row(net: Network, run: Run) -> List<Cell> {
+  cable = net.cables[run.first.cable]
+  first = cable.code.colors(run.first.number)
+  is_single = run.first.number == run.last
+  [
+    :text(cable.name),
+    :number(if is_single { "{run.last}" } else { "{run.first.number}-{run.last}" }),
+    :color(first.tube),
+    :color(first.fiber),
+    if is_single { :text("") } else { :color(cable.code.colors(run.last).fiber) },
+    :text(run.note),
+  ]
+}

@@ -1,0 +1,86 @@
+// These tests run the real main on a simulated machine.
+import server/scenarios { CommandResult, run_command, write_file }
+
+const example_network: [u8] = embed "../examples/network.plan"
+const example_customers: [u8] = embed "../examples/customers.plan"
+
+// Runs a command on the example plan, with `extra` as a third file.
+fn run_example(command: Str, extra: Str = "") -> CommandResult {
+  write_file("network", example_network)
+  write_file("customers", example_customers)
+  write_file("extra", extra)
+  run_command("{command} customers network extra")
+}
+
+fn with_tool(scene: fn()) { scenarios.run(main, autostart: false, scene) }
+
+test "a sheet has each cable's own colors where tubes of 12 meet tubes of 6" with scenarios {
+  sheet = """
+    Splice sheet: Oak
+    =================
+
+    Cables
+      Cable  Goes to  Length  Fibers  Per tube
+      F1     CO       4200 m      24        12
+      D1     Elm       850 m      12         6
+
+    Splices
+      Part  No.  Tube    Fiber        Part  No.  Tube    Fiber  Carries
+      F1     11  Blue    Rose    <->  D1      4  Blue    Brown  2 customers
+      F1     12  Blue    Aqua    <->  D1      5  Blue    Slate  (no customer)
+      F1     13  Orange  Blue    <->  D1      6  Blue    White  (no customer)
+      F1     14  Orange  Orange  <->  D1      7  Orange  Blue   Clinic
+
+    Leave unspliced
+      Cable  Fibers  Tube    From    Through  Spare
+      F1       1-10  Blue    Blue    Violet   yes
+      F1      15-24  Orange  Green   Aqua     yes
+      D1        1-3  Blue    Blue    Green    yes
+      D1       8-12  Orange  Orange  White    yes
+    """
+  with_tool(() => {
+    expect run_example("sheets --closure Oak") == CommandResult { stdout: "{sheet}\n" }
+  })
+}
+
+test "every closure gets a sheet, with its splitters and customers" with scenarios {
+  with_tool(() => {
+    extra = "closure Ash\ncustomer Kiosk on S1:8 at Elm\nsplice D1:1 to Drop2:2 at Elm"
+    lines = run_example("sheets", extra).stdout.lines().map(line => line.words().list().join(" "))
+    expect lines.filter(line => line.starts_with("Splice sheet:"))
+      == ["Splice sheet: Oak", "Splice sheet: Elm", "Splice sheet: Ash"]
+    expect lines.has(
+      each(
+        "S1 1x8 10.500 5",
+        "D1 4 Blue Brown <-> S1 in - - 3 customers",
+        "S1 2 - - <-> Drop1 2 Blue Orange Bo Chen",
+        "D1 1 Blue Blue <-> Drop2 2 Blue Orange (dark)",
+        "S1 8 - - Kiosk",
+        "D1 5-6 Blue Slate White no",
+        "No splices",
+      )
+    )
+  })
+}
+
+test "no sheet is printed if an end is assigned twice, even in two files" with scenarios {
+  message = """
+    error: extra:1: D1:7 (Orange/Blue) is assigned twice at Oak:
+      network:17: spliced to F1:14 (Orange/Orange)
+      extra:1: spliced to F1:1 (Blue/Blue)
+    """
+  with_tool(() => {
+    expect run_example("sheets", "splice F1:1 to D1:7 at Oak")
+      == CommandResult { exit_code: 2, stderr: "{message}\n" }
+  })
+}
+
+test "a missing file or closure exits with 2" with scenarios {
+  with_tool(() => {
+    expect run_command("sheets x")
+      == CommandResult { exit_code: 2, stderr: "splicesheet: \"x\": no such file or folder\n" }
+    expect run_example("sheets --closure CO")
+      == CommandResult { exit_code: 2, stderr: "splicesheet: there's no closure named `CO`\n" }
+    expect run_command("sheets").exit_code == 2
+  })
+}

@@ -1,0 +1,153 @@
+// The splice sheet of each closure, which tells a technician what to join and what to leave.
+import ./fiber_table
+import ./network { CableId, Customer, Network, PlaceId, Splice, SplitterId }
+import ./page { Cell, Page }
+import ./survey { Survey }
+import ./units
+import ./wiring { End, Fiber, Side }
+
+// What's in one place, in the plan's order.
+type Contents {
+  cables: List<(CableId, Side)> = [],
+  splitters: List<SplitterId> = [],
+  splices: List<Splice> = [],
+  customers: List<Customer> = [],
+}
+
+fn contents_by_place(net: Network) -> SideTable<PlaceId, Contents> {
+  var contents = SideTable<PlaceId, Contents>.filled(net.places, Contents {})
+  for id: CableId, cable in net.cables {
+    for side in Side.all { contents[cable.place(side)].cables.push((id, side)) }
+  }
+
+  for id: SplitterId, splitter in net.splitters { contents[splitter.closure].splitters.push(id) }
+  for splice in net.splices { contents[net.place_of(splice.left)].splices.push(splice) }
+  for customer in net.customers {
+    contents[net.place_of(customer.end)].customers.push(customer)
+  }
+
+  contents
+}
+
+// The customers whose light leaves by one end.
+type Traffic { first: network.CustomerId, count: Int }
+
+fn find_traffic(found: Survey) -> Map<End, Traffic> {
+  var traffic = Map<End, Traffic>()
+  for id: network.CustomerId, customer in found.network.customers {
+    route = found.route(customer.end) else continue
+    for end in route {
+      traffic.get_or_insert(end, Traffic { first: id, count: 0 }).count += 1
+    }
+  }
+
+  traffic
+}
+
+// Adds the sheet of every closure, or only of the one named `only`.
+pub fn add(edit out: Page, found: Survey, only: Str?) {
+  net = found.network
+  contents = contents_by_place(net)
+  traffic = find_traffic(found)
+  for id: PlaceId, place in net.places {
+    if place.kind != :closure or (only is some(name) and name != place.name) { continue }
+    out.title("Splice sheet: {place.name}")
+    add_equipment(edit out, net, contents[id])
+    add_joints(edit out, found, contents[id], traffic)
+    add_loose_fibers(edit out, net, contents[id])
+  }
+}
+
+fn add_equipment(edit out: Page, net: Network, contents: Contents) {
+  cables = contents.cables.map(((id, side)) => cable_row(net, id, side))
+  out.table("Cables", ["Cable", "Goes to", "Length", "Fibers", "Per tube"], cables)
+  splitters = contents.splitters.map(id => splitter_row(net, id))
+  out.table("Splitters", ["Splitter", "Split", "Loss (dB)", "Free outputs"], splitters)
+}
+
+fn cable_row(net: Network, id: CableId, side: Side) -> List<Cell> {
+  cable = net.cables[id]
+  far_place = if side == :from { cable.to } else { cable.from }
+  [
+    :text(cable.name),
+    :text(net.places[far_place].name),
+    :number(units.length_text(cable.length)),
+    :number("{cable.code.fiber_count}"),
+    :number("{cable.code.per_tube}"),
+  ]
+}
+
+fn splitter_row(net: Network, id: SplitterId) -> List<Cell> {
+  splitter = net.splitters[id]
+  var free = 0
+  for number in 1..=splitter.output_count {
+    if not net.wiring.targets.has(:output(id, number)) { free += 1 }
+  }
+
+  [
+    :text(splitter.name),
+    :text("1x{splitter.output_count}"),
+    :number("{splitter.loss}"),
+    :number("{free}"),
+  ]
+}
+
+const end_titles: List<Str> = ["Part", "No.", "Tube", "Fiber"]
+
+// Each end takes its colors from its own cable, whatever it's joined to.
+fn end_cells(net: Network, end: End) -> List<Cell> {
+  match end {
+    :fiber(fiber, _) => {
+      cable = net.cables[fiber.cable]
+      colors = cable.code.colors(fiber.number)
+      [:text(cable.name), :number("{fiber.number}"), :color(colors.tube), :color(colors.fiber)]
+    }
+    :input(id) => [:text(net.splitters[id].name), :number("in"), :text("-"), :text("-")]
+    :output(id, number) => [
+      :text(net.splitters[id].name),
+      :number("{number}"),
+      :text("-"),
+      :text("-"),
+    ]
+  }
+}
+
+fn add_joints(edit out: Page, found: Survey, contents: Contents, traffic: Map<End, Traffic>) {
+  net = found.network
+  splices = contents.splices.map(splice => {
+    end_cells(net, splice.left)
+      + [Cell.text("<->")]
+      + end_cells(net, splice.right)
+      + [Cell.text(carries(found, splice, traffic))]
+  })
+
+  if splices.is_empty() { out.paragraph("No splices") }
+  out.table("Splices", end_titles + [""] + end_titles + ["Carries"], splices)
+  customers = contents.customers.map(each => end_cells(net, each.end) + [Cell.text(each.name)])
+  out.table("Customers connected here", end_titles + ["Customer"], customers)
+}
+
+// Says whose service would be cut if the splice were opened.
+fn carries(found: Survey, splice: Splice, traffic: Map<End, Traffic>) -> Text {
+  if (traffic.get(splice.left) else traffic.get(splice.right)) is some(users) {
+    if users.count > 1 { return "{users.count} customers" }
+    return found.network.customers[users.first].name
+  }
+
+  is_lit = found.origin(splice.left) is :office or found.origin(splice.right) is :office
+  if is_lit { "(no customer)" } else { "(dark)" }
+}
+
+fn add_loose_fibers(edit out: Page, net: Network, contents: Contents) {
+  var loose = List<Fiber>()
+  for (cable, side) in contents.cables {
+    for number in 1..=net.cables[cable].code.fiber_count {
+      fiber = Fiber { cable, number }
+      if not net.wiring.targets.has(:fiber(fiber, side)) { loose.push(fiber) }
+    }
+  }
+
+  fiber_table.add(edit out, net, "Leave unspliced", loose, "Spare", fiber => {
+    if net.spares.has(fiber) { "yes" } else { "no" }
+  })
+}
