@@ -1,0 +1,104 @@
+// A customer's loss budget: the losses along the path, added up and compared with the limit.
+import ./network { Network }
+import ./trace
+import ./units { Attenuation, Decibels, Length, Loss, Meters }
+import ./wiring { End }
+
+// Something that light passes. A fiber or a splitter holds its outlet, and a splice the end after
+// it.
+pub type Step = fiber(End, Length, Attenuation) | splice(End, Loss) | splitter(End, Loss)
+
+// Lists what light passes on a route from the office.
+pub fn steps_along(net: Network, route: [End]) -> List<Step> {
+  var steps = List<Step>()
+  for outlet in route {
+    entry = trace.inlet(outlet) else panic("a route doesn't leave by a splitter's input")
+    if net.wiring.targets.get(entry) is some(:splice(_, loss)) { steps.push(:splice(entry, loss)) }
+    steps.push(match outlet {
+      :fiber(fiber, _) => {
+        cable = net.cables[fiber.cable]
+        :fiber(outlet, cable.length, cable.attenuation)
+      }
+      :output(id, _) | :input(id) => :splitter(outlet, net.splitters[id].loss)
+    })
+  }
+
+  steps
+}
+
+// Millimeters times thousandths of a dB per km are billionths of a dB, so those are exact.
+const billionths_per_unit = 1_000_000
+
+spec fn exact_billionths(step: Step) -> Int {
+  match step {
+    :fiber(_, length, attenuation) => length.units * attenuation.units
+    :splice(_, loss) | :splitter(_, loss) => loss.units * 1_000_000
+  }
+}
+
+pub data Budget {
+  length: Meters = 0,
+  fiber_billionths: i128 = 0,
+  splice_count: Int = 0,
+  splice_loss: Decibels = 0,
+  splitter_count: Int = 0,
+  splitter_loss: Decibels = 0,
+}
+
+pub fn Budget.add(edit self, step: Step) {
+  match step {
+    :fiber(_, length, attenuation) => {
+      @length += length
+      @fiber_billionths += length.units * attenuation.units
+    }
+    :splice(_, loss) => {
+      @splice_count += 1
+      @splice_loss += loss
+    }
+    :splitter(_, loss) => {
+      @splitter_count += 1
+      @splitter_loss += loss
+    }
+  }
+}
+
+pub fn Budget.of(steps: [Step]) -> Budget {
+  claim result.billionths() == steps.sum(step => exact_billionths(step))
+  claim result.fiber_billionths >= 0
+
+  var budget = Budget {}
+  for done, step in steps {
+    invariant budget.billionths() == steps[..done].sum(each => exact_billionths(each))
+    invariant budget.fiber_billionths >= 0
+
+    budget.add(step)
+  }
+
+  budget
+}
+
+spec fn Budget.billionths(self) -> Int {
+  @fiber_billionths + (@splice_loss.units + @splitter_loss.units) * 1_000_000
+}
+
+// This is the only rounding. It's upward, and once for the whole path.
+pub fn Budget.fiber_loss(self) -> Decibels {
+  Decibels.units(Int((@fiber_billionths + billionths_per_unit - 1) / billionths_per_unit))
+}
+
+pub fn Budget.total(self) -> Decibels { @fiber_loss() + @splice_loss + @splitter_loss }
+
+pub fn Budget.is_within(self, limit: Loss) -> Bool { @total() <= limit }
+
+// Rounding never passes a customer who is over the limit, nor fails one who isn't.
+pub proof fn verdict_is_exact(steps: [Step], limit: Loss) {
+  claim Budget.of(steps).is_within(limit)
+    == (steps.sum(step => exact_billionths(step)) <= limit.units * 1_000_000)
+}
+
+// The total that's shown is never too low, and is less than 0.001 dB too high.
+pub proof fn total_is_rounded_up(steps: [Step]) {
+  claim 0
+    <= Budget.of(steps).total().units * 1_000_000 - steps.sum(step => exact_billionths(step))
+    < 1_000_000
+}
