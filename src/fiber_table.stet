@@ -1,10 +1,31 @@
-// Lists fibers compactly, with a row for each run of neighbors in one tube.
+// How fibers and their colors are shown in every report's tables.
 import ./network { Network }
 import ./page { Cell, Page }
-import ./wiring { Fiber }
+import ./wiring { End, Fiber }
+
+pub const end_titles: List<Str> = ["Part", "No.", "Tube", "Fiber"]
+
+// Each end takes its colors from its own cable, whatever it's joined to.
+pub fn end_cells(net: Network, end: End) -> List<Cell> {
+  match end {
+    :fiber(fiber, _) => {
+      cable = net.cables[fiber.cable]
+      colors = cable.code.colors(fiber.number)
+      [:text(cable.name), :number("{fiber.number}"), :color(colors.tube), :color(colors.fiber)]
+    }
+    :input(id) => [:text(net.splitters[id].name), :number("in"), :text("-"), :text("-")]
+    :output(id, number) => [
+      :text(net.splitters[id].name),
+      :number("{number}"),
+      :text("-"),
+      :text("-"),
+    ]
+  }
+}
 
 type Run { first: Fiber, last: Int, note: Text }
 
+// Lists fibers compactly, with a row for each run of neighbors in one tube.
 // `note` fills a last column, titled `note_title`. Fibers only share a row if their notes are
 // equal.
 pub fn add(

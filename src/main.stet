@@ -1,6 +1,7 @@
 import cli
 import io
 import system
+import ./customers
 import ./page { Page }
 import ./plan
 import ./sheets
@@ -11,6 +12,8 @@ data Options { command: Command }
 
 type Command =
   | sheets(files: Files, SheetOptions)  // print each closure's splice sheet
+  | paths(files: Files, PathOptions)    // print each customer's path from the office
+  | budgets(files: Files)               // print each customer's loss budget
 
 type Files = List<cli.File> where it.size > 0
 
@@ -18,8 +21,13 @@ data SheetOptions {
   closure: Text?,  // only this closure
 }
 
+data PathOptions {
+  customer: Text?,  // only this customer
+}
+
 Options is cli.Cli { command as "COMMAND" }
 SheetOptions is cli.Cli { closure as "--closure NAME" }
+PathOptions is cli.Cli { customer as "--customer NAME" }
 
 const exit_bad_input: u8 = 2
 const exit_output_lost: u8 = 3
@@ -48,6 +56,14 @@ fn write_report(command: Command, found: Survey) -> Page {
 
       sheets.add(edit out, found, options.closure)
     }
+    :paths(_, options) => {
+      if options.customer is some(name) and not net.customers.any(each => each.name == name) {
+        fail NotInPlan { noun: "customer", name }
+      }
+
+      customers.add_paths(edit out, found, options.customer)
+    }
+    :budgets(_) => customers.add_budgets(edit out, found)
   }
 
   out
@@ -55,7 +71,7 @@ fn write_report(command: Command, found: Survey) -> Page {
 
 fn Command.files(self) -> [cli.File] {
   match self {
-    :sheets(files, _) => files
+    :sheets(files, _) | :paths(files, _) | :budgets(files) => files
   }
 }
 

@@ -84,3 +84,42 @@ test "a missing file or closure exits with 2" with scenarios {
     expect run_command("sheets").exit_code == 2
   })
 }
+
+test "each customer's budget is compared with their limit" with scenarios {
+  budgets = """
+    Loss budgets
+    ============
+
+    Losses are in dB, with counts in parentheses
+      Customer  Length  Fiber    Splices   Splitters   Total   Limit  Margin  Result
+      Ann Lee   5110 m  1.789  (3) 0.300  (1) 10.500  12.589  28.000  15.411  ok
+      Bo Chen   5110 m  1.789  (3) 0.300  (1) 10.500  12.589  28.000  15.411  ok
+      Clinic    5170 m  1.810  (2) 0.150   (0) 0.000   1.960  12.000  10.040  ok
+      Kiosk     5050 m  1.768  (2) 0.200  (1) 10.500  12.468  12.467  -0.001  OVER
+      Mill           -      -          -           -       -  28.000       -  NO PATH
+    """
+  extra = "customer Kiosk on S1:8 at Elm limit 12.467dB\ncustomer Mill on D1:12 at Elm"
+  with_tool(() => { expect run_example("budgets", extra).stdout == "{budgets}\n" })
+}
+
+test "a path lists every step from the office" with scenarios {
+  path = """
+    Paths from the office
+    =====================
+
+    Ann Lee, at 12 Elm St
+      Step      Part   No.  Tube  Fiber  Where                   Loss so far (dB)
+      fiber     F1      11  Blue  Rose   CO to Oak, 4200 m                  1.470
+      splice                             Oak                                1.570
+      fiber     D1       4  Blue  Brown  Oak to Elm, 850 m                  1.868
+      splice                             Elm                                1.968
+      splitter  S1       1  -     -      Elm                               12.468
+      splice                             Elm                               12.568
+      fiber     Drop1    1  Blue  Blue   Elm to 12 Elm St, 60 m            12.589
+    """
+  with_tool(() => {
+    expect run_example(`paths --customer "Ann Lee"`) == CommandResult { stdout: "{path}\n" }
+    expect run_example("paths --customer Zed")
+      == CommandResult { exit_code: 2, stderr: "splicesheet: there's no customer named `Zed`\n" }
+  })
+}

@@ -1,5 +1,5 @@
 // The splice sheet of each closure, which tells a technician what to join and what to leave.
-import ./fiber_table
+import ./fiber_table { end_cells, end_titles }
 import ./network { CableId, Customer, Network, PlaceId, Splice, SplitterId }
 import ./page { Cell, Page }
 import ./survey { Survey }
@@ -90,26 +90,6 @@ fn splitter_row(net: Network, id: SplitterId) -> List<Cell> {
     :number("{splitter.loss}"),
     :number("{free}"),
   ]
-}
-
-const end_titles: List<Str> = ["Part", "No.", "Tube", "Fiber"]
-
-// Each end takes its colors from its own cable, whatever it's joined to.
-fn end_cells(net: Network, end: End) -> List<Cell> {
-  match end {
-    :fiber(fiber, _) => {
-      cable = net.cables[fiber.cable]
-      colors = cable.code.colors(fiber.number)
-      [:text(cable.name), :number("{fiber.number}"), :color(colors.tube), :color(colors.fiber)]
-    }
-    :input(id) => [:text(net.splitters[id].name), :number("in"), :text("-"), :text("-")]
-    :output(id, number) => [
-      :text(net.splitters[id].name),
-      :number("{number}"),
-      :text("-"),
-      :text("-"),
-    ]
-  }
 }
 
 fn add_joints(edit out: Page, found: Survey, contents: Contents, traffic: Map<End, Traffic>) {
