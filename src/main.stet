@@ -1,6 +1,7 @@
 import cli
 import io
 import system
+import ./check { Findings }
 import ./customers
 import ./page { Page }
 import ./plan
@@ -11,9 +12,11 @@ import ./survey { Survey }
 data Options { command: Command }
 
 type Command =
+  | report(files: Files)                // print the sheets, the budgets and the check
   | sheets(files: Files, SheetOptions)  // print each closure's splice sheet
   | paths(files: Files, PathOptions)    // print each customer's path from the office
   | budgets(files: Files)               // print each customer's loss budget
+  | check(files: Files)                 // list problems, and stranded, idle and spare fibers
 
 type Files = List<cli.File> where it.size > 0
 
@@ -29,6 +32,7 @@ Options is cli.Cli { command as "COMMAND" }
 SheetOptions is cli.Cli { closure as "--closure NAME" }
 PathOptions is cli.Cli { customer as "--customer NAME" }
 
+const exit_problems: u8 = 1
 const exit_bad_input: u8 = 2
 const exit_output_lost: u8 = 3
 
@@ -44,10 +48,15 @@ fn load(files: [cli.File]) -> Survey {
   Survey(plan.read_network(texts))
 }
 
-fn write_report(command: Command, found: Survey) -> Page {
+fn write_report(command: Command, found: Survey, findings: Findings) -> Page {
   net = found.network
   var out = Page()
   match command {
+    :report(_) => {
+      sheets.add(edit out, found, none)
+      customers.add_budgets(edit out, found)
+      check.add(edit out, found, findings)
+    }
     :sheets(_, options) => {
       if options.closure is some(name)
           and not net.places.any(place => place.kind == :closure and place.name == name) {
@@ -64,6 +73,7 @@ fn write_report(command: Command, found: Survey) -> Page {
       customers.add_paths(edit out, found, options.customer)
     }
     :budgets(_) => customers.add_budgets(edit out, found)
+    :check(_) => check.add(edit out, found, findings)
   }
 
   out
@@ -71,7 +81,7 @@ fn write_report(command: Command, found: Survey) -> Page {
 
 fn Command.files(self) -> [cli.File] {
   match self {
-    :sheets(files, _) | :paths(files, _) | :budgets(files) => files
+    :report(files) | :sheets(files, _) | :paths(files, _) | :budgets(files) | :check(files) => files
   }
 }
 
@@ -91,10 +101,14 @@ fn main() -> u8 {
     }
   }
 
-  out = write_report(options.command, found) catch missing {
+  findings = Findings(found)
+  out = write_report(options.command, found, findings) catch missing {
     return complain(exit_bad_input, "there's no {missing.noun} named `{missing.name}`")
   }
 
   io.write_stdout(out.text) catch e { return complain(exit_output_lost, "output was lost: {e}") }
-  0
+
+  // Whatever was printed, nobody should take it for the report of a sound plan.
+  problems = findings.problems() else return 0
+  complain(exit_problems, "the plan has {problems}")
 }

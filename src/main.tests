@@ -3,6 +3,7 @@ import server/scenarios { CommandResult, run_command, write_file }
 
 const example_network: [u8] = embed "../examples/network.plan"
 const example_customers: [u8] = embed "../examples/customers.plan"
+const example_faults: Str = embed "../examples/faults.plan"
 
 // Runs a command on the example plan, with `extra` as a third file.
 fn run_example(command: Str, extra: Str = "") -> CommandResult {
@@ -121,5 +122,89 @@ test "a path lists every step from the office" with scenarios {
     expect run_example(`paths --customer "Ann Lee"`) == CommandResult { stdout: "{path}\n" }
     expect run_example("paths --customer Zed")
       == CommandResult { exit_code: 2, stderr: "splicesheet: there's no customer named `Zed`\n" }
+  })
+}
+
+test "the check lists each kind of problem, and stranded fibers apart from spares" with scenarios {
+  report = """
+    Problems
+    ========
+
+    1 customer without a path, 1 customer over the limit, 1 splicing loop, 1 spare in use, 4 stranded fibers
+
+    No path to the office
+      Customer  Going back toward the office
+      Mill      D1:8 (Orange/Orange) isn't spliced at Oak
+
+    Over the loss limit
+      Customer  Total (dB)  Limit (dB)
+      Kiosk         12.468      12.000
+
+    Splicing loop 1: Light would return to the office
+      F1:13 (Orange/Blue) from CO to Oak
+      D1:6 (Blue/White) from Oak to Elm
+      D1:5 (Blue/Slate) from Elm to Oak
+      F1:12 (Blue/Aqua) from Oak to CO
+
+    Declared spare, but a customer depends on them
+      Cable  Fibers  Tube    From    Through  Customer
+      D1          8  Orange  Orange           Mill
+
+    Stranded: not spare, and no path to the office
+      Cable  Fibers  Tube    From    Through  Runs between
+      Drop3       1  Blue    Blue             Oak and Mill
+      Drop3       2  Blue    Orange           Elm and Mill
+      Drop3     3-4  Orange  Blue    Orange   Elm and Mill
+
+    Fibers
+    ======
+
+    7 in service, 4 idle, 29 spare, 4 stranded
+
+    Idle: a path to the office, but no customer
+      Cable  Fibers  Tube    From   Through  Runs between
+      F1         12  Blue    Aqua            the office and the office
+      F1         13  Orange  Blue            the office and the office
+      D1        5-6  Blue    Slate  White    the office and the office
+
+    Declared spares
+      Cable  Fibers  Tube    From    Through  Runs between
+      F1       1-10  Blue    Blue    Violet   the office and Oak
+      F1      15-24  Orange  Green   Aqua     the office and Oak
+      D1        1-3  Blue    Blue    Green    Oak and Elm
+      D1       9-12  Orange  Green   White    Oak and Elm
+      Drop2       2  Blue    Orange           Elm and Clinic
+    """
+  with_tool(() => {
+    stderr = "splicesheet: the plan has {report.lines()[3]}\n"
+    expect run_example("check", example_faults)
+      == CommandResult { exit_code: 1, stdout: "{report}\n", stderr }
+  })
+}
+
+test "every command exits with 1 for any one problem, and with 0 for none" with scenarios {
+  command = each("report", "sheets", "paths", "budgets", "check")
+  (extra, problem) = each(
+    ("", ""),
+    (
+      "customer Mill on S2:1 at Oak\nsplitter S2 at Oak outputs 2 loss 3dB",
+      "customer without a path",
+    ),
+    ("customer Kiosk on S1:8 at Elm limit 12dB", "customer over the limit"),
+    ("splice D1:5 to D1:6 at Elm", "splicing loop"),
+    ("spare F1:11", "spare in use"),
+    ("cable X from Oak to Elm length 1m fibers 1 per-tube 1 colors TIA", "stranded fiber"),
+  )
+  with_tool(() => {
+    run = run_example(command, extra)
+    expect run.exit_code == if problem == "" { 0 } else { 1 }
+    expect run.stderr == if problem == "" { "" } else { "splicesheet: the plan has 1 {problem}\n" }
+  })
+}
+
+test "a report is the sheets, the budgets and the check" with scenarios {
+  with_tool(() => {
+    parts = ["sheets", "budgets", "check"].map(command => run_example(command).stdout)
+    expect run_example("report") == CommandResult { stdout: parts.join("\n") }
   })
 }

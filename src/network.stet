@@ -71,7 +71,7 @@ pub fn Network.fibers(self) -> List<Fiber> {
   fibers
 }
 
-spec fn Network.has_fiber(self, fiber: Fiber) -> Bool {
+pub spec fn Network.has_fiber(self, fiber: Fiber) -> Bool {
   @cables.get(Int(fiber.cable)) is some(cable) and 1 <= fiber.number <= cable.code.fiber_count
 }
 

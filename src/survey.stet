@@ -57,7 +57,7 @@ pub type Status =
   | spare
   | spare_in_use(CustomerId)  // A technician would think that it's safe to cut.
 
-spec fn Survey.is_connected(self, fiber: Fiber) -> Bool {
+pub spec fn Survey.is_connected(self, fiber: Fiber) -> Bool {
   has_path(@network.wiring, :fiber(fiber, :from)) or has_path(@network.wiring, :fiber(fiber, :to))
 }
 

@@ -1,0 +1,94 @@
+// Finds splicing loops: rings, and light that's led back to where light comes from.
+import ./network { Network }
+import ./survey { Survey }
+import ./trace
+import ./wiring { End }
+
+pub table Kind   | description: Str {
+  ring           | "A closed ring, which light can't enter"
+  back_to_office | "Light would return to the office"
+  into_output    | "Light would enter a splitter by an output"
+}
+
+// `outlets` are in the order that light would pass them.
+pub data Loop { kind: Kind, outlets: List<End> }
+
+pub fn find(found: Survey) -> List<Loop> {
+  net = found.network
+
+  // A loop can be met from either direction, so this has the ends that lead into a reported one.
+  var loops = List<Loop>(), reversed = Set<End>()
+  for end, origin in found.origins {
+    if reversed.has(end) { continue }
+    next = if origin == :ring(end) {
+      ring_from(net, end)
+    } else {
+      collision(net, end) else continue
+    }
+
+    for outlet in next.outlets {
+      if net.wiring.targets.get(outlet) is some(:splice(other, _)) { reversed.add(other) }
+      reversed.add(trace.inlet(outlet) else panic("light leaves by it"))
+    }
+
+    loops.push(next)
+  }
+
+  loops
+}
+
+fn ring_from(net: Network, start: End) -> Loop {
+  var outlets = List<End>(), outlet = start
+  loop {
+    :splice_from(earlier) = trace.feed(net.wiring, outlet) else panic("a ring has no end")
+    outlets.push(earlier)
+    if earlier == start { return Loop { kind: :ring, outlets: outlets.reversed() } }
+    outlet = earlier
+  }
+}
+
+// Returns a loop if `last` is joined to a source of light, meaning the office or a splitter's
+// output, and its fibers also begin at one. It counts even if the splitter is still dark.
+fn collision(net: Network, last: End) -> Loop? {
+  kind: Kind = match try net.wiring.targets.get(last) {
+    :office => :back_to_office
+    :splice(:output(_, _), _) => :into_output
+    :splice(:fiber(_, _) | :input(_), _) | :customer(_) => return none
+  }
+
+  // A chain of fibers that has one end can't close on itself, so this comes to its other end.
+  var outlets: List<End> = [last], outlet = last
+  while outlet is not :output(_, _) {
+    match trace.feed(net.wiring, outlet) {
+      :office => break
+      :nothing => return none
+      :splice_from(earlier) => outlet = earlier
+    }
+
+    outlets.push(outlet)
+  }
+
+  // A run between the office and an output is described from the office's side.
+  if kind == :back_to_office and outlet is :output(_, _) { return none }
+  Loop { kind, outlets: outlets.reversed() }
+}
+
+// Lists what light would pass, in order, with a line for each fiber or splitter.
+pub fn Loop.lines(self, net: Network) -> List<Text> {
+  var lines = @outlets.map(outlet => leg(net, outlet))
+  last = @outlets[@outlets.size - 1]
+  if net.wiring.targets.get(last) is some(:splice(next, _)) {
+    lines.push("then spliced to {net.label(next)} at {net.place_name(next)}")
+  }
+
+  lines
+}
+
+fn leg(net: Network, outlet: End) -> Text {
+  entry = trace.inlet(outlet) else panic("light leaves by it")
+  if outlet is :output(_, _) {
+    return "splitter output {net.label(outlet)} at {net.place_name(outlet)}"
+  }
+
+  "{net.label(outlet)} from {net.place_name(entry)} to {net.place_name(outlet)}"
+}
