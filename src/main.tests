@@ -208,3 +208,20 @@ test "a report is the sheets, the budgets and the check" with scenarios {
     expect run_example("report") == CommandResult { stdout: parts.join("\n") }
   })
 }
+
+test "a damaged plan is refused or reported, and never crashes" (position: u16, new_byte: u8?) {
+  var input = concat([example_network, example_customers, example_faults])
+  index = Int(position) % input.size
+  if new_byte is some(byte) { input[index] = byte } else { _ = input.remove(index) }
+  net = plan.read_network([plan.File { name: "plan", text: input.utf8_lossy() }]) catch rejected {
+    expect not rejected.mistakes.is_empty()
+    return
+  }
+
+  found = Survey(net)
+  var out = Page()
+  sheets.add(edit out, found, none)
+  customers.add_paths(edit out, found, none)
+  customers.add_budgets(edit out, found)
+  check.add(edit out, found, Findings(found))
+}

@@ -1,0 +1,226 @@
+// Compares what's printed for random networks with a model that shares no code with the program.
+// The model sends light forward from the office, where the program traces backward.
+import random
+import ./check { Findings }
+import ./customers
+import ./helpers { network_of }
+import ./page { Page }
+import ./sheets
+import ./survey { Survey }
+
+const palette: List<Text> = ["Blue", "Orange", "Green", "Brown", "Slate", "White"]
+
+// At the helpers' 0.4 dB/km, `loss` in thousandths of a dB takes 2.5 m each.
+table Line | title: Str | near: Str | far: Str | fibers: Int | loss: Int {
+  feeder   | "F"        | "CO"      | "Oak"    | 4           | 800
+  main     | "D"        | "Oak"     | "Elm"    | 5           | 40
+  other    | "E"        | "Oak"     | "Elm"    | 3           | 2
+}
+
+table Split | title: Str | place: Str | loss: Int {
+  first     | "S"        | "Oak"      | 3000
+  second    | "T"        | "Elm"      | 7000
+}
+
+// A splitter's input is number 0.
+data Port { place: Text, part: Text, number: Int }
+
+fn Port.line(self) -> Line? { try Line.all.first_where(line => line.title == @part) }
+
+fn Port.word(self) -> Text {
+  if @number == 0 { "in" } else { "{@number}" }
+}
+
+fn Port.is_source(self) -> Bool { @place == "CO" or (@line() is none and @number > 0) }
+
+data World {
+  text: Text = "",
+  per_tube: Map<Text, Int> = Map(),
+  mates: Map<Port, Port> = Map(),
+  splices: List<(Port, Port)> = [],
+  customers: List<Port> = [],
+  spares: Set<(Text, Int)> = Set(),
+}
+
+fn ports_at(place: Str) -> List<Port> {
+  var ports = List<Port>()
+  for line in Line.all {
+    if place != line.near and place != line.far { continue }
+    for number in 1..=line.fibers { ports.push(Port { place, part: line.title, number }) }
+  }
+
+  for split in Split.all {
+    if split.place != place { continue }
+    for number in 0..=3 { ports.push(Port { place, part: split.title, number }) }
+  }
+
+  ports
+}
+
+fn random_world(edit rng: random.Rng) -> World {
+  var world = World {}
+  for line in Line.all {
+    per_tube = 1 + rng.below(4)
+    world.per_tube[line.title] = per_tube
+    (from, to) = if rng.below(2) == 0 { (line.near, line.far) } else { (line.far, line.near) }
+    world.text.add("cable {line.title} from {from} to {to} length {line.loss * 5 / 2}m ")
+    world.text.add("fibers {line.fibers} per-tube {per_tube} colors Std\n")
+    for number in 1..=line.fibers {
+      if rng.below(5) > 0 { continue }
+      world.spares.add((line.title, number))
+      world.text.add("spare {line.title}:{number}\n")
+    }
+  }
+
+  for split in Split.all {
+    world.text.add("splitter {split.title} at {split.place} outputs 3 loss {split.loss / 1000}dB\n")
+    world.join_at(split.place, edit rng)
+  }
+
+  world
+}
+
+fn World.join_at(edit self, place: Str, edit rng: random.Rng) {
+  var ports = ports_at(place)
+  rng.shuffle(edit ports)
+  while ports.pop() is some(left) {
+    choice = rng.below(8)
+    if choice < 5 and ports.pop() is some(right) {
+      @mates[left] = right
+      @mates[right] = left
+      @splices.push((left, right))
+      @text.add("splice {left.part}:{left.word()} to {right.part}:{right.word()} at {place}\n")
+    } else if choice < 7 and left.number > 0 {
+      @text.add("customer C{@customers.size} on {left.part}:{left.number} at {place} limit 4dB\n")
+      @customers.push(left)
+    }
+  }
+}
+
+// Where light that enters `entry` comes out, and what it loses.
+fn exits(entry: Port) -> List<(Port, Int)> {
+  if entry.line() is some(line) {
+    place = if entry.place == line.near { line.far } else { line.near }
+    return [(Port { ..entry, place }, line.loss)]
+  }
+
+  if entry.number > 0 { return [] }
+  loss = Split.all.sum(split => if split.title == entry.part { split.loss } else { 0 })
+  [1, 2, 3].map(number => (Port { ..entry, number }, loss))
+}
+
+// The loss at each port that light comes out of.
+fn World.light(self) -> Map<Port, Int> {
+  var lit = Map<Port, Int>(), waiting = ports_at("CO").map(office_port => (office_port, 0))
+  while waiting.pop() is some((entry, before)) {
+    for (exit, loss) in exits(entry) {
+      lit[exit] = before + loss
+      if @mates.get(exit) is some(mate) { waiting.push((mate, before + loss + 100)) }
+    }
+  }
+
+  lit
+}
+
+// Follows fibers from `start` until they stop, or come round to it again.
+fn World.follow(self, start: Port) -> List<Port> {
+  var passed: List<Port> = [start], entry = start
+  while entry.line() is not none {
+    exit = exits(entry)[0].0
+    passed.push(exit)
+    entry = @mates.get(exit) else break
+    passed.push(entry)
+    if entry == start { break }
+  }
+
+  passed
+}
+
+fn World.loop_count(self) -> Int {
+  var rings = Set<List<Text>>(), facing_sources = 0, feeds = Set<(Text, Text)>()
+  for start in ports_at("CO") + ports_at("Oak") + ports_at("Elm") {
+    if start.line() is not none and start.place != "CO" {
+      passed = @follow(start)
+      if passed.size > 1 and passed[passed.size - 1] == start {
+        rings.add(Set.of(passed.map(each => "{each}")).keys().sorted())
+      }
+    } else if start.is_source() {
+      passed = @follow(if start.place == "CO" { start } else { @mates.get(start) else continue })
+      last = passed[passed.size - 1]
+      if last.is_source() { facing_sources += 1 }
+      if last.number == 0 { feeds.add((start.part, last.part)) }
+    }
+  }
+
+  through_splitters = Int(feeds.has(("S", "S")))
+    + Int(feeds.has(("T", "T")))
+    + Int(feeds.has(("S", "T")) and feeds.has(("T", "S")))
+  rings.size + facing_sources / 2 + through_splitters
+}
+
+// Counts through the tubes, as a technician would.
+fn World.cells(self, end: Port) -> Text {
+  per_tube = @per_tube.get(end.part) else return "{end.part} {end.word()} - -"
+  var tube = 0, left = end.number
+  while left > per_tube {
+    left -= per_tube
+    tube += 1
+  }
+
+  "{end.part} {end.number} {palette[tube]} {palette[left - 1]}"
+}
+
+// The words of each row in the tables whose headings begin with `heading`.
+fn rows_under(out: Page, heading: Str) -> List<List<Text>> {
+  var rows = List<List<Text>>()
+  for paragraph in out.text.split_text("\n\n") {
+    if not paragraph.starts_with(heading) { continue }
+    for line in paragraph.lines()[2..] { rows.push(line.words().map(word => "{word}")) }
+  }
+
+  rows
+}
+
+fn fibers_under(out: Page, heading: Str) -> List<(Text, Int)> {
+  var fibers = List<(Text, Int)>()
+  for row in rows_under(out, heading) {
+    bounds = row[1].split('-').filter_map(number => number.to_int())
+    for number in bounds[0]..=bounds[bounds.size - 1] { fibers.push((row[0], number)) }
+  }
+
+  fibers
+}
+
+test "sheets, budgets, stranded fibers, spares and loops match the model" (seed: u64) {
+  var rng = random.new(seed), out = Page()
+  world = random_world(edit rng)
+  found = Survey(network_of(world.text))
+  sheets.add(edit out, found, none)
+  customers.add_budgets(edit out, found)
+  check.add(edit out, found, Findings(found))
+
+  expect rows_under(out, "Splices").map(row => row[..9].join(" "))
+    == world.splices.map(((left, right)) => "{world.cells(left)} <-> {world.cells(right)}")
+
+  lit = world.light()
+  budgets = rows_under(out, "Losses are in dB")
+  expect budgets.size == world.customers.size
+  for index, row in budgets {
+    if lit.get(world.customers[index]) is some(loss) {
+      expect row[8] == "{loss / 1000}.{(loss % 1000).zero_pad(3)}"
+      expect row[11] == if loss <= 4000 { "ok" } else { "OVER" }
+    } else {
+      expect row.last_items(2).join(" ") == "NO PATH"
+    }
+  }
+
+  var stranded = List<(Text, Int)>()
+  for end in ports_at("Oak") {
+    if end.line() is none or world.spares.has((end.part, end.number)) { continue }
+    if not lit.has(end) and not lit.has(exits(end)[0].0) { stranded.push((end.part, end.number)) }
+  }
+
+  expect fibers_under(out, "Stranded") == stranded
+  expect Set.of(fibers_under(out, "Declared spare")) == world.spares
+  expect out.text.count("Splicing loop ") == world.loop_count()
+}
