@@ -1,6 +1,7 @@
 import cli
 import io
 import system
+import terminal
 import ./check { Findings }
 import ./customers
 import ./page { Page }
@@ -9,7 +10,10 @@ import ./sheets
 import ./survey { Survey }
 
 // Traces the fibers of a network plan, which may be spread over several files.
-data Options { command: Command }
+data Options {
+  color: Bool,  // show color swatches even if the output isn't a terminal
+  command: Command,
+}
 
 type Command =
   | report(files: Files)                // print the sheets, the budgets and the check
@@ -48,29 +52,29 @@ fn load(files: [cli.File]) -> Survey {
   Survey(plan.read_network(texts))
 }
 
-fn write_report(command: Command, found: Survey, findings: Findings) -> Page {
+fn write_report(options: Options, found: Survey, findings: Findings) -> Page {
   net = found.network
-  var out = Page()
-  match command {
+  var out = Page(options.color or terminal.palette(:output) is :ansi256 | :true_color)
+  match options.command {
     :report(_) => {
       sheets.add(edit out, found, none)
       customers.add_budgets(edit out, found)
       check.add(edit out, found, findings)
     }
-    :sheets(_, options) => {
-      if options.closure is some(name)
+    :sheets(_, only) => {
+      if only.closure is some(name)
           and not net.places.any(place => place.kind == :closure and place.name == name) {
         fail NotInPlan { noun: "closure", name }
       }
 
-      sheets.add(edit out, found, options.closure)
+      sheets.add(edit out, found, only.closure)
     }
-    :paths(_, options) => {
-      if options.customer is some(name) and not net.customers.any(each => each.name == name) {
+    :paths(_, only) => {
+      if only.customer is some(name) and not net.customers.any(each => each.name == name) {
         fail NotInPlan { noun: "customer", name }
       }
 
-      customers.add_paths(edit out, found, options.customer)
+      customers.add_paths(edit out, found, only.customer)
     }
     :budgets(_) => customers.add_budgets(edit out, found)
     :check(_) => check.add(edit out, found, findings)
@@ -102,7 +106,7 @@ fn main() -> u8 {
   }
 
   findings = Findings(found)
-  out = write_report(options.command, found, findings) catch missing {
+  out = write_report(options, found, findings) catch missing {
     return complain(exit_bad_input, "there's no {missing.noun} named `{missing.name}`")
   }
 

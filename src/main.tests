@@ -225,3 +225,9 @@ test "a damaged plan is refused or reported, and never crashes" (position: u16, 
   customers.add_budgets(edit out, found)
   check.add(edit out, found, Findings(found))
 }
+
+test "--color adds swatches to piped output" with scenarios {
+  with_tool(() => {
+    expect run_example("sheets --color").stdout.contains("\u{1b}[38;5;218m██\u{1b}[0m Rose")
+  })
+}

@@ -9,11 +9,42 @@ fn Cell.content(self) -> Str {
   }
 }
 
-fn Cell.width(self) -> Int { unicode.display_width(@content()) }
+// The usual fiber colors, in a terminal's 256. Other names are the planner's own, and get a blank.
+table Swatch | code: Int {
+  blue       | 27
+  orange     | 208
+  green      | 34
+  brown      | 94
+  slate      | 245
+  gray       | 245
+  grey       | 245
+  white      | 231
+  red        | 196
+  black      | 16
+  yellow     | 226
+  violet     | 93
+  rose       | 218
+  pink       | 218
+  aqua       | 51
+  turquoise  | 44
+}
 
-pub type Page { pub readonly text: Text = "" }
+const swatch_width = 3
 
-pub fn Page.new() -> Page { Page {} }
+fn swatch(color: Str) -> Text {
+  known = Swatch.from_name(color.lower_ascii()) else return " ".repeat(swatch_width)
+  "\u{1b}[38;5;{known.code}m██\u{1b}[0m "
+}
+
+// A swatch only ever goes beside its color's name, so nothing is lost on paper or in a pipe.
+pub type Page { pub readonly text: Text = "", has_swatches: Bool }
+
+pub fn Page.new(has_swatches: Bool = false) -> Page { Page { has_swatches } }
+
+fn Page.width(self, cell: Cell) -> Int {
+  unicode.display_width(cell.content())
+    + if @has_swatches and cell is :color(_) { swatch_width } else { 0 }
+}
 
 pub fn Page.line(edit self, line: Str) { @text.add("{line}\n") }
 
@@ -40,8 +71,8 @@ pub fn Page.table(edit self, heading: Str, titles: [Str], rows: [List<Cell>]) {
   var header = List<Cell>(), widths = List<Int>()
   for column, title in titles {
     header.push(if first[column] is :number(_) { :number(title) } else { :text(title) })
-    widths.push(header[column].width())
-    for row in rows { widths[column] = max(widths[column], row[column].width()) }
+    widths.push(@width(header[column]))
+    for row in rows { widths[column] = max(widths[column], @width(row[column])) }
   }
 
   @paragraph(heading)
@@ -52,9 +83,10 @@ pub fn Page.table(edit self, heading: Str, titles: [Str], rows: [List<Cell>]) {
 fn Page.row(edit self, cells: [Cell], widths: [Int]) {
   var line = ""
   for column, cell in cells {
-    padding = " ".repeat(widths[column] - cell.width())
+    padding = " ".repeat(widths[column] - @width(cell))
     line.add(match cell {
       :number(content) => "  {padding}{content}"
+      :color(content) if @has_swatches => "  {swatch(content)}{content}{padding}"
       :text(content) | :color(content) => "  {content}{padding}"
     })
   }
@@ -71,4 +103,15 @@ test "columns line up by their width on screen, and an empty table is left out" 
     [[:color("青"), :number("1")], [:color("Grün"), :number("1000")]],
   )
   expect page.text == "Tubes\n  Color   No.\n  青        1\n  Grün   1000\n"
+}
+
+test "a swatch goes before each known color, and the columns still line up" {
+  var page = Page(has_swatches: true)
+  page.table(
+    "Tubes",
+    ["Color", "No."],
+    [[:color("RED"), :number("1")], [:color("Grün"), :number("2")]],
+  )
+  expect page.text.lines()[1..]
+    == ["  Color    No.", "  \u{1b}[38;5;196m██\u{1b}[0m RED     1", "     Grün    2"]
 }
