@@ -19,3 +19,27 @@
 5. Every fiber without a path is reported as stranded unless it's declared spare, and a spare is
    never reported as stranded.
 6. A splicing loop is reported, and never hangs the tool.
+
+## Other rules
+- A plan has exactly one office and at most one `defaults` line. Every fiber that ends in the office
+  is taken to be connected there.
+- Light passes a splitter only from its input to its outputs, and all outputs have the same loss.
+- Splices and splitters are only in closures. Premises get no sheet.
+- A cable's two ends are in different places, and it can only be opened at those. A cable that's
+  opened midway is written as two cables, and the fibers that pass through as splices of `0dB`.
+- A color sequence never wraps around, so one that's too short for a cable is an error. Give striped
+  tubes names of their own, such as `Blue-Black`.
+- Colors match whatever their case, and other names match exactly. A color can't begin with a digit,
+  or have a comma, a slash or a colon. No name can have a control character.
+- Places, customers and color sequences each have their own names. Cables and splitters share theirs.
+- A range has to rise. Declaring a fiber spare twice is harmless.
+- Counts go up to 100,000, lengths to 10,000 km, losses to 1,000 dB and attenuations to 1,000 dB/km,
+  so that sums can't overflow. A loss with over three decimals, or a length finer than a millimeter,
+  is refused and not rounded.
+- A total that equals the limit passes.
+- Errors come in rounds: the form of lines, then colors and places, then cables and splitters, then
+  splices, customers and spares. Only the first round that has any is reported.
+- Sheets, splices and customers are printed in the plan's order, and a splice keeps its left and right.
+- A spare that a customer depends on is reported as that, and not as stranded, even if it's dark.
+- A loop is reported even if it's dark or its fibers are spare.
+- The exit code is about the whole plan, even with `--closure` or `--customer`.
