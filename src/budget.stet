@@ -67,12 +67,7 @@ pub fn Budget.of(steps: [Step]) -> Budget {
   claim result.fiber_billionths >= 0
 
   var budget = Budget {}
-  for done, step in steps {
-    invariant budget.billionths() == steps[..done].sum(each => exact_billionths(each))
-    invariant budget.fiber_billionths >= 0
-
-    budget.add(step)
-  }
+  for step in steps { budget.add(step) }
 
   budget
 }

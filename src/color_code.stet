@@ -17,9 +17,6 @@ pub fn Sequence.new(names: [Text]) -> Sequence {
   var positions = Map<Text, Size>()
   for position, name in names {
     invariant every i in 0..position { positions.has(unicode.name_key(names[i])) }
-    invariant every i in 0..position {
-      every j in 0..i { names[j] != names[i] }
-    }
 
     key = unicode.name_key(name)
     if positions.has(key) { fail RepeatedColor { name } }

@@ -53,10 +53,6 @@ pub fn Network.fibers(self) -> List<Fiber> {
 
   var fibers = List<Fiber>()
   for id: CableId, cable in @cables {
-    invariant every fiber: Fiber {
-      fibers.has(fiber) == (@has_fiber(fiber) and Int(fiber.cable) < id)
-    }
-
     for before in 0..cable.code.fiber_count {
       invariant every fiber: Fiber {
         fibers.has(fiber)

@@ -55,9 +55,9 @@ pub fn find_origins(joints: Wiring, outlets: [End]) -> Map<End, Origin> {
   claim terminates
 
   var origins = Map<End, Origin>()
-  for position, outlet in outlets {
+  for outlet in outlets {
+    // This is why a walk can stop at the first end that an earlier one has settled.
     invariant are_right(joints, origins)
-    invariant every done in outlets[..position] { origins.has(done) }
 
     if origins.has(outlet) { continue }
     (way, origin) = walk_back(joints, origins, outlet)
@@ -105,30 +105,11 @@ fn walk_back(joints: Wiring, known: Map<End, Origin>, start: End) -> (Set<End>, 
   }
 }
 
-proof fn path_of(joints: Wiring, outlet: End, splices: Splices) {
-  claim if reaches_office(joints, outlet, splices.count) { has_path(joints, outlet) }
-}
-
 proof fn one_step(joints: Wiring, outlet: End) {
   claim has_path(joints, outlet) == match feed(joints, outlet) {
     :office => true
     :splice_from(earlier) => has_path(joints, earlier)
     :nothing => false
-  }
-
-  path_of(joints, outlet, Splices { count: 0 })
-  if feed(joints, outlet) is :splice_from(earlier) {
-    prove every splices: Splices {
-      if reaches_office(joints, earlier, splices.count) { has_path(joints, outlet) }
-    } by {
-      path_of(joints, outlet, Splices { count: splices.count + 1 })
-    }
-
-    prove every splices: Splices {
-      if reaches_office(joints, outlet, splices.count) { has_path(joints, earlier) }
-    } by {
-      path_of(joints, earlier, Splices { count: splices.count - 1 })
-    }
   }
 }
 
@@ -160,7 +141,6 @@ pub fn route(joints: Wiring, last: End) -> List<End> {
 
   var outlets: List<End> = [last]
   loop {
-    invariant outlets.size > 0 and outlets[0] == last
     invariant every i in 1..outlets.size {
       feed(joints, outlets[i - 1]) == :splice_from(outlets[i])
     }
