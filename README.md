@@ -75,16 +75,16 @@ Proved, for every network that has been read:
   fiber of that cable has the same pair.
 - A list of assignments is refused exactly when an end comes twice in it. Every repeat is paired
   with an earlier assignment of that end, and an accepted list loses none.
-- Tracing always finishes, even with loops. It says that an end reaches the office exactly when
-  stepping back from joint to joint gets there, and a route is a chain of those steps.
+- The search for which ends reach the office always finishes, even with loops. It says that an end
+  does exactly when stepping back from joint to joint gets there. A route is a chain of those steps.
 - The list of stranded fibers has exactly the fibers that have no such path and aren't spare.
 - Given the lengths, splices and splitters on a path, the total is their exact sum rounded up to
   0.001 dB, and it passes exactly when the unrounded sum is within the limit.
 
 Only tested: reading a plan (including finding fibers by color, and turning lines into assignments),
 the rule for one step back through a fiber or splitter, listing the losses along a route, finding
-loops and spares in use, and all that's printed. Besides examples, the printed splices, totals,
-verdicts, stranded fibers, spares and number of loops are compared with an independent model on random
-networks. A city of 92,160 customers takes about 2 seconds and 300 MB.
+loops and spares in use (and that those walks finish), and all that's printed. Besides examples, the
+printed splices, totals, verdicts, stranded fibers, spares and number of loops are compared with an
+independent model on random networks. A city of 92,160 customers takes about 2 seconds and 300 MB.
 
 Indexes and overflow are checked at run time.
