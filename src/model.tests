@@ -170,6 +170,26 @@ fn World.cells(self, end: Port) -> Text {
   "{end.part} {end.number} {palette[tube]} {palette[left - 1]}"
 }
 
+// Finds out whose service a splice carries by opening it, and seeing who goes dark.
+fn World.carries(self, left: Port, right: Port) -> Text {
+  var opened = copy self
+  opened.mates.retain((end, _) => end != left and end != right)
+  lit = @light()
+  still_lit = opened.light()
+  var cut_off = List<Text>()
+  for index, end in @customers {
+    if lit.has(end) and not still_lit.has(end) { cut_off.push("C{index}") }
+  }
+
+  match cut_off {
+    [] => if lit.has(left) or lit.has(right) { "(no customer)" } else { "(dark)" }
+    [name] => name
+    else => "{cut_off.size} customers"
+  }
+}
+
+fn World.is_free(self, end: Port) -> Bool { not @mates.has(end) and not @customers.has(end) }
+
 // The words of each row in the tables whose headings begin with `heading`.
 fn rows_under(out: Page, heading: Str) -> List<List<Text>> {
   var rows = List<List<Text>>()
@@ -181,26 +201,88 @@ fn rows_under(out: Page, heading: Str) -> List<List<Text>> {
   rows
 }
 
-fn fibers_under(out: Page, heading: Str) -> List<(Text, Int)> {
-  var fibers = List<(Text, Int)>()
+fn lines_under(out: Page, heading: Str) -> List<Text> {
+  rows_under(out, heading).map(row => row.join(" "))
+}
+
+// Lists each fiber in a table of runs with its row's note, and checks the colors of each run.
+fn World.notes_under(self, out: Page, heading: Str) -> List<((Text, Int), Text)> {
+  var fibers = List<((Text, Int), Text)>()
   for row in rows_under(out, heading) {
     bounds = row[1].split('-').filter_map(number => number.to_int())
-    for number in bounds[0]..=bounds[bounds.size - 1] { fibers.push((row[0], number)) }
+    for at, number in bounds {
+      expect @cells(Port { place: "", part: row[0], number })
+        == "{row[0]} {number} {row[2]} {row[3 + at]}"
+    }
+
+    note = row[3 + bounds.size..].join(" ")
+    for number in bounds[0]..=bounds[bounds.size - 1] { fibers.push(((row[0], number), note)) }
   }
 
   fibers
 }
 
-test "sheets, budgets, stranded fibers, spares and loops match the model" (seed: u64) {
+fn World.fibers_under(self, out: Page, heading: Str) -> List<(Text, Int)> {
+  @notes_under(out, heading).map(((fiber, _)) => fiber)
+}
+
+fn World.expect_equipment(self, sheet: Page, place: Str) {
+  cables = Line.all.filter(line => place == line.near or place == line.far)
+  expect lines_under(sheet, "Cables") == cables.map(line => {
+    far = if place == line.near { line.far } else { line.near }
+    "{line.title} {far} {line.loss * 5 / 2} m {line.fibers} {@per_tube[line.title]}"
+  })
+
+  splitters = Split.all.filter(split => split.place == place)
+  expect lines_under(sheet, "Splitters") == splitters.map(split => {
+    free = [1, 2, 3].count(number => @is_free(Port { place, part: split.title, number }))
+    "{split.title} 1x3 {split.loss / 1000}.000 {free}"
+  })
+}
+
+fn World.expect_joints(self, sheet: Page, place: Str) {
+  splices = @splices.filter(((left, _)) => left.place == place)
+  expect lines_under(sheet, "Splices") == splices.map(((left, right)) => {
+    "{@cells(left)} <-> {@cells(right)} {@carries(left, right)}"
+  })
+
+  var customers = List<Text>()
+  for index, end in @customers {
+    if end.place == place { customers.push("{@cells(end)} C{index}") }
+  }
+
+  expect lines_under(sheet, "Customers connected here") == customers
+
+  loose = ports_at(place).filter(end => end.line() is not none and @is_free(end))
+  expect @notes_under(sheet, "Leave unspliced") == loose.map(end => {
+    fiber = (end.part, end.number)
+    note: Text = if @spares.has(fiber) { "yes" } else { "no" }
+    (fiber, note)
+  })
+}
+
+test "every table of every sheet matches the model" (seed: u64) {
+  var rng = random.new(seed), out = Page(), sheet_texts = List<Text>()
+  world = random_world(edit rng)
+  found = Survey(network_of(world.text))
+  for place in ["Oak", "Elm"] {
+    var sheet = Page()
+    sheets.add(edit sheet, found, place)
+    world.expect_equipment(sheet, place)
+    world.expect_joints(sheet, place)
+    sheet_texts.push(sheet.text)
+  }
+
+  sheets.add(edit out, found, none)
+  expect out.text == sheet_texts.join("\n")
+}
+
+test "budgets, stranded fibers, spares and loops match the model" (seed: u64) {
   var rng = random.new(seed), out = Page()
   world = random_world(edit rng)
   found = Survey(network_of(world.text))
-  sheets.add(edit out, found, none)
   customers.add_budgets(edit out, found)
   check.add(edit out, found, Findings(found))
-
-  expect rows_under(out, "Splices").map(row => row[..9].join(" "))
-    == world.splices.map(((left, right)) => "{world.cells(left)} <-> {world.cells(right)}")
 
   lit = world.light()
   budgets = rows_under(out, "Losses are in dB")
@@ -220,7 +302,7 @@ test "sheets, budgets, stranded fibers, spares and loops match the model" (seed:
     if not lit.has(end) and not lit.has(exits(end)[0].0) { stranded.push((end.part, end.number)) }
   }
 
-  expect fibers_under(out, "Stranded") == stranded
-  expect Set.of(fibers_under(out, "Declared spare")) == world.spares
+  expect world.fibers_under(out, "Stranded") == stranded
+  expect Set.of(world.fibers_under(out, "Declared spare")) == world.spares
   expect out.text.count("Splicing loop ") == world.loop_count()
 }

@@ -1,0 +1,33 @@
+import ./helpers { network_of }
+
+const parts = """
+  cable F from CO to Oak length 2km fibers 2 per-tube 2 colors Std
+  cable D from Oak to Elm length 1km fibers 4 per-tube 2 colors Std
+  """
+
+// The rows of one table on Oak's sheet, with single spaces between their words.
+fn rows_at_oak(extra: Str, heading: Str) -> List<Text> {
+  var out = Page()
+  add(edit out, Survey(network_of("{parts}\n{extra}")), "Oak")
+  paragraph =
+    out.text.split_text("\n\n").first_where(each => each.starts_with(heading)) else return []
+  paragraph.lines()[2..].map(line => line.words().list().join(" "))
+}
+
+test "a splice says what it carries, whichever side the office is written on" {
+  splice = each("splice F:1-2 to D:1-2 at Oak", "splice D:1-2 to F:1-2 at Oak")
+  rows = rows_at_oak("{splice}\nsplice D:3 to D:4 at Oak\ncustomer Ann on D:1 at Elm", "Splices")
+  expect rows.map(row => row.words().list()[9..].join(" ")) == ["Ann", "(no customer)", "(dark)"]
+}
+
+test "a fiber that a customer is on isn't listed as one to leave unspliced" {
+  extra = "customer Ann on F:1 at Oak\ncustomer Bo on D:2 at Elm"
+  expect rows_at_oak(extra, "Customers connected here") == ["F 1 Blue Blue Ann"]
+  expect rows_at_oak(extra, "Leave unspliced")
+    == ["F 2 Blue Orange no", "D 1-2 Blue Blue Orange no", "D 3-4 Orange Blue Orange no"]
+}
+
+test "fibers of two cables never share a row, even if their numbers run on" {
+  expect rows_at_oak("splice F:2 to D:1 at Oak\nsplice D:3 to D:4 at Oak", "Leave unspliced")
+    == ["F 1 Blue Blue no", "D 2 Blue Orange no"]
+}
