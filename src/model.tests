@@ -33,12 +33,18 @@ fn Port.word(self) -> Text {
 
 fn Port.is_source(self) -> Bool { @place == "CO" or (@line() is none and @number > 0) }
 
+fn decibels(thousandths: Int) -> Text {
+  "{if thousandths < 0 { "-" } else { "" }}{thousandths.abs() / 1000}.{(thousandths.abs() % 1000).zero_pad(3)}"
+}
+
 data World {
   text: Text = "",
   per_tube: Map<Text, Int> = Map(),
   mates: Map<Port, Port> = Map(),
   splices: List<(Port, Port)> = [],
+  splice_losses: Map<Port, Int> = Map(),
   customers: List<Port> = [],
+  limits: List<Int> = [],
   spares: Set<(Text, Int)> = Set(),
 }
 
@@ -77,6 +83,15 @@ fn random_world(edit rng: random.Rng) -> World {
     world.join_at(split.place, edit rng)
   }
 
+  // Each limit is as close to the loss as it can be: just under it, equal, or just over.
+  lit = world.light()
+  for index, end in copy world.customers {
+    limit = (lit.get(end).map(legs => total(legs)) else 4000) - 1 + rng.below(3)
+    world.limits.push(limit)
+    world.text.add("customer C{index} on {end.part}:{end.number} at {end.place} ")
+    world.text.add("limit {decibels(limit)}dB\n")
+  }
+
   world
 }
 
@@ -89,9 +104,12 @@ fn World.join_at(edit self, place: Str, edit rng: random.Rng) {
       @mates[left] = right
       @mates[right] = left
       @splices.push((left, right))
-      @text.add("splice {left.part}:{left.word()} to {right.part}:{right.word()} at {place}\n")
+      loss = 50 * rng.below(5)
+      @splice_losses[left] = loss
+      @splice_losses[right] = loss
+      @text.add("splice {left.part}:{left.word()} to {right.part}:{right.word()} at {place}")
+      @text.add(if loss == 100 { "\n" } else { " loss {decibels(loss)}dB\n" })
     } else if choice < 7 and left.number > 0 {
-      @text.add("customer C{@customers.size} on {left.part}:{left.number} at {place} limit 4dB\n")
       @customers.push(left)
     }
   }
@@ -109,18 +127,31 @@ fn exits(entry: Port) -> List<(Port, Int)> {
   [1, 2, 3].map(number => (Port { ..entry, number }, loss))
 }
 
-// The loss at each port that light comes out of.
-fn World.light(self) -> Map<Port, Int> {
-  var lit = Map<Port, Int>(), waiting = ports_at("CO").map(office_port => (office_port, 0))
+type LegKind = fiber | splice | splitter
+
+// Something that light has passed, and the port where it came out.
+data Leg { kind: LegKind, exit: Port, loss: Int }
+
+fn total(legs: [Leg]) -> Int { legs.sum(leg => leg.loss) }
+
+// Sends light into `entries`, and returns what it has passed at each port that it comes out of.
+fn World.shine(self, entries: [Port]) -> Map<Port, List<Leg>> {
+  var lit = Map<Port, List<Leg>>(), waiting = entries.map(entry => (entry, List<Leg>()))
   while waiting.pop() is some((entry, before)) {
     for (exit, loss) in exits(entry) {
-      lit[exit] = before + loss
-      if @mates.get(exit) is some(mate) { waiting.push((mate, before + loss + 100)) }
+      if lit.has(exit) { continue }
+      legs =
+        before + [Leg { kind: if exit.line() is none { :splitter } else { :fiber }, exit, loss }]
+      lit[exit] = legs
+      mate = @mates.get(exit) else continue
+      waiting.push((mate, legs + [Leg { kind: :splice, exit: mate, loss: @splice_losses[exit] }]))
     }
   }
 
   lit
 }
+
+fn World.light(self) -> Map<Port, List<Leg>> { @shine(ports_at("CO")) }
 
 // Follows fibers from `start` until they stop, or come round to it again.
 fn World.follow(self, start: Port) -> List<Port> {
@@ -277,25 +308,74 @@ test "every table of every sheet matches the model" (seed: u64) {
   expect out.text == sheet_texts.join("\n")
 }
 
-test "budgets, stranded fibers, spares and loops match the model" (seed: u64) {
+fn World.budget_line(self, index: Int) -> Text {
+  limit = @limits[index]
+  lit = @light()
+  legs = lit.get(@customers[index]) else return "C{index} - - - - - {decibels(limit)} - NO PATH"
+  fiber_loss = total(legs.filter(leg => leg.kind == :fiber))
+  joints = [LegKind.splice, :splitter].map(kind => {
+    of_kind = legs.filter(leg => leg.kind == kind)
+    "({of_kind.size}) {decibels(total(of_kind))}"
+  })
+
+  sum = total(legs)
+  "C{index} {fiber_loss * 5 / 2} m {decibels(fiber_loss)} {joints.join(" ")} {decibels(sum)} "
+    + "{decibels(limit)} {decibels(limit - sum)} {if sum <= limit { "ok" } else { "OVER" }}"
+}
+
+fn World.path_lines(self, legs: [Leg]) -> List<Text> {
+  List.filled_by(legs.size, index => {
+    exit = legs[index].exit
+    step = match legs[index].kind {
+      :fiber =>
+        "{@cells(exit)} {exits(exit)[0].0.place} to {exit.place}, {legs[index].loss * 5 / 2} m"
+      :splice => exit.place
+      :splitter => "{@cells(exit)} {exit.place}"
+    }
+
+    "{legs[index].kind.name} {step} {decibels(total(legs[..=index]))}"
+  })
+}
+
+test "every budget and path matches the model, and so do the customers' problems" (seed: u64) {
   var rng = random.new(seed), out = Page()
   world = random_world(edit rng)
   found = Survey(network_of(world.text))
   customers.add_budgets(edit out, found)
+  customers.add_paths(edit out, found, none)
   check.add(edit out, found, Findings(found))
 
+  expect lines_under(out, "Losses are in dB")
+    == List.filled_by(world.customers.size, index => world.budget_line(index))
+
   lit = world.light()
-  budgets = rows_under(out, "Losses are in dB")
-  expect budgets.size == world.customers.size
-  for index, row in budgets {
-    if lit.get(world.customers[index]) is some(loss) {
-      expect row[8] == "{loss / 1000}.{(loss % 1000).zero_pad(3)}"
-      expect row[11] == if loss <= 4000 { "ok" } else { "OVER" }
-    } else {
-      expect row.last_items(2).join(" ") == "NO PATH"
+  var cut_off = List<Text>(), over_limit = List<Text>()
+  for index, end in world.customers {
+    heading = "C{index}, at {end.place}"
+    legs = lit.get(end) else {
+      expect out.text.contains("\n{heading}\n  No path: ")
+      cut_off.push("C{index}")
+      continue
+    }
+
+    expect lines_under(out, heading) == world.path_lines(legs)
+    limit = world.limits[index]
+    if total(legs) > limit {
+      over_limit.push("C{index} {decibels(total(legs))} {decibels(limit)}")
     }
   }
 
+  expect rows_under(out, "No path to the office").map(row => row[0]) == cut_off
+  expect lines_under(out, "Over the loss limit") == over_limit
+}
+
+test "stranded fibers, spares and loops match the model" (seed: u64) {
+  var rng = random.new(seed), out = Page()
+  world = random_world(edit rng)
+  found = Survey(network_of(world.text))
+  check.add(edit out, found, Findings(found))
+
+  lit = world.light()
   var stranded = List<(Text, Int)>()
   for end in ports_at("Oak") {
     if end.line() is none or world.spares.has((end.part, end.number)) { continue }
