@@ -167,26 +167,41 @@ fn World.follow(self, start: Port) -> List<Port> {
   passed
 }
 
-fn World.loop_count(self) -> Int {
-  var rings = Set<List<Text>>(), facing_sources = 0, feeds = Set<(Text, Text)>()
+// The fibers and splitter outputs among `ports`, by name and in order.
+fn members(ports: [Port]) -> List<Text> {
+  names = ports.filter(each => each.number > 0).map(each => "{each.part}:{each.number}")
+  Set.of(names).keys().sorted()
+}
+
+// The members of each loop, in order.
+fn World.loops(self) -> List<List<Text>> {
+  var loops = Set<List<Text>>(), feeds = Map<(Text, Text), List<Port>>()
   for start in ports_at("CO") + ports_at("Oak") + ports_at("Elm") {
     if start.line() is not none and start.place != "CO" {
       passed = @follow(start)
-      if passed.size > 1 and passed[passed.size - 1] == start {
-        rings.add(Set.of(passed.map(each => "{each}")).keys().sorted())
-      }
+      if passed.size > 1 and passed[passed.size - 1] == start { loops.add(members(passed)) }
     } else if start.is_source() {
-      passed = @follow(if start.place == "CO" { start } else { @mates.get(start) else continue })
+      passed =
+        [start] + @follow(if start.place == "CO" { start } else { @mates.get(start) else continue })
       last = passed[passed.size - 1]
-      if last.is_source() { facing_sources += 1 }
-      if last.number == 0 { feeds.add((start.part, last.part)) }
+      if last.is_source() { loops.add(members(passed)) }
+      if last.number == 0 { feeds[(start.part, last.part)] = passed }
     }
   }
 
-  through_splitters = Int(feeds.has(("S", "S")))
-    + Int(feeds.has(("T", "T")))
-    + Int(feeds.has(("S", "T")) and feeds.has(("T", "S")))
-  rings.size + facing_sources / 2 + through_splitters
+  if feeds.get(("S", "S")) is some(passed) { loops.add(members(passed)) }
+  if feeds.get(("T", "T")) is some(passed) { loops.add(members(passed)) }
+  if feeds.get(("S", "T")) is some(there) and feeds.get(("T", "S")) is some(back) {
+    loops.add(members(there + back))
+  }
+
+  loops.keys().sorted()
+}
+
+// The first customer who would get light that was sent into this fiber, from either of its ends.
+fn World.first_user(self, end: Port) -> Int? {
+  reached = @shine([end, exits(end)[0].0])
+  @customers.find_where(customer => reached.has(customer))
 }
 
 // Counts through the tubes, as a technician would.
@@ -369,20 +384,50 @@ test "every budget and path matches the model, and so do the customers' problems
   expect lines_under(out, "Over the loss limit") == over_limit
 }
 
-test "stranded fibers, spares and loops match the model" (seed: u64) {
+test "every fiber is listed under the status that the model gives it" (seed: u64) {
   var rng = random.new(seed), out = Page()
   world = random_world(edit rng)
   found = Survey(network_of(world.text))
   check.add(edit out, found, Findings(found))
 
   lit = world.light()
-  var stranded = List<(Text, Int)>()
+  var stranded = List<(Text, Int)>(), idle = List<(Text, Int)>(), spare = List<(Text, Int)>()
+  var in_use = List<((Text, Int), Text)>(), in_service = 0
   for end in ports_at("Oak") {
-    if end.line() is none or world.spares.has((end.part, end.number)) { continue }
-    if not lit.has(end) and not lit.has(exits(end)[0].0) { stranded.push((end.part, end.number)) }
+    if end.line() is none { continue }
+    fiber = (end.part, end.number)
+    user = world.first_user(end)
+    if world.spares.has(fiber) {
+      if user is some(index) { in_use.push((fiber, "C{index}")) } else { spare.push(fiber) }
+    } else if not lit.has(end) and not lit.has(exits(end)[0].0) {
+      stranded.push(fiber)
+    } else if user is none {
+      idle.push(fiber)
+    } else {
+      in_service += 1
+    }
   }
 
   expect world.fibers_under(out, "Stranded") == stranded
-  expect Set.of(world.fibers_under(out, "Declared spare")) == world.spares
-  expect out.text.count("Splicing loop ") == world.loop_count()
+  expect world.fibers_under(out, "Idle") == idle
+  expect world.fibers_under(out, "Declared spares") == spare
+  expect world.notes_under(out, "Declared spare, but") == in_use
+  expect out.text.lines().has(
+    "{in_service} in service, {idle.size} idle, {world.spares.size} spare, {stranded.size} stranded"
+  )
+}
+
+test "each of the model's loops is reported once, with all of its fibers" (seed: u64) {
+  var rng = random.new(seed), out = Page(), reported = List<List<Text>>()
+  world = random_world(edit rng)
+  found = Survey(network_of(world.text))
+  check.add(edit out, found, Findings(found))
+
+  for paragraph in out.text.split_text("\n\n") {
+    if not paragraph.starts_with("Splicing loop ") { continue }
+    names = paragraph.words().filter(word => word.cut(':').1?.to_int() is not none)
+    reported.push(Set.of(names.map(name => "{name}")).keys().sorted())
+  }
+
+  expect reported.sorted() == world.loops()
 }
