@@ -40,6 +40,7 @@ fn decibels(thousandths: Int) -> Text {
 data World {
   text: Text = "",
   per_tube: Map<Text, Int> = Map(),
+  tube_palettes: Map<Text, List<Text>> = Map(),
   mates: Map<Port, Port> = Map(),
   splices: List<(Port, Port)> = [],
   splice_losses: Map<Port, Int> = Map(),
@@ -70,7 +71,11 @@ fn random_world(edit rng: random.Rng) -> World {
     world.per_tube[line.title] = per_tube
     (from, to) = if rng.below(2) == 0 { (line.near, line.far) } else { (line.far, line.near) }
     world.text.add("cable {line.title} from {from} to {to} length {line.loss * 5 / 2}m ")
-    world.text.add("fibers {line.fibers} per-tube {per_tube} colors Std\n")
+    world.text.add("fibers {line.fibers} per-tube {per_tube} colors Std tube-colors {line.title}\n")
+    var tube_palette = copy palette
+    rng.shuffle(edit tube_palette)
+    world.text.add("colors {line.title} {tube_palette.join(" ")}\n")
+    world.tube_palettes[line.title] = tube_palette
     for number in 1..=line.fibers {
       if rng.below(5) > 0 { continue }
       world.spares.add((line.title, number))
@@ -88,7 +93,7 @@ fn random_world(edit rng: random.Rng) -> World {
   for index, end in copy world.customers {
     limit = (lit.get(end).map(legs => total(legs)) else 4000) - 1 + rng.below(3)
     world.limits.push(limit)
-    world.text.add("customer C{index} on {end.part}:{end.number} at {end.place} ")
+    world.text.add("customer C{index} on {world.name(end, edit rng)} at {end.place} ")
     world.text.add("limit {decibels(limit)}dB\n")
   }
 
@@ -107,7 +112,7 @@ fn World.join_at(edit self, place: Str, edit rng: random.Rng) {
       loss = 50 * rng.below(5)
       @splice_losses[left] = loss
       @splice_losses[right] = loss
-      @text.add("splice {left.part}:{left.word()} to {right.part}:{right.word()} at {place}")
+      @text.add("splice {@name(left, edit rng)} to {@name(right, edit rng)} at {place}")
       @text.add(if loss == 100 { "\n" } else { " loss {decibels(loss)}dB\n" })
     } else if choice < 7 and left.number > 0 {
       @customers.push(left)
@@ -205,15 +210,29 @@ fn World.first_user(self, end: Port) -> Int? {
 }
 
 // Counts through the tubes, as a technician would.
-fn World.cells(self, end: Port) -> Text {
-  per_tube = @per_tube.get(end.part) else return "{end.part} {end.word()} - -"
+fn World.colors(self, end: Port) -> (Text, Text)? {
+  per_tube = try @per_tube.get(end.part)
   var tube = 0, left = end.number
   while left > per_tube {
     left -= per_tube
     tube += 1
   }
 
-  "{end.part} {end.number} {palette[tube]} {palette[left - 1]}"
+  (@tube_palettes[end.part][tube], palette[left - 1])
+}
+
+fn World.cells(self, end: Port) -> Text {
+  (tube, fiber) = @colors(end) else return "{end.part} {end.word()} - -"
+  "{end.part} {end.number} {tube} {fiber}"
+}
+
+// A plan can name a fiber by its number or by its colors.
+fn World.name(self, end: Port, edit rng: random.Rng) -> Text {
+  if rng.below(2) == 0 and @colors(end) is some((tube, fiber)) {
+    return "{end.part}:{tube}/{fiber}"
+  }
+
+  "{end.part}:{end.word()}"
 }
 
 // Finds out whose service a splice carries by opening it, and seeing who goes dark.

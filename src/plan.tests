@@ -26,6 +26,8 @@ table BadLine   | text: Str                              | message: Str {
   same_color    | "colors T Red RED"                     | "the color `RED` comes twice in this sequence"
   number_color  | "colors T 2nd"                         | "the color `2nd` can't begin with a digit or have , / or :"
   slash_color   | "colors T Red/Black"                   | "the color `Red/Black` can't begin with a digit or have , / or :"
+  comma_color   | "colors T Red,Black"                   | "the color `Red,Black` can't begin with a digit or have , / or :"
+  colon_color   | "colors T Red:Black"                   | "the color `Red:Black` can't begin with a digit or have , / or :"
   unknown_place | "splitter S at Ash outputs 2 loss 3dB" | "there's no place named `Ash`"
   not_closure   | "splitter S at CO outputs 2 loss 3dB"  | "a splitter has to be in a closure, and `CO` isn't one"
   no_outputs    | "splitter S at Oak outputs 0 loss 3dB" | "`0` isn't a whole number from 1 to 100000"
@@ -51,6 +53,10 @@ test "nothing is declared twice" {
   expect mistakes_in("office Other") == ["places:3: there's already an office, at plan:1"]
   expect mistakes_in("defaults limit 1dB")
     == ["places:2: there's already a `defaults` line, at plan:1"]
+  expect mistakes_in("colors Std Red")
+    == ["places:1: there's already a color sequence named `Std`, at plan:1"]
+  expect mistakes_in("{feeder}\ncustomer Ann on F:1 at Oak\ncustomer Ann on F:2 at Oak")
+    == ["plan:3: there's already a customer named `Ann`, at plan:2"]
 }
 
 test "the planner has to supply the office and the losses" {
@@ -58,6 +64,23 @@ test "the planner has to supply the office and the losses" {
   expect mistake_alone("office CO\nclosure Oak\n{feeder}")
     == "plan:3: this cable needs `attenuation`, or `attenuation` in a `defaults` line"
   expect mistake_alone("office CO\ndefaults limit 28") == "plan:2: `28` isn't {units.loss_form}"
+  expect mistake_alone("office CO\ndefaults splice-loss 1") == "plan:2: `1` isn't {units.loss_form}"
+  expect mistake_alone("office CO\ndefaults attenuation 1dB")
+    == "plan:2: `1dB` isn't {units.attenuation_form}"
+}
+
+test "only the first round of errors is reported" {
+  rounds: List<Text> = ["office", "colors T", "splitter S at Ash outputs 2 loss 3dB", "spare X:1"]
+  first = each(0..rounds.size)
+  expect mistakes_in(rounds[first..].join("\n")) == mistakes_in(rounds[first])
+  expect mistakes_in(rounds[first]).size == 1
+}
+
+test "every fiber that ends in the office is connected there, and at no other end" {
+  (places, side) = each(("from CO to Oak", wiring.Side.from), ("from Oak to CO", wiring.Side.to))
+  net = network_of("cable F {places} length 2km fibers 36 per-tube 6 colors Std")
+  expect net.wiring.targets
+    == Map.of(net.fibers(), fiber => (End.fiber(fiber, side), wiring.Target.office))
 }
 
 const parts = """
@@ -68,6 +91,8 @@ const parts = """
 
 table BadUse     | text: Str                      | message: Str {
   uneven         | "splice F:1-3 to D:1-2 at Oak" | "can't splice 3 ends to 2"
+  uneven_right   | "splice F:1 to D:1-2 at Oak"   | "can't splice 1 end to 2"
+  at_premises    | "splice F:1 to D:1 at Home"    | "a splice has to be in a closure, and `Home` isn't one"
   wrong_closure  | "splice F:1 to D:1 at Elm"     | "cable `F` doesn't end at `Elm`"
   far_splitter   | "splice D:1 to S:in at Elm"    | "splitter `S` isn't at `Elm`"
   in_office      | "splice F:1 to F:2 at CO"      | "a splice has to be in a closure, and `CO` isn't one"
@@ -93,6 +118,45 @@ test "an end that's assigned twice is an error that names both assignments" {
           plan:5: serves customer Ann
         """,
     ]
+}
+
+// Each way to assign an end. The two lines that a test makes share no other end.
+fn assigning(end: Str, line: Int) -> (Text, Text) {
+  other = "F:{line} (Blue/{if line == 4 { "Brown" } else { "Slate" }})"
+  each(
+    ("splice {end} to F:{line} at Oak", "spliced to {other}"),
+    ("splice F:{line} to {end} at Oak", "spliced to {other}"),
+    ("splice F:{line + 4},{line} to D:{line + 4},{end[2..]} at Oak", "spliced to {other}"),
+    ("customer C{line} on {end} at Oak", "serves customer C{line}"),
+  )
+}
+
+test "any two ways of assigning one end clash, however each of them names it" {
+  (first, first_purpose) = assigning(each("D:5", "D:Orange/Blue"), 4)
+  (second, second_purpose) = assigning(each("D:5-5", "D:orange/BLUE"), 5)
+  expect mistakes_in("{parts}\n{first}\n{second}") == [
+    """
+      plan:5: D:5 (Orange/Blue) is assigned twice at Oak:
+        plan:4: {first_purpose}
+        plan:5: {second_purpose}
+      """,
+  ]
+}
+
+test "an end that's listed twice on one line is assigned twice" {
+  expect mistakes_in("{parts}\nsplice S:1,1 to D:1-2 at Oak") == [
+    """
+      plan:4: S:1 is assigned twice at Oak:
+        plan:4: spliced to D:1 (Blue/Blue)
+        plan:4: spliced to D:2 (Blue/Orange)
+      """,
+  ]
+}
+
+test "a double assignment doesn't hide the round's other mistakes" {
+  lines = "spare X:1\ncustomer Ann on S:1 at Oak\ncustomer Bo on S:1 at Oak"
+  expect mistakes_in("{parts}\n{lines}").map(message => message.lines()[0][..]).join("; ")
+    == "plan:4: there's no cable or splitter named `X`; plan:6: S:1 is assigned twice at Oak:"
 }
 
 test "every repeat is reported, even of an end whose first splice was itself a repeat" {
