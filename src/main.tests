@@ -70,8 +70,9 @@ test "no sheet is printed if an end is assigned twice, even in two files" with s
       network:17: spliced to F1:14 (Orange/Orange)
       extra:1: spliced to F1:1 (Blue/Blue)
     """
+  command = each("report", "sheets", "paths", "budgets", "check")
   with_tool(() => {
-    expect run_example("sheets", "splice F1:1 to D1:7 at Oak")
+    expect run_example(command, "splice F1:1 to D1:7 at Oak")
       == CommandResult { exit_code: 2, stderr: "{message}\n" }
   })
 }
@@ -183,7 +184,16 @@ test "the check lists each kind of problem, and stranded fibers apart from spare
 }
 
 test "every command exits with 1 for any one problem, and with 0 for none" with scenarios {
-  command = each("report", "sheets", "paths", "budgets", "check")
+  // The exit code is about the whole plan, even if only a sound part of it is printed.
+  command = each(
+    "report",
+    "sheets",
+    "paths",
+    "budgets",
+    "check",
+    "sheets --closure Oak",
+    "paths --customer Clinic",
+  )
   (extra, problem) = each(
     ("", ""),
     (

@@ -105,6 +105,12 @@ test "columns line up by their width on screen, and an empty table is left out" 
   expect page.text == "Tubes\n  Color   No.\n  青        1\n  Grün   1000\n"
 }
 
+test "no two of the twelve standard colors have the same swatch" {
+  standard = "Blue Orange Green Brown Slate White Red Black Yellow Violet Rose Aqua"
+  swatches = Set.of(standard.words().map(color => swatch(color)))
+  expect swatches.size == 12 and not swatches.has(swatch("Unknown"))
+}
+
 test "a swatch goes before each known color, and the columns still line up" {
   var page = Page(has_swatches: true)
   page.table(
