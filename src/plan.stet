@@ -26,6 +26,7 @@ type Reader {
   office: Location? = none,
   defaults: Statement? = none,
 }
+  claim wiring.are_paired(@assignments)
 
 // A statement only names things from earlier stages, so lines and files can come in any order.
 table stage_of(keyword: Keyword) -> Int {

@@ -49,11 +49,29 @@ fn find_clashes(assignments: [Assignment]) -> List<Clash> {
   clashes
 }
 
+pub spec fn assigns(assignments: [Assignment], end: End, target: Target) -> Bool {
+  any given in assignments { given.end == end and given.target == target }
+}
+
+// Each splice is assigned to both of its ends, with the same loss.
+pub spec fn are_paired(assignments: [Assignment]) -> Bool {
+  every given in assignments {
+    if given.target is :splice(other, loss) {
+      assigns(assignments, other, :splice(given.end, loss))
+    }
+  }
+}
+
 pub type Wiring { pub readonly targets: Map<End, Target> }
+  // A splice is the same from both of its ends.
+  claim every end, target in @targets {
+    if target is :splice(other, loss) { @targets.get(other) == :splice(end, loss) }
+  }
 
 pub fn Wiring.empty() -> Wiring { Wiring { targets: Map() } }
 
 pub fn Wiring.new(assignments: [Assignment]) -> Wiring {
+  proved require are_paired(assignments)
   claim succeeds == every later in 0..assignments.size {
     every earlier in 0..later { assignments[earlier].end != assignments[later].end }
   }
@@ -64,12 +82,20 @@ pub fn Wiring.new(assignments: [Assignment]) -> Wiring {
   }
 
   claim if succeeds { result.targets.size == assignments.size }
+  claim if succeeds {
+    every end, target in result.targets { assigns(assignments, end, target) }
+  }
 
   clashes = find_clashes(assignments)
   if not clashes.is_empty() { fail DoublyAssigned { clashes } }
   var targets = Map<End, Target>()
   for position, assignment in assignments {
     invariant targets.size == position
+    invariant every end, target in targets { assigns(assignments, end, target) }
+    invariant every earlier in 0..position {
+      targets.get(assignments[earlier].end) == assignments[earlier].target
+    }
+
     invariant every later in position..assignments.size { not targets.has(assignments[later].end) }
 
     targets[assignment.end] = assignment.target
