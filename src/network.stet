@@ -39,6 +39,36 @@ pub data Network {
   wiring: Wiring = Wiring.empty(),
 }
 
+// The sheets are written from the lists of splices and customers, and the paths from the wiring.
+// This says that they tell the same story.
+pub spec fn Network.is_wired_as_listed(self) -> Bool {
+  (every splice in @splices { @wiring.joins(splice.left, splice.right) })
+    and (every id, customer in @customers {
+      @wiring.targets.get(customer.end) is some(:customer(served)) and Int(served) == id
+    })
+    and every end, target in @wiring.targets {
+      if target is :splice(other, _) { @lists_splice(end, other) }
+    }
+}
+
+pub spec fn Network.lists_splice(self, a: End, b: End) -> Bool {
+  @splices.has(Splice { left: a, right: b }) or @splices.has(Splice { left: b, right: a })
+}
+
+// A technician is never told to join one end to two things.
+pub proof fn no_end_is_shared(net: Network, a: Splice, b: Splice) {
+  require net.is_wired_as_listed(), net.splices.has(a), net.splices.has(b)
+  claim (a.left == b.left) == (a.right == b.right) and (a.left == b.right) == (a.right == b.left)
+  claim every customer in net.customers { customer.end != a.left and customer.end != a.right }
+}
+
+pub proof fn customers_have_their_own_ends(net: Network) {
+  require net.is_wired_as_listed()
+  claim every j in 0..net.customers.size {
+    every i in 0..j { net.customers[i].end != net.customers[j].end }
+  }
+}
+
 pub fn Cable.place(self, side: Side) -> PlaceId {
   if side == :from { @from } else { @to }
 }

@@ -21,12 +21,26 @@ type Reader {
   sequences: Names<Frozen<Sequence>> = Names("color sequence"),
   places: Names<PlaceId> = Names("place"),
   parts: Names<Part> = Names("cable or splitter"),
-  customers: Names<CustomerId> = Names("customer"),
+  customers: Names<()> = Names("customer"),  // No line refers to a customer.
   assignments: List<Assignment> = [],
   office: Location? = none,
   defaults: Statement? = none,
 }
   claim wiring.are_paired(@assignments)
+  // Each splice and customer has its assignment, and no splice is assigned without being listed.
+  claim every splice in @network.splices {
+    any given in @assignments {
+      given.end == splice.left and given.target is :splice(other, _) and other == splice.right
+    }
+  }
+  claim every id, customer in @network.customers {
+    any given in @assignments {
+      given.end == customer.end and given.target is :customer(served) and Int(served) == id
+    }
+  }
+  claim every given in @assignments {
+    if given.target is :splice(other, _) { @network.lists_splice(given.end, other) }
+  }
 
 // A statement only names things from earlier stages, so lines and files can come in any order.
 table stage_of(keyword: Keyword) -> Int {
@@ -37,6 +51,8 @@ table stage_of(keyword: Keyword) -> Int {
 
 // Reading stops after a stage that has mistakes, since the next would only report their echoes.
 pub fn read_network(files: [File]) -> Network {
+  claim if succeeds { result.is_wired_as_listed() }
+
   var mistakes = List<Mistake>(), statements = List<Statement>(), reader = Reader {}
   for file in files {
     statements.append(statement.read_file(file.name, file.text, edit mistakes))
@@ -238,9 +254,9 @@ fn Reader.add_customer(edit self, line: Statement) {
   }
 
   limit = loss_from(@setting(line, "limit", "limit"))
+  @customers.declare(line, ())
   @network.customers.push(Customer { name: line.subject(), end, limit })
   id = CustomerId.at(@network.customers, @network.customers.size - 1)
-  @customers.declare(line, id)
   @assignments.push(Assignment { end, target: :customer(id), location: line.location })
 }
 

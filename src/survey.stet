@@ -10,9 +10,12 @@ pub type Survey {
   // For each fiber on a customer's way back, the first such customer, even if the way is broken.
   needed_by: Map<Fiber, CustomerId>,
 }
+  claim @network.is_wired_as_listed()
   claim trace.are_right(@network.wiring, @origins)
 
 pub fn Survey.new(take net: Network) -> Survey {
+  proved require net.is_wired_as_listed()
+
   var ends = net.wiring.targets.keys()
   for fiber in net.fibers() {
     ends.extend([End.fiber(fiber, :from), End.fiber(fiber, :to)])

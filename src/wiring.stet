@@ -68,6 +68,10 @@ pub type Wiring { pub readonly targets: Map<End, Target> }
     if target is :splice(other, loss) { @targets.get(other) == :splice(end, loss) }
   }
 
+pub spec fn Wiring.joins(self, end: End, mate: End) -> Bool {
+  @targets.get(end) is some(:splice(other, _)) and other == mate
+}
+
 pub fn Wiring.empty() -> Wiring { Wiring { targets: Map() } }
 
 pub fn Wiring.new(assignments: [Assignment]) -> Wiring {
