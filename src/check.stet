@@ -55,6 +55,8 @@ pub type Findings {
 }
 
 pub fn Findings.new(found: Survey) -> Findings {
+  claim terminates
+
   var cut_off = List<Customer>(), over_limit = List<(Customer, Decibels)>()
   for customer in found.network.customers {
     match customers.budget_of(found, customer) {
@@ -83,6 +85,8 @@ pub fn Findings.problems(self) -> Text? {
 }
 
 pub fn add(edit out: Page, found: Survey, findings: Findings) {
+  claim terminates
+
   out.title("Problems")
   out.paragraph(findings.problems() else "None")
   add_customer_problems(edit out, found, findings)

@@ -32,6 +32,8 @@ pub fn explain_break(found: Survey, customer: Customer) -> Text {
 }
 
 pub fn add_budgets(edit out: Page, found: Survey) {
+  claim terminates
+
   out.title("Loss budgets")
   rows = found.network.customers.map(customer => budget_row(found, customer))
   if rows.is_empty() { out.paragraph("No customers") }
@@ -71,6 +73,8 @@ fn budget_row(found: Survey, customer: Customer) -> List<Cell> {
 
 // Adds the path of every customer, or only of the one named `only`.
 pub fn add_paths(edit out: Page, found: Survey, only: Str?) {
+  claim terminates
+
   net = found.network
   out.title("Paths from the office")
   if net.customers.is_empty() { out.paragraph("No customers") }

@@ -2,6 +2,7 @@
 import ./network { Network }
 import ./survey { Survey }
 import ./trace
+import ./ways { is_on_ring, is_walk, leads_back }
 import ./wiring { End }
 
 pub table Kind   | description: Str {
@@ -14,6 +15,8 @@ pub table Kind   | description: Str {
 pub data Loop { kind: Kind, outlets: List<End> }
 
 pub fn find(found: Survey) -> List<Loop> {
+  claim terminates
+
   net = found.network
 
   // A loop can be met from either direction, so this has the ends that lead into a reported one.
@@ -38,9 +41,27 @@ pub fn find(found: Survey) -> List<Loop> {
 }
 
 fn ring_from(net: Network, start: End) -> Loop {
+  proved require is_on_ring(net.wiring, start)
+  claim terminates
+
   var outlets = List<End>(), outlet = start
   loop {
+    decreases net.wiring.targets.size + 1 - outlets.size
+    invariant is_walk(net.wiring, outlets) and not outlets.has(start)
+    invariant outlet == (outlets.last() else start)
+    invariant trace.feed(net.wiring, outlet) is :splice_from(next)
+      and leads_back(net.wiring, next, start)
+
+    proof ways.walk_is_short(net.wiring, outlets)
     :splice_from(earlier) = trace.feed(net.wiring, outlet) else panic("a ring has no end")
+    proof ways.first_step(net.wiring, earlier, start)
+    prove not outlets.has(earlier) by {
+      if outlets.has(earlier) {
+        ways.walk_is_closed(net.wiring, outlets)
+        ways.stays_inside(net.wiring, outlets, earlier, start)
+      }
+    }
+
     outlets.push(earlier)
     if earlier == start { return Loop { kind: :ring, outlets: outlets.reversed() } }
     outlet = earlier
@@ -50,6 +71,8 @@ fn ring_from(net: Network, start: End) -> Loop {
 // Returns a loop if `last` is joined to a source of light, meaning the office or a splitter's
 // output, and its fibers also begin at one. It counts even if the splitter is still dark.
 fn collision(net: Network, last: End) -> Loop? {
+  claim terminates
+
   kind: Kind = match try net.wiring.targets.get(last) {
     :office => :back_to_office
     :splice(:output(_, _), _) => :into_output
@@ -59,6 +82,12 @@ fn collision(net: Network, last: End) -> Loop? {
   // A chain of fibers that has one end can't close on itself, so this comes to its other end.
   var outlets: List<End> = [last], outlet = last
   while outlet is not :output(_, _) {
+    decreases net.wiring.targets.size + 1 - outlets.size
+    invariant is_walk(net.wiring, outlets) and outlets.size > 0
+    invariant outlets[0] == last and outlets[outlets.size - 1] == outlet
+    invariant every i in 0..outlets.size - 1 { outlets[i] is not :output(_, _) }
+
+    proof ways.walk_is_short(net.wiring, outlets)
     match trace.feed(net.wiring, outlet) {
       :office => break
       :nothing => return none

@@ -52,6 +52,7 @@ table stage_of(keyword: Keyword) -> Int {
 // Reading stops after a stage that has mistakes, since the next would only report their echoes.
 pub fn read_network(files: [File]) -> Network {
   claim if succeeds { result.is_wired_as_listed() }
+  claim terminates
 
   var mistakes = List<Mistake>(), statements = List<Statement>(), reader = Reader {}
   for file in files {

@@ -46,6 +46,8 @@ fn find_traffic(found: Survey) -> Map<End, Traffic> {
 
 // Adds the sheet of every closure, or only of the one named `only`.
 pub fn add(edit out: Page, found: Survey, only: Str?) {
+  claim terminates
+
   net = found.network
   contents = contents_by_place(net)
   traffic = find_traffic(found)

@@ -15,6 +15,7 @@ pub type Survey {
 
 pub fn Survey.new(take net: Network) -> Survey {
   proved require net.is_wired_as_listed()
+  claim terminates
 
   var ends = net.wiring.targets.keys()
   for fiber in net.fibers() {
@@ -27,10 +28,19 @@ pub fn Survey.new(take net: Network) -> Survey {
 }
 
 fn find_needs(net: Network) -> Map<Fiber, CustomerId> {
+  proved require net.is_wired_as_listed()
+  claim terminates
+
   var needed_by = Map<Fiber, CustomerId>(), seen = Set<End>()
   for id: CustomerId, customer in net.customers {
+    invariant every end in seen { net.wiring.targets.has(end) }
+
     var outlet = customer.end
     while seen.add(outlet) {
+      decreases net.wiring.targets.size - seen.size
+      invariant net.wiring.targets.has(outlet) and every end in seen { net.wiring.targets.has(end) }
+
+      proof pigeonhole(seen.keys(), end => end, net.wiring.targets.keys())
       if outlet is :fiber(fiber, _) { _ = needed_by.get_or_insert(fiber, id) }
       :splice_from(earlier) = trace.feed(net.wiring, outlet) else break
       outlet = earlier

@@ -1,5 +1,6 @@
 // Follows the wiring back toward the office. Light only passes a splitter from its input to its
 // outputs, so the light that leaves an end has just one way to have come.
+import ./ways { is_on_ring, is_walk, leads_back }
 import ./wiring { End, Wiring }
 
 // Returns the end by which light entered a fiber or a splitter, if it's to leave by `outlet`.
@@ -45,7 +46,12 @@ pub spec fn has_path(joints: Wiring, outlet: End) -> Bool {
 pub type Origin = office | dead_end(End) | ring(End)
 
 pub spec fn are_right(joints: Wiring, origins: Map<End, Origin>) -> Bool {
-  every end, origin in origins { (origin is :office) == has_path(joints, end) }
+  every end, origin in origins { is_origin(joints, end, origin) }
+}
+
+pub spec fn is_origin(joints: Wiring, end: End, origin: Origin) -> Bool {
+  (origin is :office) == has_path(joints, end)
+    and if origin is :ring(outlet) { is_on_ring(joints, outlet) }
 }
 
 // Finds the origin of each of `outlets`, and of the ends on their ways. No end is visited twice.
@@ -72,7 +78,7 @@ fn walk_back(joints: Wiring, known: Map<End, Origin>, start: End) -> (Set<End>, 
   proved require are_right(joints, known)
   claim result.0.has(start)
   claim terminates
-  claim every end in result.0 { (result.1 is :office) == has_path(joints, end) }
+  claim every end in result.0 { is_origin(joints, end, result.1) }
 
   spec stops = could_visit(joints, start)
   var way = Set<End>(), outlet = start
@@ -85,9 +91,13 @@ fn walk_back(joints: Wiring, known: Map<End, Origin>, start: End) -> (Set<End>, 
       feed(joints, end) is :splice_from(earlier) and (earlier == outlet or way.has(earlier))
     }
 
+    invariant every end in way {
+      feed(joints, end) is :splice_from(earlier) and leads_back(joints, earlier, outlet)
+    }
+
     if way.has(outlet) {
       prove every splices: Splices { not reaches_office(joints, outlet, splices.count) } by {
-        no_way_out(joints, way, outlet, splices.count)
+        no_way_out(joints, way.keys(), outlet, splices.count)
       }
 
       return (way, :ring(outlet))
@@ -100,7 +110,17 @@ fn walk_back(joints: Wiring, known: Map<End, Origin>, start: End) -> (Set<End>, 
     match feed(joints, outlet) {
       :office => return (way, :office)
       :nothing => return (way, :dead_end(outlet))
-      :splice_from(earlier) => outlet = earlier
+      :splice_from(earlier) => {
+        proof ways.first_step(joints, earlier, earlier)
+        proof ways.first_step(joints, outlet, earlier)
+        prove every end: End {
+          if leads_back(joints, end, outlet) { leads_back(joints, end, earlier) }
+        } by {
+          ways.joined(joints, end, outlet, earlier)
+        }
+
+        outlet = earlier
+      }
     }
   }
 }
@@ -120,7 +140,7 @@ spec fn could_visit(joints: Wiring, start: End) -> [End] {
 }
 
 // Ends that are only fed by each other never reach the office.
-proof fn no_way_out(joints: Wiring, ends: Set<End>, outlet: End, splices: Int) {
+proof fn no_way_out(joints: Wiring, ends: [End], outlet: End, splices: Int) {
   require every end in ends {
     feed(joints, end) is :splice_from(earlier) and ends.has(earlier)
   }
@@ -133,18 +153,33 @@ proof fn no_way_out(joints: Wiring, ends: Set<End>, outlet: End, splices: Int) {
   }
 }
 
+// A walk from an end that has a path doesn't come back to where it has been.
+proof fn no_return(joints: Wiring, ends: [End]) {
+  require is_walk(joints, ends), ends.size > 0, has_path(joints, ends[0])
+  claim if feed(joints, ends[ends.size - 1]) is :splice_from(earlier) { not ends.has(earlier) }
+
+  if feed(joints, ends[ends.size - 1]) is :splice_from(earlier) and ends.has(earlier) {
+    prove every i in 0..ends.size - 1 { feed(joints, ends[i]) == :splice_from(ends[i + 1]) }
+    prove every splices: Splices { not reaches_office(joints, ends[0], splices.count) } by {
+      no_way_out(joints, ends, ends[0], splices.count)
+    }
+  }
+}
+
 // Lists the outlets that light leaves by on its way from the office to `last`, in that order.
 pub fn route(joints: Wiring, last: End) -> List<End> {
   proved require has_path(joints, last)
   claim result.size > 0 and feed(joints, result[0]) is :office and result[result.size - 1] == last
   claim every i in 1..result.size { feed(joints, result[i]) == :splice_from(result[i - 1]) }
+  claim terminates
 
   var outlets: List<End> = [last]
   loop {
-    invariant every i in 1..outlets.size {
-      feed(joints, outlets[i - 1]) == :splice_from(outlets[i])
-    }
+    decreases joints.targets.size + 1 - outlets.size
+    invariant is_walk(joints, outlets) and outlets.size > 0 and outlets[0] == last
 
+    proof ways.walk_is_short(joints, outlets)
+    proof no_return(joints, outlets)
     match feed(joints, outlets[outlets.size - 1]) {
       :office => return outlets.reversed()
       :nothing => panic("a route is only asked for if its origin is the office")
