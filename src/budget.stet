@@ -8,10 +8,49 @@ import ./wiring { End }
 // it.
 pub type Step = fiber(End, Length, Attenuation) | splice(End, Loss) | splitter(End, Loss)
 
+// The loss in the fiber or the splitter that light leaves by `outlet`.
+spec fn part_billionths(net: Network, outlet: End) -> Int {
+  match outlet {
+    :fiber(fiber, _) => {
+      cable = net.cables.get(Int(fiber.cable)) else return 0
+      cable.length.units * cable.attenuation.units
+    }
+    :output(id, _) | :input(id) => {
+      splitter = net.splitters.get(Int(id)) else return 0
+      splitter.loss.units * 1_000_000
+    }
+  }
+}
+
+// The loss in the splice that light enters after it leaves `outlet`.
+spec fn splice_billionths(net: Network, outlet: End) -> Int {
+  if net.wiring.targets.get(outlet) is some(:splice(_, loss)) { loss.units * 1_000_000 } else { 0 }
+}
+
+// The exact loss of a route: each of its fibers and splitters, and the splices between them.
+pub spec fn route_billionths(net: Network, route: [End]) -> Int {
+  if route.size == 0 { return 0 }
+  route.sum(outlet => part_billionths(net, outlet))
+    + route[..route.size - 1].sum(outlet => splice_billionths(net, outlet))
+}
+
 // Lists what light passes on a route from the office.
 pub fn steps_along(net: Network, route: [End]) -> List<Step> {
+  proved require route.size > 0 and trace.is_route(net.wiring, route, route[route.size - 1])
+
+  // There's a step for each fiber or splitter, in order, and one for the splice between each two.
+  claim result.size == 2 * route.size - 1
+  claim every i, outlet in route { is_step_through(net, outlet, result[2 * i]) }
+  claim every i in 1..route.size { is_splice_after(net, route[i - 1], result[2 * i - 1]) }
+  claim result.sum(step => exact_billionths(step)) == route_billionths(net, route)
+
   var steps = List<Step>()
-  for outlet in route {
+  for done, outlet in route {
+    invariant steps.size == max(2 * done - 1, 0)
+    invariant every i in 0..done { is_step_through(net, route[i], steps[2 * i]) }
+    invariant every i in 1..done { is_splice_after(net, route[i - 1], steps[2 * i - 1]) }
+    invariant steps.sum(step => exact_billionths(step)) == route_billionths(net, route[..done])
+
     entry = trace.inlet(outlet) else panic("a route doesn't leave by a splitter's input")
     if net.wiring.targets.get(entry) is some(:splice(_, loss)) { steps.push(:splice(entry, loss)) }
     steps.push(match outlet {
@@ -24,6 +63,25 @@ pub fn steps_along(net: Network, route: [End]) -> List<Step> {
   }
 
   steps
+}
+
+spec fn is_step_through(net: Network, outlet: End, step: Step) -> Bool {
+  match step {
+    :fiber(end, length, attenuation) => end == outlet
+      and outlet is :fiber(fiber, _)
+      and net.cables.get(Int(fiber.cable)) is some(cable)
+      and length == cable.length
+      and attenuation == cable.attenuation
+    :splitter(end, loss) => end == outlet
+      and outlet is :output(id, _)
+      and net.splitters.get(Int(id)) is some(splitter)
+      and loss == splitter.loss
+    :splice(_, _) => false
+  }
+}
+
+spec fn is_splice_after(net: Network, outlet: End, step: Step) -> Bool {
+  step is :splice(entry, loss) and net.wiring.targets.get(outlet) == :splice(entry, loss)
 }
 
 // Millimeters times thousandths of a dB per km are billionths of a dB, so those are exact.
@@ -72,7 +130,7 @@ pub fn Budget.of(steps: [Step]) -> Budget {
   budget
 }
 
-spec fn Budget.billionths(self) -> Int {
+pub spec fn Budget.billionths(self) -> Int {
   @fiber_billionths + (@splice_loss.units + @splitter_loss.units) * 1_000_000
 }
 

@@ -6,11 +6,34 @@ import ./page { Cell, Page }
 import ./survey { Survey }
 import ./trace
 import ./units
+import ./wiring { End }
 
 pub fn budget_of(found: Survey, customer: Customer) -> Budget? {
   claim (result is not none) == trace.has_path(found.network.wiring, customer.end)
 
-  Budget.of(budget.steps_along(found.network, try found.route(customer.end)))
+  // The verdict is that of the route's exact loss, and the total is that loss rounded up.
+  claim every route: List<End> {
+    if trace.is_route(found.network.wiring, route, customer.end) {
+      spec exact = budget.route_billionths(found.network, route)
+      result is some(sums)
+        and sums.is_within(customer.limit) == (exact <= customer.limit.units * 1_000_000)
+        and 0 <= sums.total().units * 1_000_000 - exact < 1_000_000
+    }
+  }
+
+  route = found.route(customer.end)
+  prove every other: List<End> {
+    if trace.is_route(found.network.wiring, other, customer.end) {
+      route is some(same) and other == same
+    }
+  } by {
+    trace.one_route(found.network.wiring, other, other, customer.end)
+    if route is some(same) {
+      trace.one_route(found.network.wiring, other, same, customer.end)
+    }
+  }
+
+  Budget.of(budget.steps_along(found.network, try route))
 }
 
 // Says where the way back to the office stops, for a customer who has no path.

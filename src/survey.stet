@@ -59,6 +59,7 @@ pub fn Survey.origin(self, end: End) -> Origin {
 // Lists the outlets from the office to `end`.
 pub fn Survey.route(self, end: End) -> List<End>? {
   claim (result is not none) == has_path(@network.wiring, end)
+  claim if result is some(outlets) { trace.is_route(@network.wiring, outlets, end) }
 
   if @origin(end) is :office { trace.route(@network.wiring, end) } else { none }
 }

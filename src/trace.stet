@@ -166,11 +166,30 @@ proof fn no_return(joints: Wiring, ends: [End]) {
   }
 }
 
+// The first of these outlets is fed by the office, and each of the others by the one before it.
+pub spec fn is_route(joints: Wiring, outlets: [End], last: End) -> Bool {
+  outlets.size > 0
+    and feed(joints, outlets[0]) is :office
+    and outlets[outlets.size - 1] == last
+    and every i in 1..outlets.size { feed(joints, outlets[i]) == :splice_from(outlets[i - 1]) }
+}
+
+// An end has at most one route, so a customer has just one loss.
+pub proof fn one_route(joints: Wiring, a: [End], b: [End], last: End) {
+  require is_route(joints, a, last), is_route(joints, b, last)
+  claim a == b and has_path(joints, last)
+  decreases a.size
+
+  one_step(joints, last)
+  if a.size > 1 and b.size > 1 {
+    one_route(joints, a[..a.size - 1], b[..b.size - 1], a[a.size - 2])
+  }
+}
+
 // Lists the outlets that light leaves by on its way from the office to `last`, in that order.
 pub fn route(joints: Wiring, last: End) -> List<End> {
   proved require has_path(joints, last)
-  claim result.size > 0 and feed(joints, result[0]) is :office and result[result.size - 1] == last
-  claim every i in 1..result.size { feed(joints, result[i]) == :splice_from(result[i - 1]) }
+  claim is_route(joints, result, last)
   claim terminates
 
   var outlets: List<End> = [last]
