@@ -25,6 +25,27 @@ pub fn feed(joints: Wiring, outlet: End) -> Feed {
   }
 }
 
+// Light goes along a fiber to its other end, and through a splitter from its input to its outputs.
+spec fn light_passes(entry: End, exit: End) -> Bool {
+  match entry {
+    :fiber(fiber, side) => exit is :fiber(same, other_side) and same == fiber and other_side != side
+    :input(splitter) => exit is :output(same, _) and same == splitter
+    :output(_, _) => false
+  }
+}
+
+// The other claims about paths are worded in steps back. This says that those retrace the light.
+pub proof fn feed_retraces_light(joints: Wiring, earlier: End, outlet: End) {
+  claim (feed(joints, outlet) is :office) == any entry: End {
+    joints.targets.get(entry) is some(:office) and light_passes(entry, outlet)
+  }
+
+  claim (feed(joints, outlet) == :splice_from(earlier))
+    == any entry: End { joints.joins(earlier, entry) and light_passes(entry, outlet) }
+
+  prove if inlet(outlet) is some(entry) { light_passes(entry, outlet) }
+}
+
 spec fn reaches_office(joints: Wiring, outlet: End, splices: Int) -> Bool {
   if splices < 0 { return false }
   match feed(joints, outlet) {
