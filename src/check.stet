@@ -54,7 +54,43 @@ pub type Findings {
   over_limit: List<(Customer, Decibels)>,
 }
 
+spec fn Findings.is_empty(self) -> Bool {
+  @cut_off.is_empty()
+    and @over_limit.is_empty()
+    and @loops.is_empty()
+    and @fibers.spare_in_use.is_empty()
+    and @fibers.stranded.is_empty()
+}
+
 pub fn Findings.new(found: Survey) -> Findings {
+  claim every customer: Customer {
+    result.cut_off.has(customer)
+      == (found.network.customers.has(customer)
+        and not trace.has_path(found.network.wiring, customer.end))
+  }
+
+  claim every customer: Customer {
+    (any entry in result.over_limit { entry.0 == customer })
+      == (found.network.customers.has(customer)
+        and customers.is_over_limit(found.network, customer))
+  }
+
+  // A plan is never called sound if a customer has no service, or a fiber is stranded.
+  claim if result.is_empty() {
+    every customer in found.network.customers {
+      trace.has_path(found.network.wiring, customer.end)
+        and not customers.is_over_limit(found.network, customer)
+    }
+  }
+
+  claim if result.is_empty() {
+    every fiber: Fiber {
+      if found.network.has_fiber(fiber) {
+        found.network.spares.has(fiber) or found.is_connected(fiber)
+      }
+    }
+  }
+
   claim terminates
 
   var cut_off = List<Customer>(), over_limit = List<(Customer, Decibels)>()
@@ -72,6 +108,8 @@ pub fn Findings.new(found: Survey) -> Findings {
 
 // Counts the problems of each kind, as in "2 stranded fibers, 1 splicing loop".
 pub fn Findings.problems(self) -> Text? {
+  claim (result is none) == @is_empty()
+
   counts: List<(Int, Str, Str)> = [
     (@cut_off.size, "customer without a path", "customers without a path"),
     (@over_limit.size, "customer over the limit", "customers over the limit"),

@@ -8,6 +8,13 @@ import ./trace
 import ./units
 import ./wiring { End }
 
+pub spec fn is_over_limit(net: Network, customer: Customer) -> Bool {
+  any route: List<End> {
+    trace.is_route(net.wiring, route, customer.end)
+      and budget.route_billionths(net, route) > customer.limit.units * 1_000_000
+  }
+}
+
 pub fn budget_of(found: Survey, customer: Customer) -> Budget? {
   claim (result is not none) == trace.has_path(found.network.wiring, customer.end)
 
@@ -20,6 +27,9 @@ pub fn budget_of(found: Survey, customer: Customer) -> Budget? {
         and 0 <= sums.total().units * 1_000_000 - exact < 1_000_000
     }
   }
+
+  claim (result is some(sums) and not sums.is_within(customer.limit))
+    == is_over_limit(found.network, customer)
 
   route = found.route(customer.end)
   prove every other: List<End> {
@@ -67,6 +77,16 @@ pub fn add_budgets(edit out: Page, found: Survey) {
 }
 
 fn budget_row(found: Survey, customer: Customer) -> List<Cell> {
+  claim result.first() == Cell.text(customer.name)
+    and result.last() is some(:text(verdict))
+    and if not trace.has_path(found.network.wiring, customer.end) {
+      verdict == "NO PATH"
+    } else if is_over_limit(found.network, customer) {
+      verdict == "OVER"
+    } else {
+      verdict == "ok"
+    }
+
   name = Cell.text(customer.name)
   limit = Cell.number("{customer.limit}")
   unknown = Cell.number("-")
