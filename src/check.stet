@@ -25,6 +25,13 @@ fn sort_fibers(found: Survey) -> FibersByStatus {
         and not found.is_connected(fiber))
   }
 
+  claim every fiber: Fiber {
+    result.spare_in_use.has(fiber)
+      == (found.network.has_fiber(fiber)
+        and found.network.spares.has(fiber)
+        and survey.is_needed(found.network, fiber))
+  }
+
   fibers = found.network.fibers()
   var sorted = FibersByStatus {}
   for done, fiber in fibers {
@@ -33,6 +40,13 @@ fn sort_fibers(found: Survey) -> FibersByStatus {
         == (fibers[..done].has(other)
           and not found.network.spares.has(other)
           and not found.is_connected(other))
+    }
+
+    invariant every other: Fiber {
+      sorted.spare_in_use.has(other)
+        == (fibers[..done].has(other)
+          and found.network.spares.has(other)
+          and survey.is_needed(found.network, other))
     }
 
     match found.status(fiber) {
@@ -75,7 +89,8 @@ pub fn Findings.new(found: Survey) -> Findings {
         and customers.is_over_limit(found.network, customer))
   }
 
-  // A plan is never called sound if a customer has no service, or a fiber is stranded.
+  // A plan is never called sound if a customer has no service, a fiber is stranded or a spare is
+  // in use.
   claim if result.is_empty() {
     every customer in found.network.customers {
       trace.has_path(found.network.wiring, customer.end)
@@ -86,7 +101,11 @@ pub fn Findings.new(found: Survey) -> Findings {
   claim if result.is_empty() {
     every fiber: Fiber {
       if found.network.has_fiber(fiber) {
-        found.network.spares.has(fiber) or found.is_connected(fiber)
+        if found.network.spares.has(fiber) {
+          not survey.is_needed(found.network, fiber)
+        } else {
+          found.is_connected(fiber)
+        }
       }
     }
   }

@@ -1,7 +1,8 @@
 // What tracing finds out about a whole network: which ends reach the office, and who relies on
 // them.
-import ./network { CustomerId, Network }
+import ./network { Customer, CustomerId, Network }
 import ./trace { Origin, has_path }
+import ./ways { leads_back }
 import ./wiring { End, Fiber }
 
 pub type Survey {
@@ -12,6 +13,26 @@ pub type Survey {
 }
   claim @network.is_wired_as_listed()
   claim trace.are_right(@network.wiring, @origins)
+  claim are_needs(@network, @needed_by)
+
+// This fiber is on the customer's way back, which may be broken farther on.
+pub spec fn needs(net: Network, customer: Customer, fiber: Fiber) -> Bool {
+  leads_back(net.wiring, customer.end, :fiber(fiber, :from))
+    or leads_back(net.wiring, customer.end, :fiber(fiber, :to))
+}
+
+pub spec fn is_needed(net: Network, fiber: Fiber) -> Bool {
+  any customer in net.customers { needs(net, customer, fiber) }
+}
+
+spec fn are_needs(net: Network, needed_by: Map<Fiber, CustomerId>) -> Bool {
+  (every fiber, id in needed_by {
+    net.customers.get(Int(id)) is some(customer) and needs(net, customer, fiber)
+  })
+    and every fiber: Fiber {
+      if is_needed(net, fiber) { needed_by.has(fiber) }
+    }
+}
 
 pub fn Survey.new(take net: Network) -> Survey {
   proved require net.is_wired_as_listed()
@@ -29,22 +50,58 @@ pub fn Survey.new(take net: Network) -> Survey {
 
 fn find_needs(net: Network) -> Map<Fiber, CustomerId> {
   proved require net.is_wired_as_listed()
+  claim are_needs(net, result)
   claim terminates
 
   var needed_by = Map<Fiber, CustomerId>(), seen = Set<End>()
   for id: CustomerId, customer in net.customers {
     invariant every end in seen { net.wiring.targets.has(end) }
 
+    // This is why a walk can stop at the first end that has been seen.
+    invariant ways.is_closed(net.wiring, seen.keys())
+    invariant every done in 0..Int(id) { seen.has(net.customers[done].end) }
+    invariant every end in seen {
+      if end is :fiber(fiber, _) { needed_by.has(fiber) }
+    }
+
+    invariant every fiber, user in needed_by {
+      net.customers.get(Int(user)) is some(each) and needs(net, each, fiber)
+    }
+
+    proof ways.first_step(net.wiring, customer.end, customer.end)
     var outlet = customer.end
     while seen.add(outlet) {
       decreases net.wiring.targets.size - seen.size
       invariant net.wiring.targets.has(outlet) and every end in seen { net.wiring.targets.has(end) }
+      invariant leads_back(net.wiring, customer.end, outlet)
+      invariant outlet == customer.end or seen.has(customer.end)
+      invariant every end in seen {
+        if trace.feed(net.wiring, end) is :splice_from(next) { next == outlet or seen.has(next) }
+      }
+
+      invariant every done in 0..Int(id) { seen.has(net.customers[done].end) }
+      invariant every end in seen {
+        if end is :fiber(fiber, _) { needed_by.has(fiber) }
+      }
+
+      invariant every fiber, user in needed_by {
+        net.customers.get(Int(user)) is some(each) and needs(net, each, fiber)
+      }
 
       proof pigeonhole(seen.keys(), end => end, net.wiring.targets.keys())
       if outlet is :fiber(fiber, _) { _ = needed_by.get_or_insert(fiber, id) }
       :splice_from(earlier) = trace.feed(net.wiring, outlet) else break
+      proof ways.one_more(net.wiring, customer.end, outlet)
       outlet = earlier
     }
+  }
+
+  prove every customer in net.customers {
+    every end: End {
+      if leads_back(net.wiring, customer.end, end) { seen.has(end) }
+    }
+  } by {
+    ways.stays_inside(net.wiring, seen.keys(), customer.end, end)
   }
 
   needed_by
@@ -78,6 +135,10 @@ pub spec fn Survey.is_connected(self, fiber: Fiber) -> Bool {
 pub fn Survey.status(self, fiber: Fiber) -> Status {
   claim (result is :stranded) == (not @network.spares.has(fiber) and not @is_connected(fiber))
   claim (result is :spare | :spare_in_use(_)) == @network.spares.has(fiber)
+
+  // A fiber that a customer depends on is never called idle, or just spare.
+  claim (result is :in_service | :spare_in_use(_))
+    == (is_needed(@network, fiber) and result is not :stranded)
 
   customer = @needed_by.get(fiber)
   if @network.spares.has(fiber) {

@@ -133,11 +133,10 @@ fn walk_back(joints: Wiring, known: Map<End, Origin>, start: End) -> (Set<End>, 
       :nothing => return (way, :dead_end(outlet))
       :splice_from(earlier) => {
         proof ways.first_step(joints, earlier, earlier)
-        proof ways.first_step(joints, outlet, earlier)
         prove every end: End {
           if leads_back(joints, end, outlet) { leads_back(joints, end, earlier) }
         } by {
-          ways.joined(joints, end, outlet, earlier)
+          ways.one_more(joints, end, outlet)
         }
 
         outlet = earlier

@@ -25,7 +25,7 @@ pub proof fn first_step(joints: Wiring, outlet: End, source: End) {
   prove comes_from(joints, outlet, outlet, Splices { count: 0 }.count)
 }
 
-pub proof fn joined(joints: Wiring, a: End, b: End, c: End) {
+proof fn joined(joints: Wiring, a: End, b: End, c: End) {
   require leads_back(joints, a, b), leads_back(joints, b, c)
   claim leads_back(joints, a, c)
 
@@ -33,6 +33,17 @@ pub proof fn joined(joints: Wiring, a: End, b: End, c: End) {
     if comes_from(joints, a, b, splices.count) { leads_back(joints, a, c) }
   } by {
     joined_after(joints, a, b, c, splices.count)
+  }
+}
+
+pub proof fn one_more(joints: Wiring, start: End, outlet: End) {
+  require leads_back(joints, start, outlet)
+  claim if feed(joints, outlet) is :splice_from(earlier) { leads_back(joints, start, earlier) }
+
+  if feed(joints, outlet) is :splice_from(earlier) {
+    first_step(joints, earlier, earlier)
+    first_step(joints, outlet, earlier)
+    joined(joints, start, outlet, earlier)
   }
 }
 
