@@ -110,6 +110,7 @@ pub fn Findings.new(found: Survey) -> Findings {
     }
   }
 
+  claim result.loops.is_empty() == not loops.has_loop(found.network.wiring)
   claim terminates
 
   var cut_off = List<Customer>(), over_limit = List<(Customer, Decibels)>()

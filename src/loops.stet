@@ -3,7 +3,7 @@ import ./network { Network }
 import ./survey { Survey }
 import ./trace
 import ./ways { is_on_ring, is_walk, leads_back }
-import ./wiring { End }
+import ./wiring { End, Wiring }
 
 pub table Kind   | description: Str {
   ring           | "A closed ring, which light can't enter"
@@ -14,7 +14,33 @@ pub table Kind   | description: Str {
 // `outlets` are in the order that light would pass them.
 pub data Loop { kind: Kind, outlets: List<End> }
 
+spec fn is_source(joints: Wiring, outlet: End) -> Bool {
+  outlet is :output(_, _) or trace.feed(joints, outlet) is :office
+}
+
+// The way back from this end comes to the office or to a splitter's output, lit or not.
+spec fn has_source(joints: Wiring, outlet: End) -> Bool {
+  any source: End {
+    leads_back(joints, outlet, source) and is_source(joints, source)
+  }
+}
+
+spec fn enters_output(joints: Wiring, last: End) -> Bool {
+  joints.targets.get(last) is some(:splice(:output(_, _), _)) and has_source(joints, last)
+}
+
+spec fn enters_office(joints: Wiring, last: End) -> Bool {
+  last is :fiber(_, _) and joints.targets.get(last) is some(:office) and has_source(joints, last)
+}
+
+pub spec fn has_loop(joints: Wiring) -> Bool {
+  any end: End {
+    is_on_ring(joints, end) or enters_output(joints, end) or enters_office(joints, end)
+  }
+}
+
 pub fn find(found: Survey) -> List<Loop> {
+  claim result.is_empty() == not has_loop(found.network.wiring)
   claim terminates
 
   net = found.network
@@ -22,6 +48,18 @@ pub fn find(found: Survey) -> List<Loop> {
   // A loop can be met from either direction, so this has the ends that lead into a reported one.
   var loops = List<Loop>(), reversed = Set<End>()
   for end, origin in found.origins {
+    invariant if loops.is_empty() { reversed.is_empty() } else { has_loop(net.wiring) }
+    invariant if loops.is_empty() {
+      every done, its_origin in found.origins {
+        _rest.has(done)
+          or (its_origin != :ring(done)
+            and not enters_output(net.wiring, done)
+            and if enters_office(net.wiring, done) {
+              any other: End { enters_output(net.wiring, other) }
+            })
+      }
+    }
+
     if reversed.has(end) { continue }
     next = if origin == :ring(end) {
       ring_from(net, end)
@@ -35,6 +73,15 @@ pub fn find(found: Survey) -> List<Loop> {
     }
 
     loops.push(next)
+  }
+
+  prove every end: End {
+    if is_on_ring(net.wiring, end) { not loops.is_empty() }
+  } by {
+    if trace.feed(net.wiring, end) is :splice_from(earlier) {
+      ways.ring_goes_on(net.wiring, end)
+      prove found.origins.get(earlier) is some(:ring(on)) and found.origins.get(on) == :ring(on)
+    }
   }
 
   loops
@@ -71,6 +118,15 @@ fn ring_from(net: Network, start: End) -> Loop {
 // Returns a loop if `last` is joined to a source of light, meaning the office or a splitter's
 // output, and its fibers also begin at one. It counts even if the splitter is still dark.
 fn collision(net: Network, last: End) -> Loop? {
+  claim if result is not none {
+    enters_output(net.wiring, last) or enters_office(net.wiring, last)
+  }
+
+  claim if enters_output(net.wiring, last) { result is not none }
+  claim if enters_office(net.wiring, last) and result is none {
+    any other: End { enters_output(net.wiring, other) }
+  }
+
   claim terminates
 
   kind: Kind = match try net.wiring.targets.get(last) {
@@ -86,7 +142,11 @@ fn collision(net: Network, last: End) -> Loop? {
     invariant is_walk(net.wiring, outlets) and outlets.size > 0
     invariant outlets[0] == last and outlets[outlets.size - 1] == outlet
     invariant every i in 0..outlets.size - 1 { outlets[i] is not :output(_, _) }
+    invariant has_source(net.wiring, last) == has_source(net.wiring, outlet)
+    invariant if enters_office(net.wiring, last) { faces_source(net.wiring, outlet) }
 
+    proof source_step(net.wiring, outlet)
+    proof if trace.inlet(outlet) is some(entry) { source_step(net.wiring, entry) }
     proof ways.walk_is_short(net.wiring, outlets)
     match trace.feed(net.wiring, outlet) {
       :office => break
@@ -97,9 +157,37 @@ fn collision(net: Network, last: End) -> Loop? {
     outlets.push(outlet)
   }
 
+  proof source_step(net.wiring, outlet)
+
   // A run between the office and an output is described from the office's side.
   if kind == :back_to_office and outlet is :output(_, _) { return none }
   Loop { kind, outlets: outlets.reversed() }
+}
+
+// Light from a source could come the other way, and enter at this outlet.
+spec fn faces_source(joints: Wiring, outlet: End) -> Bool {
+  match joints.targets.get(outlet) {
+    some(:office) => outlet is :fiber(_, _)
+    some(:splice(other, _)) => has_source(joints, other)
+    some(:customer(_)) | none => false
+  }
+}
+
+proof fn source_step(joints: Wiring, outlet: End) {
+  claim has_source(joints, outlet)
+    == (is_source(joints, outlet)
+      or trace.feed(joints, outlet) is :splice_from(earlier) and has_source(joints, earlier))
+
+  prove every source: End {
+    leads_back(joints, outlet, source)
+      == (outlet == source
+        or trace.feed(joints, outlet) is :splice_from(earlier)
+          and leads_back(joints, earlier, source))
+  } by {
+    ways.first_step(joints, outlet, source)
+  }
+
+  ways.first_step(joints, outlet, outlet)
 }
 
 // Lists what light would pass, in order, with a line for each fiber or splitter.

@@ -13,6 +13,7 @@ pub type Survey {
 }
   claim @network.is_wired_as_listed()
   claim trace.are_right(@network.wiring, @origins)
+  claim every end, _ in @network.wiring.targets { @origins.has(end) }
   claim are_needs(@network, @needed_by)
 
 // This fiber is on the customer's way back, which may be broken farther on.

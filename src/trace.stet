@@ -67,12 +67,18 @@ pub spec fn has_path(joints: Wiring, outlet: End) -> Bool {
 pub type Origin = office | dead_end(End) | ring(End)
 
 pub spec fn are_right(joints: Wiring, origins: Map<End, Origin>) -> Bool {
-  every end, origin in origins { is_origin(joints, end, origin) }
+  every end, origin in origins {
+    is_origin(joints, end, origin) and if origin is :ring(outlet) { origins.get(outlet) == origin }
+  }
 }
 
 pub spec fn is_origin(joints: Wiring, end: End, origin: Origin) -> Bool {
   (origin is :office) == has_path(joints, end)
-    and if origin is :ring(outlet) { is_on_ring(joints, outlet) }
+    and if origin is :ring(outlet) {
+      is_on_ring(joints, outlet)
+    } else {
+      not is_on_ring(joints, end)
+    }
 }
 
 // Finds the origin of each of `outlets`, and of the ends on their ways. No end is visited twice.
@@ -88,7 +94,15 @@ pub fn find_origins(joints: Wiring, outlets: [End]) -> Map<End, Origin> {
 
     if origins.has(outlet) { continue }
     (way, origin) = walk_back(joints, origins, outlet)
-    for end in way { origins[end] = origin }
+    spec known = origins
+    for end in way {
+      invariant every other: End {
+        origins.get(other)
+          == if way.has(other) and not _rest.has(other) { origin } else { known.get(other) }
+      }
+
+      origins[end] = origin
+    }
   }
 
   origins
@@ -100,6 +114,8 @@ fn walk_back(joints: Wiring, known: Map<End, Origin>, start: End) -> (Set<End>, 
   claim result.0.has(start)
   claim terminates
   claim every end in result.0 { is_origin(joints, end, result.1) }
+  claim every end in result.0 { not known.has(end) or known.get(end) == result.1 }
+  claim if result.1 is :ring(outlet) { result.0.has(outlet) or known.get(outlet) == result.1 }
 
   spec stops = could_visit(joints, start)
   var way = Set<End>(), outlet = start
@@ -107,6 +123,11 @@ fn walk_back(joints: Wiring, known: Map<End, Origin>, start: End) -> (Set<End>, 
     decreases stops.size - way.size
     invariant stops.has(outlet) and every end in way { stops.has(end) }
     invariant outlet == start or way.has(start)
+    invariant every end in way { not known.has(end) }
+    invariant every end in way {
+      if is_on_ring(joints, end) { is_on_ring(joints, outlet) }
+    }
+
     invariant every end in way { has_path(joints, end) == has_path(joints, outlet) }
     invariant every end in way {
       feed(joints, end) is :splice_from(earlier) and (earlier == outlet or way.has(earlier))
@@ -128,6 +149,7 @@ fn walk_back(joints: Wiring, known: Map<End, Origin>, start: End) -> (Set<End>, 
     if known.get(outlet) is some(origin) { return (way, origin) }
     proof pigeonhole(way.keys(), end => end, stops)
     proof one_step(joints, outlet)
+    proof ways.ring_goes_on(joints, outlet)
     match feed(joints, outlet) {
       :office => return (way, :office)
       :nothing => return (way, :dead_end(outlet))

@@ -57,6 +57,17 @@ proof fn joined_after(joints: Wiring, a: End, b: End, c: End, splices: Int) {
   }
 }
 
+pub proof fn ring_goes_on(joints: Wiring, end: End) {
+  claim if is_on_ring(joints, end) {
+    feed(joints, end) is :splice_from(earlier) and is_on_ring(joints, earlier)
+  }
+
+  if is_on_ring(joints, end) and feed(joints, end) is :splice_from(earlier) {
+    first_step(joints, earlier, end)
+    if feed(joints, earlier) is :splice_from(next) { one_more(joints, next, end) }
+  }
+}
+
 // Each of these ends is fed by the next, and none comes twice.
 pub spec fn is_walk(joints: Wiring, ends: [End]) -> Bool {
   (every i in 1..ends.size { feed(joints, ends[i - 1]) == :splice_from(ends[i]) })
