@@ -68,8 +68,17 @@ pub fn ColorCode.new(
 
 pub fn ColorCode.has(self, number: Int) -> Bool { 1 <= number <= @fiber_count }
 
+// Counting through the tubes of this cable comes to fiber `number` at these two colors.
+pub spec fn ColorCode.counts_to(self, number: Int, tube_color: Text, fiber_color: Text) -> Bool {
+  @has(number) and any tube, name in @tube_colors.names {
+    spec place = number - 1 - tube * @per_tube
+    name == tube_color and 0 <= place < @per_tube and @fiber_colors.names[place] == fiber_color
+  }
+}
+
 pub fn ColorCode.colors(self, number: Int) -> Colors {
   require @has(number)
+  claim @counts_to(number, result.tube, result.fiber)
 
   Colors {
     tube: @tube_colors.names[(number - 1) / @per_tube],

@@ -1,12 +1,34 @@
 // How fibers and their colors are shown in every report's tables.
-import ./network { Network }
+import ./network { Network, SplitterId }
 import ./page { Cell, Page }
 import ./wiring { End, Fiber }
 
 pub const end_titles: List<Str> = ["Part", "No.", "Tube", "Fiber"]
 
+// These cells name the end, and if it's a fiber's, give the colors that it has in its own cable.
+pub spec fn shows_end(net: Network, end: End, cells: [Cell]) -> Bool {
+  match end {
+    :fiber(fiber, _) => net.cables.get(Int(fiber.cable)) is some(cable)
+      and cells is [:text(name), :number(number), :color(tube), :color(color)]
+      and name == cable.name
+      and number == "{fiber.number}"
+      and cable.code.counts_to(fiber.number, tube, color)
+    :input(id) => shows_port(net, id, "in", cells)
+    :output(id, number) => shows_port(net, id, "{number}", cells)
+  }
+}
+
+spec fn shows_port(net: Network, id: SplitterId, port_name: Str, cells: [Cell]) -> Bool {
+  net.splitters.get(Int(id)) is some(splitter)
+    and cells is [:text(name), :number(number), :text("-"), :text("-")]
+    and name == splitter.name
+    and number == port_name
+}
+
 // Each end takes its colors from its own cable, whatever it's joined to.
 pub fn end_cells(net: Network, end: End) -> List<Cell> {
+  claim shows_end(net, end, result)
+
   match end {
     :fiber(fiber, _) => {
       cable = net.cables[fiber.cable]

@@ -1,5 +1,5 @@
 // The splice sheet of each closure, which tells a technician what to join and what to leave.
-import ./fiber_table { end_cells, end_titles }
+import ./fiber_table { end_cells, end_titles, shows_end }
 import ./network { CableId, Customer, Network, PlaceId, Splice, SplitterId }
 import ./page { Cell, Page }
 import ./survey { Survey }
@@ -14,7 +14,22 @@ type Contents {
   customers: List<Customer> = [],
 }
 
+spec fn is_at(net: Network, end: End, place: Int) -> Bool {
+  match end {
+    :fiber(fiber, side) =>
+      net.cables.get(Int(fiber.cable)) is some(cable) and Int(cable.place(side)) == place
+    :input(id) | :output(id, _) =>
+      net.splitters.get(Int(id)) is some(splitter) and Int(splitter.closure) == place
+  }
+}
+
 fn contents_by_place(net: Network) -> SideTable<PlaceId, Contents> {
+  claim result.items.size == net.places.size
+  claim every place, here in result.items {
+    here.splices == net.splices.filter(splice => is_at(net, splice.left, place))
+      and here.customers == net.customers.filter(customer => is_at(net, customer.end, place))
+  }
+
   var contents = SideTable<PlaceId, Contents>.filled(net.places, Contents {})
   for id: CableId, cable in net.cables {
     for side in Side.all { contents[cable.place(side)].cables.push((id, side)) }
@@ -95,18 +110,49 @@ fn splitter_row(net: Network, id: SplitterId) -> List<Cell> {
 }
 
 fn add_joints(edit out: Page, found: Survey, contents: Contents, traffic: Map<End, Traffic>) {
-  net = found.network
-  splices = contents.splices.map(splice => {
-    end_cells(net, splice.left)
-      + [Cell.text("<->")]
-      + end_cells(net, splice.right)
-      + [Cell.text(carries(found, splice, traffic))]
-  })
+  // The tables have a row for each splice and customer, and each end has its own cable's colors.
+  claim before Page.table(_, heading, _, rows) {
+    if heading == "Splices" {
+      rows.size == contents.splices.size
+        and every i, splice in contents.splices { shows_splice(found.network, splice, rows[i]) }
+    } else {
+      rows.size == contents.customers.size and every i, customer in contents.customers {
+        shows_customer(found.network, customer, rows[i])
+      }
+    }
+  }
 
+  net = found.network
+  splices = contents.splices.map(splice => splice_row(found, splice, traffic))
   if splices.is_empty() { out.paragraph("No splices") }
   out.table("Splices", end_titles + [""] + end_titles + ["Carries"], splices)
-  customers = contents.customers.map(each => end_cells(net, each.end) + [Cell.text(each.name)])
+  customers = contents.customers.map(customer => customer_row(net, customer))
   out.table("Customers connected here", end_titles + ["Customer"], customers)
+}
+
+spec fn shows_splice(net: Network, splice: Splice, row: [Cell]) -> Bool {
+  row.size == 10
+    and shows_end(net, splice.left, row[..4])
+    and shows_end(net, splice.right, row[5..9])
+}
+
+fn splice_row(found: Survey, splice: Splice, traffic: Map<End, Traffic>) -> List<Cell> {
+  claim shows_splice(found.network, splice, result)
+
+  end_cells(found.network, splice.left)
+    + [Cell.text("<->")]
+    + end_cells(found.network, splice.right)
+    + [Cell.text(carries(found, splice, traffic))]
+}
+
+spec fn shows_customer(net: Network, customer: Customer, row: [Cell]) -> Bool {
+  row.size == 5 and shows_end(net, customer.end, row[..4]) and row[4] == :text(customer.name)
+}
+
+fn customer_row(net: Network, customer: Customer) -> List<Cell> {
+  claim shows_customer(net, customer, result)
+
+  end_cells(net, customer.end) + [Cell.text(customer.name)]
 }
 
 // Says whose service would be cut if the splice were opened.
