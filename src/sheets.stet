@@ -3,7 +3,9 @@ import ./fiber_table { end_cells, end_titles, shows_end }
 import ./network { CableId, Customer, Network, PlaceId, Splice, SplitterId }
 import ./page { Cell, Page }
 import ./survey { Survey }
+import ./trace { has_path }
 import ./units
+import ./ways
 import ./wiring { End, Fiber, Side }
 
 // What's in one place, in the plan's order.
@@ -47,11 +49,47 @@ fn contents_by_place(net: Network) -> SideTable<PlaceId, Contents> {
 // The customers whose light leaves by one end.
 type Traffic { first: network.CustomerId, count: Int }
 
+// This customer's light comes from the office, and leaves by `end` on its way.
+spec fn uses(net: Network, customer: Customer, end: End) -> Bool {
+  has_path(net.wiring, customer.end) and ways.leads_back(net.wiring, customer.end, end)
+}
+
+spec fn count_at(traffic: Map<End, Traffic>, end: End) -> Int {
+  if traffic.get(end) is some(users) { users.count } else { 0 }
+}
+
+spec fn names_users(net: Network, traffic: Map<End, Traffic>) -> Bool {
+  every end, users in traffic {
+    users.count > 0 and net.customers.get(Int(users.first)) is some(first) and uses(net, first, end)
+  }
+}
+
+spec fn is_traffic(net: Network, traffic: Map<End, Traffic>) -> Bool {
+  names_users(net, traffic) and every end: End {
+    count_at(traffic, end) == net.customers.count(customer => uses(net, customer, end))
+  }
+}
+
 fn find_traffic(found: Survey) -> Map<End, Traffic> {
+  claim is_traffic(found.network, result)
+
   var traffic = Map<End, Traffic>()
   for id: network.CustomerId, customer in found.network.customers {
+    invariant names_users(found.network, traffic)
+    invariant every end: End {
+      count_at(traffic, end)
+        == found.network.customers[..Int(id)].count(each => uses(found.network, each, end))
+    }
+
     route = found.route(customer.end) else continue
-    for end in route {
+    spec before = traffic
+    for done, end in route {
+      invariant names_users(found.network, traffic)
+      invariant every other: End {
+        count_at(traffic, other)
+          == count_at(before, other) + if route[..done].has(other) { 1 } else { 0 }
+      }
+
       traffic.get_or_insert(end, Traffic { first: id, count: 0 }).count += 1
     }
   }
@@ -110,6 +148,9 @@ fn splitter_row(net: Network, id: SplitterId) -> List<Cell> {
 }
 
 fn add_joints(edit out: Page, found: Survey, contents: Contents, traffic: Map<End, Traffic>) {
+  proved require is_traffic(found.network, traffic)
+  proved require every splice in contents.splices { found.network.splices.has(splice) }
+
   // The tables have a row for each splice and customer, and each end has its own cable's colors.
   claim before Page.table(_, heading, _, rows) {
     if heading == "Splices" {
@@ -134,9 +175,12 @@ spec fn shows_splice(net: Network, splice: Splice, row: [Cell]) -> Bool {
   row.size == 10
     and shows_end(net, splice.left, row[..4])
     and shows_end(net, splice.right, row[5..9])
+    and row[9] is :text(note)
+    and says_load(net, splice, note)
 }
 
 fn splice_row(found: Survey, splice: Splice, traffic: Map<End, Traffic>) -> List<Cell> {
+  proved require is_traffic(found.network, traffic), found.network.splices.has(splice)
   claim shows_splice(found.network, splice, result)
 
   end_cells(found.network, splice.left)
@@ -155,8 +199,58 @@ fn customer_row(net: Network, customer: Customer) -> List<Cell> {
   end_cells(net, customer.end) + [Cell.text(customer.name)]
 }
 
+spec fn relies_on(net: Network, customer: Customer, splice: Splice) -> Bool {
+  uses(net, customer, splice.left) or uses(net, customer, splice.right)
+}
+
+// A splice is only said to be safe to open if no customer relies on it, and dark if no light from
+// the office reaches either of its ends.
+spec fn says_load(net: Network, splice: Splice, note: Str) -> Bool {
+  count = net.customers.count(customer => relies_on(net, customer, splice))
+  if count > 1 { return note == "{count} customers" }
+  if count == 1 {
+    return any customer in net.customers {
+      relies_on(net, customer, splice) and note == customer.name
+    }
+  }
+
+  is_lit = has_path(net.wiring, splice.left) or has_path(net.wiring, splice.right)
+  note == if is_lit { "(no customer)" } else { "(dark)" }
+}
+
+// All of a splice's customers are on the same side of it, so their number is that at one end.
+proof fn users_are_on_one_side(net: Network, splice: Splice) {
+  require net.is_wired_as_listed(), net.splices.has(splice)
+  claim net.customers.count(customer => relies_on(net, customer, splice))
+    == if has_path(net.wiring, splice.left) {
+      net.customers.count(customer => uses(net, customer, splice.left))
+    } else {
+      net.customers.count(customer => uses(net, customer, splice.right))
+    }
+
+  claim every customer in net.customers {
+    not uses(
+      net,
+      customer,
+      if has_path(net.wiring, splice.left) { splice.right } else { splice.left },
+    )
+  }
+
+  prove every customer in net.customers {
+    (if uses(net, customer, splice.left) { has_path(net.wiring, splice.left) })
+      and if uses(net, customer, splice.right) { not has_path(net.wiring, splice.left) }
+  } by {
+    if uses(net, customer, splice.left) { ways.one_way(net.wiring, customer.end, splice.left) }
+    if uses(net, customer, splice.right) { ways.one_way(net.wiring, customer.end, splice.right) }
+  }
+}
+
 // Says whose service would be cut if the splice were opened.
 fn carries(found: Survey, splice: Splice, traffic: Map<End, Traffic>) -> Text {
+  proved require is_traffic(found.network, traffic), found.network.splices.has(splice)
+  claim says_load(found.network, splice, result)
+
+  proof users_are_on_one_side(found.network, splice)
   if (traffic.get(splice.left) else traffic.get(splice.right)) is some(users) {
     if users.count > 1 { return "{users.count} customers" }
     return found.network.customers[users.first].name

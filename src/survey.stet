@@ -118,6 +118,11 @@ pub fn Survey.origin(self, end: End) -> Origin {
 pub fn Survey.route(self, end: End) -> List<End>? {
   claim (result is not none) == has_path(@network.wiring, end)
   claim if result is some(outlets) { trace.is_route(@network.wiring, outlets, end) }
+  claim if result is some(outlets) {
+    outlets.all_distinct(each => each) and every other: End {
+      outlets.has(other) == leads_back(@network.wiring, end, other)
+    }
+  }
 
   if @origin(end) is :office { trace.route(@network.wiring, end) } else { none }
 }

@@ -167,7 +167,7 @@ fn walk_back(joints: Wiring, known: Map<End, Origin>, start: End) -> (Set<End>, 
   }
 }
 
-proof fn one_step(joints: Wiring, outlet: End) {
+pub proof fn one_step(joints: Wiring, outlet: End) {
   claim has_path(joints, outlet) == match feed(joints, outlet) {
     :office => true
     :splice_from(earlier) => has_path(joints, earlier)
@@ -232,17 +232,31 @@ pub proof fn one_route(joints: Wiring, a: [End], b: [End], last: End) {
 pub fn route(joints: Wiring, last: End) -> List<End> {
   proved require has_path(joints, last)
   claim is_route(joints, result, last)
+  claim every end: End { result.has(end) == leads_back(joints, last, end) }
+  claim result.all_distinct(end => end)
   claim terminates
 
+  proof ways.first_step(joints, last, last)
   var outlets: List<End> = [last]
   loop {
     decreases joints.targets.size + 1 - outlets.size
     invariant is_walk(joints, outlets) and outlets.size > 0 and outlets[0] == last
+    invariant every end in outlets { leads_back(joints, last, end) }
 
+    proof ways.one_more(joints, last, outlets[outlets.size - 1])
+    proof ways.walk_is_closed(joints, outlets)
     proof ways.walk_is_short(joints, outlets)
     proof no_return(joints, outlets)
     match feed(joints, outlets[outlets.size - 1]) {
-      :office => return outlets.reversed()
+      :office => {
+        prove every end: End {
+          if leads_back(joints, last, end) { outlets.has(end) }
+        } by {
+          ways.stays_inside(joints, outlets, last, end)
+        }
+
+        return outlets.reversed()
+      }
       :nothing => panic("a route is only asked for if its origin is the office")
       :splice_from(earlier) => outlets.push(earlier)
     }

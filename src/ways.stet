@@ -124,3 +124,41 @@ pub proof fn walk_is_closed(joints: Wiring, ends: [End]) {
 
   prove every i in 0..ends.size - 1 { feed(joints, ends[i]) == :splice_from(ends[i + 1]) }
 }
+
+// No light from the office comes toward this end from what it's joined to.
+pub spec fn faces_dark(joints: Wiring, end: End) -> Bool {
+  match joints.targets.get(end) {
+    some(:office) => false
+    some(:splice(other, _)) => not has_path(joints, other)
+    some(:customer(_)) | none => true
+  }
+}
+
+// Light only goes one way along a customer's route.
+pub proof fn one_way(joints: Wiring, last: End, source: End) {
+  require has_path(joints, last), faces_dark(joints, last), leads_back(joints, last, source)
+  claim has_path(joints, source) and faces_dark(joints, source)
+
+  prove every splices: Splices {
+    if comes_from(joints, last, source, splices.count) {
+      has_path(joints, source) and faces_dark(joints, source)
+    }
+  } by {
+    one_way_for(joints, last, source, splices.count)
+  }
+}
+
+proof fn one_way_for(joints: Wiring, last: End, source: End, splices: Int) {
+  require has_path(joints, last),
+    faces_dark(joints, last),
+    comes_from(joints, last, source, splices)
+  claim has_path(joints, source) and faces_dark(joints, source)
+
+  if splices > 0
+      and feed(joints, last) is :splice_from(earlier)
+      and trace.inlet(last) is some(entry) {
+    trace.one_step(joints, last)
+    trace.one_step(joints, entry)
+    one_way_for(joints, earlier, source, splices - 1)
+  }
+}
