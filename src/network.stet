@@ -19,7 +19,7 @@ pub data Cable {
   length: Length,
   attenuation: Attenuation,
   code: ColorCode,
-}
+} where from != to
 
 // `loss` is from the input to any one output.
 pub data Splitter { name: Text, closure: PlaceId, output_count: Count, loss: Loss }

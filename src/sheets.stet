@@ -25,6 +25,39 @@ spec fn is_at(net: Network, end: End, place: Int) -> Bool {
   }
 }
 
+spec fn are_cables_at(net: Network, place: Int, cables: [(CableId, Side)]) -> Bool {
+  every id: CableId {
+    every side: Side {
+      cables.has((id, side))
+        == (net.cables.get(Int(id)) is some(cable) and Int(cable.place(side)) == place)
+    }
+  }
+}
+
+fn cables_by_place(net: Network) -> SideTable<PlaceId, List<(CableId, Side)>> {
+  claim result.items.size == net.places.size
+  claim every place, cables in result.items { are_cables_at(net, place, cables) }
+
+  var ends = SideTable<PlaceId, List<(CableId, Side)>>.filled(net.places, [])
+  for id: CableId, cable in net.cables {
+    invariant every place, cables in ends.items {
+      every other: CableId {
+        every side: Side {
+          cables.has((other, side))
+            == (Int(other) < id
+              and net.cables.get(Int(other)) is some(each)
+              and Int(each.place(side)) == place)
+        }
+      }
+    }
+
+    ends[cable.from].push((id, :from))
+    ends[cable.to].push((id, :to))
+  }
+
+  ends
+}
+
 fn contents_by_place(net: Network) -> SideTable<PlaceId, Contents> {
   claim result.items.size == net.places.size
   claim every place, here in result.items {
@@ -32,11 +65,12 @@ fn contents_by_place(net: Network) -> SideTable<PlaceId, Contents> {
       and here.customers == net.customers.filter(customer => is_at(net, customer.end, place))
   }
 
-  var contents = SideTable<PlaceId, Contents>.filled(net.places, Contents {})
-  for id: CableId, cable in net.cables {
-    for side in Side.all { contents[cable.place(side)].cables.push((id, side)) }
-  }
+  claim every place, here in result.items { are_cables_at(net, place, here.cables) }
 
+  var contents = SideTable<PlaceId, Contents>.filled_by(
+    cables_by_place(net).items,
+    cables => Contents { cables },
+  )
   for id: SplitterId, splitter in net.splitters { contents[splitter.closure].splitters.push(id) }
   for splice in net.splices { contents[net.place_of(splice.left)].splices.push(splice) }
   for customer in net.customers {
@@ -260,16 +294,70 @@ fn carries(found: Survey, splice: Splice, traffic: Map<End, Traffic>) -> Text {
   if is_lit { "(no customer)" } else { "(dark)" }
 }
 
+spec fn is_free_at(net: Network, end: End, place: Int) -> Bool {
+  is_at(net, end, place) and not net.wiring.targets.has(end)
+}
+
+spec fn is_loose(net: Network, fiber: Fiber, place: Int) -> Bool {
+  net.has_fiber(fiber)
+    and (is_free_at(net, :fiber(fiber, :from), place) or is_free_at(net, :fiber(fiber, :to), place))
+}
+
+// A technician is never told to leave a fiber that has a splice or a customer in that closure.
+pub proof fn nothing_in_use_is_loose(net: Network, fiber: Fiber, side: Side, place: Int) {
+  require net.is_wired_as_listed(),
+    is_loose(net, fiber, place),
+    is_at(net, :fiber(fiber, side), place)
+  claim every customer in net.customers { customer.end != :fiber(fiber, side) }
+  claim every splice in net.splices {
+    splice.left != :fiber(fiber, side) and splice.right != :fiber(fiber, side)
+  }
+}
+
 fn add_loose_fibers(edit out: Page, net: Network, contents: Contents) {
+  fiber_table.add(
+    edit out,
+    net,
+    "Leave unspliced",
+    loose_fibers(net, contents.cables),
+    "Spare",
+    fiber => {
+      if net.spares.has(fiber) { "yes" } else { "no" }
+    },
+  )
+}
+
+fn loose_fibers(net: Network, cables: [(CableId, Side)]) -> List<Fiber> {
+  claim every place: Int {
+    if are_cables_at(net, place, cables) {
+      every fiber: Fiber { result.has(fiber) == is_loose(net, fiber, place) }
+    }
+  }
+
   var loose = List<Fiber>()
-  for (cable, side) in contents.cables {
-    for number in 1..=net.cables[cable].code.fiber_count {
-      fiber = Fiber { cable, number }
+  for done, (cable, side) in cables {
+    invariant every fiber: Fiber {
+      loose.has(fiber)
+        == (net.has_fiber(fiber) and any free: Side {
+          cables[..done].has((fiber.cable, free))
+            and not net.wiring.targets.has(:fiber(fiber, free))
+        })
+    }
+
+    spec earlier = loose
+    for before in 0..net.cables[cable].code.fiber_count {
+      invariant every other: Fiber {
+        loose.has(other)
+          == (earlier.has(other)
+            or other.cable == cable
+              and 1 <= other.number <= before
+              and not net.wiring.targets.has(:fiber(other, side)))
+      }
+
+      fiber = Fiber { cable, number: before + 1 }
       if not net.wiring.targets.has(:fiber(fiber, side)) { loose.push(fiber) }
     }
   }
 
-  fiber_table.add(edit out, net, "Leave unspliced", loose, "Spare", fiber => {
-    if net.spares.has(fiber) { "yes" } else { "no" }
-  })
+  loose
 }
