@@ -58,8 +58,38 @@ pub fn add(
   note_title: Str,
   note: fn(Fiber) -> Text,
 ) {
+  titles = ["Cable", "Fibers", "Tube", "From", "Through", note_title]
+  out.table(heading, titles, find_runs(net, fibers, note).map(run => row(net, run)))
+}
+
+spec fn Run.has(self, fiber: Fiber) -> Bool {
+  fiber.cable == @first.cable and @first.number <= fiber.number <= @last
+}
+
+spec fn Run.is_in_one_tube(self, net: Network) -> Bool {
+  @first.number == @last
+    or @first.number < @last
+      and net.cables.get(Int(@first.cable)) is some(cable)
+      and @first.number >= 1
+      and @last <= cable.code.fiber_count
+      and (@first.number - 1) / cable.code.per_tube == (@last - 1) / cable.code.per_tube
+}
+
+fn find_runs(net: Network, fibers: [Fiber], note: fn(Fiber) -> Text) -> List<Run> {
+  claim every fiber: Fiber {
+    fibers.has(fiber) == any run in result { run.has(fiber) }
+  }
+
+  claim every run in result { run.is_in_one_tube(net) }
+
   var runs = List<Run>()
-  for fiber in fibers {
+  for done, fiber in fibers {
+    invariant every other: Fiber {
+      fibers[..done].has(other) == any run in runs { run.has(other) }
+    }
+
+    invariant every run in runs { run.is_in_one_tube(net) }
+
     next = Run { first: fiber, last: fiber.number, note: note(fiber) }
     if runs.last() is some(run) and continues(net, run, next) {
       runs[runs.size - 1].last = next.last
@@ -68,8 +98,7 @@ pub fn add(
     }
   }
 
-  titles = ["Cable", "Fibers", "Tube", "From", "Through", note_title]
-  out.table(heading, titles, runs.map(run => row(net, run)))
+  runs
 }
 
 fn continues(net: Network, run: Run, next: Run) -> Bool {
@@ -80,6 +109,21 @@ fn continues(net: Network, run: Run, next: Run) -> Bool {
 }
 
 fn row(net: Network, run: Run) -> List<Cell> {
+  proved require run.is_in_one_tube(net)
+
+  // The row gives the colors of the run's first and last fibers, in their own cable.
+  claim net.cables.get(Int(run.first.cable)) is some(own)
+    and result is [:text(name), :number(numbers), :color(tube), :color(from), through, _]
+    and name == own.name
+    and own.code.counts_to(run.first.number, tube, from)
+    and if run.first.number == run.last {
+      numbers == "{run.last}" and through == :text("")
+    } else {
+      numbers == "{run.first.number}-{run.last}"
+        and through is :color(color)
+        and own.code.counts_to(run.last, tube, color)
+    }
+
   cable = net.cables[run.first.cable]
   first = cable.code.colors(run.first.number)
   is_single = run.first.number == run.last
