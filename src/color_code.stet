@@ -7,6 +7,13 @@ pub type Sequence { pub readonly names: List<Text>, positions: Map<Text, Size> }
   claim every i in 0..@names.size {
     every j in 0..i { @names[j] != @names[i] }
   }
+  // `positions` finds each color, and nothing else.
+  claim every position, name in @names {
+    if unicode.name_key(name) returns key { @positions.get(key) == position }
+  }
+  claim every key, position in @positions {
+    position < @names.size and if unicode.name_key(@names[position]) returns own { own == key }
+  }
 
 pub data RepeatedColor { name: Text }
 
@@ -16,7 +23,8 @@ pub fn Sequence.new(names: [Text]) -> Sequence {
 
   var positions = Map<Text, Size>()
   for position, name in names {
-    invariant every i in 0..position { positions.has(unicode.name_key(names[i])) }
+    invariant every i in 0..position { positions.get(unicode.name_key(names[i])) == i }
+    invariant every known, i in positions { i < position and unicode.name_key(names[i]) == known }
 
     key = unicode.name_key(name)
     if positions.has(key) { fail RepeatedColor { name } }
@@ -101,12 +109,30 @@ pub proof fn colors_fit_one_fiber(code: ColorCode, a: Int, b: Int) {
 
 // Returns the numbers of the first and last fibers in the tube of this color.
 pub fn ColorCode.find_tube(self, color: Str) -> (Int, Int)? {
+  claim if result is some((first, last)) { @has(first) and first <= last and @has(last) }
+  claim every number in 1..=@fiber_count {
+    if unicode.name_key(@colors(number).tube) returns tube {
+      (result is some((first, last)) and first <= number <= last)
+        == (tube == unicode.name_key(color))
+    }
+  }
+
   before = (try @tube_colors.position(color)) * @per_tube
   if before >= @fiber_count { return none }
   (before + 1, min(before + @per_tube, @fiber_count))
 }
 
 pub fn ColorCode.find_fiber(self, tube_color: Str, fiber_color: Str) -> Int? {
+  // A plan that names a fiber by its colors gets the one that a sheet shows with those colors.
+  claim if result is some(found) { @has(found) }
+  claim every wanted in 1..=@fiber_count {
+    if unicode.name_key(@colors(wanted).tube) returns tube
+        and unicode.name_key(@colors(wanted).fiber) returns fiber {
+      (result == wanted)
+        == (tube == unicode.name_key(tube_color) and fiber == unicode.name_key(fiber_color))
+    }
+  }
+
   (first, last) = try @find_tube(tube_color)
   number = first + try @fiber_colors.position(fiber_color)
   if number <= last { number } else { none }

@@ -70,6 +70,9 @@ pub proof fn customers_have_their_own_ends(net: Network) {
 }
 
 pub fn Cable.place(self, side: Side) -> PlaceId {
+  // An end is on the sheet of the place that the plan named it by.
+  claim @side_at(result) == side
+
   if side == :from { @from } else { @to }
 }
 
