@@ -24,7 +24,6 @@ pub fn Sequence.new(names: [Text]) -> Sequence {
   var positions = Map<Text, Size>()
   for position, name in names {
     invariant every i in 0..position { positions.get(unicode.name_key(names[i])) == i }
-    invariant every known, i in positions { i < position and unicode.name_key(names[i]) == known }
 
     key = unicode.name_key(name)
     if positions.has(key) { fail RepeatedColor { name } }

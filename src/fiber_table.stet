@@ -83,11 +83,7 @@ fn find_runs(net: Network, fibers: [Fiber], note: fn(Fiber) -> Text) -> List<Run
   claim every run in result { run.is_in_one_tube(net) }
 
   var runs = List<Run>()
-  for done, fiber in fibers {
-    invariant every other: Fiber {
-      fibers[..done].has(other) == any run in runs { run.has(other) }
-    }
-
+  for fiber in fibers {
     invariant every run in runs { run.is_in_one_tube(net) }
 
     next = Run { first: fiber, last: fiber.number, note: note(fiber) }

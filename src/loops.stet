@@ -103,10 +103,7 @@ fn ring_from(net: Network, start: End) -> Loop {
     :splice_from(earlier) = trace.feed(net.wiring, outlet) else panic("a ring has no end")
     proof ways.first_step(net.wiring, earlier, start)
     prove not outlets.has(earlier) by {
-      if outlets.has(earlier) {
-        ways.walk_is_closed(net.wiring, outlets)
-        ways.stays_inside(net.wiring, outlets, earlier, start)
-      }
+      if outlets.has(earlier) { ways.stays_inside(net.wiring, outlets, earlier, start) }
     }
 
     outlets.push(earlier)
@@ -177,17 +174,6 @@ proof fn source_step(joints: Wiring, outlet: End) {
   claim has_source(joints, outlet)
     == (is_source(joints, outlet)
       or trace.feed(joints, outlet) is :splice_from(earlier) and has_source(joints, earlier))
-
-  prove every source: End {
-    leads_back(joints, outlet, source)
-      == (outlet == source
-        or trace.feed(joints, outlet) is :splice_from(earlier)
-          and leads_back(joints, earlier, source))
-  } by {
-    ways.first_step(joints, outlet, source)
-  }
-
-  ways.first_step(joints, outlet, outlet)
 }
 
 // Lists what light would pass, in order, with a line for each fiber or splitter.

@@ -274,7 +274,6 @@ proof fn users_are_on_one_side(net: Network, splice: Splice) {
     (if uses(net, customer, splice.left) { has_path(net.wiring, splice.left) })
       and if uses(net, customer, splice.right) { not has_path(net.wiring, splice.left) }
   } by {
-    if uses(net, customer, splice.left) { ways.one_way(net.wiring, customer.end, splice.left) }
     if uses(net, customer, splice.right) { ways.one_way(net.wiring, customer.end, splice.right) }
   }
 }

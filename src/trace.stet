@@ -42,8 +42,6 @@ pub proof fn feed_retraces_light(joints: Wiring, earlier: End, outlet: End) {
 
   claim (feed(joints, outlet) == :splice_from(earlier))
     == any entry: End { joints.joins(earlier, entry) and light_passes(entry, outlet) }
-
-  prove if inlet(outlet) is some(entry) { light_passes(entry, outlet) }
 }
 
 spec fn reaches_office(joints: Wiring, outlet: End, splices: Int) -> Bool {
@@ -167,7 +165,7 @@ fn walk_back(joints: Wiring, known: Map<End, Origin>, start: End) -> (Set<End>, 
   }
 }
 
-pub proof fn one_step(joints: Wiring, outlet: End) {
+proof fn one_step(joints: Wiring, outlet: End) {
   claim has_path(joints, outlet) == match feed(joints, outlet) {
     :office => true
     :splice_from(earlier) => has_path(joints, earlier)
@@ -201,7 +199,6 @@ proof fn no_return(joints: Wiring, ends: [End]) {
   claim if feed(joints, ends[ends.size - 1]) is :splice_from(earlier) { not ends.has(earlier) }
 
   if feed(joints, ends[ends.size - 1]) is :splice_from(earlier) and ends.has(earlier) {
-    prove every i in 0..ends.size - 1 { feed(joints, ends[i]) == :splice_from(ends[i + 1]) }
     prove every splices: Splices { not reaches_office(joints, ends[0], splices.count) } by {
       no_way_out(joints, ends, ends[0], splices.count)
     }
@@ -222,7 +219,6 @@ pub proof fn one_route(joints: Wiring, a: [End], b: [End], last: End) {
   claim a == b and has_path(joints, last)
   decreases a.size
 
-  one_step(joints, last)
   if a.size > 1 and b.size > 1 {
     one_route(joints, a[..a.size - 1], b[..b.size - 1], a[a.size - 2])
   }
@@ -236,10 +232,11 @@ pub fn route(joints: Wiring, last: End) -> List<End> {
   claim result.all_distinct(end => end)
   claim terminates
 
-  proof ways.first_step(joints, last, last)
   var outlets: List<End> = [last]
   loop {
     decreases joints.targets.size + 1 - outlets.size
+
+    // No end comes twice, which is why this finishes.
     invariant is_walk(joints, outlets) and outlets.size > 0 and outlets[0] == last
     invariant every end in outlets { leads_back(joints, last, end) }
 

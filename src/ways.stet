@@ -21,8 +21,6 @@ pub proof fn first_step(joints: Wiring, outlet: End, source: End) {
   claim leads_back(joints, outlet, source)
     == (outlet == source
       or feed(joints, outlet) is :splice_from(earlier) and leads_back(joints, earlier, source))
-
-  prove comes_from(joints, outlet, outlet, Splices { count: 0 }.count)
 }
 
 proof fn joined(joints: Wiring, a: End, b: End, c: End) {
@@ -42,7 +40,6 @@ pub proof fn one_more(joints: Wiring, start: End, outlet: End) {
 
   if feed(joints, outlet) is :splice_from(earlier) {
     first_step(joints, earlier, earlier)
-    first_step(joints, outlet, earlier)
     joined(joints, start, outlet, earlier)
   }
 }
@@ -53,7 +50,6 @@ proof fn joined_after(joints: Wiring, a: End, b: End, c: End, splices: Int) {
 
   if splices > 0 and feed(joints, a) is :splice_from(earlier) {
     joined_after(joints, earlier, b, c, splices - 1)
-    first_step(joints, a, c)
   }
 }
 
@@ -62,9 +58,10 @@ pub proof fn ring_goes_on(joints: Wiring, end: End) {
     feed(joints, end) is :splice_from(earlier) and is_on_ring(joints, earlier)
   }
 
-  if is_on_ring(joints, end) and feed(joints, end) is :splice_from(earlier) {
-    first_step(joints, earlier, end)
-    if feed(joints, earlier) is :splice_from(next) { one_more(joints, next, end) }
+  if is_on_ring(joints, end)
+      and feed(joints, end) is :splice_from(earlier)
+      and feed(joints, earlier) is :splice_from(next) {
+    one_more(joints, next, end)
   }
 }
 
@@ -121,8 +118,6 @@ pub proof fn walk_is_closed(joints: Wiring, ends: [End]) {
       and not ends.has(earlier)) {
     is_closed(joints, ends)
   }
-
-  prove every i in 0..ends.size - 1 { feed(joints, ends[i]) == :splice_from(ends[i + 1]) }
 }
 
 // No light from the office comes toward this end from what it's joined to.
@@ -154,11 +149,7 @@ proof fn one_way_for(joints: Wiring, last: End, source: End, splices: Int) {
     comes_from(joints, last, source, splices)
   claim has_path(joints, source) and faces_dark(joints, source)
 
-  if splices > 0
-      and feed(joints, last) is :splice_from(earlier)
-      and trace.inlet(last) is some(entry) {
-    trace.one_step(joints, last)
-    trace.one_step(joints, entry)
+  if splices > 0 and feed(joints, last) is :splice_from(earlier) {
     one_way_for(joints, earlier, source, splices - 1)
   }
 }

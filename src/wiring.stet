@@ -94,8 +94,6 @@ pub fn Wiring.new(assignments: [Assignment]) -> Wiring {
   if not clashes.is_empty() { fail DoublyAssigned { clashes } }
   var targets = Map<End, Target>()
   for position, assignment in assignments {
-    invariant targets.size == position
-    invariant every end, target in targets { assigns(assignments, end, target) }
     invariant every earlier in 0..position {
       targets.get(assignments[earlier].end) == assignments[earlier].target
     }
