@@ -1,4 +1,6 @@
 // Finds splicing loops: rings, and light that's led back to where light comes from.
+part loop_terms
+
 import ./network { Network }
 import ./survey { Survey }
 import ./trace
@@ -13,31 +15,6 @@ pub table Kind   | description: Str {
 
 // `outlets` are in the order that light would pass them.
 pub data Loop { kind: Kind, outlets: List<End> }
-
-spec fn is_source(joints: Wiring, outlet: End) -> Bool {
-  outlet is :output(_, _) or trace.feed(joints, outlet) is :office
-}
-
-// The way back from this end comes to the office or to a splitter's output, lit or not.
-spec fn has_source(joints: Wiring, outlet: End) -> Bool {
-  any source: End {
-    leads_back(joints, outlet, source) and is_source(joints, source)
-  }
-}
-
-spec fn enters_output(joints: Wiring, last: End) -> Bool {
-  joints.targets.get(last) is some(:splice(:output(_, _), _)) and has_source(joints, last)
-}
-
-spec fn enters_office(joints: Wiring, last: End) -> Bool {
-  last is :fiber(_, _) and joints.targets.get(last) is some(:office) and has_source(joints, last)
-}
-
-pub spec fn has_loop(joints: Wiring) -> Bool {
-  any end: End {
-    is_on_ring(joints, end) or enters_output(joints, end) or enters_office(joints, end)
-  }
-}
 
 pub fn find(found: Survey) -> List<Loop> {
   claim result.is_empty() == not has_loop(found.network.wiring)
@@ -159,21 +136,6 @@ fn collision(net: Network, last: End) -> Loop? {
   // A run between the office and an output is described from the office's side.
   if kind == :back_to_office and outlet is :output(_, _) { return none }
   Loop { kind, outlets: outlets.reversed() }
-}
-
-// Light from a source could come the other way, and enter at this outlet.
-spec fn faces_source(joints: Wiring, outlet: End) -> Bool {
-  match joints.targets.get(outlet) {
-    some(:office) => outlet is :fiber(_, _)
-    some(:splice(other, _)) => has_source(joints, other)
-    some(:customer(_)) | none => false
-  }
-}
-
-proof fn source_step(joints: Wiring, outlet: End) {
-  claim has_source(joints, outlet)
-    == (is_source(joints, outlet)
-      or trace.feed(joints, outlet) is :splice_from(earlier) and has_source(joints, earlier))
 }
 
 // Lists what light would pass, in order, with a line for each fiber or splitter.

@@ -1,0 +1,115 @@
+// What the claims in sheets.stet mean, and their lemmas. Nothing here is built.
+part of sheets
+
+spec fn is_at(net: Network, end: End, place: Int) -> Bool {
+  match end {
+    :fiber(fiber, side) =>
+      net.cables.get(Int(fiber.cable)) is some(cable) and Int(cable.place(side)) == place
+    :input(id) | :output(id, _) =>
+      net.splitters.get(Int(id)) is some(splitter) and Int(splitter.closure) == place
+  }
+}
+
+spec fn are_cables_at(net: Network, place: Int, cables: [(CableId, Side)]) -> Bool {
+  every id: CableId {
+    every side: Side {
+      cables.has((id, side))
+        == (net.cables.get(Int(id)) is some(cable) and Int(cable.place(side)) == place)
+    }
+  }
+}
+
+// This customer's light comes from the office, and leaves by `end` on its way.
+spec fn uses(net: Network, customer: Customer, end: End) -> Bool {
+  has_path(net.wiring, customer.end) and ways.leads_back(net.wiring, customer.end, end)
+}
+
+spec fn count_at(traffic: Map<End, Traffic>, end: End) -> Int {
+  if traffic.get(end) is some(users) { users.count } else { 0 }
+}
+
+spec fn names_users(net: Network, traffic: Map<End, Traffic>) -> Bool {
+  every end, users in traffic {
+    users.count > 0 and net.customers.get(Int(users.first)) is some(first) and uses(net, first, end)
+  }
+}
+
+spec fn is_traffic(net: Network, traffic: Map<End, Traffic>) -> Bool {
+  names_users(net, traffic) and every end: End {
+    count_at(traffic, end) == net.customers.count(customer => uses(net, customer, end))
+  }
+}
+
+spec fn shows_splice(net: Network, splice: Splice, row: [Cell]) -> Bool {
+  row.size == 10
+    and shows_end(net, splice.left, row[..4])
+    and shows_end(net, splice.right, row[5..9])
+    and row[9] is :text(note)
+    and says_load(net, splice, note)
+}
+
+spec fn shows_customer(net: Network, customer: Customer, row: [Cell]) -> Bool {
+  row.size == 5 and shows_end(net, customer.end, row[..4]) and row[4] == :text(customer.name)
+}
+
+spec fn relies_on(net: Network, customer: Customer, splice: Splice) -> Bool {
+  uses(net, customer, splice.left) or uses(net, customer, splice.right)
+}
+
+// A splice is only said to be safe to open if no customer relies on it, and dark if no light from
+// the office reaches either of its ends.
+spec fn says_load(net: Network, splice: Splice, note: Str) -> Bool {
+  count = net.customers.count(customer => relies_on(net, customer, splice))
+  if count > 1 { return note == "{count} customers" }
+  if count == 1 {
+    return any customer in net.customers {
+      relies_on(net, customer, splice) and note == customer.name
+    }
+  }
+
+  is_lit = has_path(net.wiring, splice.left) or has_path(net.wiring, splice.right)
+  note == if is_lit { "(no customer)" } else { "(dark)" }
+}
+
+// All of a splice's customers are on the same side of it, so their number is that at one end.
+proof fn users_are_on_one_side(net: Network, splice: Splice) {
+  require net.is_wired_as_listed(), net.splices.has(splice)
+  claim net.customers.count(customer => relies_on(net, customer, splice))
+    == if has_path(net.wiring, splice.left) {
+      net.customers.count(customer => uses(net, customer, splice.left))
+    } else {
+      net.customers.count(customer => uses(net, customer, splice.right))
+    }
+
+  claim every customer in net.customers {
+    spec far_end = if has_path(net.wiring, splice.left) { splice.right } else { splice.left }
+    not uses(net, customer, far_end)
+  }
+
+  prove every customer in net.customers {
+    (if uses(net, customer, splice.left) { has_path(net.wiring, splice.left) })
+      and if uses(net, customer, splice.right) { not has_path(net.wiring, splice.left) }
+  } by {
+    if uses(net, customer, splice.right) { ways.one_way(net.wiring, customer.end, splice.right) }
+  }
+}
+
+spec fn is_free_at(net: Network, end: End, place: Int) -> Bool {
+  is_at(net, end, place) and not net.wiring.targets.has(end)
+}
+
+spec fn is_loose(net: Network, fiber: Fiber, place: Int) -> Bool {
+  net.has_fiber(fiber)
+    and (is_free_at(net, :fiber(fiber, :from), place) or is_free_at(net, :fiber(fiber, :to), place))
+}
+
+// A technician is never told to leave a fiber that has a splice or a customer in that closure.
+pub proof fn nothing_in_use_is_loose(net: Network, fiber: Fiber, side: Side, place: Int) {
+  require net.is_wired_as_listed(),
+    is_loose(net, fiber, place),
+    is_at(net, :fiber(fiber, side), place)
+  claim every customer in net.customers { customer.end != :fiber(fiber, side) }
+  claim every splice in net.splices {
+    splice.left != :fiber(fiber, side) and splice.right != :fiber(fiber, side)
+  }
+}
