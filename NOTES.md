@@ -19,6 +19,8 @@
 5. Every fiber without a path is reported as stranded unless it's declared spare, and a spare is
    never reported as stranded.
 6. A splicing loop is reported, and never hangs the tool.
+7. A sheet never says that a splice is dark or has no customer if a customer's light crosses it,
+   whichever way round it's written, and never lists a fiber that's in use there as one to leave.
 
 ## Other rules
 - A plan has exactly one office and at most one `defaults` line. Every fiber that ends in the office
@@ -40,6 +42,7 @@
 - Errors come in rounds: the form of lines, then colors and places, then cables and splitters, then
   splices, customers and spares. Only the first round that has any is reported.
 - Sheets, splices and customers are printed in the plan's order, and a splice keeps its left and right.
+- "Carries" only counts customers who have a path, so a splice on a broken path reads "(dark)".
 - A spare that a customer depends on is reported as that, and not as stranded, even if it's dark.
 - A loop is reported even if it's dark or its fibers are spare.
 - The exit code is about the whole plan, even with `--closure` or `--customer`.

@@ -69,22 +69,30 @@ listed once, fiber by fiber.
 
 ## What's proved, and what's only tested
 
-Proved, for every network that has been read:
+The proofs about a network start once the plan's lines have been turned into cables, splitters and
+assignments of ends. They stop at lists and at the cells of tables, before those are laid out as text.
 
-- A fiber's two colors are the ones reached by counting through its own cable's tubes, and no other
-  fiber of that cable has the same pair.
-- A list of assignments is refused exactly when an end comes twice in it. Every repeat is paired
-  with an earlier assignment of that end, and an accepted list loses none.
-- The search for which ends reach the office always finishes, even with loops. It says that an end
-  does exactly when stepping back from joint to joint gets there. A route is a chain of those steps.
-- The list of stranded fibers has exactly the fibers that have no such path and aren't spare.
-- Given the lengths, splices and splitters on a path, the total is their exact sum rounded up to
-  0.001 dB, and it passes exactly when the unrounded sum is within the limit.
+| Proved | Where the proof stops, and only tests go on |
+|-|-|
+| **Colors.** Each side of a splice's row, and each customer's row, has the colors reached by counting through that fiber's own cable. So do the first and last fibers of a run, which never leaves its tube. No other fiber of the cable has the same pair, and that pair finds the fiber. | Giving a cable the sequences and tube size that its line names. The colors in paths, loops and messages. |
+| **Double assignments.** A list of assignments is refused exactly when an end comes twice, and every repeat is paired with an earlier assignment of that end. In a plan that's accepted, no end has two mates or two customers, or one of each. | The message that names both assignments, and that nothing else is printed. |
+| **Wiring.** In a plan that's accepted, a splice has the same mate and loss from both of its ends. The splices that are traced are exactly those that are listed for the sheets. | That the office is connected to just the fibers that end in it, and that a splice's ends are in one closure. |
+| **Paths.** An end is said to reach the office exactly when light gets from there to it, along fibers, across splices and from a splitter's input to its outputs. It has only one route. | Saying where a path breaks, and "Runs between". |
+| **Sheets.** Each splice and customer is sorted into its own place, in the plan's order. "Carries" names or counts exactly the customers whose light crosses the splice, and otherwise says whether light reaches either end. "Leave unspliced" has exactly the fibers whose end there is free, so never one with a splice or a customer there. | Giving each closure its own tables. The tables of cables and splitters, and the "Spare" column. |
+| **Budgets.** Each length, splice and splitter of a customer's route counts once. The total is their exact sum rounded up to 0.001 dB. The result is `OVER` exactly when the unrounded sum is over the limit, and `NO PATH` exactly when there's no route. | The other columns, the running totals of a path, and writing the numbers. |
+| **Stranded fibers and spares.** A fiber is stranded exactly when it has no path and isn't spare. A spare is in use exactly when it's on a customer's way back. | The lists of idle fibers and unused spares, and which list goes under which heading. |
+| **Loops.** At least one loop is found exactly when there is one. | That every loop is listed, once, with its own fibers. |
+| **Problems.** The customers without a path, and those over their limits, are found exactly. A plan is never found to have no problems if it has such a customer, a stranded fiber, a spare in use or a loop. | The wording, and the exit code. |
+| **Finishing.** Reading a plan's text, tracing it and writing each report never go on forever, whatever loops it has. | How long they take, and that they don't panic. |
 
-Only tested: reading a plan (including finding fibers by color, and turning lines into assignments),
-the rule for one step back through a fiber or splitter, listing the losses along a route, finding
-loops and spares in use (and that those walks finish), and all that's printed. Besides examples, the
-printed splices, totals, verdicts, stranded fibers, spares and number of loops are compared with an
-independent model on random networks. A city of 92,160 customers takes about 2 seconds and 300 MB.
+Also only tested: splitting lines into words, reading numbers, names and ranges, the command line,
+and the layout and swatches.
 
-Indexes and overflow are checked at run time.
+Besides examples, an independent model sends light forward through small random networks. It's
+compared with every table of the sheets, each budget and path, the status of each fiber and the
+fibers of each loop. Its limits are within 0.001 dB of the losses. Scripts run the built program on
+a full disk, the largest cables, a long ring and a city of 92,160 customers, which takes about 2
+seconds and 300 MB.
+
+Indexes, overflow and a few assumptions, such as that every fiber has been traced, are checked at
+run time. If one failed, the tool would stop before it printed any report.
