@@ -241,3 +241,11 @@ test "--color adds swatches to piped output" with scenarios {
     expect run_example("sheets --color").stdout.contains("\u{1b}[38;5;218m██\u{1b}[0m Rose")
   })
 }
+
+test "a file whose lines end in CR is refused, and not taken for one comment" with scenarios {
+  message = "error: extra:1: U+000d splits this line in two: end each line with LF or CR LF\n"
+  with_tool(() => {
+    expect run_example("sheets", "# Repairs\rsplice F1:1 to D1:7 at Oak\r")
+      == CommandResult { exit_code: 2, stderr: message }
+  })
+}
