@@ -40,3 +40,50 @@ test "every malformed line is reported" {
   ]
   expect mistakes_in("tube T1")[0].starts_with("plan:1: unexpected `tube`: a line begins with")
 }
+
+// The words of each statement, or none if the text is refused.
+fn statements_in(text: Str) -> List<List<Text>>? {
+  var mistakes = List<Mistake>()
+  statements = read_file("plan", text, edit mistakes)
+  if not mistakes.is_empty() { return none }
+  statements.map(line => {
+    [Text(line.keyword.name)]
+      + line.operands
+      + line.fields.flat_map(((name, value)) => [name, value])
+  })
+}
+
+// Everything at which Unicode says that a line has to break, and LF with a stray CR.
+table Ending | text: Str {
+  lf         | "\n"
+  cr_lf      | "\r\n"
+  cr_cr_lf   | "\r\r\n"
+  lf_cr      | "\n\r"
+  cr         | "\r"
+  vertical   | "\u{b}"
+  form_feed  | "\u{c}"
+  next_line  | "\u{85}"
+  line       | "\u{2028}"
+  paragraph  | "\u{2029}"
+}
+
+table Sample | text: Str              | words: Str {
+  blank      | ""                     | ""
+  comment    | "# Oak"                | ""
+  place      | "closure Oak"          | "closure Oak"
+  commented  | "closure Elm # is new" | "closure Elm"
+  colors     | "colors T Red Black"   | "colors T Red Black"
+}
+
+test "however lines end, each is read by itself or the file is refused" (
+  lines: List<(Sample, Ending)>,
+) {
+  text = lines.map(((sample, ending)) => "{sample.text}{ending.text}").join("")
+  statements = statements_in(text) else {
+    expect lines.any(((_, ending)) => not ending.text.has('\n'))
+    return
+  }
+
+  expect statements.map(words => words.join(" "))
+    == lines.map(((sample, _)) => "{sample.words}").filter(words => not words.is_empty())
+}
