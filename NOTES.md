@@ -34,6 +34,8 @@
 - Colors match whatever their case, and other names match exactly. A color can't begin with a digit,
   or have a comma, a slash or a colon. No name can have a control character.
 - Places, customers and color sequences each have their own names. Cables and splitters share theirs.
+- Lines end in LF or CR LF. Any other line break between two pieces of text, such as a lone CR, is
+  an error, even in a comment.
 - A range has to rise. Declaring a fiber spare twice is harmless.
 - Counts go up to 100,000, lengths to 10,000 km, losses to 1,000 dB and attenuations to 1,000 dB/km,
   so that sums can't overflow. A loss with over three decimals, or a length finer than a millimeter,

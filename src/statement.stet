@@ -1,5 +1,6 @@
 // Splits a plan's text into statements, one for each line. A statement is a keyword, its operands,
 // and then fields in any order, as in `splitter S1 at Oak outputs 8 loss 10.5dB`.
+import unicode
 
 pub data Location { file: Text, line: Int }
 
@@ -98,8 +99,21 @@ fn read_fields(keyword: Keyword, words: [Text]) -> List<(Text, Text)> {
   fields
 }
 
+// Some editors show two lines where there's one of these and others don't, so there's no telling
+// whether what follows is a statement of its own or more of a comment.
+fn refuse_other_breaks(line: Str) {
+  for c in unicode.trim(line).chars {
+    if c is '\r' | '\u{b}' | '\u{c}' | '\u{85}' | '\u{2028}' | '\u{2029}' {
+      fail Invalid {
+        message: "U+{Int(c).hex(4)} splits this line in two: end each line with LF or CR LF",
+      }
+    }
+  }
+}
+
 // Returns none for a blank line or a comment.
 fn read_line(line: Str, location: Location) -> Statement? {
+  refuse_other_breaks(line)
   words = split_words(line)
   first = try words.first()
   keyword = Keyword.from_name(first) else {
