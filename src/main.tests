@@ -249,3 +249,20 @@ test "a file whose lines end in CR is refused, and not taken for one comment" wi
       == CommandResult { exit_code: 2, stderr: message }
   })
 }
+
+test "a # in a name doesn't silently drop the customer's own limit" with scenarios {
+  extra = """
+    premises Unit#4
+    cable Drop4 length 9m fibers 1 per-tube 1 colors TIA from Elm to Unit#4
+    splice S1:3 to Drop4:1 at Elm
+    customer Dee on Drop4:1 at Unit#4 limit 12dB
+    """
+  message =
+    "`Unit` runs into a #: put quotes around a name that has one, or a space before a comment"
+  with_tool(() => {
+    stderr = [1, 2, 4].map(line => "error: extra:{line}: {message}\n").join("")
+    expect run_example("budgets", extra) == CommandResult { exit_code: 2, stderr }
+    expect run_example("budgets", extra.replace("Unit#4", `"Unit#4"`)).stderr
+      == "splicesheet: the plan has 1 customer over the limit\n"
+  })
+}
