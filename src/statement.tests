@@ -87,3 +87,17 @@ test "however lines end, each is read by itself or the file is refused" (
   expect statements.map(words => words.join(" "))
     == lines.map(((sample, _)) => "{sample.words}").filter(words => not words.is_empty())
 }
+
+test "whatever is typed in or after a word, the line is read whole or refused" {
+  var words: List<Text> = ["customer", "Ann", "on", "D:1", "at", "Unit", "limit", "12dB"]
+  typed = Char(u8(each(33..=126)))
+  words[each(1, 3, 5, 7)].add("{typed}{each("", "4")}")
+
+  // A quote that isn't closed is always refused.
+  statements = statements_in(words.join(" ")) else {
+    expect typed is '"' | '#'
+    return
+  }
+
+  expect statements == [words]
+}
