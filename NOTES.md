@@ -36,6 +36,7 @@
 - Places, customers and color sequences each have their own names. Cables and splitters share theirs.
 - Lines end in LF or CR LF. Any other line break between two pieces of text, such as a lone CR, is
   an error, even in a comment.
+- A `#` that touches the word before it, outside quotes, is an error.
 - A range has to rise. Declaring a fiber spare twice is harmless.
 - Counts go up to 100,000, lengths to 10,000 km, losses to 1,000 dB and attenuations to 1,000 dB/km,
   so that sums can't overflow. A loss with over three decimals, or a length finer than a millimeter,

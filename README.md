@@ -38,8 +38,9 @@ usual English color names also get a swatch.
 ## Writing a plan
 
 A plan is UTF-8 text with one statement on each line. Files, lines and the fields after a
-statement's first name can come in any order. `#` begins a comment, and double quotes go around a
-name that has spaces. Brackets below mark what's optional.
+statement's first name can come in any order. A `#` at the start of a line or after a space begins
+a comment, and double quotes go around a name that has spaces or a `#`. Brackets below mark what's
+optional.
 
     colors SEQUENCE COLOR...
     defaults [attenuation 0.35dB/km] [splice-loss 0.1dB] [limit 28dB]

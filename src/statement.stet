@@ -51,11 +51,17 @@ pub fn Statement.required(self, field: Str) -> Str {
   @optional(field) else fail Invalid { message: "this {@keyword.name} needs `{field}`" }
 }
 
-// Double quotes keep spaces and # in a word. Elsewhere, # begins a comment.
+// Double quotes keep spaces and # in a word. Between words, # begins a comment.
 fn split_words(line: Str) -> List<Text> {
   var words = List<Text>(), word: Text? = none, is_quoted = false
   for c in line.chars {
-    if not is_quoted and c == '#' { break }
+    if not is_quoted and c == '#' {
+      // Unit#4 may be a name and Red#new a comment, and a wrong guess would change the plan.
+      touching = word else break
+      hint = "put quotes around a name that has one, or a space before a comment"
+      fail Invalid { message: "`{touching}` runs into a #: {hint}" }
+    }
+
     if not is_quoted and c.is_space() {
       if word.take() is some(finished) { words.push(finished) }
       continue
