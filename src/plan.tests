@@ -169,3 +169,10 @@ test "an end can't be spliced to itself, but a fiber's two ends are assigned sep
   expect mistakes_in("{parts}\nsplice D:1 to D:1 at Oak").size == 1
   expect mistakes_in("{parts}\nsplice D:1 to D:2 at Oak\nsplice D:1 to D:2 at Elm").is_empty()
 }
+
+test "a color can't come twice by hiding a character that doesn't show" {
+  expect mistakes_in("colors T Blue Red Blue\u{200b}")
+    == ["plan:1: the color `Blue\u{200b}` comes twice in this sequence"]
+  expect mistakes_in("colors T \"Light Blue\" \"Light\u{a0}Blue\"")
+    == ["plan:1: the color `Light\u{a0}Blue` comes twice in this sequence"]
+}
