@@ -176,3 +176,56 @@ test "a color can't come twice by hiding a character that doesn't show" {
   expect mistakes_in("colors T \"Light Blue\" \"Light\u{a0}Blue\"")
     == ["plan:1: the color `Light\u{a0}Blue` comes twice in this sequence"]
 }
+
+// Each way to type "Café Oak" that a reader couldn't tell from the plain one.
+fn disguised() -> Text {
+  hidden: List<Str> = ["\u{ad}", "\u{200b}", "\u{200d}", "\u{2060}", "\u{fe0f}", "\u{feff}"]
+  spaces: List<Str> = [" ", "\u{a0}", "\u{2009}", "\u{202f}", "\u{3000}"]
+  var forms: List<Text> = ["Cafe\u{301} Oak"]
+  for extra in hidden {
+    forms.extend(["Caf{extra}é Oak", "Cafe{extra}\u{301} Oak", "Café {extra} Oak"])
+  }
+
+  for space in spaces {
+    forms.extend(["Café{space}{space}Oak", "Café{space}\u{200b}Oak"])
+  }
+
+  for edge in hidden + spaces { forms.extend(["{edge}Café Oak", "Café Oak{edge}"]) }
+  each(forms)
+}
+
+// Each way to declare two things of one kind.
+fn declaring(a: Str, b: Str) -> Text {
+  cable = "from Oak to Elm length 1m fibers 1 per-tube 1 colors Std"
+  each(
+    "colors T \"{a}\" \"{b}\"",
+    "colors \"{a}\" Red\ncolors \"{b}\" Red",
+    "closure \"{a}\"\npremises \"{b}\"",
+    "cable \"{a}\" {cable}\ncable \"{b}\" {cable}",
+    "cable \"{a}\" {cable}\nsplitter \"{b}\" at Oak outputs 2 loss 3dB",
+    "{parts}\ncustomer \"{a}\" on F:1 at Oak\ncustomer \"{b}\" on F:2 at Oak",
+  )
+}
+
+test "two names of one kind are refused if they print alike" {
+  expect mistakes_in(declaring("Café Oak", disguised())).size == 1
+}
+
+test "names that a reader can tell apart are all accepted" {
+  expect mistakes_in(declaring("Café Oak", each("Cafe Oak", "CaféOak", "Café-Oak"))).is_empty()
+}
+
+test "a name or a color is found by any spelling that prints like it" {
+  (declared, used) = each(("Café Oak", disguised()), (disguised(), "Café Oak"))
+  net = network_of("""
+    colors T Red "{declared}"
+    premises "{declared}"
+    cable D from Oak to "{used}" length 1m fibers 4 per-tube 2 colors T
+    spare "D:{used}/{used}"
+    """)
+  expect net.spares.keys().map(fiber => fiber.number) == [4]
+}
+
+test "what doesn't show can't be a whole color, or hide that one begins with a digit" {
+  expect mistakes_in("colors T Red \"{each("\u{ad}", "\u{fe0f} ", " 2", "\u{200b}2")}\"").size == 1
+}
