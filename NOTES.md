@@ -31,8 +31,11 @@
   opened midway is written as two cables, and the fibers that pass through as splices of `0dB`.
 - A color sequence never wraps around, so one that's too short for a cable is an error. Give striped
   tubes names of their own, such as `Blue-Black`.
-- Colors match whatever their case, and other names match exactly. A color can't begin with a digit,
-  or have a comma, a slash or a colon. No name can have a control character.
+- In a plan, names are the same if they differ only in invisible characters, in the kind or amount of
+  space around their words, or in how an accent was typed. Colors also match whatever their case.
+  `--closure` and `--customer` take a name exactly as it was declared.
+- A color can't begin with a digit, or have a comma, a slash or a colon. No name can have a control
+  character.
 - Places, customers and color sequences each have their own names. Cables and splitters share theirs.
 - Lines end in LF or CR LF. Any other line break between two pieces of text, such as a lone CR, is
   an error, even in a comment.

@@ -1,5 +1,9 @@
 // How a cable's fibers are told apart: by the color of the tube, and then of the fiber in it.
 import unicode
+import ./appearance
+
+// Names that look alike, or differ only in case, are the same color to a technician.
+fn color_key(name: Str) -> Text { unicode.name_key(appearance.of(name)) }
 
 // Colors in the order that a manufacturer uses them.
 pub type Sequence { pub readonly names: List<Text>, positions: Map<Text, Size> }
@@ -9,23 +13,22 @@ pub type Sequence { pub readonly names: List<Text>, positions: Map<Text, Size> }
   }
   // `positions` finds each color, and nothing else.
   claim every position, name in @names {
-    if unicode.name_key(name) returns key { @positions.get(key) == position }
+    if color_key(name) returns key { @positions.get(key) == position }
   }
   claim every key, position in @positions {
-    position < @names.size and if unicode.name_key(@names[position]) returns own { own == key }
+    position < @names.size and if color_key(@names[position]) returns own { own == key }
   }
 
 pub data RepeatedColor { name: Text }
 
-// Names that differ only in case are the same color to a technician, so they count as a repeat.
 pub fn Sequence.new(names: [Text]) -> Sequence {
   claim if succeeds { result.names == names }
 
   var positions = Map<Text, Size>()
   for position, name in names {
-    invariant every i in 0..position { positions.get(unicode.name_key(names[i])) == i }
+    invariant every i in 0..position { positions.get(color_key(names[i])) == i }
 
-    key = unicode.name_key(name)
+    key = color_key(name)
     if positions.has(key) { fail RepeatedColor { name } }
     positions[key] = position
   }
@@ -33,7 +36,7 @@ pub fn Sequence.new(names: [Text]) -> Sequence {
   Sequence { names: copy names, positions }
 }
 
-fn Sequence.position(self, color: Str) -> Size? { @positions.get(unicode.name_key(color)) }
+fn Sequence.position(self, color: Str) -> Size? { @positions.get(color_key(color)) }
 
 pub data Colors { tube: Text, fiber: Text }
 
@@ -110,9 +113,8 @@ pub proof fn colors_fit_one_fiber(code: ColorCode, a: Int, b: Int) {
 pub fn ColorCode.find_tube(self, color: Str) -> (Int, Int)? {
   claim if result is some((first, last)) { @has(first) and first <= last and @has(last) }
   claim every number in 1..=@fiber_count {
-    if unicode.name_key(@colors(number).tube) returns tube {
-      (result is some((first, last)) and first <= number <= last)
-        == (tube == unicode.name_key(color))
+    if color_key(@colors(number).tube) returns tube {
+      (result is some((first, last)) and first <= number <= last) == (tube == color_key(color))
     }
   }
 
@@ -125,10 +127,9 @@ pub fn ColorCode.find_fiber(self, tube_color: Str, fiber_color: Str) -> Int? {
   // A plan that names a fiber by its colors gets the one that a sheet shows with those colors.
   claim if result is some(found) { @has(found) }
   claim every wanted in 1..=@fiber_count {
-    if unicode.name_key(@colors(wanted).tube) returns tube
-        and unicode.name_key(@colors(wanted).fiber) returns fiber {
-      (result == wanted)
-        == (tube == unicode.name_key(tube_color) and fiber == unicode.name_key(fiber_color))
+    if color_key(@colors(wanted).tube) returns tube
+        and color_key(@colors(wanted).fiber) returns fiber {
+      (result == wanted) == (tube == color_key(tube_color) and fiber == color_key(fiber_color))
     }
   }
 

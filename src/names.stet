@@ -1,4 +1,5 @@
-// The names that a plan declares for one kind of thing.
+// The names that a plan declares for one kind of thing. Names that look alike are the same name.
+import ./appearance
 import ./statement { Invalid, Location, Statement }
 
 pub type Names<T> { noun: Text, declared: Map<Text, (T, Location)> }
@@ -8,14 +9,16 @@ pub fn Names.new<T>(noun: Str) -> Names<T> { Names { noun, declared: Map() } }
 // Declares the statement's subject as the name of `value`.
 pub fn Names.declare(edit self, statement: Statement, take value: T) {
   name = statement.subject()
-  if @declared.get(name) is some((_, earlier)) {
+  key = appearance.of(name)
+  if @declared.get(key) is some((_, earlier)) {
     fail Invalid { message: "there's already a {@noun} named `{name}`, at {earlier}" }
   }
 
-  @declared[name] = (value, statement.location)
+  @declared[key] = (value, statement.location)
 }
 
 pub fn Names.find(self, name: Str) -> read T {
-  found = @declared.get(name) else fail Invalid { message: "there's no {@noun} named `{name}`" }
+  found = @declared.get(appearance.of(name))
+    else fail Invalid { message: "there's no {@noun} named `{name}`" }
   found.0
 }

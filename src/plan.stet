@@ -1,4 +1,5 @@
 // Reads a plan's files into a network, or says what's wrong with them.
+import ./appearance
 import ./color_code { ColorCode, Sequence }
 import ./names { Names }
 import ./network {
@@ -124,7 +125,7 @@ fn Reader.add_sequence(edit self, line: Statement) {
 
   for color in colors {
     // It has to be told from the numbers and separators in F1:1-4,Blue/Red.
-    if color[0].is_digit() or color.has(',') or color.has('/') or color.has(':') {
+    if appearance.of(color)[0].is_digit() or color.has(',') or color.has('/') or color.has(':') {
       fail Invalid { message: "the color `{color}` can't begin with a digit or have , / or :" }
     }
   }

@@ -1,6 +1,7 @@
 // Splits a plan's text into statements, one for each line. A statement is a keyword, its operands,
 // and then fields in any order, as in `splitter S1 at Oak outputs 8 loss 10.5dB`.
 import unicode
+import ./appearance
 
 pub data Location { file: Text, line: Int }
 
@@ -79,7 +80,10 @@ fn split_words(line: Str) -> List<Text> {
 
   if is_quoted { fail Invalid { message: "a quote isn't closed" } }
   if word is some(finished) { words.push(finished) }
-  if words.any(each => each.is_blank()) { fail Invalid { message: "a name can't be blank" } }
+  if words.any(each => appearance.of(each).is_empty()) {
+    fail Invalid { message: "a name can't be blank" }
+  }
+
   words
 }
 
