@@ -31,3 +31,19 @@ test "fibers of two cables never share a row, even if their numbers run on" {
   expect rows_at_oak("splice F:2 to D:1 at Oak\nsplice D:3 to D:4 at Oak", "Leave unspliced")
     == ["F 1 Blue Blue no", "D 2 Blue Orange no"]
 }
+
+// What the sheet says that the splice to this customer carries.
+fn carried_for(name: Str) -> Text {
+  rows = rows_at_oak("splice F:1 to D:1 at Oak\ncustomer \"{name}\" on D:1 at Elm", "Splices")
+  rows[0].words().list()[9..].join(" ")
+}
+
+test "a customer's name can't pass for the sheet's own words" {
+  name = each("(dark)", "(no customer)", "(Dark)", "\u{200b}(dark)", "0 customers", "3 customers")
+  expect carried_for(name) == "1 customer: {name}"
+}
+
+test "any other customer is just named" {
+  name = each("Ann", "12 Elm St", "Ann (upstairs)")
+  expect carried_for(name) == name
+}
