@@ -189,6 +189,11 @@ fn carries(found: Survey, splice: Splice, traffic: Map<End, Traffic>) -> Text {
   proved require is_traffic(found.network, traffic), found.network.splices.has(splice)
   claim says_load(found.network, splice, result)
 
+  // Whatever the customers are named, a splice that one of them relies on never reads as unused.
+  claim if result == "(dark)" or result == "(no customer)" {
+    every customer in found.network.customers { not relies_on(found.network, customer, splice) }
+  }
+
   proof users_are_on_one_side(found.network, splice)
   if (traffic.get(splice.left) else traffic.get(splice.right)) is some(users) {
     if users.count > 1 { return "{users.count} customers" }
