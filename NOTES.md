@@ -49,6 +49,8 @@
   splices, customers and spares. Only the first round that has any is reported.
 - Sheets, splices and customers are printed in the plan's order, and a splice keeps its left and right.
 - "Carries" only counts customers who have a path, so a splice on a broken path reads "(dark)".
+- In "Carries", a name that begins with a parenthesis or ends in " customers" comes after
+  "1 customer:", so that it can't be taken for "(dark)" or a count.
 - A spare that a customer depends on is reported as that, and not as stranded, even if it's dark.
 - A loop is reported even if it's dark or its fibers are spare.
 - The exit code is about the whole plan, even with `--closure` or `--customer`.

@@ -63,7 +63,8 @@ spec fn says_load(net: Network, splice: Splice, note: Str) -> Bool {
   if count > 1 { return note == "{count} customers" }
   if count == 1 {
     return any customer in net.customers {
-      relies_on(net, customer, splice) and note == customer.name
+      relies_on(net, customer, splice)
+        and (note == customer.name or note == "1 customer: {customer.name}")
     }
   }
 

@@ -1,6 +1,7 @@
 // The splice sheet of each closure, which tells a technician what to join and what to leave.
 part sheet_terms
 
+import ./appearance
 import ./fiber_table { end_cells, end_titles, shows_end }
 import ./network { CableId, Customer, Network, PlaceId, Splice, SplitterId }
 import ./page { Cell, Page }
@@ -197,11 +198,20 @@ fn carries(found: Survey, splice: Splice, traffic: Map<End, Traffic>) -> Text {
   proof users_are_on_one_side(found.network, splice)
   if (traffic.get(splice.left) else traffic.get(splice.right)) is some(users) {
     if users.count > 1 { return "{users.count} customers" }
-    return found.network.customers[users.first].name
+    name = found.network.customers[users.first].name
+    return if looks_like_a_note(name) { "1 customer: {name}" } else { name }
   }
 
   is_lit = found.origin(splice.left) is :office or found.origin(splice.right) is :office
   if is_lit { "(no customer)" } else { "(dark)" }
+}
+
+// Alone in the Carries column, this name could be taken for "(dark)" or for a count.
+fn looks_like_a_note(name: Str) -> Bool {
+  claim if name == "(dark)" or name == "(no customer)" { result }
+
+  shown = appearance.of(name)
+  shown.starts_with("(") or shown.lower_ascii().ends_with(" customers")
 }
 
 fn add_loose_fibers(edit out: Page, net: Network, contents: Contents) {
