@@ -87,6 +87,11 @@ fn budget_row(found: Survey, customer: Customer) -> List<Cell> {
       verdict == "ok"
     }
 
+  // The Total column shows the total that's proved above.
+  claim if budget_of(found, customer) returns answer {
+    if answer is some(sums) { result.get(5) == Cell.number("{sums.total()}") }
+  }
+
   name = Cell.text(customer.name)
   limit = Cell.number("{customer.limit}")
   unknown = Cell.number("-")

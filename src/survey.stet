@@ -37,6 +37,9 @@ spec fn are_needs(net: Network, needed_by: Map<Fiber, CustomerId>) -> Bool {
 
 pub fn Survey.new(take net: Network) -> Survey {
   proved require net.is_wired_as_listed()
+
+  // The other claims are about a survey's own network. This says that it's the one that was read.
+  claim result.network == old net
   claim terminates
 
   var ends = net.wiring.targets.keys()
