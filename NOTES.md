@@ -7,6 +7,13 @@
   need. But a spare that a customer depends on is reported as a problem.
 - **Do connectors add loss?** The spec lists distance, splices and splitters, so only those do. A
   joint at a splitter's input or output is a splice. The office's end and the customer's add nothing.
+- **Should a splice on a customer's broken path name that customer?** It doesn't. It reads "(dark)",
+  so a technician might reuse it. The customer is only reported as having no path.
+- **Should a sheet warn that its plan has problems?** It doesn't. The warning goes to standard error,
+  with exit code 1, so a sheet on paper can ask for a splice that makes a loop and not say so.
+- **Should `#` after a space always begin a comment?** It does, so if `Unit #4` is always written
+  without quotes, the place is `Unit`, and `at Unit #4 limit 12dB` loses its limit. Asking for a space
+  after the `#` too would catch that, but would refuse comments such as `#todo`.
 
 ## Rules that must always hold
 1. The tube and fiber colors on a sheet are the right ones in each cable, whatever size of tube the

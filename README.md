@@ -75,19 +75,19 @@ assignments of ends. They stop at lists and at the cells of tables, before those
 
 | Proved | Where the proof stops, and only tests go on |
 |-|-|
-| **Colors.** Each side of a splice's row, and each customer's row, has the colors reached by counting through that fiber's own cable. So do the first and last fibers of a run, which never leaves its tube. No other fiber of the cable has the same pair, and that pair finds the fiber. | Giving a cable the sequences and tube size that its line names. The colors in paths, loops and messages. |
+| **Colors.** Each side of a splice's row, and each customer's row, has the colors reached by counting through that fiber's own cable. So do the first and last fibers of a run, which never leaves its tube. No other fiber of the cable has the same pair, and that pair finds the fiber. | Giving a cable the sequences and tube size that its line names. The colors in paths, loops and messages. That colors which are typed differently but print alike count as one. Letters of two alphabets that look alike aren't caught. |
 | **Double assignments.** A list of assignments is refused exactly when an end comes twice, and every repeat is paired with an earlier assignment of that end. In a plan that's accepted, no end has two mates or two customers, or one of each. | The message that names both assignments, and that nothing else is printed. |
 | **Wiring.** In a plan that's accepted, a splice has the same mate and loss from both of its ends. The splices that are traced are exactly those that are listed for the sheets. | That the office is connected to just the fibers that end in it, and that a splice's ends are in one closure. |
 | **Paths.** An end is said to reach the office exactly when light gets from there to it, along fibers, across splices and from a splitter's input to its outputs. It has only one route. | Saying where a path breaks, and "Runs between". |
-| **Sheets.** Each splice and customer is sorted into its own place, in the plan's order. "Carries" names or counts exactly the customers whose light crosses the splice, and otherwise says whether light reaches either end. "Leave unspliced" has exactly the fibers whose end there is free, so never one with a splice or a customer there. | Giving each closure its own tables. The tables of cables and splitters, and the "Spare" column. |
+| **Sheets.** Each splice and customer is sorted into its own place, in the plan's order. "Carries" names or counts exactly the customers whose light crosses the splice, and otherwise says whether light reaches either end. It never reads "(dark)" or "(no customer)" for a splice that carries one, whatever their name. "Leave unspliced" has exactly the fibers whose end there is free, so never one with a splice or a customer there. | Giving each closure its own tables. The tables of cables and splitters, and the "Spare" column. |
 | **Budgets.** Each length, splice and splitter of a customer's route counts once. The total is their exact sum rounded up to 0.001 dB. The result is `OVER` exactly when the unrounded sum is over the limit, and `NO PATH` exactly when there's no route. | The other columns, the running totals of a path, and writing the numbers. |
 | **Stranded fibers and spares.** A fiber is stranded exactly when it has no path and isn't spare. A spare is in use exactly when it's on a customer's way back. | The lists of idle fibers and unused spares, and which list goes under which heading. |
 | **Loops.** At least one loop is found exactly when there is one. | That every loop is listed, once, with its own fibers. |
 | **Problems.** The customers without a path, and those over their limits, are found exactly. A plan is never found to have no problems if it has such a customer, a stranded fiber, a spare in use or a loop. | The wording, and the exit code. |
 | **Finishing.** Reading a plan's text, tracing it and writing each report never go on forever, whatever loops it has. | How long they take, and that they don't panic. |
 
-Also only tested: splitting lines into words, reading numbers, names and ranges, the command line,
-and the layout and swatches.
+Also only tested: that a correct plan is accepted and none of its lines is lost, splitting lines into
+words, reading numbers, names and ranges, the command line, and the layout and swatches.
 
 Besides examples, an independent model sends light forward through small random networks. It's
 compared with every table of the sheets, each budget and path, the status of each fiber and the
