@@ -1,19 +1,9 @@
 # Notes
 
 ## Open questions about the spec
-- **Which fibers are "meant for service"?** Every fiber that isn't declared spare. So a fiber that
-  the planner forgot is reported as stranded, even if nothing is spliced to it.
-- **Is splicing a spare a double assignment?** No, since spares are often spliced through ahead of
-  need. But a spare that a customer depends on is reported as a problem.
-- **Do connectors add loss?** The spec lists distance, splices and splitters, so only those do. A
-  joint at a splitter's input or output is a splice. The office's end and the customer's add nothing.
-- **Should a splice on a customer's broken path name that customer?** It doesn't. It reads "(dark)",
-  so a technician might reuse it. The customer is only reported as having no path.
-- **Should a sheet warn that its plan has problems?** It doesn't. The warning goes to standard error,
-  with exit code 1, so a sheet on paper can ask for a splice that makes a loop and not say so.
-- **Should `#` after a space always begin a comment?** It does, so if `Unit #4` is always written
-  without quotes, the place is `Unit`, and `at Unit #4 limit 12dB` loses its limit. Asking for a space
-  after the `#` too would catch that, but would refuse comments such as `#todo`.
+- **Is a cut end with a customer on it "unspliced", for a sheet's warning?** It's taken not to be, as
+  in "Leave unspliced". So if a customer is put on `D1:far:1` by mistake, the one farther along whose
+  way back now leads to them gets no warning on that sheet. The check reports both as having no path.
 
 ## Rules that must always hold
 1. The tube and fiber colors on a sheet are the right ones in each cable, whatever size of tube the
@@ -23,19 +13,43 @@
 3. A fiber or a customer is said to reach the office exactly when the splices lead there.
 4. A loss budget counts every length, splice and splitter on the path once, and a customer who is
    over the limit never passes, by however little.
-5. Every fiber without a path is reported as stranded unless it's declared spare, and a spare is
-   never reported as stranded.
+5. Every fiber or piece without a path is reported as stranded unless it's declared spare or is dead,
+   and a spare is never reported as stranded. Only a piece of a cut fiber can be dead, and only if it
+   has no splice or customer on either end.
 6. A splicing loop is reported, and never hangs the tool.
 7. A sheet never says that a splice is dark or has no customer if a customer's light crosses it,
    whichever way round it's written, and never lists a fiber that's in use there as one to leave.
+8. A fiber is cut at an opening exactly when a splice or a customer there uses either of its ends.
+   Every fiber there is either cut or listed to pass through, never both. Light crosses a cut only by
+   splices.
+9. A sheet never says that a fiber passing through isn't in use if a customer's light passes along it
+   there.
+10. A budget counts exactly the distance that the light travels, and openings that cut nothing on its
+    path never change it.
 
 ## Other rules
+- Every fiber that isn't declared spare is meant for service, even if nothing is spliced to it.
+- A spare may be spliced, which isn't a double assignment.
+- Connectors add no loss. A joint at a splitter's input or output is a splice, and the office's end
+  and the customer's add nothing.
 - A plan has exactly one office and at most one `defaults` line. Every fiber that ends in the office
   is taken to be connected there.
 - Light passes a splitter only from its input to its outputs, and all outputs have the same loss.
 - Splices and splitters are only in closures. Premises get no sheet.
-- A cable's two ends are in different places, and it can only be opened at those. A cable that's
-  opened midway is written as two cables, and the fibers that pass through as splices of `0dB`.
+- A cable's two ends are in different places. An opening is in a closure that's neither of them,
+  strictly between zero and the cable's length. No two openings of a cable share a closure or a
+  distance, and the error is on the later line.
+- `far` is an error except in a splice or a customer at an opening of that cable, so also in `spare`.
+  A part that's really named `D1:far` keeps its meaning, even at an opening of `D1`.
+- The error for an end that's assigned twice says `D1:far:3` for a far end. Paths, loops and the
+  reasons for having no path name just the fiber and the places.
+- The check names a piece as `D1 (Ash to End)`, in the cable's direction. Within a cable, its lists go
+  by where a piece starts, then where it ends, then number, and only pieces of one name share a row.
+  Dead pieces come last, and are only counted if there are any.
+- At an opening, "Cables" and "Leave unspliced" have the side toward the cable's `from` place first.
+  The sheets at a cable's own ends name it plainly, wherever its fibers are cut.
+- A sheet begins with a warning for each customer whose way back stops at a free end of a fiber that's
+  cut there. It warns of no other problem: those only go to standard error and the exit code.
 - A color sequence never wraps around, so one that's too short for a cable is an error. Give striped
   tubes names of their own, such as `Blue-Black`.
 - In a plan, names are the same if they differ only in invisible characters, in the kind or amount of
@@ -46,16 +60,18 @@
 - Places, customers and color sequences each have their own names. Cables and splitters share theirs.
 - Lines end in LF or CR LF. Any other line break between two pieces of text, such as a lone CR, is
   an error, even in a comment.
-- A `#` that touches the word before it, outside quotes, is an error.
+- A `#` that touches the word before it, outside quotes, is an error. After a space it always begins
+  a comment, even in `Unit #4`.
 - A range has to rise. Declaring a fiber spare twice is harmless.
 - Counts go up to 100,000, lengths to 10,000 km, losses to 1,000 dB and attenuations to 1,000 dB/km,
   so that sums can't overflow. A loss with over three decimals, or a length finer than a millimeter,
   is refused and not rounded.
 - A total that equals the limit passes.
 - Errors come in rounds: the form of lines, then colors and places, then cables and splitters, then
-  splices, customers and spares. Only the first round that has any is reported.
+  openings, then splices, customers and spares. Only the first round that has any is reported.
 - Sheets, splices and customers are printed in the plan's order, and a splice keeps its left and right.
-- "Carries" only counts customers who have a path, so a splice on a broken path reads "(dark)".
+- "Carries" and "In use" only count customers who have a path, so on a broken path a splice reads
+  "(dark)", and a fiber that passes through reads "no".
 - In "Carries", a name that begins with a parenthesis or ends in " customers" comes after
   "1 customer:", so that it can't be taken for "(dark)" or a count.
 - A spare that a customer depends on is reported as that, and not as stranded, even if it's dark.
