@@ -11,9 +11,9 @@ pub type Step = fiber(End, Length, Attenuation) | splice(End, Loss) | splitter(E
 // The loss in the fiber or the splitter that light leaves by `outlet`.
 spec fn part_billionths(net: Network, outlet: End) -> Int {
   match outlet {
-    :fiber(fiber, _) => {
-      cable = net.cables.get(Int(fiber.cable)) else return 0
-      cable.length.units * cable.attenuation.units
+    :fiber(piece, _) => {
+      cable = net.cables.get(Int(piece.fiber.cable)) else return 0
+      (piece.to.units - piece.from.units) * cable.attenuation.units
     }
     :output(id, _) | :input(id) => {
       splitter = net.splitters.get(Int(id)) else return 0
@@ -54,10 +54,8 @@ pub fn steps_along(net: Network, route: [End]) -> List<Step> {
     entry = trace.inlet(outlet) else panic("a route doesn't leave by a splitter's input")
     if net.wiring.targets.get(entry) is some(:splice(_, loss)) { steps.push(:splice(entry, loss)) }
     steps.push(match outlet {
-      :fiber(fiber, _) => {
-        cable = net.cables[fiber.cable]
-        :fiber(outlet, cable.length, cable.attenuation)
-      }
+      :fiber(piece, _) =>
+        :fiber(outlet, Length(piece.to - piece.from), net.cables[piece.fiber.cable].attenuation)
       :output(id, _) | :input(id) => :splitter(outlet, net.splitters[id].loss)
     })
   }
@@ -68,9 +66,9 @@ pub fn steps_along(net: Network, route: [End]) -> List<Step> {
 spec fn is_step_through(net: Network, outlet: End, step: Step) -> Bool {
   match step {
     :fiber(end, length, attenuation) => end == outlet
-      and outlet is :fiber(fiber, _)
-      and net.cables.get(Int(fiber.cable)) is some(cable)
-      and length == cable.length
+      and outlet is :fiber(piece, _)
+      and net.cables.get(Int(piece.fiber.cable)) is some(cable)
+      and length.units == piece.to.units - piece.from.units
       and attenuation == cable.attenuation
     :splitter(end, loss) => end == outlet
       and outlet is :output(id, _)

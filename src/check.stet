@@ -1,60 +1,60 @@
 // The problems in a network, and the report that lists them apart from its spare and idle fibers.
 import ./customers
-import ./fiber_table
+import ./fiber_table { Entry }
 import ./loops { Loop }
-import ./network { Customer }
+import ./network { Customer, Network }
 import ./page { Cell, Page }
 import ./survey { Survey }
 import ./trace
 import ./units { Decibels }
-import ./wiring { End, Fiber }
+import ./wiring { End, Piece }
 
-type FibersByStatus {
-  in_service: List<Fiber> = [],
-  idle: List<Fiber> = [],
-  stranded: List<Fiber> = [],
-  spare: List<Fiber> = [],
-  spare_in_use: List<Fiber> = [],
+type PiecesByStatus {
+  in_service: List<Piece> = [],
+  idle: List<Piece> = [],
+  stranded: List<Piece> = [],
+  spare: List<Piece> = [],
+  spare_in_use: List<Piece> = [],
 }
 
-fn sort_fibers(found: Survey) -> FibersByStatus {
-  claim every fiber: Fiber {
-    result.stranded.has(fiber)
-      == (found.network.has_fiber(fiber)
-        and not found.network.spares.has(fiber)
-        and not found.is_connected(fiber))
+fn sort_pieces(found: Survey) -> PiecesByStatus {
+  claim every piece: Piece {
+    result.stranded.has(piece)
+      == (found.network.has_piece(piece)
+        and not found.network.spares.has(piece.fiber)
+        and not found.is_connected(piece))
   }
 
-  claim every fiber: Fiber {
-    result.spare_in_use.has(fiber)
-      == (found.network.has_fiber(fiber)
-        and found.network.spares.has(fiber)
-        and survey.is_needed(found.network, fiber))
+  claim every piece: Piece {
+    result.spare_in_use.has(piece)
+      == (found.network.has_piece(piece)
+        and found.network.spares.has(piece.fiber)
+        and survey.is_needed(found.network, piece))
   }
 
-  fibers = found.network.fibers()
-  var sorted = FibersByStatus {}
-  for done, fiber in fibers {
-    invariant every other: Fiber {
+  pieces = found.network.pieces()
+  var sorted = PiecesByStatus {}
+  for done, piece in pieces {
+    invariant every other: Piece {
       sorted.stranded.has(other)
-        == (fibers[..done].has(other)
-          and not found.network.spares.has(other)
+        == (pieces[..done].has(other)
+          and not found.network.spares.has(other.fiber)
           and not found.is_connected(other))
     }
 
-    invariant every other: Fiber {
+    invariant every other: Piece {
       sorted.spare_in_use.has(other)
-        == (fibers[..done].has(other)
-          and found.network.spares.has(other)
+        == (pieces[..done].has(other)
+          and found.network.spares.has(other.fiber)
           and survey.is_needed(found.network, other))
     }
 
-    match found.status(fiber) {
-      :in_service => sorted.in_service.push(fiber)
-      :idle => sorted.idle.push(fiber)
-      :stranded => sorted.stranded.push(fiber)
-      :spare => sorted.spare.push(fiber)
-      :spare_in_use(_) => sorted.spare_in_use.push(fiber)
+    match found.status(piece) {
+      :in_service => sorted.in_service.push(piece)
+      :idle => sorted.idle.push(piece)
+      :stranded => sorted.stranded.push(piece)
+      :spare => sorted.spare.push(piece)
+      :spare_in_use(_) => sorted.spare_in_use.push(piece)
     }
   }
 
@@ -62,7 +62,7 @@ fn sort_fibers(found: Survey) -> FibersByStatus {
 }
 
 pub type Findings {
-  fibers: FibersByStatus,
+  pieces: PiecesByStatus,
   loops: List<Loop>,
   cut_off: List<Customer>,
   over_limit: List<(Customer, Decibels)>,
@@ -72,8 +72,8 @@ spec fn Findings.is_empty(self) -> Bool {
   @cut_off.is_empty()
     and @over_limit.is_empty()
     and @loops.is_empty()
-    and @fibers.spare_in_use.is_empty()
-    and @fibers.stranded.is_empty()
+    and @pieces.spare_in_use.is_empty()
+    and @pieces.stranded.is_empty()
 }
 
 pub fn Findings.new(found: Survey) -> Findings {
@@ -89,7 +89,7 @@ pub fn Findings.new(found: Survey) -> Findings {
         and customers.is_over_limit(found.network, customer))
   }
 
-  // A plan is never called sound if a customer has no service, a fiber is stranded or a spare is
+  // A plan is never called sound if a customer has no service, a piece is stranded or a spare is
   // in use.
   claim if result.is_empty() {
     every customer in found.network.customers {
@@ -99,12 +99,12 @@ pub fn Findings.new(found: Survey) -> Findings {
   }
 
   claim if result.is_empty() {
-    every fiber: Fiber {
-      if found.network.has_fiber(fiber) {
-        if found.network.spares.has(fiber) {
-          not survey.is_needed(found.network, fiber)
+    every piece: Piece {
+      if found.network.has_piece(piece) {
+        if found.network.spares.has(piece.fiber) {
+          not survey.is_needed(found.network, piece)
         } else {
-          found.is_connected(fiber)
+          found.is_connected(piece)
         }
       }
     }
@@ -123,7 +123,7 @@ pub fn Findings.new(found: Survey) -> Findings {
     }
   }
 
-  Findings { fibers: sort_fibers(found), loops: loops.find(found), cut_off, over_limit }
+  Findings { pieces: sort_pieces(found), loops: loops.find(found), cut_off, over_limit }
 }
 
 // Counts the problems of each kind, as in "2 stranded fibers, 1 splicing loop".
@@ -134,8 +134,8 @@ pub fn Findings.problems(self) -> Text? {
     (@cut_off.size, "customer without a path", "customers without a path"),
     (@over_limit.size, "customer over the limit", "customers over the limit"),
     (@loops.size, "splicing loop", "splicing loops"),
-    (@fibers.spare_in_use.size, "spare in use", "spares in use"),
-    (@fibers.stranded.size, "stranded fiber", "stranded fibers"),
+    (@pieces.spare_in_use.size, "spare in use", "spares in use"),
+    (@pieces.stranded.size, "stranded fiber", "stranded fibers"),
   ]
   phrases =
     counts.filter(kind => kind.0 > 0).map(((count, one, many)) => count.with_noun(one, many))
@@ -153,27 +153,22 @@ pub fn add(edit out: Page, found: Survey, findings: Findings) {
     for line in each.lines(found.network) { out.line("  {line}") }
   }
 
-  fibers = findings.fibers
-  fiber_table.add(
-    edit out,
-    found.network,
-    "Declared spare, but a customer depends on them",
-    fibers.spare_in_use,
-    "Customer",
-    fiber => {
-      :spare_in_use(id) = found.status(fiber) else panic("it was sorted by its status")
-      found.network.customers[id].name
-    },
-  )
-  add_fibers(edit out, found, "Stranded: not spare, and no path to the office", fibers.stranded)
+  pieces = findings.pieces
+  heading = "Declared spare, but a customer depends on them"
+  fiber_table.add(edit out, found.network, heading, "Customer", pieces.spare_in_use, piece => {
+    :spare_in_use(id) = found.status(piece) else panic("it was sorted by its status")
+    piece_entry(found.network, piece, found.network.customers[id].name)
+  })
+
+  add_pieces(edit out, found, "Stranded: not spare, and no path to the office", pieces.stranded)
 
   out.title("Fibers")
-  spare_count = fibers.spare.size + fibers.spare_in_use.size
+  spare_count = pieces.spare.size + pieces.spare_in_use.size
   out.paragraph(
-    "{fibers.in_service.size} in service, {fibers.idle.size} idle, {spare_count} spare, {fibers.stranded.size} stranded"
+    "{pieces.in_service.size} in service, {pieces.idle.size} idle, {spare_count} spare, {pieces.stranded.size} stranded"
   )
-  add_fibers(edit out, found, "Idle: a path to the office, but no customer", fibers.idle)
-  add_fibers(edit out, found, "Declared spares", fibers.spare)
+  add_pieces(edit out, found, "Idle: a path to the office, but no customer", pieces.idle)
+  add_pieces(edit out, found, "Declared spares", pieces.spare)
 }
 
 fn add_customer_problems(edit out: Page, found: Survey, findings: Findings) {
@@ -191,11 +186,16 @@ fn over_limit_row(customer: Customer, total: Decibels) -> List<Cell> {
   [:text(customer.name), :number("{total}"), :number("{customer.limit}")]
 }
 
-// The last column says how far each fiber's splices lead both ways, which shows where to look.
-fn add_fibers(edit out: Page, found: Survey, heading: Str, fibers: [Fiber]) {
-  fiber_table.add(edit out, found.network, heading, fibers, "Runs between", fiber => {
-    "{far_point(found, :fiber(fiber, :to))} and {far_point(found, :fiber(fiber, :from))}"
+// The last column says how far each piece's splices lead both ways, which shows where to look.
+fn add_pieces(edit out: Page, found: Survey, heading: Str, pieces: [Piece]) {
+  fiber_table.add(edit out, found.network, heading, "Runs between", pieces, piece => {
+    note = "{far_point(found, :fiber(piece, :to))} and {far_point(found, :fiber(piece, :from))}"
+    piece_entry(found.network, piece, note)
   })
+}
+
+fn piece_entry(net: Network, piece: Piece, take note: Text) -> Entry {
+  Entry { fiber: piece.fiber, name: net.cables[piece.fiber.cable].name, note }
 }
 
 // Names where the way back from `outlet` ends.

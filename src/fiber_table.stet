@@ -1,14 +1,14 @@
 // How fibers and their colors are shown in every report's tables.
 import ./network { Network, SplitterId }
 import ./page { Cell, Page }
-import ./wiring { End, Fiber }
+import ./wiring { End, Fiber, Piece }
 
 pub const end_titles: List<Str> = ["Part", "No.", "Tube", "Fiber"]
 
 // These cells name the end, and if it's a fiber's, give the colors that it has in its own cable.
 pub spec fn shows_end(net: Network, end: End, cells: [Cell]) -> Bool {
   match end {
-    :fiber(fiber, _) => net.cables.get(Int(fiber.cable)) is some(cable)
+    :fiber(Piece { fiber, .. }, _) => net.cables.get(Int(fiber.cable)) is some(cable)
       and cells is [:text(name), :number(number), :color(tube), :color(color)]
       and name == cable.name
       and number == "{fiber.number}"
@@ -30,7 +30,7 @@ pub fn end_cells(net: Network, end: End) -> List<Cell> {
   claim shows_end(net, end, result)
 
   match end {
-    :fiber(fiber, _) => {
+    :fiber(Piece { fiber, .. }, _) => {
       cable = net.cables[fiber.cable]
       colors = cable.code.colors(fiber.number)
       [:text(cable.name), :number("{fiber.number}"), :color(colors.tube), :color(colors.fiber)]
@@ -45,25 +45,30 @@ pub fn end_cells(net: Network, end: End) -> List<Cell> {
   }
 }
 
-type Run { first: Fiber, last: Int, note: Text }
+// A fiber in a table, with what its cable is called there and what goes in the last column.
+pub data Entry { fiber: Fiber, name: Text, note: Text }
 
-// Lists fibers compactly, with a row for each run of neighbors in one tube.
-// `note` fills a last column, titled `note_title`. Fibers only share a row if their notes are
-// equal.
-pub fn add(
+type Run { first: Fiber, last: Int, name: Text, note: Text }
+
+// Lists fibers compactly, with a row for each run of neighbors in one tube. Fibers only share a row
+// if their names and notes are equal.
+pub fn add<T: Plain + Equal>(
   edit out: Page,
   net: Network,
   heading: Str,
-  fibers: [Fiber],
   note_title: Str,
-  note: fn(Fiber) -> Text,
+  items: [T],
+  entry_of: fn(T) -> Entry,
 ) {
   titles = ["Cable", "Fibers", "Tube", "From", "Through", note_title]
-  out.table(heading, titles, find_runs(net, fibers, note).map(run => row(net, run)))
+  out.table(heading, titles, find_runs(net, items, entry_of).map(run => row(net, run)))
 }
 
-spec fn Run.has(self, fiber: Fiber) -> Bool {
-  fiber.cable == @first.cable and @first.number <= fiber.number <= @last
+spec fn Run.has(self, entry: Entry) -> Bool {
+  entry.fiber.cable == @first.cable
+    and @first.number <= entry.fiber.number <= @last
+    and entry.name == @name
+    and entry.note == @note
 }
 
 spec fn Run.is_in_one_tube(self, net: Network) -> Bool {
@@ -75,32 +80,34 @@ spec fn Run.is_in_one_tube(self, net: Network) -> Bool {
       and (@first.number - 1) / cable.code.per_tube == (@last - 1) / cable.code.per_tube
 }
 
-fn find_runs(net: Network, fibers: [Fiber], note: fn(Fiber) -> Text) -> List<Run> {
-  claim every fiber: Fiber {
-    fibers.has(fiber) == any run in result { run.has(fiber) }
+fn find_runs<T: Plain + Equal>(net: Network, items: [T], entry_of: fn(T) -> Entry) -> List<Run> {
+  claim every entry: Entry {
+    (any item in items { entry_of(item) == entry }) == any run in result { run.has(entry) }
   }
 
   claim every run in result { run.is_in_one_tube(net) }
 
   var runs = List<Run>()
-  for fiber in fibers {
+  for item in items {
     invariant every run in runs { run.is_in_one_tube(net) }
 
-    next = Run { first: fiber, last: fiber.number, note: note(fiber) }
-    if runs.last() is some(run) and continues(net, run, next) {
-      runs[runs.size - 1].last = next.last
+    entry = entry_of(item)
+    if runs.last() is some(run) and continues(net, run, entry) {
+      runs[runs.size - 1].last = entry.fiber.number
     } else {
-      runs.push(next)
+      Entry { fiber, name, note } = take entry
+      runs.push(Run { first: fiber, last: fiber.number, name, note })
     }
   }
 
   runs
 }
 
-fn continues(net: Network, run: Run, next: Run) -> Bool {
+fn continues(net: Network, run: Run, next: Entry) -> Bool {
   code = net.cables[run.first.cable].code
-  next.first == Fiber { cable: run.first.cable, number: run.last + 1 }
-    and code.colors(next.last).tube == code.colors(run.last).tube
+  next.fiber == Fiber { cable: run.first.cable, number: run.last + 1 }
+    and code.colors(next.fiber.number).tube == code.colors(run.last).tube
+    and next.name == run.name
     and next.note == run.note
 }
 
@@ -109,8 +116,9 @@ fn row(net: Network, run: Run) -> List<Cell> {
 
   // The row gives the colors of the run's first and last fibers, in their own cable.
   claim net.cables.get(Int(run.first.cable)) is some(own)
-    and result is [:text(name), :number(numbers), :color(tube), :color(from), through, _]
-    and name == own.name
+    and result is [:text(name), :number(numbers), :color(tube), :color(from), through, :text(note)]
+    and name == run.name
+    and note == run.note
     and own.code.counts_to(run.first.number, tube, from)
     and if run.first.number == run.last {
       numbers == "{run.last}" and through == :text("")
@@ -124,7 +132,7 @@ fn row(net: Network, run: Run) -> List<Cell> {
   first = cable.code.colors(run.first.number)
   is_single = run.first.number == run.last
   [
-    :text(cable.name),
+    :text(run.name),
     :number(if is_single { "{run.last}" } else { "{run.first.number}-{run.last}" }),
     :color(first.tube),
     :color(first.fiber),

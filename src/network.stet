@@ -1,7 +1,7 @@
 // The network that a plan describes.
 import ./color_code { ColorCode }
 import ./units { Attenuation, Count, Length, Loss }
-import ./wiring { End, Fiber, Side, Wiring }
+import ./wiring { End, Fiber, Piece, Side, Wiring }
 
 pub type PlaceId = index of Network.places
 pub type CableId = index of Network.cables
@@ -104,9 +104,24 @@ pub spec fn Network.has_fiber(self, fiber: Fiber) -> Bool {
   @cables.get(Int(fiber.cable)) is some(cable) and 1 <= fiber.number <= cable.code.fiber_count
 }
 
+// Lists the pieces of every fiber, in order.
+pub fn Network.pieces(self) -> List<Piece> {
+  claim every piece: Piece { result.has(piece) == @has_piece(piece) }
+
+  @fibers().map(fiber => @whole(fiber))
+}
+
+pub spec fn Network.has_piece(self, piece: Piece) -> Bool {
+  @has_fiber(piece.fiber) and piece == @whole(piece.fiber)
+}
+
+pub fn Network.whole(self, fiber: Fiber) -> Piece {
+  Piece { fiber, from: 0, to: @cables[fiber.cable].length }
+}
+
 pub fn Network.place_of(self, end: End) -> PlaceId {
   match end {
-    :fiber(fiber, side) => @cables[fiber.cable].place(side)
+    :fiber(piece, side) => @cables[piece.fiber.cable].place(side)
     :input(splitter) | :output(splitter, _) => @splitters[splitter].closure
   }
 }
@@ -116,7 +131,7 @@ pub fn Network.place_name(self, end: End) -> Str { @places[@place_of(end)].name 
 // Names an end as a plan does, and adds a fiber's colors, as in "F1:14 (Orange/Orange)".
 pub fn Network.label(self, end: End) -> Text {
   match end {
-    :fiber(fiber, _) => {
+    :fiber(Piece { fiber, .. }, _) => {
       cable = @cables[fiber.cable]
       colors = cable.code.colors(fiber.number)
       "{cable.name}:{fiber.number} ({colors.tube}/{colors.fiber})"

@@ -192,7 +192,7 @@ fn Reader.connect_office(edit self, id: CableId, location: Location) {
   for side in wiring.Side.all {
     if @network.places[cable.place(side)].kind != :office { continue }
     for number in 1..=cable.code.fiber_count {
-      end = End.fiber(Fiber { cable: id, number }, side)
+      end = End.fiber(@network.whole(Fiber { cable: id, number }), side)
       @assignments.push(Assignment { end, target: :office, location })
     }
   }
@@ -279,7 +279,8 @@ fn Reader.ends(self, word: Str, place: PlaceId) -> List<End> {
       cable = @network.cables[id]
       side = cable.side_at(place)
         else fail Invalid { message: "cable `{name}` doesn't end at `{place_name}`" }
-      selection.fibers(cable, items).map(number => End.fiber(Fiber { cable: id, number }, side))
+      selection.fibers(cable, items)
+        .map(number => { End.fiber(@network.whole(Fiber { cable: id, number }), side) })
     }
     :splitter(id) => {
       splitter = @network.splitters[id]

@@ -80,7 +80,7 @@ test "every fiber that ends in the office is connected there, and at no other en
   (places, side) = each(("from CO to Oak", wiring.Side.from), ("from Oak to CO", wiring.Side.to))
   net = network_of("cable F {places} length 2km fibers 36 per-tube 6 colors Std")
   expect net.wiring.targets
-    == Map.of(net.fibers(), fiber => (End.fiber(fiber, side), wiring.Target.office))
+    == Map.of(net.pieces(), piece => (End.fiber(piece, side), wiring.Target.office))
 }
 
 const parts = """

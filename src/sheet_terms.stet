@@ -3,8 +3,8 @@ part of sheets
 
 spec fn is_at(net: Network, end: End, place: Int) -> Bool {
   match end {
-    :fiber(fiber, side) =>
-      net.cables.get(Int(fiber.cable)) is some(cable) and Int(cable.place(side)) == place
+    :fiber(piece, side) =>
+      net.cables.get(Int(piece.fiber.cable)) is some(cable) and Int(cable.place(side)) == place
     :input(id) | :output(id, _) =>
       net.splitters.get(Int(id)) is some(splitter) and Int(splitter.closure) == place
   }
@@ -101,16 +101,17 @@ spec fn is_free_at(net: Network, end: End, place: Int) -> Bool {
 
 spec fn is_loose(net: Network, fiber: Fiber, place: Int) -> Bool {
   net.has_fiber(fiber)
-    and (is_free_at(net, :fiber(fiber, :from), place) or is_free_at(net, :fiber(fiber, :to), place))
+    and (is_free_at(net, :fiber(net.whole(fiber), :from), place)
+      or is_free_at(net, :fiber(net.whole(fiber), :to), place))
 }
 
 // A technician is never told to leave a fiber that has a splice or a customer in that closure.
 pub proof fn nothing_in_use_is_loose(net: Network, fiber: Fiber, side: Side, place: Int) {
   require net.is_wired_as_listed(),
     is_loose(net, fiber, place),
-    is_at(net, :fiber(fiber, side), place)
-  claim every customer in net.customers { customer.end != :fiber(fiber, side) }
+    is_at(net, :fiber(net.whole(fiber), side), place)
+  claim every customer in net.customers { customer.end != :fiber(net.whole(fiber), side) }
   claim every splice in net.splices {
-    splice.left != :fiber(fiber, side) and splice.right != :fiber(fiber, side)
+    splice.left != :fiber(net.whole(fiber), side) and splice.right != :fiber(net.whole(fiber), side)
   }
 }

@@ -2,7 +2,7 @@
 part sheet_terms
 
 import ./appearance
-import ./fiber_table { end_cells, end_titles, shows_end }
+import ./fiber_table { Entry, end_cells, end_titles, shows_end }
 import ./network { CableId, Customer, Network, PlaceId, Splice, SplitterId }
 import ./page { Cell, Page }
 import ./survey { Survey }
@@ -216,8 +216,9 @@ fn looks_like_a_note(name: Str) -> Bool {
 
 fn add_loose_fibers(edit out: Page, net: Network, contents: Contents) {
   loose = loose_fibers(net, contents.cables)
-  fiber_table.add(edit out, net, "Leave unspliced", loose, "Spare", fiber => {
-    if net.spares.has(fiber) { "yes" } else { "no" }
+  fiber_table.add(edit out, net, "Leave unspliced", "Spare", loose, fiber => {
+    note = if net.spares.has(fiber) { "yes" } else { "no" }
+    Entry { fiber, name: net.cables[fiber.cable].name, note }
   })
 }
 
@@ -234,7 +235,7 @@ fn loose_fibers(net: Network, cables: [(CableId, Side)]) -> List<Fiber> {
       loose.has(fiber)
         == (net.has_fiber(fiber) and any free: Side {
           cables[..done].has((fiber.cable, free))
-            and not net.wiring.targets.has(:fiber(fiber, free))
+            and not net.wiring.targets.has(:fiber(net.whole(fiber), free))
         })
     }
 
@@ -245,11 +246,11 @@ fn loose_fibers(net: Network, cables: [(CableId, Side)]) -> List<Fiber> {
           == (earlier.has(other)
             or other.cable == cable
               and 1 <= other.number <= before
-              and not net.wiring.targets.has(:fiber(other, side)))
+              and not net.wiring.targets.has(:fiber(net.whole(other), side)))
       }
 
       fiber = Fiber { cable, number: before + 1 }
-      if not net.wiring.targets.has(:fiber(fiber, side)) { loose.push(fiber) }
+      if not net.wiring.targets.has(:fiber(net.whole(fiber), side)) { loose.push(fiber) }
     }
   }
 

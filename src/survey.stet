@@ -3,35 +3,35 @@
 import ./network { Customer, CustomerId, Network }
 import ./trace { Origin, has_path }
 import ./ways { leads_back }
-import ./wiring { End, Fiber }
+import ./wiring { End, Piece }
 
 pub type Survey {
   pub readonly network: Network,
   pub readonly origins: Map<End, Origin>,
-  // For each fiber on a customer's way back, the first such customer, even if the way is broken.
-  needed_by: Map<Fiber, CustomerId>,
+  // For each piece on a customer's way back, the first such customer, even if the way is broken.
+  needed_by: Map<Piece, CustomerId>,
 }
   claim @network.is_wired_as_listed()
   claim trace.are_right(@network.wiring, @origins)
   claim every end, _ in @network.wiring.targets { @origins.has(end) }
   claim are_needs(@network, @needed_by)
 
-// This fiber is on the customer's way back, which may be broken farther on.
-pub spec fn needs(net: Network, customer: Customer, fiber: Fiber) -> Bool {
-  leads_back(net.wiring, customer.end, :fiber(fiber, :from))
-    or leads_back(net.wiring, customer.end, :fiber(fiber, :to))
+// This piece is on the customer's way back, which may be broken farther on.
+pub spec fn needs(net: Network, customer: Customer, piece: Piece) -> Bool {
+  leads_back(net.wiring, customer.end, :fiber(piece, :from))
+    or leads_back(net.wiring, customer.end, :fiber(piece, :to))
 }
 
-pub spec fn is_needed(net: Network, fiber: Fiber) -> Bool {
-  any customer in net.customers { needs(net, customer, fiber) }
+pub spec fn is_needed(net: Network, piece: Piece) -> Bool {
+  any customer in net.customers { needs(net, customer, piece) }
 }
 
-spec fn are_needs(net: Network, needed_by: Map<Fiber, CustomerId>) -> Bool {
-  (every fiber, id in needed_by {
-    net.customers.get(Int(id)) is some(customer) and needs(net, customer, fiber)
+spec fn are_needs(net: Network, needed_by: Map<Piece, CustomerId>) -> Bool {
+  (every piece, id in needed_by {
+    net.customers.get(Int(id)) is some(customer) and needs(net, customer, piece)
   })
-    and every fiber: Fiber {
-      if is_needed(net, fiber) { needed_by.has(fiber) }
+    and every piece: Piece {
+      if is_needed(net, piece) { needed_by.has(piece) }
     }
 }
 
@@ -43,8 +43,8 @@ pub fn Survey.new(take net: Network) -> Survey {
   claim terminates
 
   var ends = net.wiring.targets.keys()
-  for fiber in net.fibers() {
-    ends.extend([End.fiber(fiber, :from), End.fiber(fiber, :to)])
+  for piece in net.pieces() {
+    ends.extend([End.fiber(piece, :from), End.fiber(piece, :to)])
   }
 
   origins = trace.find_origins(net.wiring, ends)
@@ -52,12 +52,12 @@ pub fn Survey.new(take net: Network) -> Survey {
   Survey { network: net, origins, needed_by }
 }
 
-fn find_needs(net: Network) -> Map<Fiber, CustomerId> {
+fn find_needs(net: Network) -> Map<Piece, CustomerId> {
   proved require net.is_wired_as_listed()
   claim are_needs(net, result)
   claim terminates
 
-  var needed_by = Map<Fiber, CustomerId>(), seen = Set<End>()
+  var needed_by = Map<Piece, CustomerId>(), seen = Set<End>()
   for id: CustomerId, customer in net.customers {
     invariant every end in seen { net.wiring.targets.has(end) }
 
@@ -65,11 +65,11 @@ fn find_needs(net: Network) -> Map<Fiber, CustomerId> {
     invariant ways.is_closed(net.wiring, seen.keys())
     invariant every done in 0..Int(id) { seen.has(net.customers[done].end) }
     invariant every end in seen {
-      if end is :fiber(fiber, _) { needed_by.has(fiber) }
+      if end is :fiber(piece, _) { needed_by.has(piece) }
     }
 
-    invariant every fiber, user in needed_by {
-      net.customers.get(Int(user)) is some(each) and needs(net, each, fiber)
+    invariant every piece, user in needed_by {
+      net.customers.get(Int(user)) is some(each) and needs(net, each, piece)
     }
 
     proof ways.first_step(net.wiring, customer.end, customer.end)
@@ -85,15 +85,15 @@ fn find_needs(net: Network) -> Map<Fiber, CustomerId> {
 
       invariant every done in 0..Int(id) { seen.has(net.customers[done].end) }
       invariant every end in seen {
-        if end is :fiber(fiber, _) { needed_by.has(fiber) }
+        if end is :fiber(piece, _) { needed_by.has(piece) }
       }
 
-      invariant every fiber, user in needed_by {
-        net.customers.get(Int(user)) is some(each) and needs(net, each, fiber)
+      invariant every piece, user in needed_by {
+        net.customers.get(Int(user)) is some(each) and needs(net, each, piece)
       }
 
       proof pigeonhole(seen.keys(), end => end, net.wiring.targets.keys())
-      if outlet is :fiber(fiber, _) { _ = needed_by.get_or_insert(fiber, id) }
+      if outlet is :fiber(piece, _) { _ = needed_by.get_or_insert(piece, id) }
       :splice_from(earlier) = trace.feed(net.wiring, outlet) else break
       proof ways.one_more(net.wiring, customer.end, outlet)
       outlet = earlier
@@ -114,7 +114,7 @@ fn find_needs(net: Network) -> Map<Fiber, CustomerId> {
 pub fn Survey.origin(self, end: End) -> Origin {
   claim (result is :office) == has_path(@network.wiring, end)
 
-  @origins.get(end) else panic("every fiber's ends, and every assigned end, are traced")
+  @origins.get(end) else panic("every piece's ends, and every assigned end, are traced")
 }
 
 // Lists the outlets from the office to `end`.
@@ -137,23 +137,23 @@ pub type Status =
   | spare
   | spare_in_use(CustomerId)  // A technician would think that it's safe to cut.
 
-pub spec fn Survey.is_connected(self, fiber: Fiber) -> Bool {
-  has_path(@network.wiring, :fiber(fiber, :from)) or has_path(@network.wiring, :fiber(fiber, :to))
+pub spec fn Survey.is_connected(self, piece: Piece) -> Bool {
+  has_path(@network.wiring, :fiber(piece, :from)) or has_path(@network.wiring, :fiber(piece, :to))
 }
 
-pub fn Survey.status(self, fiber: Fiber) -> Status {
-  claim (result is :stranded) == (not @network.spares.has(fiber) and not @is_connected(fiber))
-  claim (result is :spare | :spare_in_use(_)) == @network.spares.has(fiber)
+pub fn Survey.status(self, piece: Piece) -> Status {
+  claim (result is :stranded) == (not @network.spares.has(piece.fiber) and not @is_connected(piece))
+  claim (result is :spare | :spare_in_use(_)) == @network.spares.has(piece.fiber)
 
-  // A fiber that a customer depends on is never called idle, or just spare.
+  // A piece that a customer depends on is never called idle, or just spare.
   claim (result is :in_service | :spare_in_use(_))
-    == (is_needed(@network, fiber) and result is not :stranded)
+    == (is_needed(@network, piece) and result is not :stranded)
 
-  customer = @needed_by.get(fiber)
-  if @network.spares.has(fiber) {
+  customer = @needed_by.get(piece)
+  if @network.spares.has(piece.fiber) {
     return if customer is some(id) { :spare_in_use(id) } else { :spare }
   }
 
-  is_lit = @origin(:fiber(fiber, :from)) is :office or @origin(:fiber(fiber, :to)) is :office
+  is_lit = @origin(:fiber(piece, :from)) is :office or @origin(:fiber(piece, :to)) is :office
   if not is_lit { :stranded } else if customer is none { :idle } else { :in_service }
 }

@@ -2,7 +2,7 @@ import ./helpers { network_of }
 
 fn statuses(text: Str) -> List<Status> {
   found = Survey(network_of(text))
-  found.network.fibers().map(fiber => found.status(fiber))
+  found.network.pieces().map(piece => found.status(piece))
 }
 
 const cables = """

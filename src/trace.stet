@@ -3,11 +3,12 @@
 import ./ways { is_on_ring, is_walk, leads_back }
 import ./wiring { End, Wiring }
 
-// Returns the end by which light entered a fiber or a splitter, if it's to leave by `outlet`.
+// Returns the end by which light entered a piece of fiber or a splitter, if it's to leave by
+// `outlet`.
 pub fn inlet(outlet: End) -> End? {
   match outlet {
-    :fiber(fiber, :from) => :fiber(fiber, :to)
-    :fiber(fiber, :to) => :fiber(fiber, :from)
+    :fiber(piece, :from) => :fiber(piece, :to)
+    :fiber(piece, :to) => :fiber(piece, :from)
     :output(splitter, _) => :input(splitter)
     :input(_) => none
   }
@@ -25,10 +26,10 @@ pub fn feed(joints: Wiring, outlet: End) -> Feed {
   }
 }
 
-// Light goes along a fiber to its other end, and through a splitter from its input to its outputs.
+// Light goes along a piece to its other end, and through a splitter from its input to its outputs.
 spec fn light_passes(entry: End, exit: End) -> Bool {
   match entry {
-    :fiber(fiber, side) => exit is :fiber(same, other_side) and same == fiber and other_side != side
+    :fiber(piece, side) => exit is :fiber(same, other_side) and same == piece and other_side != side
     :input(splitter) => exit is :output(same, _) and same == splitter
     :output(_, _) => false
   }

@@ -1,15 +1,23 @@
 // What each end is joined to. No end is joined to two things.
 import ./network { CableId, CustomerId, SplitterId }
 import ./statement { Location }
-import ./units { Loss }
+import ./units { Length, Loss }
 
 pub data Fiber { cable: CableId, number: Int }
 
-// The ends of a cable, as its line in the plan names them.
+// An unbroken length of a fiber, between two distances from its cable's `from` end. A fiber that
+// isn't cut is one piece.
+pub data Piece { fiber: Fiber, from: Length, to: Length }
+
+// The ends of a cable, as its line in the plan names them, and those of a piece in the same order.
 pub type Side = from | to
 
-// Anything that can be spliced: one end of a fiber, or a splitter's input or numbered output.
-pub type End = fiber(Fiber, Side) | input(SplitterId) | output(SplitterId, Int)
+pub fn Piece.distance(self, side: Side) -> Length {
+  if side == :from { @from } else { @to }
+}
+
+// Anything that can be spliced: one end of a piece, or a splitter's input or numbered output.
+pub type End = fiber(Piece, Side) | input(SplitterId) | output(SplitterId, Int)
 
 pub type Target = office | splice(End, Loss) | customer(CustomerId)
 
