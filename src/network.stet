@@ -19,7 +19,13 @@ pub data Cable {
   length: Length,
   attenuation: Attenuation,
   code: ColorCode,
+  // The closures where it's opened on its way, by their distance from its `from` end.
+  openings: Map<Length, PlaceId> = Map(),
 } where from != to
+
+// A cable where it comes into a place, from one direction. The pieces that end there do so at this
+// distance, by this side. An opening has two stubs, and `:to` is the one toward the `from` place.
+pub data Stub { cable: CableId, distance: Length, side: Side }
 
 // `loss` is from the input to any one output.
 pub data Splitter { name: Text, closure: PlaceId, output_count: Count, loss: Loss }
@@ -76,6 +82,10 @@ pub fn Cable.place(self, side: Side) -> PlaceId {
   if side == :from { @from } else { @to }
 }
 
+pub fn Cable.distance(self, side: Side) -> Length {
+  if side == :from { 0 } else { @length }
+}
+
 pub fn Cable.side_at(self, place: PlaceId) -> Side? {
   if place == @from { :from } else if place == @to { :to } else { none }
 }
@@ -109,6 +119,13 @@ pub fn Network.pieces(self) -> List<Piece> {
   claim every piece: Piece { result.has(piece) == @has_piece(piece) }
 
   @fibers().map(fiber => @whole(fiber))
+}
+
+// Lists the piece of each fiber that's in a stub, whether it ends there or passes through.
+pub fn Network.pieces_in(self, stub: Stub) -> List<Piece> {
+  List.filled_by(@cables[stub.cable].code.fiber_count, before => {
+    @whole(Fiber { cable: stub.cable, number: before + 1 })
+  })
 }
 
 pub spec fn Network.has_piece(self, piece: Piece) -> Bool {

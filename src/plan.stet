@@ -17,12 +17,15 @@ pub data Rejected { mistakes: List<Mistake> }
 // Cables and splitters share their names, since a splice can name either.
 type Part = cable(CableId) | splitter(SplitterId)
 
+type Opening { distance: Length, location: Location }
+
 type Reader {
   network: Network = Network {},
   sequences: Names<Frozen<Sequence>> = Names("color sequence"),
   places: Names<PlaceId> = Names("place"),
   parts: Names<Part> = Names("cable or splitter"),
   customers: Names<()> = Names("customer"),  // No line refers to a customer.
+  openings: Map<(CableId, PlaceId), Opening> = Map(),
   assignments: List<Assignment> = [],
   office: Location? = none,
   defaults: Statement? = none,
@@ -46,8 +49,9 @@ type Reader {
 // A statement only names things from earlier stages, so lines and files can come in any order.
 table stage_of(keyword: Keyword) -> Int {
   :colors or :office or :closure or :premises or :defaults => 1
-  :cable or :splitter                                      => 2
-  :splice or :customer or :spare                           => 3
+  :cable or :splitter            => 2
+  :opening                       => 3
+  :splice or :customer or :spare => 4
 }
 
 // Reading stops after a stage that has mistakes, since the next would only report their echoes.
@@ -60,7 +64,7 @@ pub fn read_network(files: [File]) -> Network {
     statements.append(statement.read_file(file.name, file.text, edit mistakes))
   }
 
-  for stage in 1..=3 {
+  for stage in 1..=4 {
     if not mistakes.is_empty() { break }
     for line in statements {
       if stage_of(line.keyword) != stage { continue }
@@ -110,6 +114,7 @@ fn Reader.add(edit self, line: Statement) {
     :premises => @add_place(line, :premises)
     :defaults => @add_defaults(line)
     :cable => @add_cable(line)
+    :opening => @add_opening(line)
     :splitter => @add_splitter(line)
     :splice => @add_splices(line)
     :customer => @add_customer(line)
@@ -215,6 +220,39 @@ fn Reader.color_code(self, line: Statement) -> ColorCode {
   }
 }
 
+fn Reader.add_opening(edit self, line: Statement) {
+  name = line.subject()
+  :cable(id) = @parts.find(name) else fail Invalid { message: "only a cable can be opened" }
+  closure = @closure(line)
+  place_name = line.required("at")
+  cable = @network.cables[id]
+  if cable.side_at(closure) is not none {
+    fail Invalid {
+      message: "cable `{name}` ends at `{place_name}`, so it can't have an opening there",
+    }
+  }
+
+  distance = length_from(line.required("distance"))
+  if not 0 < distance < cable.length {
+    length = units.length_text(cable.length)
+    fail Invalid { message: "the distance has to be over 0 m and under the cable's {length}" }
+  }
+
+  if @openings.get((id, closure)) is some(earlier) {
+    fail Invalid {
+      message: "cable `{name}` is already opened in `{place_name}`, at {earlier.location}",
+    }
+  }
+
+  if cable.openings.get(distance) is some(other) {
+    location = @openings[(id, other)].location
+    fail Invalid { message: "cable `{name}` is already opened at that distance, at {location}" }
+  }
+
+  @openings[(id, closure)] = Opening { distance, location: line.location }
+  @network.cables[id].openings[distance] = closure
+}
+
 fn Reader.add_splitter(edit self, line: Statement) {
   closure = @closure(line)
   output_count = count_from(line.required("outputs"))
@@ -299,7 +337,8 @@ fn Reader.closure(self, line: Statement) -> PlaceId {
   name = line.required("at")
   id = @places.find(name)
   if @network.places[id].kind != :closure {
-    fail Invalid { message: "a {line.keyword.name} has to be in a closure, and `{name}` isn't one" }
+    noun = "{if line.keyword == :opening { "an" } else { "a" }} {line.keyword.name}"
+    fail Invalid { message: "{noun} has to be in a closure, and `{name}` isn't one" }
   }
 
   id

@@ -70,7 +70,13 @@ test "the planner has to supply the office and the losses" {
 }
 
 test "only the first round of errors is reported" {
-  rounds: List<Text> = ["office", "colors T", "splitter S at Ash outputs 2 loss 3dB", "spare X:1"]
+  rounds: List<Text> = [
+    "office",
+    "colors T",
+    "splitter S at Ash outputs 2 loss 3dB",
+    "opening X at Oak distance 1m",
+    "spare X:1",
+  ]
   first = each(0..rounds.size)
   expect mistakes_in(rounds[first..].join("\n")) == mistakes_in(rounds[first])
   expect mistakes_in(rounds[first]).size == 1
@@ -228,4 +234,42 @@ test "a name or a color is found by any spelling that prints like it" {
 
 test "what doesn't show can't be a whole color, or hide that one begins with a digit" {
   expect mistakes_in("colors T Red \"{each("\u{ad}", "\u{fe0f} ", " 2", "\u{200b}2")}\"").size == 1
+}
+
+// D runs past Ash, and may be opened at Yew too.
+const street = """
+  {parts}
+  closure Ash
+  closure Yew
+  opening D at Ash distance 250m
+  """
+
+table BadOpening | text: Str                          | message: Str {
+  unknown_cable  | "opening X at Yew distance 1m"     | "there's no cable or splitter named `X`"
+  splitter       | "opening S at Yew distance 1m"     | "only a cable can be opened"
+  unknown_place  | "opening D at Fir distance 1m"     | "there's no place named `Fir`"
+  at_premises    | "opening D at Home distance 1m"    | "an opening has to be in a closure, and `Home` isn't one"
+  at_office      | "opening D at CO distance 1m"      | "an opening has to be in a closure, and `CO` isn't one"
+  at_from_end    | "opening D at Oak distance 1m"     | "cable `D` ends at `Oak`, so it can't have an opening there"
+  at_to_end      | "opening D at Elm distance 1m"     | "cable `D` ends at `Elm`, so it can't have an opening there"
+  no_distance    | "opening D at Yew"                 | "this opening needs `distance`"
+  at_zero        | "opening D at Yew distance 0m"     | "the distance has to be over 0 m and under the cable's 1000 m"
+  at_length      | "opening D at Yew distance 1000m"  | "the distance has to be over 0 m and under the cable's 1000 m"
+  past_length    | "opening D at Yew distance 2km"    | "the distance has to be over 0 m and under the cable's 1000 m"
+  same_closure   | "opening D at Ash distance 1m"     | "cable `D` is already opened in `Ash`, at plan:6"
+  same_distance  | "opening D at Yew distance 0.25km" | "cable `D` is already opened at that distance, at plan:6"
+}
+
+test "a bad opening is refused" {
+  line = each(BadOpening.all)
+  expect mistakes_in("{street}\n{line.text}") == ["plan:7: {line.message}"]
+}
+
+test "an opening can be a millimeter from another or from an end, and can come before its cable" {
+  distance = each("0.001m", "249.999m", "250.001m", "999.999m")
+  expect mistakes_in("opening D at Yew distance {distance}\n{street}").is_empty()
+}
+
+test "two cables can be opened in one closure, at the same distance" {
+  expect mistakes_in("{street}\nopening F at Ash distance 250m").is_empty()
 }

@@ -10,13 +10,14 @@ spec fn is_at(net: Network, end: End, place: Int) -> Bool {
   }
 }
 
-spec fn are_cables_at(net: Network, place: Int, cables: [(CableId, Side)]) -> Bool {
-  every id: CableId {
-    every side: Side {
-      cables.has((id, side))
-        == (net.cables.get(Int(id)) is some(cable) and Int(cable.place(side)) == place)
-    }
-  }
+spec fn is_stub_at(net: Network, stub: Stub, place: Int) -> Bool {
+  cable = net.cables.get(Int(stub.cable)) else return false
+  (stub.distance == cable.distance(stub.side) and Int(cable.place(stub.side)) == place)
+    or (cable.openings.get(stub.distance) is some(closure) and Int(closure) == place)
+}
+
+spec fn are_stubs_at(net: Network, place: Int, stubs: [Stub]) -> Bool {
+  every stub: Stub { stubs.has(stub) == is_stub_at(net, stub, place) }
 }
 
 // This customer's light comes from the office, and leaves by `end` on its way.
@@ -95,23 +96,22 @@ proof fn users_are_on_one_side(net: Network, splice: Splice) {
   }
 }
 
-spec fn is_free_at(net: Network, end: End, place: Int) -> Bool {
-  is_at(net, end, place) and not net.wiring.targets.has(end)
+// This end of a piece is in `place`, and has nothing on it.
+spec fn is_loose(net: Network, piece: Piece, side: Side, place: Int) -> Bool {
+  net.has_piece(piece)
+    and is_stub_at(
+      net,
+      Stub { cable: piece.fiber.cable, distance: piece.distance(side), side },
+      place,
+    )
+    and not net.wiring.targets.has(:fiber(piece, side))
 }
 
-spec fn is_loose(net: Network, fiber: Fiber, place: Int) -> Bool {
-  net.has_fiber(fiber)
-    and (is_free_at(net, :fiber(net.whole(fiber), :from), place)
-      or is_free_at(net, :fiber(net.whole(fiber), :to), place))
-}
-
-// A technician is never told to leave a fiber that has a splice or a customer in that closure.
-pub proof fn nothing_in_use_is_loose(net: Network, fiber: Fiber, side: Side, place: Int) {
-  require net.is_wired_as_listed(),
-    is_loose(net, fiber, place),
-    is_at(net, :fiber(net.whole(fiber), side), place)
-  claim every customer in net.customers { customer.end != :fiber(net.whole(fiber), side) }
+// A technician is never told to leave an end that has a splice or a customer.
+pub proof fn nothing_in_use_is_loose(net: Network, piece: Piece, side: Side, place: Int) {
+  require net.is_wired_as_listed(), is_loose(net, piece, side, place)
+  claim every customer in net.customers { customer.end != :fiber(piece, side) }
   claim every splice in net.splices {
-    splice.left != :fiber(net.whole(fiber), side) and splice.right != :fiber(net.whole(fiber), side)
+    splice.left != :fiber(piece, side) and splice.right != :fiber(piece, side)
   }
 }

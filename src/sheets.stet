@@ -3,44 +3,43 @@ part sheet_terms
 
 import ./appearance
 import ./fiber_table { Entry, end_cells, end_titles, shows_end }
-import ./network { CableId, Customer, Network, PlaceId, Splice, SplitterId }
+import ./network { CableId, Customer, Network, PlaceId, Splice, SplitterId, Stub }
 import ./page { Cell, Page }
 import ./survey { Survey }
 import ./trace { has_path }
 import ./units
 import ./ways
-import ./wiring { End, Fiber, Side }
+import ./wiring { End, Piece, Side }
 
 // What's in one place, in the plan's order.
 type Contents {
-  cables: List<(CableId, Side)> = [],
+  stubs: List<Stub> = [],
   splitters: List<SplitterId> = [],
   splices: List<Splice> = [],
   customers: List<Customer> = [],
 }
 
-fn cables_by_place(net: Network) -> SideTable<PlaceId, List<(CableId, Side)>> {
+fn stubs_by_place(net: Network) -> SideTable<PlaceId, List<Stub>> {
   claim result.items.size == net.places.size
-  claim every place, cables in result.items { are_cables_at(net, place, cables) }
+  claim every place, stubs in result.items { are_stubs_at(net, place, stubs) }
 
-  var ends = SideTable<PlaceId, List<(CableId, Side)>>.filled(net.places, [])
+  var found = SideTable<PlaceId, List<Stub>>.filled(net.places, [])
   for id: CableId, cable in net.cables {
-    invariant every place, cables in ends.items {
-      every other: CableId {
-        every side: Side {
-          cables.has((other, side))
-            == (Int(other) < id
-              and net.cables.get(Int(other)) is some(each)
-              and Int(each.place(side)) == place)
-        }
+    invariant every place, stubs in found.items {
+      every stub: Stub {
+        stubs.has(stub) == (Int(stub.cable) < id and is_stub_at(net, stub, place))
       }
     }
 
-    ends[cable.from].push((id, :from))
-    ends[cable.to].push((id, :to))
+    found[cable.from].push(Stub { cable: id, distance: 0, side: :from })
+    found[cable.to].push(Stub { cable: id, distance: cable.length, side: :to })
+    for distance, closure in cable.openings {
+      found[closure].push(Stub { cable: id, distance, side: :to })
+      found[closure].push(Stub { cable: id, distance, side: :from })
+    }
   }
 
-  ends
+  found
 }
 
 fn contents_by_place(net: Network) -> SideTable<PlaceId, Contents> {
@@ -50,12 +49,10 @@ fn contents_by_place(net: Network) -> SideTable<PlaceId, Contents> {
       and here.customers == net.customers.filter(customer => is_at(net, customer.end, place))
   }
 
-  claim every place, here in result.items { are_cables_at(net, place, here.cables) }
+  claim every place, here in result.items { are_stubs_at(net, place, here.stubs) }
 
-  var contents = SideTable<PlaceId, Contents>.filled_by(
-    cables_by_place(net).items,
-    cables => Contents { cables },
-  )
+  var contents =
+    SideTable<PlaceId, Contents>.filled_by(stubs_by_place(net).items, stubs => Contents { stubs })
   for id: SplitterId, splitter in net.splitters { contents[splitter.closure].splitters.push(id) }
   for splice in net.splices { contents[net.place_of(splice.left)].splices.push(splice) }
   for customer in net.customers {
@@ -107,24 +104,25 @@ pub fn add(edit out: Page, found: Survey, only: Str?) {
     out.title("Splice sheet: {place.name}")
     add_equipment(edit out, net, contents[id])
     add_joints(edit out, found, contents[id], traffic)
-    add_loose_fibers(edit out, net, contents[id])
+    add_loose_ends(edit out, net, contents[id])
+    add_passing_fibers(edit out, net, contents[id], traffic)
   }
 }
 
 fn add_equipment(edit out: Page, net: Network, contents: Contents) {
-  cables = contents.cables.map(((id, side)) => cable_row(net, id, side))
+  cables = contents.stubs.map(stub => cable_row(net, stub))
   out.table("Cables", ["Cable", "Goes to", "Length", "Fibers", "Per tube"], cables)
   splitters = contents.splitters.map(id => splitter_row(net, id))
   out.table("Splitters", ["Splitter", "Split", "Loss (dB)", "Free outputs"], splitters)
 }
 
-fn cable_row(net: Network, id: CableId, side: Side) -> List<Cell> {
-  cable = net.cables[id]
-  far_place = if side == :from { cable.to } else { cable.from }
+fn cable_row(net: Network, stub: Stub) -> List<Cell> {
+  cable = net.cables[stub.cable]
+  far_side = stub.side.other()
   [
     :text(cable.name),
-    :text(net.places[far_place].name),
-    :number(units.length_text(cable.length)),
+    :text(net.places[cable.place(far_side)].name),
+    :number(units.length_text((cable.distance(far_side) - stub.distance).abs())),
     :number("{cable.code.fiber_count}"),
     :number("{cable.code.per_tube}"),
   ]
@@ -214,45 +212,64 @@ fn looks_like_a_note(name: Str) -> Bool {
   shown.starts_with("(") or shown.lower_ascii().ends_with(" customers")
 }
 
-fn add_loose_fibers(edit out: Page, net: Network, contents: Contents) {
-  loose = loose_fibers(net, contents.cables)
-  fiber_table.add(edit out, net, "Leave unspliced", "Spare", loose, fiber => {
-    note = if net.spares.has(fiber) { "yes" } else { "no" }
-    Entry { fiber, name: net.cables[fiber.cable].name, note }
+fn add_loose_ends(edit out: Page, net: Network, contents: Contents) {
+  loose = loose_ends(net, contents.stubs)
+  fiber_table.add(edit out, net, "Leave unspliced", "Spare", loose, ((piece, _)) => {
+    fiber = piece.fiber
+    Entry { fiber, name: net.cables[fiber.cable].name, note: yes_or_no(net.spares.has(fiber)) }
   })
 }
 
-fn loose_fibers(net: Network, cables: [(CableId, Side)]) -> List<Fiber> {
+fn loose_ends(net: Network, stubs: [Stub]) -> List<(Piece, Side)> {
   claim every place: Int {
-    if are_cables_at(net, place, cables) {
-      every fiber: Fiber { result.has(fiber) == is_loose(net, fiber, place) }
+    if are_stubs_at(net, place, stubs) {
+      every piece: Piece {
+        every side: Side {
+          result.has((piece, side)) == is_loose(net, piece, side, place)
+        }
+      }
     }
   }
 
-  var loose = List<Fiber>()
-  for done, (cable, side) in cables {
-    invariant every fiber: Fiber {
-      loose.has(fiber)
-        == (net.has_fiber(fiber) and any free: Side {
-          cables[..done].has((fiber.cable, free))
-            and not net.wiring.targets.has(:fiber(net.whole(fiber), free))
-        })
-    }
-
-    spec earlier = loose
-    for before in 0..net.cables[cable].code.fiber_count {
-      invariant every other: Fiber {
-        loose.has(other)
-          == (earlier.has(other)
-            or other.cable == cable
-              and 1 <= other.number <= before
-              and not net.wiring.targets.has(:fiber(net.whole(other), side)))
-      }
-
-      fiber = Fiber { cable, number: before + 1 }
-      if not net.wiring.targets.has(:fiber(net.whole(fiber), side)) { loose.push(fiber) }
+  var loose = List<(Piece, Side)>()
+  for stub in stubs {
+    for piece in net.pieces_in(stub) {
+      if piece.distance(stub.side) != stub.distance { continue }
+      if not net.wiring.targets.has(:fiber(piece, stub.side)) { loose.push((piece, stub.side)) }
     }
   }
 
   loose
+}
+
+fn add_passing_fibers(
+  edit out: Page,
+  net: Network,
+  contents: Contents,
+  traffic: Map<End, Traffic>,
+) {
+  passing = passing_pieces(net, contents.stubs)
+  fiber_table.add(edit out, net, "Pass through, do not cut", "In use", passing, piece => {
+    passing_entry(net, piece, traffic)
+  })
+}
+
+fn passing_pieces(net: Network, stubs: [Stub]) -> List<Piece> {
+  var passing = List<Piece>()
+  for stub in stubs {
+    // Each opening is taken once, by the first of its two stubs.
+    if stub.side == :from or not net.cables[stub.cable].openings.has(stub.distance) { continue }
+    passing.append(net.pieces_in(stub).filter(piece => piece.from < stub.distance < piece.to))
+  }
+
+  passing
+}
+
+fn passing_entry(net: Network, piece: Piece, traffic: Map<End, Traffic>) -> Entry {
+  is_in_use = traffic.has(:fiber(piece, :from)) or traffic.has(:fiber(piece, :to))
+  Entry { fiber: piece.fiber, name: net.cables[piece.fiber.cable].name, note: yes_or_no(is_in_use) }
+}
+
+fn yes_or_no(answer: Bool) -> Str {
+  if answer { "yes" } else { "no" }
 }

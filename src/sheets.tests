@@ -47,3 +47,25 @@ test "any other customer is just named" {
   name = each("Ann", "12 Elm St", "Ann (upstairs)")
   expect carried_for(name) == name
 }
+
+// P runs past Oak, with light going against its direction.
+const passing = """
+  cable P from Elm to CO length 3km fibers 6 per-tube 4 colors Std
+  opening P at Oak distance 1.2km
+  """
+
+test "an opened cable has a row for each direction, with its `from` place first" {
+  expect rows_at_oak(passing, "Cables")
+    == ["F CO 2000 m 2 2", "D Elm 1000 m 4 2", "P Elm 1200 m 6 4", "P CO 1800 m 6 4"]
+}
+
+test "the fibers that pass through are listed in runs, and aren't ends to leave" {
+  extra = "{passing}\ncustomer Ann on P:2 at Elm"
+  expect rows_at_oak(extra, "Pass through, do not cut") == [
+    "P 1 Blue Blue no",
+    "P 2 Blue Orange yes",
+    "P 3-4 Blue Green Brown no",
+    "P 5-6 Orange Blue Orange no",
+  ]
+  expect rows_at_oak(extra, "Leave unspliced") == rows_at_oak("", "Leave unspliced")
+}

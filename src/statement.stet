@@ -28,6 +28,7 @@ pub table Keyword | fields: Str {
   premises        | ""
   defaults        | "attenuation splice-loss limit"
   cable           | "from to length fibers per-tube colors tube-colors attenuation"
+  opening         | "at distance"
   splitter        | "at outputs loss"
   splice          | "to at loss"
   customer        | "on at limit"
@@ -138,7 +139,8 @@ fn read_line(line: Str, location: Location) -> Statement? {
   fields_start = match keyword {
     :defaults => 1
     :colors => words.size
-    :office | :closure | :premises | :cable | :splitter | :splice | :customer | :spare => 2
+    :office | :closure | :premises | :cable | :opening | :splitter | :splice | :customer | :spare =>
+      2
   }
 
   fields = read_fields(keyword, words[fields_start..])

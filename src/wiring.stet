@@ -12,6 +12,10 @@ pub data Piece { fiber: Fiber, from: Length, to: Length }
 // The ends of a cable, as its line in the plan names them, and those of a piece in the same order.
 pub type Side = from | to
 
+pub fn Side.other(self) -> Side {
+  if self == :from { :to } else { :from }
+}
+
 pub fn Piece.distance(self, side: Side) -> Length {
   if side == :from { @from } else { @to }
 }
