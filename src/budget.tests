@@ -28,3 +28,39 @@ test "a loss that equals the limit passes, and a millimeter more doesn't" {
 }
 
 test "lengths aren't rounded one by one" { expect budget_over("1m", "0.6m").fiber_loss() == 0.001 }
+
+// Ann's budget at the end of a cable that runs past Oak and Elm.
+fn budget_past_openings(lines: Str) -> Budget? {
+  found = Survey(network_of("""
+    cable F from CO to Home length 1km fibers 2 per-tube 2 colors Std
+    customer Ann on F:1 at Home
+    {lines}
+    """))
+  Budget.of(steps_along(found.network, try found.route(found.network.customers[0].end)))
+}
+
+const openings = "opening F at Elm distance 666.667m\nopening F at Oak distance 333.333m"
+
+test "openings that cut nothing on a path don't change its budget" {
+  cuts = each("", "splice F:2 to F:far:2 at Oak\ncustomer Bo on F:2 at Elm")
+  expect budget_past_openings("{openings}\n{cuts}") == budget_past_openings("")
+}
+
+test "light only crosses a cut by a splice, and each piece counts its own length" {
+  expect budget_past_openings("{openings}\ncustomer Bo on F:1 at {each("Oak", "Elm")}") is none
+  expect budget_past_openings("{openings}\nsplice F:1 to F:far:1 at Oak") is some(rejoined)
+    and rejoined.length == 1000
+    and rejoined.total() == 0.5
+}
+
+test "light that doubles back along a cable counts that distance again" {
+  splices = "splice F:1 to F:2 at Elm\nsplice F:far:2 to F:far:3 at Oak"
+  found = Survey(network_of("""
+    cable F from CO to Home length 1km fibers 3 per-tube 3 colors Std
+    customer Ann on F:3 at Home
+    {openings}
+    {splices}
+    """))
+  route = found.route(found.network.customers[0].end) else panic("Ann has a path")
+  expect Budget.of(steps_along(found.network, route)).length == 1666.668
+}

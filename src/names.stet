@@ -17,6 +17,8 @@ pub fn Names.declare(edit self, statement: Statement, take value: T) {
   @declared[key] = (value, statement.location)
 }
 
+pub fn Names.has(self, name: Str) -> Bool { @declared.has(appearance.of(name)) }
+
 pub fn Names.find(self, name: Str) -> read T {
   found = @declared.get(appearance.of(name))
     else fail Invalid { message: "there's no {@noun} named `{name}`" }

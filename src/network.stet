@@ -1,5 +1,6 @@
 // The network that a plan describes.
 import ./color_code { ColorCode }
+import ./cuts { Cuts }
 import ./units { Attenuation, Count, Length, Loss }
 import ./wiring { End, Fiber, Piece, Side, Wiring }
 
@@ -42,6 +43,7 @@ pub data Network {
   customers: List<Customer> = [],
   splices: List<Splice> = [],
   spares: Set<Fiber> = Set(),
+  cuts: Cuts = Cuts.empty(),
   wiring: Wiring = Wiring.empty(),
 }
 
@@ -86,6 +88,9 @@ pub fn Cable.distance(self, side: Side) -> Length {
   if side == :from { 0 } else { @length }
 }
 
+// Returns the one piece that a fiber of this cable is if it isn't cut.
+pub fn Cable.whole(self, fiber: Fiber) -> Piece { Piece { fiber, from: 0, to: @length } }
+
 pub fn Cable.side_at(self, place: PlaceId) -> Side? {
   if place == @from { :from } else if place == @to { :to } else { none }
 }
@@ -118,27 +123,31 @@ pub spec fn Network.has_fiber(self, fiber: Fiber) -> Bool {
 pub fn Network.pieces(self) -> List<Piece> {
   claim every piece: Piece { result.has(piece) == @has_piece(piece) }
 
-  @fibers().map(fiber => @whole(fiber))
+  @fibers().flat_map(fiber => @cuts.divide(@cables[fiber.cable].whole(fiber)))
 }
 
 // Lists the piece of each fiber that's in a stub, whether it ends there or passes through.
 pub fn Network.pieces_in(self, stub: Stub) -> List<Piece> {
-  List.filled_by(@cables[stub.cable].code.fiber_count, before => {
-    @whole(Fiber { cable: stub.cable, number: before + 1 })
+  cable = @cables[stub.cable]
+  List.filled_by(cable.code.fiber_count, before => {
+    whole = cable.whole(Fiber { cable: stub.cable, number: before + 1 })
+    @cuts.piece_at(whole, stub.distance, stub.side)
   })
 }
 
 pub spec fn Network.has_piece(self, piece: Piece) -> Bool {
-  @has_fiber(piece.fiber) and piece == @whole(piece.fiber)
+  @has_fiber(piece.fiber) and @cuts.leaves(@cables[piece.fiber.cable].whole(piece.fiber), piece)
 }
 
-pub fn Network.whole(self, fiber: Fiber) -> Piece {
-  Piece { fiber, from: 0, to: @cables[fiber.cable].length }
+// Returns the closure whose opening this end is at, unless it's a splitter's or at a cable's end.
+pub fn Network.opening_of(self, end: End) -> PlaceId? {
+  :fiber(piece, side) = end else return none
+  try @cables[piece.fiber.cable].openings.get(piece.distance(side))
 }
 
 pub fn Network.place_of(self, end: End) -> PlaceId {
   match end {
-    :fiber(piece, side) => @cables[piece.fiber.cable].place(side)
+    :fiber(piece, side) => @opening_of(end) else @cables[piece.fiber.cable].place(side)
     :input(splitter) | :output(splitter, _) => @splitters[splitter].closure
   }
 }
@@ -146,12 +155,13 @@ pub fn Network.place_of(self, end: End) -> PlaceId {
 pub fn Network.place_name(self, end: End) -> Str { @places[@place_of(end)].name }
 
 // Names an end as a plan does, and adds a fiber's colors, as in "F1:14 (Orange/Orange)".
-pub fn Network.label(self, end: End) -> Text {
+// `qualifier` goes between a cable's name and the number.
+pub fn Network.label(self, end: End, qualifier: Str = "") -> Text {
   match end {
     :fiber(Piece { fiber, .. }, _) => {
       cable = @cables[fiber.cable]
       colors = cable.code.colors(fiber.number)
-      "{cable.name}:{fiber.number} ({colors.tube}/{colors.fiber})"
+      "{cable.name}{qualifier}:{fiber.number} ({colors.tube}/{colors.fiber})"
     }
     :input(splitter) => "{@splitters[splitter].name}:in"
     :output(splitter, number) => "{@splitters[splitter].name}:{number}"

@@ -1,15 +1,16 @@
 // Reads a plan's files into a network, or says what's wrong with them.
 import ./appearance
 import ./color_code { ColorCode, Sequence }
+import ./cuts { Cut, Cuts }
 import ./names { Names }
 import ./network {
   Cable, CableId, Customer, CustomerId, Network, Place, PlaceId, PlaceKind, Splice, Splitter,
-  SplitterId,
+  SplitterId, Stub,
 }
 import ./selection
 import ./statement { Invalid, Keyword, Location, Mistake, Statement }
 import ./units { Attenuation, Count, Length, Loss }
-import ./wiring { Assignment, End, Fiber, Wiring }
+import ./wiring { Assignment, End, Fiber, Piece, Wiring }
 
 pub data File { name: Text, text: Text }
 pub data Rejected { mistakes: List<Mistake> }
@@ -78,6 +79,7 @@ pub fn read_network(files: [File]) -> Network {
     }
   }
 
+  reader.cut_fibers()
   wired = Wiring(reader.assignments) catch doubled {
     fail Rejected { mistakes: mistakes + doubled.clashes.map(clash => reader.explain(clash)) }
   }
@@ -91,7 +93,7 @@ fn Reader.explain(self, clash: wiring.Clash) -> Mistake {
   first = @assignments[clash.first]
   second = @assignments[clash.second]
   message = """
-    {@network.label(first.end)} is assigned twice at {@network.place_name(first.end)}:
+    {@label(first.end)} is assigned twice at {@network.place_name(first.end)}:
       {first.location}: {@purpose(first)}
       {second.location}: {@purpose(second)}
     """
@@ -101,9 +103,15 @@ fn Reader.explain(self, clash: wiring.Clash) -> Mistake {
 fn Reader.purpose(self, assignment: Assignment) -> Text {
   match assignment.target {
     :office => "connected in the office"
-    :splice(other, _) => "spliced to {@network.label(other)}"
+    :splice(other, _) => "spliced to {@label(other)}"
     :customer(id) => "serves customer {@network.customers[id].name}"
   }
+}
+
+// Both ends of a cut are in one closure, so this says which is meant.
+fn Reader.label(self, end: End) -> Text {
+  is_far = end is :fiber(_, :from) and @network.opening_of(end) is not none
+  @network.label(end, if is_far { ":far" } else { "" })
 }
 
 fn Reader.add(edit self, line: Statement) {
@@ -197,7 +205,7 @@ fn Reader.connect_office(edit self, id: CableId, location: Location) {
   for side in wiring.Side.all {
     if @network.places[cable.place(side)].kind != :office { continue }
     for number in 1..=cable.code.fiber_count {
-      end = End.fiber(@network.whole(Fiber { cable: id, number }), side)
+      end = End.fiber(cable.whole(Fiber { cable: id, number }), side)
       @assignments.push(Assignment { end, target: :office, location })
     }
   }
@@ -301,27 +309,50 @@ fn Reader.add_customer(edit self, line: Statement) {
 }
 
 fn Reader.add_spares(edit self, line: Statement) {
-  (name, items) = selection.split(line.subject())
+  (name, is_far, items) = @split(line.subject())
   :cable(cable) = @parts.find(name) else fail Invalid { message: "only fibers can be spare" }
+  if is_far {
+    fail Invalid { message: "a spare is a whole fiber, so it can't be `far`" }
+  }
+
   for number in selection.fibers(@network.cables[cable], items) {
     @network.spares.add(Fiber { cable, number })
   }
 }
 
-// Returns the ends in `place` that a word such as F1:1-12 or S1:in selects.
-fn Reader.ends(self, word: Str, place: PlaceId) -> List<End> {
+// Returns the part's name in a word such as D1:far:1-4, whether the word says `far`, and its items.
+fn Reader.split(self, word: Str) -> (Str, Bool, Str) {
   (name, items) = selection.split(word)
+  if name.strip_suffix(":far") is some(shorter) and not @parts.has(name) and @parts.has(shorter) {
+    return (shorter, true, items)
+  }
+
+  (name, false, items)
+}
+
+// Returns the ends in `place` that a word such as F1:1-12, D1:far:3 or S1:in selects.
+fn Reader.ends(self, word: Str, place: PlaceId) -> List<End> {
+  (name, is_far, items) = @split(word)
   place_name = @network.places[place].name
   match @parts.find(name) {
     :cable(id) => {
       cable = @network.cables[id]
-      side = cable.side_at(place)
-        else fail Invalid { message: "cable `{name}` doesn't end at `{place_name}`" }
-      selection.fibers(cable, items)
-        .map(number => { End.fiber(@network.whole(Fiber { cable: id, number }), side) })
+      stub = @stub(id, place, is_far) else fail Invalid {
+        message: if is_far {
+          "cable `{name}` has no opening at `{place_name}`, so it has no `far` ends there"
+        } else {
+          "cable `{name}` doesn't end at `{place_name}`"
+        },
+      }
+
+      selection.fibers(cable, items).map(number => end_in(cable, stub, number))
     }
     :splitter(id) => {
       splitter = @network.splitters[id]
+      if is_far {
+        fail Invalid { message: "splitter `{name}` has no `far` ends" }
+      }
+
       if splitter.closure != place {
         fail Invalid { message: "splitter `{name}` isn't at `{place_name}`" }
       }
@@ -330,6 +361,64 @@ fn Reader.ends(self, word: Str, place: PlaceId) -> List<End> {
       selection.outputs(splitter, items).map(number => End.output(id, number))
     }
   }
+}
+
+fn Reader.stub(self, id: CableId, place: PlaceId, is_far: Bool) -> Stub? {
+  if @openings.get((id, place)) is some(opening) {
+    return Stub { cable: id, distance: opening.distance, side: if is_far { :from } else { :to } }
+  }
+
+  if is_far { return none }
+  cable = @network.cables[id]
+  side = try cable.side_at(place)
+  Stub { cable: id, distance: cable.distance(side), side }
+}
+
+// Any line may cut this fiber somewhere else, so its piece runs on to the end of the cable until
+// `cut_fibers` has seen them all.
+fn end_in(cable: Cable, stub: Stub, number: Int) -> End {
+  whole = cable.whole(Fiber { cable: stub.cable, number })
+  match stub.side {
+    :from => :fiber(Piece { ..whole, from: stub.distance }, :from)
+    :to => :fiber(Piece { ..whole, to: stub.distance }, :to)
+  }
+}
+
+// Cuts a fiber wherever one of its ends is assigned in mid-span, and gives each end its own piece.
+fn Reader.cut_fibers(edit self) {
+  cables = @network.cables
+  cuts = Cuts(@assignments.filter_map(given => cut_for(cables, given.end)))
+  for edit given in @assignments {
+    given.end = trimmed(cables, cuts, given.end)
+    if given.target is :splice(other, loss) {
+      given.target = :splice(trimmed(cables, cuts, other), loss)
+    }
+  }
+
+  for edit splice in @network.splices {
+    splice = Splice {
+      left: trimmed(cables, cuts, splice.left),
+      right: trimmed(cables, cuts, splice.right),
+    }
+  }
+
+  for edit customer in @network.customers { customer.end = trimmed(cables, cuts, customer.end) }
+  @network.cuts = cuts
+}
+
+// Returns the cut that it takes to use this end.
+fn cut_for(cables: [Cable], end: End) -> Cut? {
+  :fiber(piece, side) = end else return none
+  whole = cables[Int(piece.fiber.cable)].whole(piece.fiber)
+  distance = piece.distance(side)
+  if whole.from < distance < whole.to { Cut { whole, distance } } else { none }
+}
+
+// Returns the same end, with its piece stopping at the next cut.
+fn trimmed(cables: [Cable], cuts: Cuts, end: End) -> End {
+  :fiber(piece, side) = end else return end
+  whole = cables[Int(piece.fiber.cable)].whole(piece.fiber)
+  :fiber(cuts.piece_at(whole, piece.distance(side), side), side)
 }
 
 // Returns the closure that the line's `at` names.

@@ -273,3 +273,74 @@ test "an opening can be a millimeter from another or from an end, and can come b
 test "two cables can be opened in one closure, at the same distance" {
   expect mistakes_in("{street}\nopening F at Ash distance 250m").is_empty()
 }
+
+// Each piece of D:1, from one distance to another.
+fn pieces_left(lines: Str) -> Text {
+  net = network_of("{street}\nopening D at Yew distance 100m\n{lines}")
+  pieces = net.pieces().filter(piece => Int(piece.fiber.cable) == 1 and piece.fiber.number == 1)
+  pieces.map(piece => "{piece.from.units / 1000}-{piece.to.units / 1000}").join(" ")
+}
+
+test "a fiber is cut at just the openings where either of its ends is used" {
+  end = each("D:1", "D:far:1")
+  use = each(
+    "customer Ann on {end}",
+    "splice {end} to D:2",
+    "splice D:far:2 to {end}",
+    "splice D:1 to D:far:1",
+  )
+  expect pieces_left("{use} at Ash") == "0-250 250-1000"
+  expect pieces_left("{use} at Ash\ncustomer Bo on {end} at Yew") == "0-100 100-250 250-1000"
+  expect pieces_left("splice D:2 to D:far:2 at Ash\nspare D:1\ncustomer Ann on D:1 at Elm")
+    == "0-1000"
+}
+
+test "ranges, colors and lists select far ends too" {
+  net = network_of("{street}\nsplice D:1-8 to D:far:2-3,Green,Orange/Blue,1 at Ash")
+  expect net.splices.map(splice => {
+    :fiber(piece, :from) = splice.right else return 0
+    piece.fiber.number
+  }) == [2, 3, 9, 10, 11, 12, 5, 1]
+}
+
+table BadFar  | text: Str                            | message: Str {
+  at_to_end   | "customer Ann on D:far:1 at Elm"     | "cable `D` has no opening at `Elm`, so it has no `far` ends there"
+  at_from_end | "splice F:1 to D:far:1 at Oak"       | "cable `D` has no opening at `Oak`, so it has no `far` ends there"
+  other_cable | "splice D:1 to F:far:1 at Ash"       | "cable `F` has no opening at `Ash`, so it has no `far` ends there"
+  splitter    | "splice S:far:1 to D:1 at Oak"       | "splitter `S` has no `far` ends"
+  spare       | "spare D:far:1"                      | "a spare is a whole fiber, so it can't be `far`"
+  twice       | "customer Ann on D:far:far:1 at Ash" | "there's no cable or splitter named `D:far:far`"
+  unknown     | "customer Ann on X:far:1 at Ash"     | "there's no cable or splitter named `X:far`"
+}
+
+test "`far` is refused except at an opening of that cable" {
+  line = each(BadFar.all)
+  expect mistakes_in("{street}\n{line.text}") == ["plan:7: {line.message}"]
+}
+
+test "a part that's really named D:far keeps its meaning, and can have far ends of its own" {
+  net = network_of("""
+    {street}
+    cable D:far from Ash to Elm length 9m fibers 2 per-tube 2 colors Std
+    opening D:far at Yew distance 1m
+    customer Ann on D:far:1 at Ash
+    customer Bo on D:far:far:2 at Yew
+    spare D:far:2
+    """)
+  expect net.customers.map(customer => net.label(customer.end))
+    == ["D:far:1 (Blue/Blue)", "D:far:2 (Blue/Orange)"]
+  expect net.customers[1].end is :fiber(piece, :from) and piece.from == 1
+  expect net.spares.keys().map(fiber => Int(fiber.cable)) == [2]
+}
+
+test "each end of a cut is assigned once, and the error says which end it is" {
+  (end, mate) = each(("D", "D:far"), ("D:far", "D"))
+  lines = "splice {end}:1 to {mate}:1 at Ash\ncustomer Ann on {end}:Blue/Blue at Ash"
+  expect mistakes_in("{street}\n{lines}") == [
+    """
+      plan:8: {end}:1 (Blue/Blue) is assigned twice at Ash:
+        plan:7: spliced to {mate}:1 (Blue/Blue)
+        plan:8: serves customer Ann
+      """,
+  ]
+}

@@ -3,8 +3,8 @@ part of sheets
 
 spec fn is_at(net: Network, end: End, place: Int) -> Bool {
   match end {
-    :fiber(piece, side) =>
-      net.cables.get(Int(piece.fiber.cable)) is some(cable) and Int(cable.place(side)) == place
+    :fiber(piece, side) => net.cables.get(Int(piece.fiber.cable)) is some(cable)
+      and Int(cable.openings.get(piece.distance(side)) else cable.place(side)) == place
     :input(id) | :output(id, _) =>
       net.splitters.get(Int(id)) is some(splitter) and Int(splitter.closure) == place
   }

@@ -1,0 +1,78 @@
+// Where fibers are cut, and the pieces that this leaves. A fiber is given as `whole`, the piece
+// that it would be with no cuts.
+import ./units { Length }
+import ./wiring { Piece, Side }
+
+pub data Cut { whole: Piece, distance: Length }
+
+pub type Cuts { distances: Map<Piece, List<Length>> }
+  // Each fiber's cuts are in order, and strictly between its ends.
+  claim every whole, distances in @distances { are_inside(whole, distances) }
+
+spec fn are_inside(whole: Piece, distances: [Length]) -> Bool {
+  (every distance in distances { whole.from < distance < whole.to })
+    and every j in 0..distances.size {
+      every i in 0..j { distances[i] < distances[j] }
+    }
+}
+
+pub spec fn Cuts.has(self, whole: Piece, distance: Length) -> Bool {
+  @distances.get(whole) is some(distances) and distances.has(distance)
+}
+
+// The piece runs from an end or a cut to the next one.
+pub spec fn Cuts.leaves(self, whole: Piece, piece: Piece) -> Bool {
+  piece.fiber == whole.fiber
+    and (piece.from == whole.from or @has(whole, piece.from))
+    and (piece.to == whole.to or @has(whole, piece.to))
+    and (piece.from < piece.to or piece == whole)
+    and every distance: Length {
+      if @has(whole, distance) { not piece.from < distance < piece.to }
+    }
+}
+
+pub fn Cuts.empty() -> Cuts { Cuts { distances: Map() } }
+
+// `cuts` can be in any order, and can have repeats.
+pub fn Cuts.new(cuts: [Cut]) -> Cuts {
+  proved require every cut in cuts { cut.whole.from < cut.distance < cut.whole.to }
+  claim every cut: Cut { result.has(cut.whole, cut.distance) == cuts.has(cut) }
+
+  var distances = Map<Piece, List<Length>>()
+  for cut in cuts.sorted_by(cut => cut.distance) {
+    edit earlier = distances.get_or_insert(cut.whole, [])
+    if earlier.last() != cut.distance { earlier.push(cut.distance) }
+  }
+
+  Cuts { distances }
+}
+
+// Lists a fiber's pieces, in the cable's direction.
+pub fn Cuts.divide(self, whole: Piece) -> List<Piece> {
+  claim every piece: Piece { result.has(piece) == @leaves(whole, piece) }
+
+  distances = @distances.get(whole) else return [whole]
+  List.filled_by(distances.size + 1, passed => piece_after(whole, distances, passed))
+}
+
+// Returns the piece whose `side` end is at `distance`, or else the one that passes through there.
+pub fn Cuts.piece_at(self, whole: Piece, distance: Length, side: Side) -> Piece {
+  claim @leaves(whole, result)
+  claim every piece: Piece {
+    if @leaves(whole, piece)
+        and (piece.distance(side) == distance or piece.from < distance < piece.to) {
+      result == piece
+    }
+  }
+
+  distances = @distances.get(whole) else return whole
+  passed = distances.partition_point(cut => cut < distance or cut == distance and side == :from)
+  piece_after(whole, distances, passed)
+}
+
+// Returns the piece that comes after the first `passed` of a fiber's cuts.
+fn piece_after(whole: Piece, distances: [Length], passed: Int) -> Piece {
+  from = if passed == 0 { whole.from } else { distances[passed - 1] }
+  to = if passed == distances.size { whole.to } else { distances[passed] }
+  Piece { fiber: whole.fiber, from, to }
+}
