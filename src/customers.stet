@@ -152,7 +152,7 @@ fn step_cells(net: Network, step: Step) -> List<Cell> {
     :fiber(outlet, length, _) => {
       entry = trace.inlet(outlet) else panic("a fiber has two ends")
       span = "{net.place_name(entry)} to {net.place_name(outlet)}, {units.length_text(length)}"
-      [Cell.text("fiber")] + end_cells(net, outlet) + [Cell.text(span)]
+      [Cell.text("fiber")] + end_cells(net, outlet, net.part_name(outlet)) + [Cell.text(span)]
     }
     :splice(entry, _) => [
       :text("splice"),
@@ -162,7 +162,8 @@ fn step_cells(net: Network, step: Step) -> List<Cell> {
       :text(""),
       :text(net.place_name(entry)),
     ]
-    :splitter(outlet, _) =>
-      [Cell.text("splitter")] + end_cells(net, outlet) + [Cell.text(net.place_name(outlet))]
+    :splitter(outlet, _) => [Cell.text("splitter")]
+      + end_cells(net, outlet, net.part_name(outlet))
+      + [Cell.text(net.place_name(outlet))]
   }
 }

@@ -1,47 +1,41 @@
 // How fibers and their colors are shown in every report's tables.
-import ./network { Network, SplitterId }
+import ./network { Network }
 import ./page { Cell, Page }
 import ./wiring { End, Fiber, Piece }
 
 pub const end_titles: List<Str> = ["Part", "No.", "Tube", "Fiber"]
 
-// These cells name the end, and if it's a fiber's, give the colors that it has in its own cable.
-pub spec fn shows_end(net: Network, end: End, cells: [Cell]) -> Bool {
+// These cells give the part's name and the end's number, and if it's a fiber's, the colors that it
+// has in its own cable.
+pub spec fn shows_end(net: Network, end: End, name: Str, cells: [Cell]) -> Bool {
   match end {
     :fiber(Piece { fiber, .. }, _) => net.cables.get(Int(fiber.cable)) is some(cable)
-      and cells is [:text(name), :number(number), :color(tube), :color(color)]
-      and name == cable.name
+      and cells is [:text(shown), :number(number), :color(tube), :color(color)]
+      and shown == name
       and number == "{fiber.number}"
       and cable.code.counts_to(fiber.number, tube, color)
-    :input(id) => shows_port(net, id, "in", cells)
-    :output(id, number) => shows_port(net, id, "{number}", cells)
+    :input(_) => shows_port(name, "in", cells)
+    :output(_, number) => shows_port(name, "{number}", cells)
   }
 }
 
-spec fn shows_port(net: Network, id: SplitterId, port_name: Str, cells: [Cell]) -> Bool {
-  net.splitters.get(Int(id)) is some(splitter)
-    and cells is [:text(name), :number(number), :text("-"), :text("-")]
-    and name == splitter.name
+spec fn shows_port(name: Str, port_name: Str, cells: [Cell]) -> Bool {
+  cells is [:text(shown), :number(number), :text("-"), :text("-")]
+    and shown == name
     and number == port_name
 }
 
 // Each end takes its colors from its own cable, whatever it's joined to.
-pub fn end_cells(net: Network, end: End) -> List<Cell> {
-  claim shows_end(net, end, result)
+pub fn end_cells(net: Network, end: End, name: Str) -> List<Cell> {
+  claim shows_end(net, end, name, result)
 
   match end {
     :fiber(Piece { fiber, .. }, _) => {
-      cable = net.cables[fiber.cable]
-      colors = cable.code.colors(fiber.number)
-      [:text(cable.name), :number("{fiber.number}"), :color(colors.tube), :color(colors.fiber)]
+      colors = net.cables[fiber.cable].code.colors(fiber.number)
+      [:text(name), :number("{fiber.number}"), :color(colors.tube), :color(colors.fiber)]
     }
-    :input(id) => [:text(net.splitters[id].name), :number("in"), :text("-"), :text("-")]
-    :output(id, number) => [
-      :text(net.splitters[id].name),
-      :number("{number}"),
-      :text("-"),
-      :text("-"),
-    ]
+    :input(_) => [:text(name), :number("in"), :text("-"), :text("-")]
+    :output(_, number) => [:text(name), :number("{number}"), :text("-"), :text("-")]
   }
 }
 

@@ -152,6 +152,13 @@ pub fn Network.place_of(self, end: End) -> PlaceId {
   }
 }
 
+pub fn Network.part_name(self, end: End) -> Str {
+  match end {
+    :fiber(piece, _) => @cables[piece.fiber.cable].name
+    :input(splitter) | :output(splitter, _) => @splitters[splitter].name
+  }
+}
+
 pub fn Network.place_name(self, end: End) -> Str { @places[@place_of(end)].name }
 
 // Names an end as a plan does, and adds a fiber's colors, as in "F1:14 (Orange/Orange)".

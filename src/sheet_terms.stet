@@ -41,16 +41,36 @@ spec fn is_traffic(net: Network, traffic: Map<End, Traffic>) -> Bool {
   }
 }
 
+// At an opening, a cable is named with the place that this end's piece leads toward.
+spec fn names_part(net: Network, end: End, name: Str) -> Bool {
+  match end {
+    :fiber(piece, side) => {
+      cable = net.cables.get(Int(piece.fiber.cable)) else return false
+      if not cable.openings.has(piece.distance(side)) { return name == cable.name }
+      net.places.get(Int(if side == :to { cable.from } else { cable.to })) is some(place)
+        and name == "{cable.name} toward {place.name}"
+    }
+    :input(id) | :output(id, _) =>
+      net.splitters.get(Int(id)) is some(splitter) and name == splitter.name
+  }
+}
+
+spec fn shows_on_sheet(net: Network, end: End, cells: [Cell]) -> Bool {
+  cells.first() is some(:text(name))
+    and names_part(net, end, name)
+    and shows_end(net, end, name, cells)
+}
+
 spec fn shows_splice(net: Network, splice: Splice, row: [Cell]) -> Bool {
   row.size == 10
-    and shows_end(net, splice.left, row[..4])
-    and shows_end(net, splice.right, row[5..9])
+    and shows_on_sheet(net, splice.left, row[..4])
+    and shows_on_sheet(net, splice.right, row[5..9])
     and row[9] is :text(note)
     and says_load(net, splice, note)
 }
 
 spec fn shows_customer(net: Network, customer: Customer, row: [Cell]) -> Bool {
-  row.size == 5 and shows_end(net, customer.end, row[..4]) and row[4] == :text(customer.name)
+  row.size == 5 and shows_on_sheet(net, customer.end, row[..4]) and row[4] == :text(customer.name)
 }
 
 spec fn relies_on(net: Network, customer: Customer, splice: Splice) -> Bool {

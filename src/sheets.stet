@@ -171,16 +171,35 @@ fn splice_row(found: Survey, splice: Splice, traffic: Map<End, Traffic>) -> List
   proved require is_traffic(found.network, traffic), found.network.splices.has(splice)
   claim shows_splice(found.network, splice, result)
 
-  end_cells(found.network, splice.left)
+  sheet_cells(found.network, splice.left)
     + [Cell.text("<->")]
-    + end_cells(found.network, splice.right)
+    + sheet_cells(found.network, splice.right)
     + [Cell.text(carries(found, splice, traffic))]
 }
 
 fn customer_row(net: Network, customer: Customer) -> List<Cell> {
   claim shows_customer(net, customer, result)
 
-  end_cells(net, customer.end) + [Cell.text(customer.name)]
+  sheet_cells(net, customer.end) + [Cell.text(customer.name)]
+}
+
+fn sheet_cells(net: Network, end: End) -> List<Cell> {
+  claim shows_on_sheet(net, end, result)
+
+  end_cells(net, end, sheet_name(net, end))
+}
+
+// The two ends of a cut have the same colors, so a technician needs the direction to tell them
+// apart.
+fn sheet_name(net: Network, end: End) -> Text {
+  claim names_part(net, end, result)
+
+  if end is :fiber(piece, side) and net.opening_of(end) is not none {
+    cable = net.cables[piece.fiber.cable]
+    return "{cable.name} toward {net.places[cable.place(side.other())].name}"
+  }
+
+  net.part_name(end)
 }
 
 // Says whose service would be cut if the splice were opened.
@@ -214,9 +233,9 @@ fn looks_like_a_note(name: Str) -> Bool {
 
 fn add_loose_ends(edit out: Page, net: Network, contents: Contents) {
   loose = loose_ends(net, contents.stubs)
-  fiber_table.add(edit out, net, "Leave unspliced", "Spare", loose, ((piece, _)) => {
-    fiber = piece.fiber
-    Entry { fiber, name: net.cables[fiber.cable].name, note: yes_or_no(net.spares.has(fiber)) }
+  fiber_table.add(edit out, net, "Leave unspliced", "Spare", loose, ((piece, side)) => {
+    name = sheet_name(net, :fiber(piece, side))
+    Entry { fiber: piece.fiber, name, note: yes_or_no(net.spares.has(piece.fiber)) }
   })
 }
 

@@ -69,3 +69,37 @@ test "the fibers that pass through are listed in runs, and aren't ends to leave"
   ]
   expect rows_at_oak(extra, "Leave unspliced") == rows_at_oak("", "Leave unspliced")
 }
+
+test "each end of a cut is named by the cable's own end on that side" {
+  extra = """
+    {passing}
+    closure Ash
+    opening P at Ash distance 2km
+    splice P:1 to P:far:1 at Ash
+    splice P:far:1 to P:5 at Oak
+    customer Ann on P:far:2 at Oak
+    """
+  expect rows_at_oak(extra, "Splices")
+    == ["P toward CO 1 Blue Blue <-> P toward Elm 5 Orange Blue (no customer)"]
+  expect rows_at_oak(extra, "Customers connected here") == ["P toward CO 2 Blue Orange Ann"]
+  expect rows_at_oak(extra, "Leave unspliced")[3..]
+    == ["P toward Elm 1-2 Blue Blue Orange no", "P toward CO 5 Orange Blue no"]
+  expect rows_at_oak(extra, "Pass through") == ["P 3-4 Blue Green Brown no", "P 6 Orange Orange no"]
+}
+
+test "the two sides of an opening never share a row, even if their numbers run on" {
+  expect rows_at_oak("{passing}\nsplice P:far:1 to P:2 at Oak", "Leave unspliced")[3..]
+    == ["P toward Elm 1 Blue Blue no", "P toward CO 2 Blue Orange no"]
+}
+
+test "a fiber that passes through is only in use if a customer's light gets this far along it" {
+  (lines, in_use) = each(
+    ("customer Ann on P:far:1 at Ash", "no"),
+    ("customer Ann on P:1 at Elm\nsplice P:1 to P:far:1 at Ash", "yes"),
+    ("customer Ann on P:1 at Elm\nsplice P:2 to P:far:1 at Ash", "no"),
+    ("customer Ann on P:far:1 at Ash\ncustomer Bo on P:1 at Ash\nsplice P:1 to P:3 at Elm", "yes"),
+  )
+  extra = "{passing}\nclosure Ash\nopening P at Ash distance 2km\n{lines}"
+  row = rows_at_oak(extra, "Pass through")[0]
+  expect row.starts_with("P 1") and row.ends_with(" {in_use}")
+}
