@@ -13,6 +13,7 @@ type PiecesByStatus {
   in_service: List<Piece> = [],
   idle: List<Piece> = [],
   stranded: List<Piece> = [],
+  dead: List<Piece> = [],
   spare: List<Piece> = [],
   spare_in_use: List<Piece> = [],
 }
@@ -22,7 +23,8 @@ fn sort_pieces(found: Survey) -> PiecesByStatus {
     result.stranded.has(piece)
       == (found.network.has_piece(piece)
         and not found.network.spares.has(piece.fiber)
-        and not found.is_connected(piece))
+        and not found.is_connected(piece)
+        and not survey.is_offcut(found.network, piece))
   }
 
   claim every piece: Piece {
@@ -32,14 +34,17 @@ fn sort_pieces(found: Survey) -> PiecesByStatus {
         and survey.is_needed(found.network, piece))
   }
 
-  pieces = found.network.pieces()
+  // Pieces that tie stay in the order of their numbers.
+  var pieces = found.network.pieces()
+  pieces.sort_by(piece => (piece.fiber.cable, piece.from, piece.to))
   var sorted = PiecesByStatus {}
   for done, piece in pieces {
     invariant every other: Piece {
       sorted.stranded.has(other)
         == (pieces[..done].has(other)
           and not found.network.spares.has(other.fiber)
-          and not found.is_connected(other))
+          and not found.is_connected(other)
+          and not survey.is_offcut(found.network, other))
     }
 
     invariant every other: Piece {
@@ -53,6 +58,7 @@ fn sort_pieces(found: Survey) -> PiecesByStatus {
       :in_service => sorted.in_service.push(piece)
       :idle => sorted.idle.push(piece)
       :stranded => sorted.stranded.push(piece)
+      :dead => sorted.dead.push(piece)
       :spare => sorted.spare.push(piece)
       :spare_in_use(_) => sorted.spare_in_use.push(piece)
     }
@@ -89,7 +95,7 @@ pub fn Findings.new(found: Survey) -> Findings {
         and customers.is_over_limit(found.network, customer))
   }
 
-  // A plan is never called sound if a customer has no service, a piece is stranded or a spare is
+  // A plan is never called sound if a customer has no service, a fiber is stranded or a spare is
   // in use.
   claim if result.is_empty() {
     every customer in found.network.customers {
@@ -104,7 +110,7 @@ pub fn Findings.new(found: Survey) -> Findings {
         if found.network.spares.has(piece.fiber) {
           not survey.is_needed(found.network, piece)
         } else {
-          found.is_connected(piece)
+          found.is_connected(piece) or survey.is_offcut(found.network, piece)
         }
       }
     }
@@ -164,11 +170,13 @@ pub fn add(edit out: Page, found: Survey, findings: Findings) {
 
   out.title("Fibers")
   spare_count = pieces.spare.size + pieces.spare_in_use.size
-  out.paragraph(
-    "{pieces.in_service.size} in service, {pieces.idle.size} idle, {spare_count} spare, {pieces.stranded.size} stranded"
-  )
+  var counts = "{pieces.in_service.size} in service, {pieces.idle.size} idle, {spare_count} spare, "
+    + "{pieces.stranded.size} stranded"
+  if not pieces.dead.is_empty() { counts.add(", {pieces.dead.size} dead") }
+  out.paragraph(counts)
   add_pieces(edit out, found, "Idle: a path to the office, but no customer", pieces.idle)
   add_pieces(edit out, found, "Declared spares", pieces.spare)
+  add_pieces(edit out, found, "Dead: cut off, with nothing on either end", pieces.dead)
 }
 
 fn add_customer_problems(edit out: Page, found: Survey, findings: Findings) {
@@ -195,7 +203,12 @@ fn add_pieces(edit out: Page, found: Survey, heading: Str, pieces: [Piece]) {
 }
 
 fn piece_entry(net: Network, piece: Piece, take note: Text) -> Entry {
-  Entry { fiber: piece.fiber, name: net.cables[piece.fiber.cable].name, note }
+  var name = net.cables[piece.fiber.cable].name
+  if not net.is_whole(piece) {
+    name.add(" ({net.place_name(:fiber(piece, :from))} to {net.place_name(:fiber(piece, :to))})")
+  }
+
+  Entry { fiber: piece.fiber, name, note }
 }
 
 // Names where the way back from `outlet` ends.

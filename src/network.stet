@@ -139,6 +139,10 @@ pub spec fn Network.has_piece(self, piece: Piece) -> Bool {
   @has_fiber(piece.fiber) and @cuts.leaves(@cables[piece.fiber.cable].whole(piece.fiber), piece)
 }
 
+pub fn Network.is_whole(self, piece: Piece) -> Bool {
+  piece == @cables[piece.fiber.cable].whole(piece.fiber)
+}
+
 // Returns the closure whose opening this end is at, unless it's a splitter's or at a cable's end.
 pub fn Network.opening_of(self, end: End) -> PlaceId? {
   :fiber(piece, side) = end else return none

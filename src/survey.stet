@@ -134,6 +134,7 @@ pub type Status =
   | in_service
   | idle  // It reaches the office, but no customer.
   | stranded
+  | dead  // It's what a cut normally leaves behind.
   | spare
   | spare_in_use(CustomerId)  // A technician would think that it's safe to cut.
 
@@ -141,11 +142,21 @@ pub spec fn Survey.is_connected(self, piece: Piece) -> Bool {
   has_path(@network.wiring, :fiber(piece, :from)) or has_path(@network.wiring, :fiber(piece, :to))
 }
 
+// This piece is less than its whole fiber, and has nothing on either end.
+pub spec fn is_offcut(net: Network, piece: Piece) -> Bool {
+  net.cables.get(Int(piece.fiber.cable)) is some(cable)
+    and (piece.from != 0 or piece.to != cable.length)
+    and not net.wiring.targets.has(:fiber(piece, :from))
+    and not net.wiring.targets.has(:fiber(piece, :to))
+}
+
 pub fn Survey.status(self, piece: Piece) -> Status {
-  claim (result is :stranded) == (not @network.spares.has(piece.fiber) and not @is_connected(piece))
+  claim (result is :stranded | :dead)
+    == (not @network.spares.has(piece.fiber) and not @is_connected(piece))
+  claim (result is :dead) == (not @network.spares.has(piece.fiber) and is_offcut(@network, piece))
   claim (result is :spare | :spare_in_use(_)) == @network.spares.has(piece.fiber)
 
-  // A piece that a customer depends on is never called idle, or just spare.
+  // A piece that a customer depends on is never called idle, dead or just spare.
   claim (result is :in_service | :spare_in_use(_))
     == (is_needed(@network, piece) and result is not :stranded)
 
@@ -155,5 +166,11 @@ pub fn Survey.status(self, piece: Piece) -> Status {
   }
 
   is_lit = @origin(:fiber(piece, :from)) is :office or @origin(:fiber(piece, :to)) is :office
-  if not is_lit { :stranded } else if customer is none { :idle } else { :in_service }
+  if is_lit {
+    return if customer is none { :idle } else { :in_service }
+  }
+
+  targets = @network.wiring.targets
+  is_assigned = targets.has(:fiber(piece, :from)) or targets.has(:fiber(piece, :to))
+  if is_assigned or @network.is_whole(piece) { :stranded } else { :dead }
 }
