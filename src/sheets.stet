@@ -92,6 +92,30 @@ fn find_traffic(found: Survey) -> Map<End, Traffic> {
   traffic
 }
 
+// Returns the free end of a cut, if that's where this customer's way back stops.
+fn severed_end(found: Survey, customer: Customer) -> End? {
+  claim if result is some(end) {
+    not has_path(found.network.wiring, customer.end) and not found.network.wiring.targets.has(end)
+  }
+
+  :dead_end(outlet) = found.origin(customer.end) else return none
+  entry = try trace.inlet(outlet)
+  is_free = not found.network.wiring.targets.has(entry)
+  if is_free and found.network.opening_of(entry) is not none { entry } else { none }
+}
+
+// The rows of each closure's warning, in the customers' order.
+fn warnings_by_place(found: Survey) -> SideTable<PlaceId, List<List<Cell>>> {
+  net = found.network
+  var warnings = SideTable<PlaceId, List<List<Cell>>>.filled(net.places, [])
+  for customer in net.customers {
+    end = severed_end(found, customer) else continue
+    warnings[net.place_of(end)].push(sheet_cells(net, end) + [Cell.text(customer.name)])
+  }
+
+  warnings
+}
+
 // Adds the sheet of every closure, or only of the one named `only`.
 pub fn add(edit out: Page, found: Survey, only: Str?) {
   claim terminates
@@ -99,9 +123,12 @@ pub fn add(edit out: Page, found: Survey, only: Str?) {
   net = found.network
   contents = contents_by_place(net)
   traffic = find_traffic(found)
+  warnings = warnings_by_place(found)
+  warning_titles = end_titles + ["Customer"]
   for id: PlaceId, place in net.places {
     if place.kind != :closure or (only is some(name) and name != place.name) { continue }
     out.title("Splice sheet: {place.name}")
+    out.table("Warning: a cut here leaves a customer without a path", warning_titles, warnings[id])
     add_equipment(edit out, net, contents[id])
     add_joints(edit out, found, contents[id], traffic)
     add_loose_ends(edit out, net, contents[id])

@@ -103,3 +103,33 @@ test "a fiber that passes through is only in use if a customer's light gets this
   row = rows_at_oak(extra, "Pass through")[0]
   expect row.starts_with("P 1") and row.ends_with(" {in_use}")
 }
+
+test "a sheet warns of each customer whose way back stops at a cut there, in their order" {
+  extra = """
+    {passing}
+    splitter S at Elm outputs 2 loss 3dB
+    splice P:1 to S:in at Elm
+    customer Cy on P:2 at Elm
+    customer Bo on S:2 at Elm
+    customer Ann on S:1 at Elm
+    customer Tap1 on P:far:1 at Oak
+    customer Tap2 on P:far:2 at Oak
+    """
+  expect rows_at_oak(extra, "Warning: a cut here leaves a customer without a path") == [
+    "P toward Elm 2 Blue Orange Cy",
+    "P toward Elm 1 Blue Blue Bo",
+    "P toward Elm 1 Blue Blue Ann",
+  ]
+}
+
+test "there's no warning if the way back stops anywhere but at a free end of a cut here" {
+  lines = each(
+    "customer Ann on D:1 at Elm",  // It stops here, at the end of a cable.
+    "customer Ann on P:1 at Oak",  // It starts at a cut here, and stops at Elm.
+    "customer Ann on P:1 at Elm\nsplice P:1 to D:1 at Oak",
+    "customer Ann on P:1 at Elm\ncustomer Bo on P:1 at Oak",
+    "customer Ann on P:1 at Elm\ncustomer Bo on P:far:1 at Ash",
+  )
+  expect rows_at_oak("{passing}\nclosure Ash\nopening P at Ash distance 2km\n{lines}", "Warning")
+    .is_empty()
+}
