@@ -220,7 +220,10 @@ test "a report is the sheets, the budgets and the check" with scenarios {
 }
 
 test "a damaged plan is refused or reported, and never crashes" (position: u16, new_byte: u8?) {
-  var input = concat([example_network, example_customers, example_faults])
+  var input = each(
+    concat([example_network, example_customers, example_faults]),
+    concat([example_street, far_ends]),
+  )
   index = Int(position) % input.size
   if new_byte is some(byte) { input[index] = byte } else { _ = input.remove(index) }
   net = plan.read_network([plan.File { name: "plan", text: input.utf8_lossy() }]) catch rejected {
@@ -264,5 +267,634 @@ test "a # in a name doesn't silently drop the customer's own limit" with scenari
     expect run_example("budgets", extra) == CommandResult { exit_code: 2, stderr }
     expect run_example("budgets", extra.replace("Unit#4", `"Unit#4"`)).stderr
       == "splicesheet: the plan has 1 customer over the limit\n"
+  })
+}
+
+const example_street: [u8] = embed "../examples/street.plan"
+
+// Runs a command on the street whose cable is opened in mid-span, with `more` as a second file.
+fn run_street(command: Str, more: Str = "") -> CommandResult {
+  write_file("street.plan", example_street)
+  write_file("more.plan", more)
+  run_command("{command} street.plan more.plan")
+}
+
+test "a street's report has only the splices that someone should make" with scenarios {
+  report = """
+    Splice sheet: Hub
+    =================
+
+    Cables
+      Cable  Goes to  Length  Fibers  Per tube
+      F1     CO       4000 m      12        12
+      D1     End      1000 m       8         4
+
+    Splices
+      Part  No.  Tube  Fiber        Part  No.  Tube    Fiber   Carries
+      F1      1  Blue  Blue    <->  D1      1  Blue    Blue    Eve
+      F1      2  Blue  Orange  <->  D1      2  Blue    Orange  Ann
+      F1      3  Blue  Green   <->  D1      3  Blue    Green   (no customer)
+      F1      4  Blue  Brown   <->  D1      4  Blue    Brown   (no customer)
+      F1      5  Blue  Slate   <->  D1      5  Orange  Blue    Mill
+      F1      6  Blue  White   <->  D1      6  Orange  Orange  (no customer)
+
+    Leave unspliced
+      Cable  Fibers  Tube    From   Through  Spare
+      F1       7-12  Blue    Red    Aqua     yes
+      D1        7-8  Orange  Green  Brown    yes
+
+    Splice sheet: Ash
+    =================
+
+    Cables
+      Cable  Goes to  Length  Fibers  Per tube
+      D1     Hub       250 m       8         4
+      D1     End       750 m       8         4
+
+    Splitters
+      Splitter  Split  Loss (dB)  Free outputs
+      S1        1x4        7.200             3
+
+    Splices
+      Part           No.  Tube  Fiber        Part  No.  Tube  Fiber  Carries
+      D1 toward Hub    2  Blue  Orange  <->  S1     in  -     -      Ann
+
+    Customers connected here
+      Part  No.  Tube  Fiber  Customer
+      S1      1  -     -      Ann
+
+    Leave unspliced
+      Cable          Fibers  Tube  From    Through  Spare
+      D1 toward End       2  Blue  Orange           no
+
+    Pass through, do not cut
+      Cable  Fibers  Tube    From    Through  In use
+      D1          1  Blue    Blue             yes
+      D1        3-4  Blue    Green   Brown    no
+      D1          5  Orange  Blue             yes
+      D1        6-8  Orange  Orange  Brown    no
+
+    Splice sheet: Birch
+    ===================
+
+    Cables
+      Cable  Goes to  Length  Fibers  Per tube
+      D1     Hub       700 m       8         4
+      D1     End       300 m       8         4
+      R1     Mill       60 m       2         2
+
+    Splices
+      Part           No.  Tube    Fiber       Part  No.  Tube  Fiber  Carries
+      D1 toward Hub    5  Orange  Blue   <->  R1      1  Blue  Blue   Mill
+
+    Leave unspliced
+      Cable          Fibers  Tube    From    Through  Spare
+      D1 toward End       5  Orange  Blue             no
+      R1                  2  Blue    Orange           yes
+
+    Pass through, do not cut
+      Cable  Fibers  Tube    From    Through  In use
+      D1          1  Blue    Blue             yes
+      D1        2-4  Blue    Orange  Brown    no
+      D1        6-8  Orange  Orange  Brown    no
+
+    Splice sheet: End
+    =================
+
+    Cables
+      Cable  Goes to  Length  Fibers  Per tube
+      D1     Hub      1000 m       8         4
+
+    No splices
+
+    Customers connected here
+      Part  No.  Tube  Fiber  Customer
+      D1      1  Blue  Blue   Eve
+
+    Leave unspliced
+      Cable  Fibers  Tube    From    Through  Spare
+      D1        2-4  Blue    Orange  Brown    no
+      D1        5-6  Orange  Blue    Orange   no
+      D1        7-8  Orange  Green   Brown    yes
+
+    Loss budgets
+    ============
+
+    Losses are in dB, with counts in parentheses
+      Customer  Length  Fiber    Splices  Splitters  Total   Limit  Margin  Result
+      Ann       4250 m  1.488  (2) 0.200  (1) 7.200  8.888  28.000  19.112  ok
+      Mill      4760 m  1.666  (2) 0.200  (0) 0.000  1.866  28.000  26.134  ok
+      Eve       5000 m  1.750  (1) 0.100  (0) 0.000  1.850  28.000  26.150  ok
+
+    Problems
+    ========
+
+    None
+
+    Fibers
+    ======
+
+    7 in service, 6 idle, 9 spare, 0 stranded, 2 dead
+
+    Idle: a path to the office, but no customer
+      Cable  Fibers  Tube    From    Through  Runs between
+      F1        3-4  Blue    Green   Brown    the office and End
+      F1          6  Blue    White            the office and End
+      D1        3-4  Blue    Green   Brown    the office and End
+      D1          6  Orange  Orange           the office and End
+
+    Declared spares
+      Cable  Fibers  Tube    From    Through  Runs between
+      F1       7-12  Blue    Red     Aqua     the office and Hub
+      D1        7-8  Orange  Green   Brown    Hub and End
+      R1          2  Blue    Orange           Birch and Mill
+
+    Dead: cut off, with nothing on either end
+      Cable              Fibers  Tube    From    Through  Runs between
+      D1 (Ash to End)         2  Blue    Orange           Ash and End
+      D1 (Birch to End)       5  Orange  Blue             Birch and End
+    """
+  with_tool(() => {
+    expect run_street("report") == CommandResult { stdout: "{report}\n" }
+  })
+}
+
+// One far end is fed from a splitter, and one fiber is cut and joined again.
+const far_ends = """
+  splice S1:2 to D1:far:Blue/Orange at Ash
+  customer Bo on D1:2 at Birch limit 9.145dB
+  splice D1:3 to D1:far:3 at Ash loss 0.05dB
+  customer Cy on D1:3 at End
+  """
+
+test "each piece is one step of a path, with its own length" with scenarios {
+  paths = """
+    Paths from the office
+    =====================
+
+    Ann, at Ash
+      Step      Part  No.  Tube  Fiber   Where              Loss so far (dB)
+      fiber     F1      2  Blue  Orange  CO to Hub, 4000 m             1.400
+      splice                             Hub                           1.500
+      fiber     D1      2  Blue  Orange  Hub to Ash, 250 m             1.588
+      splice                             Ash                           1.688
+      splitter  S1      1  -     -       Ash                           8.888
+
+    Mill, at Mill
+      Step    Part  No.  Tube    Fiber  Where                Loss so far (dB)
+      fiber   F1      5  Blue    Slate  CO to Hub, 4000 m               1.400
+      splice                            Hub                             1.500
+      fiber   D1      5  Orange  Blue   Hub to Birch, 700 m             1.745
+      splice                            Birch                           1.845
+      fiber   R1      1  Blue    Blue   Birch to Mill, 60 m             1.866
+
+    Eve, at End
+      Step    Part  No.  Tube  Fiber  Where               Loss so far (dB)
+      fiber   F1      1  Blue  Blue   CO to Hub, 4000 m              1.400
+      splice                          Hub                            1.500
+      fiber   D1      1  Blue  Blue   Hub to End, 1000 m             1.850
+
+    Bo, at Birch
+      Step      Part  No.  Tube  Fiber   Where                Loss so far (dB)
+      fiber     F1      2  Blue  Orange  CO to Hub, 4000 m               1.400
+      splice                             Hub                             1.500
+      fiber     D1      2  Blue  Orange  Hub to Ash, 250 m               1.588
+      splice                             Ash                             1.688
+      splitter  S1      2  -     -       Ash                             8.888
+      splice                             Ash                             8.988
+      fiber     D1      2  Blue  Orange  Ash to Birch, 450 m             9.145
+
+    Cy, at End
+      Step    Part  No.  Tube  Fiber  Where              Loss so far (dB)
+      fiber   F1      3  Blue  Green  CO to Hub, 4000 m             1.400
+      splice                          Hub                           1.500
+      fiber   D1      3  Blue  Green  Hub to Ash, 250 m             1.588
+      splice                          Ash                           1.638
+      fiber   D1      3  Blue  Green  Ash to End, 750 m             1.900
+    """
+  with_tool(() => {
+    expect run_street("paths", far_ends) == CommandResult { stdout: "{paths}\n" }
+  })
+}
+
+test "a report shows what the far ends of cuts are joined to" with scenarios {
+  report = """
+    Splice sheet: Hub
+    =================
+
+    Cables
+      Cable  Goes to  Length  Fibers  Per tube
+      F1     CO       4000 m      12        12
+      D1     End      1000 m       8         4
+
+    Splices
+      Part  No.  Tube  Fiber        Part  No.  Tube    Fiber   Carries
+      F1      1  Blue  Blue    <->  D1      1  Blue    Blue    Eve
+      F1      2  Blue  Orange  <->  D1      2  Blue    Orange  2 customers
+      F1      3  Blue  Green   <->  D1      3  Blue    Green   Cy
+      F1      4  Blue  Brown   <->  D1      4  Blue    Brown   (no customer)
+      F1      5  Blue  Slate   <->  D1      5  Orange  Blue    Mill
+      F1      6  Blue  White   <->  D1      6  Orange  Orange  (no customer)
+
+    Leave unspliced
+      Cable  Fibers  Tube    From   Through  Spare
+      F1       7-12  Blue    Red    Aqua     yes
+      D1        7-8  Orange  Green  Brown    yes
+
+    Splice sheet: Ash
+    =================
+
+    Cables
+      Cable  Goes to  Length  Fibers  Per tube
+      D1     Hub       250 m       8         4
+      D1     End       750 m       8         4
+
+    Splitters
+      Splitter  Split  Loss (dB)  Free outputs
+      S1        1x4        7.200             2
+
+    Splices
+      Part           No.  Tube  Fiber        Part           No.  Tube  Fiber   Carries
+      D1 toward Hub    2  Blue  Orange  <->  S1              in  -     -       2 customers
+      S1               2  -     -       <->  D1 toward End    2  Blue  Orange  Bo
+      D1 toward Hub    3  Blue  Green   <->  D1 toward End    3  Blue  Green   Cy
+
+    Customers connected here
+      Part  No.  Tube  Fiber  Customer
+      S1      1  -     -      Ann
+
+    Pass through, do not cut
+      Cable  Fibers  Tube    From    Through  In use
+      D1          1  Blue    Blue             yes
+      D1          4  Blue    Brown            no
+      D1          5  Orange  Blue             yes
+      D1        6-8  Orange  Orange  Brown    no
+
+    Splice sheet: Birch
+    ===================
+
+    Cables
+      Cable  Goes to  Length  Fibers  Per tube
+      D1     Hub       700 m       8         4
+      D1     End       300 m       8         4
+      R1     Mill       60 m       2         2
+
+    Splices
+      Part           No.  Tube    Fiber       Part  No.  Tube  Fiber  Carries
+      D1 toward Hub    5  Orange  Blue   <->  R1      1  Blue  Blue   Mill
+
+    Customers connected here
+      Part           No.  Tube  Fiber   Customer
+      D1 toward Hub    2  Blue  Orange  Bo
+
+    Leave unspliced
+      Cable          Fibers  Tube    From    Through  Spare
+      D1 toward End       2  Blue    Orange           no
+      D1 toward End       5  Orange  Blue             no
+      R1                  2  Blue    Orange           yes
+
+    Pass through, do not cut
+      Cable  Fibers  Tube    From    Through  In use
+      D1          1  Blue    Blue             yes
+      D1          3  Blue    Green            yes
+      D1          4  Blue    Brown            no
+      D1        6-8  Orange  Orange  Brown    no
+
+    Splice sheet: End
+    =================
+
+    Cables
+      Cable  Goes to  Length  Fibers  Per tube
+      D1     Hub      1000 m       8         4
+
+    No splices
+
+    Customers connected here
+      Part  No.  Tube  Fiber  Customer
+      D1      1  Blue  Blue   Eve
+      D1      3  Blue  Green  Cy
+
+    Leave unspliced
+      Cable  Fibers  Tube    From    Through  Spare
+      D1          2  Blue    Orange           no
+      D1          4  Blue    Brown            no
+      D1        5-6  Orange  Blue    Orange   no
+      D1        7-8  Orange  Green   Brown    yes
+
+    Loss budgets
+    ============
+
+    Losses are in dB, with counts in parentheses
+      Customer  Length  Fiber    Splices  Splitters  Total   Limit  Margin  Result
+      Ann       4250 m  1.488  (2) 0.200  (1) 7.200  8.888  28.000  19.112  ok
+      Mill      4760 m  1.666  (2) 0.200  (0) 0.000  1.866  28.000  26.134  ok
+      Eve       5000 m  1.750  (1) 0.100  (0) 0.000  1.850  28.000  26.150  ok
+      Bo        4700 m  1.645  (3) 0.300  (1) 7.200  9.145   9.145   0.000  ok
+      Cy        5000 m  1.750  (2) 0.150  (0) 0.000  1.900  28.000  26.100  ok
+
+    Problems
+    ========
+
+    None
+
+    Fibers
+    ======
+
+    11 in service, 4 idle, 9 spare, 0 stranded, 2 dead
+
+    Idle: a path to the office, but no customer
+      Cable  Fibers  Tube    From    Through  Runs between
+      F1          4  Blue    Brown            the office and End
+      F1          6  Blue    White            the office and End
+      D1          4  Blue    Brown            the office and End
+      D1          6  Orange  Orange           the office and End
+
+    Declared spares
+      Cable  Fibers  Tube    From    Through  Runs between
+      F1       7-12  Blue    Red     Aqua     the office and Hub
+      D1        7-8  Orange  Green   Brown    Hub and End
+      R1          2  Blue    Orange           Birch and Mill
+
+    Dead: cut off, with nothing on either end
+      Cable              Fibers  Tube    From    Through  Runs between
+      D1 (Birch to End)       2  Blue    Orange           Birch and End
+      D1 (Birch to End)       5  Orange  Blue             Birch and End
+    """
+  with_tool(() => {
+    expect run_street("report", far_ends) == CommandResult { stdout: "{report}\n" }
+  })
+}
+
+test "a report warns of a tap on a fiber that serves someone farther along" with scenarios {
+  report = """
+    Splice sheet: Hub
+    =================
+
+    Cables
+      Cable  Goes to  Length  Fibers  Per tube
+      F1     CO       4000 m      12        12
+      D1     End      1000 m       8         4
+
+    Splices
+      Part  No.  Tube  Fiber        Part  No.  Tube    Fiber   Carries
+      F1      1  Blue  Blue    <->  D1      1  Blue    Blue    Eve
+      F1      2  Blue  Orange  <->  D1      2  Blue    Orange  Ann
+      F1      3  Blue  Green   <->  D1      3  Blue    Green   (no customer)
+      F1      4  Blue  Brown   <->  D1      4  Blue    Brown   (no customer)
+      F1      5  Blue  Slate   <->  D1      5  Orange  Blue    Kiosk
+      F1      6  Blue  White   <->  D1      6  Orange  Orange  (no customer)
+
+    Leave unspliced
+      Cable  Fibers  Tube    From   Through  Spare
+      F1       7-12  Blue    Red    Aqua     yes
+      D1        7-8  Orange  Green  Brown    yes
+
+    Splice sheet: Ash
+    =================
+
+    Warning: a cut here leaves a customer without a path
+      Part           No.  Tube    Fiber  Customer
+      D1 toward End    5  Orange  Blue   Mill
+
+    Cables
+      Cable  Goes to  Length  Fibers  Per tube
+      D1     Hub       250 m       8         4
+      D1     End       750 m       8         4
+
+    Splitters
+      Splitter  Split  Loss (dB)  Free outputs
+      S1        1x4        7.200             3
+
+    Splices
+      Part           No.  Tube  Fiber        Part  No.  Tube  Fiber  Carries
+      D1 toward Hub    2  Blue  Orange  <->  S1     in  -     -      Ann
+
+    Customers connected here
+      Part           No.  Tube    Fiber  Customer
+      S1               1  -       -      Ann
+      D1 toward Hub    5  Orange  Blue   Kiosk
+      D1 toward Hub    7  Orange  Green  Fay
+
+    Leave unspliced
+      Cable          Fibers  Tube    From    Through  Spare
+      D1 toward End       2  Blue    Orange           no
+      D1 toward End       5  Orange  Blue             no
+      D1 toward End       7  Orange  Green            yes
+
+    Pass through, do not cut
+      Cable  Fibers  Tube    From    Through  In use
+      D1          1  Blue    Blue             yes
+      D1        3-4  Blue    Green   Brown    no
+      D1          6  Orange  Orange           no
+      D1          8  Orange  Brown            no
+
+    Splice sheet: Birch
+    ===================
+
+    Cables
+      Cable  Goes to  Length  Fibers  Per tube
+      D1     Hub       700 m       8         4
+      D1     End       300 m       8         4
+      R1     Mill       60 m       2         2
+
+    Splices
+      Part           No.  Tube    Fiber       Part  No.  Tube  Fiber  Carries
+      D1 toward Hub    5  Orange  Blue   <->  R1      1  Blue  Blue   (dark)
+
+    Leave unspliced
+      Cable          Fibers  Tube    From    Through  Spare
+      D1 toward End       5  Orange  Blue             no
+      R1                  2  Blue    Orange           yes
+
+    Pass through, do not cut
+      Cable  Fibers  Tube    From    Through  In use
+      D1          1  Blue    Blue             yes
+      D1        2-4  Blue    Orange  Brown    no
+      D1        6-8  Orange  Orange  Brown    no
+
+    Splice sheet: End
+    =================
+
+    Cables
+      Cable  Goes to  Length  Fibers  Per tube
+      D1     Hub      1000 m       8         4
+
+    No splices
+
+    Customers connected here
+      Part  No.  Tube  Fiber  Customer
+      D1      1  Blue  Blue   Eve
+
+    Leave unspliced
+      Cable  Fibers  Tube    From    Through  Spare
+      D1        2-4  Blue    Orange  Brown    no
+      D1        5-6  Orange  Blue    Orange   no
+      D1        7-8  Orange  Green   Brown    yes
+
+    Loss budgets
+    ============
+
+    Losses are in dB, with counts in parentheses
+      Customer  Length  Fiber    Splices  Splitters  Total   Limit  Margin  Result
+      Ann       4250 m  1.488  (2) 0.200  (1) 7.200  8.888  28.000  19.112  ok
+      Mill           -      -          -          -      -  28.000       -  NO PATH
+      Eve       5000 m  1.750  (1) 0.100  (0) 0.000  1.850  28.000  26.150  ok
+      Kiosk     4250 m  1.488  (1) 0.100  (0) 0.000  1.588  28.000  26.412  ok
+      Fay            -      -          -          -      -  28.000       -  NO PATH
+
+    Problems
+    ========
+
+    2 customers without a path, 1 spare in use, 2 stranded fibers
+
+    No path to the office
+      Customer  Going back toward the office
+      Mill      D1:5 (Orange/Blue) isn't spliced at Ash
+      Fay       D1:7 (Orange/Green) isn't spliced at Hub
+
+    Declared spare, but a customer depends on them
+      Cable            Fibers  Tube    From   Through  Customer
+      D1 (Hub to Ash)       7  Orange  Green           Fay
+
+    Stranded: not spare, and no path to the office
+      Cable              Fibers  Tube    From  Through  Runs between
+      D1 (Ash to Birch)       5  Orange  Blue           Ash and Mill
+      R1                      1  Blue    Blue           Ash and Mill
+
+    Fibers
+    ======
+
+    6 in service, 6 idle, 10 spare, 2 stranded, 2 dead
+
+    Idle: a path to the office, but no customer
+      Cable  Fibers  Tube    From    Through  Runs between
+      F1        3-4  Blue    Green   Brown    the office and End
+      F1          6  Blue    White            the office and End
+      D1        3-4  Blue    Green   Brown    the office and End
+      D1          6  Orange  Orange           the office and End
+
+    Declared spares
+      Cable            Fibers  Tube    From    Through  Runs between
+      F1                 7-12  Blue    Red     Aqua     the office and Hub
+      D1                    8  Orange  Brown            Hub and End
+      D1 (Ash to End)       7  Orange  Green            Ash and End
+      R1                    2  Blue    Orange           Birch and Mill
+
+    Dead: cut off, with nothing on either end
+      Cable              Fibers  Tube    From    Through  Runs between
+      D1 (Ash to End)         2  Blue    Orange           Ash and End
+      D1 (Birch to End)       5  Orange  Blue             Birch and End
+    """
+  stderr =
+    "splicesheet: the plan has 2 customers without a path, 1 spare in use, 2 stranded fibers\n"
+  with_tool(() => {
+    expect run_street("report", "customer Kiosk on D1:5 at Ash\ncustomer Fay on D1:7 at Ash")
+      == CommandResult { exit_code: 1, stdout: "{report}\n", stderr }
+  })
+}
+
+test "a cable that runs toward the office is tapped by its far ends" with scenarios {
+  back = """
+    colors DIN Red Green Blue Yellow
+    defaults attenuation 0.4dB/km splice-loss 0.1dB limit 28dB
+    office CO
+    closure Gate
+    closure Yard
+    cable B1 from Yard to CO length 2km fibers 4 per-tube 2 colors DIN
+    opening B1 at Gate distance 500m
+    customer Gil on B1:far:Green/Red at Gate
+    customer Hal on B1:1 at Yard
+    """
+  report = """
+    Splice sheet: Gate
+    ==================
+
+    Cables
+      Cable  Goes to  Length  Fibers  Per tube
+      B1     Yard      500 m       4         2
+      B1     CO       1500 m       4         2
+
+    No splices
+
+    Customers connected here
+      Part          No.  Tube   Fiber  Customer
+      B1 toward CO    3  Green  Red    Gil
+
+    Leave unspliced
+      Cable           Fibers  Tube   From  Through  Spare
+      B1 toward Yard       3  Green  Red            no
+
+    Pass through, do not cut
+      Cable  Fibers  Tube   From   Through  In use
+      B1          1  Red    Red             yes
+      B1          2  Red    Green           no
+      B1          4  Green  Green           no
+
+    Splice sheet: Yard
+    ==================
+
+    Cables
+      Cable  Goes to  Length  Fibers  Per tube
+      B1     CO       2000 m       4         2
+
+    No splices
+
+    Customers connected here
+      Part  No.  Tube  Fiber  Customer
+      B1      1  Red   Red    Hal
+
+    Leave unspliced
+      Cable  Fibers  Tube   From   Through  Spare
+      B1          2  Red    Green           no
+      B1        3-4  Green  Red    Green    no
+
+    Loss budgets
+    ============
+
+    Losses are in dB, with counts in parentheses
+      Customer  Length  Fiber    Splices  Splitters  Total   Limit  Margin  Result
+      Gil       1500 m  0.600  (0) 0.000  (0) 0.000  0.600  28.000  27.400  ok
+      Hal       2000 m  0.800  (0) 0.000  (0) 0.000  0.800  28.000  27.200  ok
+
+    Problems
+    ========
+
+    None
+
+    Fibers
+    ======
+
+    2 in service, 2 idle, 0 spare, 0 stranded, 1 dead
+
+    Idle: a path to the office, but no customer
+      Cable  Fibers  Tube   From   Through  Runs between
+      B1          2  Red    Green           Yard and the office
+      B1          4  Green  Green           Yard and the office
+
+    Dead: cut off, with nothing on either end
+      Cable              Fibers  Tube   From  Through  Runs between
+      B1 (Yard to Gate)       3  Green  Red            Yard and Gate
+    """
+  with_tool(() => {
+    write_file("back.plan", back)
+    expect run_command("report back.plan") == CommandResult { stdout: "{report}\n" }
+  })
+}
+
+test "a wrong opening or far end exits with 2, and prints only the error" with scenarios {
+  (more, error) = each(
+    (
+      "splice S1:2 to D1:far:2 at Ash\ncustomer Bo on D1:far:Blue/Orange at Ash",
+      "more.plan:2: D1:far:2 (Blue/Orange) is assigned twice at Ash:",
+    ),
+    (
+      "closure Cedar\nopening D1 at Cedar distance 700m",
+      "more.plan:2: cable `D1` is already opened at that distance",
+    ),
+    ("customer Bo on D1:far:3 at End", "more.plan:1: cable `D1` has no opening at `End`"),
+  )
+  with_tool(() => {
+    run = run_street("check", more)
+    expect run.exit_code == 2 and run.stdout == "" and run.stderr.starts_with("error: {error}")
   })
 }
