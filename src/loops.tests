@@ -43,3 +43,18 @@ test "each pair of outputs that are spliced together is one loop, lit or not" {
     "into_output: splitter output S:3 at Oak; then spliced to S:4 at Oak",
   ]
 }
+
+test "each piece is one step of a loop, however many openings it passes" {
+  expect loops_in("""
+    closure Ash
+    closure Yew
+    opening D at Ash distance 100m
+    opening D at Yew distance 200m
+    splice D:far:1 to D:far:2 at Ash
+    splice D:1 to D:2 at Elm
+    """)
+    == [
+      "ring: D:1 (Blue/Blue) from Elm to Ash; D:2 (Blue/Orange) from Ash to Elm; "
+        + "then spliced to D:1 (Blue/Blue) at Elm",
+    ]
+}

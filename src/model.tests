@@ -22,8 +22,14 @@ table Split | title: Str | place: Str | loss: Int {
   second    | "T"        | "Elm"      | 7000
 }
 
-// A splitter's input is number 0.
-data Port { place: Text, part: Text, number: Int }
+const closures: List<Text> = ["Oak", "Elm", "Ash", "Yew"]
+
+// A place on a cable. `loss` is that of the fiber from the cable's `from` end to there.
+data Stop { place: Text, loss: Int }
+
+// A splitter's input is number 0. Light that enters a fiber here heads for the cable's end at
+// `toward`.
+data Port { place: Text, part: Text, number: Int, toward: Text = "" }
 
 fn Port.line(self) -> Line? { try Line.all.first_where(line => line.title == @part) }
 
@@ -37,8 +43,12 @@ fn decibels(thousandths: Int) -> Text {
   "{if thousandths < 0 { "-" } else { "" }}{thousandths.abs() / 1000}.{(thousandths.abs() % 1000).zero_pad(3)}"
 }
 
+fn meters(loss: Int) -> Text { "{loss * 5 / 2}{if loss % 2 == 1 { ".5" } else { "" }}" }
+
 data World {
-  text: Text = "",
+  text: Text = "closure Ash\nclosure Yew\n",
+  stops: Map<Text, List<Stop>> = Map(),  // Each cable's are in order, from end to end.
+  cuts: Set<(Text, Text, Int)> = Set(),  // These are a place, a cable and a number.
   per_tube: Map<Text, Int> = Map(),
   tube_palettes: Map<Text, List<Text>> = Map(),
   mates: Map<Port, Port> = Map(),
@@ -49,11 +59,32 @@ data World {
   spares: Set<(Text, Int)> = Set(),
 }
 
-fn ports_at(place: Str) -> List<Port> {
+// The cable's `from` and `to` ends.
+fn World.ends(self, part: Str) -> List<Stop> {
+  stops = @stops[part]
+  [stops[0], stops[stops.size - 1]]
+}
+
+fn World.is_at_opening(self, end: Port) -> Bool {
+  end.line() is some(line) and end.place != line.near and end.place != line.far
+}
+
+// Whether this is no end at all, because its fiber isn't cut there.
+fn World.passes(self, end: Port) -> Bool {
+  @is_at_opening(end) and not @cuts.has((end.place, end.part, end.number))
+}
+
+// Includes the ends that each fiber would have if it were cut there.
+fn World.ports_at(self, place: Str) -> List<Port> {
   var ports = List<Port>()
   for line in Line.all {
-    if place != line.near and place != line.far { continue }
-    for number in 1..=line.fibers { ports.push(Port { place, part: line.title, number }) }
+    if not @stops[line.title].any(stop => stop.place == place) { continue }
+    for end in @ends(line.title) {
+      if end.place == place { continue }
+      for number in 1..=line.fibers {
+        ports.push(Port { place, part: line.title, number, toward: end.place })
+      }
+    }
   }
 
   for split in Split.all {
@@ -65,6 +96,7 @@ fn ports_at(place: Str) -> List<Port> {
 }
 
 fn random_world(edit rng: random.Rng) -> World {
+  has_openings = each(false, true)
   var world = World {}
   for line in Line.all {
     per_tube = 1 + rng.below(4)
@@ -72,6 +104,8 @@ fn random_world(edit rng: random.Rng) -> World {
     (from, to) = if rng.below(2) == 0 { (line.near, line.far) } else { (line.far, line.near) }
     world.text.add("cable {line.title} from {from} to {to} length {line.loss * 5 / 2}m ")
     world.text.add("fibers {line.fibers} per-tube {per_tube} colors Std tube-colors {line.title}\n")
+    world.stops[line.title] = [Stop { place: from, loss: 0 }, Stop { place: to, loss: line.loss }]
+    if has_openings { world.open(line, edit rng) }
     var tube_palette = copy palette
     rng.shuffle(edit tube_palette)
     world.text.add("colors {line.title} {tube_palette.join(" ")}\n")
@@ -85,8 +119,9 @@ fn random_world(edit rng: random.Rng) -> World {
 
   for split in Split.all {
     world.text.add("splitter {split.title} at {split.place} outputs 3 loss {split.loss / 1000}dB\n")
-    world.join_at(split.place, edit rng)
   }
+
+  for place in closures { world.join_at(place, edit rng) }
 
   // Each limit is as close to the loss as it can be: just under it, equal, or just over.
   lit = world.light()
@@ -100,8 +135,25 @@ fn random_world(edit rng: random.Rng) -> World {
   world
 }
 
+fn World.open(edit self, line: Line, edit rng: random.Rng) {
+  for place in closures {
+    loss = 1 + rng.below(line.loss - 1)
+    is_taken = @stops[line.title].any(stop => stop.place == place or stop.loss == loss)
+    if is_taken or rng.below(4) == 0 { continue }
+    @stops[line.title].push(Stop { place, loss })
+    @text.add("opening {line.title} at {place} distance {meters(loss)}m\n")
+  }
+
+  @stops[line.title].sort_by(stop => stop.loss)
+}
+
 fn World.join_at(edit self, place: Str, edit rng: random.Rng) {
-  var ports = ports_at(place)
+  // At an opening, most fibers are left alone.
+  var ports = List<Port>()
+  for end in @ports_at(place) {
+    if not @is_at_opening(end) or rng.below(3) == 0 { ports.push(end) }
+  }
+
   rng.shuffle(edit ports)
   while ports.pop() is some(left) {
     choice = rng.below(8)
@@ -118,19 +170,32 @@ fn World.join_at(edit self, place: Str, edit rng: random.Rng) {
       @customers.push(left)
     }
   }
+
+  for end in @ports_at(place) {
+    if @is_at_opening(end) and not @is_free(end) { @cuts.add((end.place, end.part, end.number)) }
+  }
 }
 
 // Where light that enters `entry` comes out, and what it loses.
-fn exits(entry: Port) -> List<(Port, Int)> {
-  if entry.line() is some(line) {
-    place = if entry.place == line.near { line.far } else { line.near }
-    return [(Port { ..entry, place }, line.loss)]
+fn World.exits(self, entry: Port) -> List<(Port, Int)> {
+  if entry.line() is not none {
+    var stops = copy @stops[entry.part]
+    if stops[0].place == entry.toward { stops.reverse() }
+    start = stops.find_where(stop => stop.place == entry.place) else panic("it's on its cable")
+    for stop in stops[start + 1..] {
+      exit = Port { ..entry, place: stop.place, toward: stops[0].place }
+      if not @passes(exit) { return [(exit, (stop.loss - stops[start].loss).abs())] }
+    }
+
+    panic("every fiber stops at its cable's end")
   }
 
   if entry.number > 0 { return [] }
   loss = Split.all.sum(split => if split.title == entry.part { split.loss } else { 0 })
   [1, 2, 3].map(number => (Port { ..entry, number }, loss))
 }
+
+fn World.other_end(self, end: Port) -> Port { @exits(end)[0].0 }
 
 type LegKind = fiber | splice | splitter
 
@@ -143,7 +208,7 @@ fn total(legs: [Leg]) -> Int { legs.sum(leg => leg.loss) }
 fn World.shine(self, entries: [Port]) -> Map<Port, List<Leg>> {
   var lit = Map<Port, List<Leg>>(), waiting = entries.map(entry => (entry, List<Leg>()))
   while waiting.pop() is some((entry, before)) {
-    for (exit, loss) in exits(entry) {
+    for (exit, loss) in @exits(entry) {
       if lit.has(exit) { continue }
       legs =
         before + [Leg { kind: if exit.line() is none { :splitter } else { :fiber }, exit, loss }]
@@ -156,13 +221,13 @@ fn World.shine(self, entries: [Port]) -> Map<Port, List<Leg>> {
   lit
 }
 
-fn World.light(self) -> Map<Port, List<Leg>> { @shine(ports_at("CO")) }
+fn World.light(self) -> Map<Port, List<Leg>> { @shine(@ports_at("CO")) }
 
 // Follows fibers from `start` until they stop, or come round to it again.
 fn World.follow(self, start: Port) -> List<Port> {
   var passed: List<Port> = [start], entry = start
   while entry.line() is not none {
-    exit = exits(entry)[0].0
+    exit = @other_end(entry)
     passed.push(exit)
     entry = @mates.get(exit) else break
     passed.push(entry)
@@ -172,32 +237,44 @@ fn World.follow(self, start: Port) -> List<Port> {
   passed
 }
 
-// The fibers and splitter outputs among `ports`, by name and in order.
-fn members(ports: [Port]) -> List<Text> {
-  names = ports.filter(each => each.number > 0).map(each => "{each.part}:{each.number}")
+fn member(name: Str, places: [Text]) -> Text { "{name} {places.sorted().join(" ")}" }
+
+// The pieces and splitter outputs among `ports`, by name and places, and in order.
+fn World.members(self, ports: [Port]) -> List<Text> {
+  names = ports.filter(each => each.number > 0).map(each => {
+    places: List<Text> = if each.line() is none {
+      [each.place]
+    } else {
+      [each.place, @other_end(each).place]
+    }
+
+    member("{each.part}:{each.number}", places)
+  })
+
   Set.of(names).keys().sorted()
 }
 
 // The members of each loop, in order.
 fn World.loops(self) -> List<List<Text>> {
   var loops = Set<List<Text>>(), feeds = Map<(Text, Text), List<Port>>()
-  for start in ports_at("CO") + ports_at("Oak") + ports_at("Elm") {
+  for start in @ports_at("CO") + closures.flat_map(place => @ports_at(place)) {
+    if @passes(start) { continue }
     if start.line() is not none and start.place != "CO" {
       passed = @follow(start)
-      if passed.size > 1 and passed[passed.size - 1] == start { loops.add(members(passed)) }
+      if passed.size > 1 and passed[passed.size - 1] == start { loops.add(@members(passed)) }
     } else if start.is_source() {
       passed =
         [start] + @follow(if start.place == "CO" { start } else { @mates.get(start) else continue })
       last = passed[passed.size - 1]
-      if last.is_source() { loops.add(members(passed)) }
+      if last.is_source() { loops.add(@members(passed)) }
       if last.number == 0 { feeds[(start.part, last.part)] = passed }
     }
   }
 
-  if feeds.get(("S", "S")) is some(passed) { loops.add(members(passed)) }
-  if feeds.get(("T", "T")) is some(passed) { loops.add(members(passed)) }
+  if feeds.get(("S", "S")) is some(passed) { loops.add(@members(passed)) }
+  if feeds.get(("T", "T")) is some(passed) { loops.add(@members(passed)) }
   if feeds.get(("S", "T")) is some(there) and feeds.get(("T", "S")) is some(back) {
-    loops.add(members(there + back))
+    loops.add(@members(there + back))
   }
 
   loops.keys().sorted()
@@ -205,7 +282,7 @@ fn World.loops(self) -> List<List<Text>> {
 
 // The first customer who would get light that was sent into this fiber, from either of its ends.
 fn World.first_user(self, end: Port) -> Int? {
-  reached = @shine([end, exits(end)[0].0])
+  reached = @shine([end, @other_end(end)])
   @customers.find_where(customer => reached.has(customer))
 }
 
@@ -221,18 +298,23 @@ fn World.colors(self, end: Port) -> (Text, Text)? {
   (@tube_palettes[end.part][tube], palette[left - 1])
 }
 
-fn World.cells(self, end: Port) -> Text {
-  (tube, fiber) = @colors(end) else return "{end.part} {end.word()} - -"
-  "{end.part} {end.number} {tube} {fiber}"
+fn World.cells(self, end: Port, name: Str) -> Text {
+  (tube, fiber) = @colors(end) else return "{name} {end.word()} - -"
+  "{name} {end.number} {tube} {fiber}"
 }
+
+fn World.sheet_name(self, end: Port) -> Text {
+  if @is_at_opening(end) { "{end.part} toward {end.toward}" } else { end.part }
+}
+
+fn World.sheet_cells(self, end: Port) -> Text { @cells(end, @sheet_name(end)) }
 
 // A plan can name a fiber by its number or by its colors.
 fn World.name(self, end: Port, edit rng: random.Rng) -> Text {
-  if rng.below(2) == 0 and @colors(end) is some((tube, fiber)) {
-    return "{end.part}:{tube}/{fiber}"
-  }
-
-  "{end.part}:{end.word()}"
+  is_far = @is_at_opening(end) and end.toward == @ends(end.part)[1].place
+  part = "{end.part}{if is_far { ":far" } else { "" }}"
+  if rng.below(2) == 0 and @colors(end) is some((tube, fiber)) { return "{part}:{tube}/{fiber}" }
+  "{part}:{end.word()}"
 }
 
 // Finds out whose service a splice carries by opening it, and seeing who goes dark.
@@ -251,6 +333,15 @@ fn World.carries(self, left: Port, right: Port) -> Text {
     [name] => name
     else => "{cut_off.size} customers"
   }
+}
+
+// Finds out whether a fiber that passes through is in use by cutting it, and seeing who goes dark.
+fn World.is_in_use(self, end: Port) -> Bool {
+  var severed = copy self
+  severed.cuts.add((end.place, end.part, end.number))
+  lit = @light()
+  still_lit = severed.light()
+  @customers.any(customer => lit.has(customer) and not still_lit.has(customer))
 }
 
 fn World.is_free(self, end: Port) -> Bool { not @mates.has(end) and not @customers.has(end) }
@@ -274,14 +365,17 @@ fn lines_under(out: Page, heading: Str) -> List<Text> {
 fn World.notes_under(self, out: Page, heading: Str) -> List<((Text, Int), Text)> {
   var fibers = List<((Text, Int), Text)>()
   for row in rows_under(out, heading) {
-    bounds = row[1].split('-').filter_map(number => number.to_int())
+    name_size = row.find_where(word => word[0].is_digit()) else panic("a row has numbers")
+    name = row[..name_size].join(" ")
+    rest = row[name_size..]
+    bounds = rest[0].split('-').filter_map(number => number.to_int())
     for at, number in bounds {
-      expect @cells(Port { place: "", part: row[0], number })
-        == "{row[0]} {number} {row[2]} {row[3 + at]}"
+      expect @cells(Port { place: "", part: row[0], number }, name)
+        == "{name} {number} {rest[1]} {rest[2 + at]}"
     }
 
-    note = row[3 + bounds.size..].join(" ")
-    for number in bounds[0]..=bounds[bounds.size - 1] { fibers.push(((row[0], number), note)) }
+    note = rest[2 + bounds.size..].join(" ")
+    for number in bounds[0]..=bounds[bounds.size - 1] { fibers.push(((name, number), note)) }
   }
 
   fibers
@@ -292,11 +386,17 @@ fn World.fibers_under(self, out: Page, heading: Str) -> List<(Text, Int)> {
 }
 
 fn World.expect_equipment(self, sheet: Page, place: Str) {
-  cables = Line.all.filter(line => place == line.near or place == line.far)
-  expect lines_under(sheet, "Cables") == cables.map(line => {
-    far = if place == line.near { line.far } else { line.near }
-    "{line.title} {far} {line.loss * 5 / 2} m {line.fibers} {@per_tube[line.title]}"
-  })
+  var cables = List<Text>()
+  for line in Line.all {
+    here = @stops[line.title].first_where(stop => stop.place == place) else continue
+    for end in @ends(line.title) {
+      if end.place == place { continue }
+      length = meters((end.loss - here.loss).abs())
+      cables.push("{line.title} {end.place} {length} m {line.fibers} {@per_tube[line.title]}")
+    }
+  }
+
+  expect lines_under(sheet, "Cables") == cables
 
   splitters = Split.all.filter(split => split.place == place)
   expect lines_under(sheet, "Splitters") == splitters.map(split => {
@@ -308,33 +408,56 @@ fn World.expect_equipment(self, sheet: Page, place: Str) {
 fn World.expect_joints(self, sheet: Page, place: Str) {
   splices = @splices.filter(((left, _)) => left.place == place)
   expect lines_under(sheet, "Splices") == splices.map(((left, right)) => {
-    "{@cells(left)} <-> {@cells(right)} {@carries(left, right)}"
+    "{@sheet_cells(left)} <-> {@sheet_cells(right)} {@carries(left, right)}"
   })
 
   var customers = List<Text>()
   for index, end in @customers {
-    if end.place == place { customers.push("{@cells(end)} C{index}") }
+    if end.place == place { customers.push("{@sheet_cells(end)} C{index}") }
   }
 
   expect lines_under(sheet, "Customers connected here") == customers
 
-  loose = ports_at(place).filter(end => end.line() is not none and @is_free(end))
-  expect @notes_under(sheet, "Leave unspliced") == loose.map(end => {
-    fiber = (end.part, end.number)
-    note: Text = if @spares.has(fiber) { "yes" } else { "no" }
-    (fiber, note)
+  expect @notes_under(sheet, "Leave unspliced") == @loose_at(place).map(end => {
+    ((@sheet_name(end), end.number), yes_or_no(@spares.has((end.part, end.number))))
   })
+}
+
+fn yes_or_no(answer: Bool) -> Text {
+  if answer { "yes" } else { "no" }
+}
+
+fn World.loose_at(self, place: Str) -> List<Port> {
+  @ports_at(place).filter(end => end.line() is not none and not @passes(end) and @is_free(end))
+}
+
+fn World.expect_openings(self, sheet: Page, place: Str) {
+  passing = @ports_at(place).filter(end => @passes(end) and end.toward == @ends(end.part)[0].place)
+  expect @notes_under(sheet, "Pass through, do not cut")
+    == passing.map(end => ((end.part, end.number), yes_or_no(@is_in_use(end))))
+
+  // A customer's way back stops at a free end if light that was sent into it would reach them.
+  var warnings = List<Text>()
+  cut_ends = @loose_at(place).filter(end => @is_at_opening(end))
+  for index, customer in @customers {
+    for end in cut_ends {
+      if @shine([end]).has(customer) { warnings.push("{@sheet_cells(end)} C{index}") }
+    }
+  }
+
+  expect lines_under(sheet, "Warning") == warnings
 }
 
 test "every table of every sheet matches the model" (seed: u64) {
   var rng = random.new(seed), out = Page(), sheet_texts = List<Text>()
   world = random_world(edit rng)
   found = Survey(network_of(world.text))
-  for place in ["Oak", "Elm"] {
+  for place in ["Ash", "Yew", "Oak", "Elm"] {
     var sheet = Page()
     sheets.add(edit sheet, found, place)
     world.expect_equipment(sheet, place)
     world.expect_joints(sheet, place)
+    world.expect_openings(sheet, place)
     sheet_texts.push(sheet.text)
   }
 
@@ -353,18 +476,18 @@ fn World.budget_line(self, index: Int) -> Text {
   })
 
   sum = total(legs)
-  "C{index} {fiber_loss * 5 / 2} m {decibels(fiber_loss)} {joints.join(" ")} {decibels(sum)} "
+  "C{index} {meters(fiber_loss)} m {decibels(fiber_loss)} {joints.join(" ")} {decibels(sum)} "
     + "{decibels(limit)} {decibels(limit - sum)} {if sum <= limit { "ok" } else { "OVER" }}"
 }
 
 fn World.path_lines(self, legs: [Leg]) -> List<Text> {
   List.filled_by(legs.size, index => {
     exit = legs[index].exit
+    cells = @cells(exit, exit.part)
     step = match legs[index].kind {
-      :fiber =>
-        "{@cells(exit)} {exits(exit)[0].0.place} to {exit.place}, {legs[index].loss * 5 / 2} m"
+      :fiber => "{cells} {@other_end(exit).place} to {exit.place}, {meters(legs[index].loss)} m"
       :splice => exit.place
-      :splitter => "{@cells(exit)} {exit.place}"
+      :splitter => "{cells} {exit.place}"
     }
 
     "{legs[index].kind.name} {step} {decibels(total(legs[..=index]))}"
@@ -403,6 +526,32 @@ test "every budget and path matches the model, and so do the customers' problems
   expect lines_under(out, "Over the loss limit") == over_limit
 }
 
+// The first end of each piece, with the piece's name, in the order that the check lists them.
+fn World.pieces(self, line: Line) -> List<(Port, Text)> {
+  stops = @stops[line.title]
+  var pieces = List<(Port, Text)>()
+  for first, start in stops {
+    for stop in stops[first + 1..] {
+      for number in 1..=line.fibers {
+        end = Port {
+          place: start.place,
+          part: line.title,
+          number,
+          toward: stops[stops.size - 1].place,
+        }
+
+        if @passes(end) or @other_end(end).place != stop.place { continue }
+        is_cut = closures.any(place => @cuts.has((place, end.part, number)))
+        pieces.push(
+          (end, if is_cut { "{end.part} ({start.place} to {stop.place})" } else { end.part })
+        )
+      }
+    }
+  }
+
+  pieces
+}
+
 test "every fiber is listed under the status that the model gives it" (seed: u64) {
   var rng = random.new(seed), out = Page()
   world = random_world(edit rng)
@@ -411,15 +560,16 @@ test "every fiber is listed under the status that the model gives it" (seed: u64
 
   lit = world.light()
   var stranded = List<(Text, Int)>(), idle = List<(Text, Int)>(), spare = List<(Text, Int)>()
-  var in_use = List<((Text, Int), Text)>(), in_service = 0
-  for end in ports_at("Oak") {
-    if end.line() is none { continue }
-    fiber = (end.part, end.number)
+  var in_use = List<((Text, Int), Text)>(), dead = List<(Text, Int)>(), in_service = 0
+  for (end, name) in Line.all.flat_map(line => world.pieces(line)) {
+    fiber = (name, end.number)
     user = world.first_user(end)
-    if world.spares.has(fiber) {
+    other = world.other_end(end)
+    if world.spares.has((end.part, end.number)) {
       if user is some(index) { in_use.push((fiber, "C{index}")) } else { spare.push(fiber) }
-    } else if not lit.has(end) and not lit.has(exits(end)[0].0) {
-      stranded.push(fiber)
+    } else if not lit.has(end) and not lit.has(other) {
+      is_dead = name != end.part and world.is_free(end) and world.is_free(other)
+      if is_dead { dead.push(fiber) } else { stranded.push(fiber) }
     } else if user is none {
       idle.push(fiber)
     } else {
@@ -431,8 +581,10 @@ test "every fiber is listed under the status that the model gives it" (seed: u64
   expect world.fibers_under(out, "Idle") == idle
   expect world.fibers_under(out, "Declared spares") == spare
   expect world.notes_under(out, "Declared spare, but") == in_use
+  expect world.fibers_under(out, "Dead") == dead
   expect out.text.lines().has(
-    "{in_service} in service, {idle.size} idle, {world.spares.size} spare, {stranded.size} stranded"
+    "{in_service} in service, {idle.size} idle, {spare.size + in_use.size} spare, "
+      + "{stranded.size} stranded{if dead.is_empty() { "" } else { ", {dead.size} dead" }}"
   )
 }
 
@@ -444,8 +596,21 @@ test "each of the model's loops is reported once, with all of its fibers" (seed:
 
   for paragraph in out.text.split_text("\n\n") {
     if not paragraph.starts_with("Splicing loop ") { continue }
-    names = paragraph.words().filter(word => word.cut(':').1?.to_int() is not none)
-    reported.push(Set.of(names.map(name => "{name}")).keys().sorted())
+    var members = Set<Text>()
+    for line in paragraph.lines()[1..] {
+      match line.words().map(word => "{word}") {
+        [name, _, "from", from, "to", to] => members.add(member(name, [from, to]))
+        ["then", "spliced", "to", name, _, "at", _] => {
+          expect members.any(each => each.starts_with("{name} "))
+        }
+        [.., name, "at", place] => if not name.ends_with(":in") {
+          members.add(member(name, [place]))
+        }
+        else => panic("a loop has no other kind of line")
+      }
+    }
+
+    reported.push(members.keys().sorted())
   }
 
   expect reported.sorted() == world.loops()
