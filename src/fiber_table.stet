@@ -99,7 +99,7 @@ fn find_runs<T: Plain + Equal>(net: Network, items: [T], entry_of: fn(T) -> Entr
 
 fn continues(net: Network, run: Run, next: Entry) -> Bool {
   code = net.cables[run.first.cable].code
-  next.fiber == Fiber { cable: run.first.cable, number: run.last + 1 }
+  next.fiber == Fiber { cable: run.first.cable, number: u32(run.last + 1) }
     and code.colors(next.fiber.number).tube == code.colors(run.last).tube
     and next.name == run.name
     and next.note == run.note

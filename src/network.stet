@@ -108,7 +108,7 @@ pub fn Network.fibers(self) -> List<Fiber> {
             and (fiber.cable < id or fiber.cable == id and fiber.number <= before))
       }
 
-      fibers.push(Fiber { cable: id, number: before + 1 })
+      fibers.push(Fiber { cable: id, number: u32(before + 1) })
     }
   }
 
@@ -130,7 +130,7 @@ pub fn Network.pieces(self) -> List<Piece> {
 pub fn Network.pieces_in(self, stub: Stub) -> List<Piece> {
   cable = @cables[stub.cable]
   List.filled_by(cable.code.fiber_count, before => {
-    whole = cable.whole(Fiber { cable: stub.cable, number: before + 1 })
+    whole = cable.whole(Fiber { cable: stub.cable, number: u32(before + 1) })
     @cuts.piece_at(whole, stub.distance, stub.side)
   })
 }

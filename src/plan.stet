@@ -205,7 +205,7 @@ fn Reader.connect_office(edit self, id: CableId, location: Location) {
   for side in wiring.Side.all {
     if @network.places[cable.place(side)].kind != :office { continue }
     for number in 1..=cable.code.fiber_count {
-      end = End.fiber(cable.whole(Fiber { cable: id, number }), side)
+      end = End.fiber(cable.whole(Fiber { cable: id, number: u32(number) }), side)
       @assignments.push(Assignment { end, target: :office, location })
     }
   }
@@ -316,7 +316,7 @@ fn Reader.add_spares(edit self, line: Statement) {
   }
 
   for number in selection.fibers(@network.cables[cable], items) {
-    @network.spares.add(Fiber { cable, number })
+    @network.spares.add(Fiber { cable, number: u32(number) })
   }
 }
 
@@ -377,7 +377,7 @@ fn Reader.stub(self, id: CableId, place: PlaceId, is_far: Bool) -> Stub? {
 // Any line may cut this fiber somewhere else, so its piece runs on to the end of the cable until
 // `cut_fibers` has seen them all.
 fn end_in(cable: Cable, stub: Stub, number: Int) -> End {
-  whole = cable.whole(Fiber { cable: stub.cable, number })
+  whole = cable.whole(Fiber { cable: stub.cable, number: u32(number) })
   match stub.side {
     :from => :fiber(Piece { ..whole, from: stub.distance }, :from)
     :to => :fiber(Piece { ..whole, to: stub.distance }, :to)

@@ -3,7 +3,8 @@ import ./network { CableId, CustomerId, SplitterId }
 import ./statement { Location }
 import ./units { Length, Loss }
 
-pub data Fiber { cable: CableId, number: Int }
+// `number` is narrow because every end holds one, and tracing mostly waits for memory.
+pub data Fiber { cable: CableId, number: u32 }
 
 // An unbroken length of a fiber, between two distances from its cable's `from` end. A fiber that
 // isn't cut is one piece.
