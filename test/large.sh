@@ -80,3 +80,37 @@ awk 'BEGIN {
 }' > ring
 run 1 check common ring
 expect_lines 1 err 'the plan has 1 splicing loop, 50,000 stranded fibers$'
+
+# One cable is opened 50,000 times, from its far end back. Its first fiber is cut and joined again at
+# each opening, and its second passes them all.
+awk 'BEGIN {
+  size = 50000
+  print "closure End"
+  print "cable D from CO to End length " size + 1 "m fibers 2 per-tube 2 colors TIA"
+  for (n = size; n >= 1; n--) {
+    print "closure C" n
+    print "opening D at C" n " distance " n "m"
+    print "splice D:1 to D:far:1 at C" n " loss 0dB"
+  }
+  print "customer Joined on D:1 at End\ncustomer Whole on D:2 at End"
+}' > openings
+run 0 report common openings
+expect_lines 50000 out '^  D  *2  Blue  Orange  *yes$'
+expect_lines 1 out 'Joined  *50001 m  17\.501  (50000) 0\.000 .* ok$'
+expect_lines 1 out 'Whole  *50001 m  17\.501  *(0) 0\.000 .* ok$'
+expect_lines 1 out '^50002 in service, 0 idle, 0 spare, 0 stranded$'
+
+# Every fiber of the largest cable passes one opening, and is cut at the next.
+head -n 3 widest > tapped
+cat >> tapped <<'END'
+closure C
+cable F from CO to C length 10000km fibers 100000 colors Many per-tube 400
+opening F at A distance 0.001m
+opening F at B distance 9999.999999km
+splice F:1-50000 to F:far:50001-100000 at B
+splice F:50001-99999 to F:far:1-49999 at B
+END
+run 0 sheets common tapped --closure A
+expect_lines 250 out '^  F  *[0-9]*-[0-9]*  c[0-9]*  *c1  *c400  *no$'
+run 0 report common tapped
+expect_lines 1 out '^0 in service, 199999 idle, 0 spare, 0 stranded, 1 dead$'
