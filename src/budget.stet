@@ -34,6 +34,15 @@ pub spec fn route_billionths(net: Network, route: [End]) -> Int {
     + route[..route.size - 1].sum(outlet => splice_billionths(net, outlet))
 }
 
+// The distance that light travels on a route, in millimeters.
+pub spec fn route_millimeters(route: [End]) -> Int {
+  route.sum(outlet => if outlet is :fiber(piece, _) {
+    piece.to.units - piece.from.units
+  } else {
+    0
+  })
+}
+
 // Lists what light passes on a route from the office.
 pub fn steps_along(net: Network, route: [End]) -> List<Step> {
   proved require route.size > 0 and trace.is_route(net.wiring, route, route[route.size - 1])
@@ -43,6 +52,7 @@ pub fn steps_along(net: Network, route: [End]) -> List<Step> {
   claim every i, outlet in route { is_step_through(net, outlet, result[2 * i]) }
   claim every i in 1..route.size { is_splice_after(net, route[i - 1], result[2 * i - 1]) }
   claim result.sum(step => exact_billionths(step)) == route_billionths(net, route)
+  claim result.sum(step => millimeters(step)) == route_millimeters(route)
 
   var steps = List<Step>()
   for done, outlet in route {
@@ -50,6 +60,7 @@ pub fn steps_along(net: Network, route: [End]) -> List<Step> {
     invariant every i in 0..done { is_step_through(net, route[i], steps[2 * i]) }
     invariant every i in 1..done { is_splice_after(net, route[i - 1], steps[2 * i - 1]) }
     invariant steps.sum(step => exact_billionths(step)) == route_billionths(net, route[..done])
+    invariant steps.sum(step => millimeters(step)) == route_millimeters(route[..done])
 
     entry = trace.inlet(outlet) else panic("a route doesn't leave by a splitter's input")
     if net.wiring.targets.get(entry) is some(:splice(_, loss)) { steps.push(:splice(entry, loss)) }
@@ -92,6 +103,10 @@ spec fn exact_billionths(step: Step) -> Int {
   }
 }
 
+spec fn millimeters(step: Step) -> Int {
+  if step is :fiber(_, length, _) { length.units } else { 0 }
+}
+
 pub data Budget {
   length: Meters = 0,
   fiber_billionths: i128 = 0,
@@ -120,6 +135,7 @@ pub fn Budget.add(edit self, step: Step) {
 
 pub fn Budget.of(steps: [Step]) -> Budget {
   claim result.billionths() == steps.sum(step => exact_billionths(step))
+  claim result.length.units == steps.sum(step => millimeters(step))
   claim result.fiber_billionths >= 0
 
   var budget = Budget {}

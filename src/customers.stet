@@ -25,6 +25,7 @@ pub fn budget_of(found: Survey, customer: Customer) -> Budget? {
       result is some(sums)
         and sums.is_within(customer.limit) == (exact <= customer.limit.units * 1_000_000)
         and 0 <= sums.total().units * 1_000_000 - exact < 1_000_000
+        and sums.length.units == budget.route_millimeters(route)
     }
   }
 

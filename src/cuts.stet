@@ -39,7 +39,18 @@ pub fn Cuts.new(cuts: [Cut]) -> Cuts {
   claim every cut: Cut { result.has(cut.whole, cut.distance) == cuts.has(cut) }
 
   var distances = Map<Piece, List<Length>>()
-  for cut in cuts.sorted_by(cut => cut.distance) {
+  sorted = cuts.sorted_by(cut => cut.distance)
+  for done, cut in sorted {
+    invariant every whole, found in distances { are_inside(whole, found) }
+    invariant every other: Cut {
+      (distances.get(other.whole) is some(found) and found.has(other.distance))
+        == sorted[..done].has(other)
+    }
+
+    invariant every _, found in distances {
+      every distance in found { done > 0 and distance <= sorted[done - 1].distance }
+    }
+
     edit earlier = distances.get_or_insert(cut.whole, [])
     if earlier.last() != cut.distance { earlier.push(cut.distance) }
   }
@@ -58,6 +69,15 @@ pub fn Cuts.divide(self, whole: Piece) -> List<Piece> {
 // Returns the piece whose `side` end is at `distance`, or else the one that passes through there.
 pub fn Cuts.piece_at(self, whole: Piece, distance: Length, side: Side) -> Piece {
   claim @leaves(whole, result)
+  claim if distance == whole.distance(side) { result.distance(side) == distance }
+  claim if whole.from < distance < whole.to {
+    if @has(whole, distance) {
+      result.distance(side) == distance
+    } else {
+      result.from < distance < result.to
+    }
+  }
+
   claim every piece: Piece {
     if @leaves(whole, piece)
         and (piece.distance(side) == distance or piece.from < distance < piece.to) {

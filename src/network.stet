@@ -1,6 +1,6 @@
 // The network that a plan describes.
 import ./color_code { ColorCode }
-import ./cuts { Cuts }
+import ./cuts { Cut, Cuts }
 import ./units { Attenuation, Count, Length, Loss }
 import ./wiring { End, Fiber, Piece, Side, Wiring }
 
@@ -27,6 +27,12 @@ pub data Cable {
 // A cable where it comes into a place, from one direction. The pieces that end there do so at this
 // distance, by this side. An opening has two stubs, and `:to` is the one toward the `from` place.
 pub data Stub { cable: CableId, distance: Length, side: Side }
+
+// The piece ends in this stub, or passes through it.
+pub spec fn Stub.holds(self, piece: Piece) -> Bool {
+  piece.fiber.cable == @cable
+    and (piece.distance(@side) == @distance or piece.from < @distance < piece.to)
+}
 
 // `loss` is from the input to any one output.
 pub data Splitter { name: Text, closure: PlaceId, output_count: Count, loss: Loss }
@@ -56,6 +62,31 @@ pub spec fn Network.is_wired_as_listed(self) -> Bool {
     })
     and every end, target in @wiring.targets {
       if target is :splice(other, _) { @lists_splice(end, other) }
+    }
+}
+
+// A piece runs from one cut or end of its fiber to the next.
+pub spec fn is_piece(cables: [Cable], cuts: Cuts, piece: Piece) -> Bool {
+  cables.get(Int(piece.fiber.cable)) is some(cable) and cuts.leaves(cable.whole(piece.fiber), piece)
+}
+
+// This is one of the two ends that the cut makes.
+pub spec fn is_end_of(cables: [Cable], end: End, cut: Cut) -> Bool {
+  end is :fiber(piece, side)
+    and cables.get(Int(piece.fiber.cable)) is some(cable)
+    and cut.whole == cable.whole(piece.fiber)
+    and cut.distance == piece.distance(side)
+    and 0 < cut.distance < cable.length
+}
+
+// No piece that's wired runs across a cut, and there's no cut that the wiring doesn't use.
+pub spec fn Network.is_cut_as_wired(self) -> Bool {
+  (every end, _ in @wiring.targets {
+    if end is :fiber(piece, _) { is_piece(@cables, @cuts, piece) }
+  })
+    and every cut: Cut {
+      @cuts.has(cut.whole, cut.distance)
+        == any end, _ in @wiring.targets { is_end_of(@cables, end, cut) }
     }
 }
 
@@ -128,15 +159,26 @@ pub fn Network.pieces(self) -> List<Piece> {
 
 // Lists the piece of each fiber that's in a stub, whether it ends there or passes through.
 pub fn Network.pieces_in(self, stub: Stub) -> List<Piece> {
+  claim every piece in result { @has_piece(piece) and piece.fiber.cable == stub.cable }
+  claim every piece: Piece {
+    if @has_piece(piece) and stub.holds(piece) { result.has(piece) }
+  }
+
   cable = @cables[stub.cable]
-  List.filled_by(cable.code.fiber_count, before => {
+  pieces = List.filled_by(cable.code.fiber_count, before => {
     whole = cable.whole(Fiber { cable: stub.cable, number: u32(before + 1) })
     @cuts.piece_at(whole, stub.distance, stub.side)
   })
+
+  prove every piece: Piece {
+    if @has_piece(piece) and stub.holds(piece) { pieces[Int(piece.fiber.number) - 1] == piece }
+  }
+
+  pieces
 }
 
 pub spec fn Network.has_piece(self, piece: Piece) -> Bool {
-  @has_fiber(piece.fiber) and @cuts.leaves(@cables[piece.fiber.cable].whole(piece.fiber), piece)
+  @has_fiber(piece.fiber) and is_piece(@cables, @cuts, piece)
 }
 
 pub fn Network.is_whole(self, piece: Piece) -> Bool {

@@ -57,7 +57,7 @@ table stage_of(keyword: Keyword) -> Int {
 
 // Reading stops after a stage that has mistakes, since the next would only report their echoes.
 pub fn read_network(files: [File]) -> Network {
-  claim if succeeds { result.is_wired_as_listed() }
+  claim if succeeds { result.is_wired_as_listed() and result.is_cut_as_wired() }
   claim terminates
 
   var mistakes = List<Mistake>(), statements = List<Statement>(), reader = Reader {}
@@ -386,28 +386,56 @@ fn end_in(cable: Cable, stub: Stub, number: Int) -> End {
 
 // Cuts a fiber wherever one of its ends is assigned in mid-span, and gives each end its own piece.
 fn Reader.cut_fibers(edit self) {
+  claim @assignments.size == (old @assignments).size
+  claim every i, given in old @assignments {
+    stays_put(@network.cables, given.end, @assignments[i].end)
+  }
+
+  claim every given in @assignments {
+    if given.end is :fiber(piece, _) { network.is_piece(@network.cables, @network.cuts, piece) }
+  }
+
+  claim every cut: Cut {
+    @network.cuts.has(cut.whole, cut.distance)
+      == any given in @assignments { network.is_end_of(@network.cables, given.end, cut) }
+  }
+
   cables = @network.cables
   cuts = Cuts(@assignments.filter_map(given => cut_for(cables, given.end)))
-  for edit given in @assignments {
-    given.end = trimmed(cables, cuts, given.end)
-    if given.target is :splice(other, loss) {
-      given.target = :splice(trimmed(cables, cuts, other), loss)
-    }
-  }
+  @assignments = @assignments.map(given => {
+    end = trimmed(cables, cuts, given.end)
+    :splice(other, loss) = given.target else return Assignment { ..given, end }
+    Assignment { ..given, end, target: :splice(trimmed(cables, cuts, other), loss) }
+  })
 
-  for edit splice in @network.splices {
-    splice = Splice {
-      left: trimmed(cables, cuts, splice.left),
-      right: trimmed(cables, cuts, splice.right),
-    }
-  }
+  @network.splices = @network.splices.map(splice => {
+    Splice { left: trimmed(cables, cuts, splice.left), right: trimmed(cables, cuts, splice.right) }
+  })
 
-  for edit customer in @network.customers { customer.end = trimmed(cables, cuts, customer.end) }
+  @network.customers = @network.customers.map(customer => {
+    Customer { ..customer, end: trimmed(cables, cuts, customer.end) }
+  })
+
   @network.cuts = cuts
+}
+
+// An end that's somewhere on its cable is still there, on the same fiber and the same side.
+spec fn stays_put(cables: [Cable], before: End, after: End) -> Bool {
+  :fiber(was, side) = before else return after == before
+  cable = cables.get(Int(was.fiber.cable)) else return false
+  distance = was.distance(side)
+  after is :fiber(now, same_side)
+    and same_side == side
+    and now.fiber == was.fiber
+    and if 0 < distance < cable.length or distance == cable.distance(side) {
+      now.distance(side) == distance
+    }
 }
 
 // Returns the cut that it takes to use this end.
 fn cut_for(cables: [Cable], end: End) -> Cut? {
+  claim every cut: Cut { (result == cut) == network.is_end_of(cables, end, cut) }
+
   :fiber(piece, side) = end else return none
   whole = cables[Int(piece.fiber.cable)].whole(piece.fiber)
   distance = piece.distance(side)

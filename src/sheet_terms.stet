@@ -135,3 +135,76 @@ pub proof fn nothing_in_use_is_loose(net: Network, piece: Piece, side: Side, pla
     splice.left != :fiber(piece, side) and splice.right != :fiber(piece, side)
   }
 }
+
+// This piece goes on past an opening in `place`.
+spec fn passes_through(net: Network, piece: Piece, place: Int) -> Bool {
+  net.has_piece(piece)
+    and net.cables.get(Int(piece.fiber.cable)) is some(cable)
+    and any distance, closure in cable.openings {
+      Int(closure) == place and piece.from < distance < piece.to
+    }
+}
+
+spec fn goes_past(net: Network, piece: Piece, stub: Stub) -> Bool {
+  stub.cable == piece.fiber.cable
+    and stub.side == :to
+    and piece.from < stub.distance < piece.to
+    and net.cables.get(Int(stub.cable)) is some(cable)
+    and cable.openings.has(stub.distance)
+}
+
+spec fn runs_along(net: Network, customer: Customer, piece: Piece) -> Bool {
+  uses(net, customer, :fiber(piece, :from)) or uses(net, customer, :fiber(piece, :to))
+}
+
+spec fn spans(piece: Piece, fiber: Fiber, distance: Length) -> Bool {
+  piece.fiber == fiber and piece.from < distance < piece.to
+}
+
+// At an opening, a fiber is listed to pass through exactly when neither of its ends there is used.
+pub proof fn cut_or_passing(
+  net: Network,
+  cable: Cable,
+  fiber: Fiber,
+  distance: Length,
+  place: PlaceId,
+) {
+  require net.is_cut_as_wired(), net.has_fiber(fiber), identical(net.cables[fiber.cable], cable)
+  require cable.openings.get(distance) == place, 0 < distance < cable.length
+  claim (any piece: Piece {
+    spans(piece, fiber, distance) and passes_through(net, piece, Int(place))
+  })
+    == not any end, _ in net.wiring.targets {
+      end is :fiber(piece, side) and piece.fiber == fiber and piece.distance(side) == distance
+    }
+
+  spec there = net.cuts.piece_at(cable.whole(fiber), distance, :to)
+  spec cut = Cut { whole: cable.whole(fiber), distance }
+  prove if not net.cuts.has(cut.whole, cut.distance) {
+    spans(there, fiber, distance) and passes_through(net, there, Int(place))
+  }
+}
+
+// If a customer's light passes some point of a fiber, the fiber isn't cut there, and the light is
+// in the very piece that a sheet would list.
+pub proof fn light_is_in_the_listed_piece(
+  net: Network,
+  customer: Customer,
+  lit: Piece,
+  distance: Length,
+) {
+  require net.is_wired_as_listed(), net.is_cut_as_wired(), net.customers.has(customer)
+  require runs_along(net, customer, lit), lit.from < distance < lit.to
+  claim every end, _ in net.wiring.targets {
+    not (end is :fiber(piece, side)
+      and piece.fiber == lit.fiber
+      and piece.distance(side) == distance)
+  }
+
+  claim every listed: Piece {
+    if net.has_piece(listed) and spans(listed, lit.fiber, distance) { listed == lit }
+  }
+
+  ways.stays_wired(net.wiring, customer.end, :fiber(lit, :from))
+  ways.stays_wired(net.wiring, customer.end, :fiber(lit, :to))
+}

@@ -2,14 +2,15 @@
 part sheet_terms
 
 import ./appearance
+import ./cuts { Cut }
 import ./fiber_table { Entry, end_cells, end_titles, shows_end }
-import ./network { CableId, Customer, Network, PlaceId, Splice, SplitterId, Stub }
+import ./network { Cable, CableId, Customer, Network, PlaceId, Splice, SplitterId, Stub }
 import ./page { Cell, Page }
 import ./survey { Survey }
 import ./trace { has_path }
-import ./units
+import ./units { Length }
 import ./ways
-import ./wiring { End, Piece, Side }
+import ./wiring { End, Fiber, Piece, Side }
 
 // What's in one place, in the plan's order.
 type Contents {
@@ -33,7 +34,20 @@ fn stubs_by_place(net: Network) -> SideTable<PlaceId, List<Stub>> {
 
     found[cable.from].push(Stub { cable: id, distance: 0, side: :from })
     found[cable.to].push(Stub { cable: id, distance: cable.length, side: :to })
+    spec before = found
     for distance, closure in cable.openings {
+      invariant found.items.size == before.items.size
+      invariant every place, stubs in found.items {
+        every stub: Stub {
+          stubs.has(stub)
+            == (before.items[place].has(stub)
+              or stub.cable == id
+                and not _rest.has(stub.distance)
+                and cable.openings.get(stub.distance) is some(at)
+                and Int(at) == place)
+        }
+      }
+
       found[closure].push(Stub { cable: id, distance, side: :to })
       found[closure].push(Stub { cable: id, distance, side: :from })
     }
@@ -278,8 +292,34 @@ fn loose_ends(net: Network, stubs: [Stub]) -> List<(Piece, Side)> {
   }
 
   var loose = List<(Piece, Side)>()
-  for stub in stubs {
-    for piece in net.pieces_in(stub) {
+  for done, stub in stubs {
+    invariant every piece: Piece {
+      every side: Side {
+        loose.has((piece, side))
+          == (net.has_piece(piece)
+            and stubs[..done].has(Stub {
+              cable: piece.fiber.cable,
+              distance: piece.distance(side),
+              side,
+            })
+            and not net.wiring.targets.has(:fiber(piece, side)))
+      }
+    }
+
+    spec earlier = loose
+    pieces = net.pieces_in(stub)
+    for seen, piece in pieces {
+      invariant every other: Piece {
+        every side: Side {
+          loose.has((other, side))
+            == (earlier.has((other, side))
+              or pieces[..seen].has(other)
+                and side == stub.side
+                and other.distance(side) == stub.distance
+                and not net.wiring.targets.has(:fiber(other, side)))
+        }
+      }
+
       if piece.distance(stub.side) != stub.distance { continue }
       if not net.wiring.targets.has(:fiber(piece, stub.side)) { loose.push((piece, stub.side)) }
     }
@@ -294,6 +334,8 @@ fn add_passing_fibers(
   contents: Contents,
   traffic: Map<End, Traffic>,
 ) {
+  proved require is_traffic(net, traffic)
+
   passing = passing_pieces(net, contents.stubs)
   fiber_table.add(edit out, net, "Pass through, do not cut", "In use", passing, piece => {
     passing_entry(net, piece, traffic)
@@ -301,17 +343,47 @@ fn add_passing_fibers(
 }
 
 fn passing_pieces(net: Network, stubs: [Stub]) -> List<Piece> {
+  claim every place: Int {
+    if are_stubs_at(net, place, stubs) {
+      every piece: Piece { result.has(piece) == passes_through(net, piece, place) }
+    }
+  }
+
   var passing = List<Piece>()
-  for stub in stubs {
+  for done, stub in stubs {
+    invariant every piece: Piece {
+      passing.has(piece)
+        == (net.has_piece(piece)
+          and any earlier in stubs[..done] { goes_past(net, piece, earlier) })
+    }
+
     // Each opening is taken once, by the first of its two stubs.
     if stub.side == :from or not net.cables[stub.cable].openings.has(stub.distance) { continue }
     passing.append(net.pieces_in(stub).filter(piece => piece.from < stub.distance < piece.to))
+  }
+
+  prove every place: Int {
+    every piece: Piece {
+      if are_stubs_at(net, place, stubs) and net.cables.get(Int(piece.fiber.cable)) is some(cable) {
+        every distance, closure in cable.openings {
+          if Int(closure) == place {
+            stubs.has(Stub { cable: piece.fiber.cable, distance, side: :to })
+          }
+        }
+      }
+    }
   }
 
   passing
 }
 
 fn passing_entry(net: Network, piece: Piece, traffic: Map<End, Traffic>) -> Entry {
+  claim result.fiber == piece.fiber
+  claim if is_traffic(net, traffic) {
+    spec has_user = any customer in net.customers { runs_along(net, customer, piece) }
+    result.note == if has_user { "yes" } else { "no" }
+  }
+
   is_in_use = traffic.has(:fiber(piece, :from)) or traffic.has(:fiber(piece, :to))
   Entry { fiber: piece.fiber, name: net.cables[piece.fiber.cable].name, note: yes_or_no(is_in_use) }
 }

@@ -11,7 +11,7 @@ pub type Survey {
   // For each piece on a customer's way back, the first such customer, even if the way is broken.
   needed_by: Map<Piece, CustomerId>,
 }
-  claim @network.is_wired_as_listed()
+  claim @network.is_wired_as_listed() and @network.is_cut_as_wired()
   claim trace.are_right(@network.wiring, @origins)
   claim every end, _ in @network.wiring.targets { @origins.has(end) }
   claim are_needs(@network, @needed_by)
@@ -36,7 +36,7 @@ spec fn are_needs(net: Network, needed_by: Map<Piece, CustomerId>) -> Bool {
 }
 
 pub fn Survey.new(take net: Network) -> Survey {
-  proved require net.is_wired_as_listed()
+  proved require net.is_wired_as_listed(), net.is_cut_as_wired()
 
   // The other claims are about a survey's own network. This says that it's the one that was read.
   claim result.network == old net
@@ -150,6 +150,18 @@ pub spec fn is_offcut(net: Network, piece: Piece) -> Bool {
     and not net.wiring.targets.has(:fiber(piece, :to))
 }
 
+proof fn offcut_is_not_needed(net: Network, piece: Piece) {
+  require net.is_wired_as_listed()
+  claim if is_offcut(net, piece) { not is_needed(net, piece) }
+
+  prove every customer in net.customers {
+    if is_offcut(net, piece) { not needs(net, customer, piece) }
+  } by {
+    ways.stays_wired(net.wiring, customer.end, :fiber(piece, :from))
+    ways.stays_wired(net.wiring, customer.end, :fiber(piece, :to))
+  }
+}
+
 pub fn Survey.status(self, piece: Piece) -> Status {
   claim (result is :stranded | :dead)
     == (not @network.spares.has(piece.fiber) and not @is_connected(piece))
@@ -160,6 +172,7 @@ pub fn Survey.status(self, piece: Piece) -> Status {
   claim (result is :in_service | :spare_in_use(_))
     == (is_needed(@network, piece) and result is not :stranded)
 
+  proof offcut_is_not_needed(@network, piece)
   customer = @needed_by.get(piece)
   if @network.spares.has(piece.fiber) {
     return if customer is some(id) { :spare_in_use(id) } else { :spare }

@@ -153,3 +153,11 @@ proof fn one_way_for(joints: Wiring, last: End, source: End, splices: Int) {
     one_way_for(joints, earlier, source, splices - 1)
   }
 }
+
+// Every end on the way back from an assigned one is assigned too.
+pub proof fn stays_wired(joints: Wiring, outlet: End, source: End) {
+  require joints.targets.has(outlet)
+  claim if leads_back(joints, outlet, source) { joints.targets.has(source) }
+
+  stays_inside(joints, joints.targets.keys(), outlet, source)
+}
