@@ -158,6 +158,8 @@ proof fn offcut_is_not_needed(net: Network, piece: Piece) {
     if is_offcut(net, piece) { not needs(net, customer, piece) }
   } by {
     ways.stays_wired(net.wiring, customer.end, :fiber(piece, :from))
+
+    // A way back that came to either end would make that end an assigned one.
     ways.stays_wired(net.wiring, customer.end, :fiber(piece, :to))
   }
 }

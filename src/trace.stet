@@ -242,6 +242,8 @@ pub fn route(joints: Wiring, last: End) -> List<End> {
     invariant every end in outlets { leads_back(joints, last, end) }
 
     proof ways.one_more(joints, last, outlets[outlets.size - 1])
+
+    // If the walk stops here, it has every end on the way back.
     proof ways.walk_is_closed(joints, outlets)
     proof ways.walk_is_short(joints, outlets)
     proof no_return(joints, outlets)
