@@ -120,7 +120,13 @@ pub fn Cable.distance(self, side: Side) -> Length {
 }
 
 // Returns the one piece that a fiber of this cable is if it isn't cut.
-pub fn Cable.whole(self, fiber: Fiber) -> Piece { Piece { fiber, from: 0, to: @length } }
+pub fn Cable.whole(self, fiber: Fiber) -> Piece {
+  // The claims on pieces and budgets measure from this.
+  claim result.fiber == fiber and result.distance(:from) == 0 and result.distance(:to) == @length
+  claim result.to - result.from == @length
+
+  Piece { fiber, from: 0, to: @length }
+}
 
 pub fn Cable.side_at(self, place: PlaceId) -> Side? {
   if place == @from { :from } else if place == @to { :to } else { none }
