@@ -9,13 +9,14 @@ assigned fiber ends, stranded fibers and splicing loops.
     stet build && cp tmp/main tmp/splicesheet
     tmp/splicesheet report examples/network.plan examples/customers.plan
     tmp/splicesheet check examples/network.plan examples/customers.plan examples/faults.plan
+    tmp/splicesheet report examples/street.plan
 
 | Command | Prints |
 |-|-|
 | `sheets FILE... [--closure NAME]` | each closure's splice sheet |
 | `paths FILE... [--customer NAME]` | each customer's path, with the loss after every step |
 | `budgets FILE...` | each customer's losses, total, limit and margin |
-| `check FILE...` | the problems, and then the idle fibers and the declared spares |
+| `check FILE...` | the problems, and then the idle fibers, the declared spares and the dead pieces |
 | `report FILE...` | the sheets, the budgets and the check |
 
 Here's part of a sheet, where tubes of 12 meet tubes of 6. On a terminal, or with `--color`, the
@@ -48,6 +49,7 @@ optional.
     closure NAME
     premises NAME
     cable NAME from PLACE to PLACE length 4.2km fibers 24 per-tube 12 colors SEQUENCE [tube-colors SEQUENCE] [attenuation 0.4dB/km]
+    opening CABLE at CLOSURE distance 250m
     splitter NAME at CLOSURE outputs 8 loss 10.5dB
     splice ENDS to ENDS at CLOSURE [loss 0.05dB]
     customer NAME on END at PLACE [limit 25dB]
@@ -68,20 +70,44 @@ isn't a problem, if it has a path but no customer. A *loop* is a closed ring, pe
 splitters, or a run whose two ends are both at the office or at splitter outputs. Each loop is
 listed once, fiber by fiber.
 
+## Opening a cable in mid-span
+
+An `opening` lets a cable run past a closure that cuts only some of its fibers, as in
+examples/street.plan. Its distance is from the cable's `from` end, and a cable can have any number.
+
+    cable D1 from Hub to End length 1km fibers 8 per-tube 4 colors TIA
+    opening D1 at Ash distance 250m
+    splice D1:2 to S1:in at Ash
+    splice S1:2 to D1:far:2 at Ash
+
+- At an opening, `D1:2` is the end toward the cable's `from` place, and `D1:far:2` the end toward its
+  `to` place. Ranges, colors and lists work with both. The sheet calls them `D1 toward Hub` and
+  `D1 toward End`.
+- A fiber is cut there exactly when a splice or a customer uses either end. The others add no splice
+  and no loss. The sheet lists them under "Pass through, do not cut", and says which are in use.
+- Cuts divide a fiber into *pieces*, such as `D1 (Ash to End)`. Each is traced and counted as a fiber
+  of its own length, and `spare` covers them all.
+- A piece of a cut fiber is *dead* if it has no path, isn't spare and has no splice or customer on
+  either end. That's normal, so it isn't stranded and isn't a problem.
+- If a customer's way back stops at a free end of a cut, that closure's sheet begins with a warning.
+
 ## What's proved, and what's only tested
 
-The proofs about a network start once the plan's lines have been turned into cables, splitters and
-assignments of ends. They stop at lists and at the cells of tables, before those are laid out as text.
+The proofs about a network start once the plan's lines have been turned into cables, openings,
+splitters and assignments of ends. They stop at lists and at the cells of tables, before those are
+laid out as text.
 
 | Proved | Where the proof stops, and only tests go on |
 |-|-|
 | **Colors.** Each side of a splice's row, and each customer's row, has the colors reached by counting through that fiber's own cable. So do the first and last fibers of a run, which never leaves its tube. No other fiber of the cable has the same pair, and that pair finds the fiber. | Giving a cable the sequences and tube size that its line names. The colors in paths, loops and messages. That colors which are typed differently but print alike count as one. Letters of two alphabets that look alike aren't caught. |
 | **Double assignments.** A list of assignments is refused exactly when an end comes twice, and every repeat is paired with an earlier assignment of that end. In a plan that's accepted, no end has two mates or two customers, or one of each. | The message that names both assignments, and that nothing else is printed. |
 | **Wiring.** In a plan that's accepted, a splice has the same mate and loss from both of its ends. The splices that are traced are exactly those that are listed for the sheets. | That the office is connected to just the fibers that end in it, and that a splice's ends are in one closure. |
-| **Paths.** An end is said to reach the office exactly when light gets from there to it, along fibers, across splices and from a splitter's input to its outputs. It has only one route. | Saying where a path breaks, and "Runs between". |
-| **Sheets.** Each splice and customer is sorted into its own place, in the plan's order. "Carries" names or counts exactly the customers whose light crosses the splice, and otherwise says whether light reaches either end. It never reads "(dark)" or "(no customer)" for a splice that carries one, whatever their name. "Leave unspliced" has exactly the fibers whose end there is free, so never one with a splice or a customer there. | Giving each closure its own tables. The tables of cables and splitters, and the "Spare" column. |
-| **Budgets.** Each length, splice and splitter of a customer's route counts once. The total is their exact sum rounded up to 0.001 dB. The result is `OVER` exactly when the unrounded sum is over the limit, and `NO PATH` exactly when there's no route. | The other columns, the running totals of a path, and writing the numbers. |
-| **Stranded fibers and spares.** A fiber is stranded exactly when it has no path and isn't spare. A spare is in use exactly when it's on a customer's way back. | The lists of idle fibers and unused spares, and which list goes under which heading. |
+| **Cuts.** A fiber is cut in mid-span exactly where one of its ends is assigned. Each piece runs from one cut or end of the cable to the next, and no piece that's traced runs across a cut. | That a line's `at` and `far` pick the right distance and side, and that a bad opening is refused. |
+| **Openings.** A fiber is listed to pass through exactly when neither of its ends there is used. "In use" says yes exactly when a customer's light runs along the listed piece, and light that passes there can be in no other piece of that fiber. In the rows of splices and customers, an end at an opening is named by the cable's own end on that side. | Which customers and ends a warning lists. It's only proved that each such customer has no path, and each such end is free. The names in "Leave unspliced". |
+| **Paths.** An end is said to reach the office exactly when light gets from there to it, along fibers or their pieces, across splices and from a splitter's input to its outputs. It has only one route. | Saying where a path breaks, and "Runs between". |
+| **Sheets.** Each splice and customer is sorted into its own place, in the plan's order. "Carries" names or counts exactly the customers whose light crosses the splice, and otherwise says whether light reaches either end. It never reads "(dark)" or "(no customer)" for a splice that carries one, whatever their name. "Leave unspliced" has exactly the fiber ends there that are free, so never one with a splice or a customer. | Giving each closure its own tables. The tables of cables and splitters, the "Spare" column, and the order of runs. |
+| **Budgets.** Each piece, splice and splitter of a customer's route counts once, and a piece counts just the distance between its two ends, whatever openings it passes. The total is their exact sum rounded up to 0.001 dB. The result is `OVER` exactly when the unrounded sum is over the limit, and `NO PATH` exactly when there's no route. | The other columns, the running totals of a path, and writing the numbers. |
+| **Stranded fibers and spares.** A fiber or piece is stranded exactly when it has no path and is neither spare nor dead. It's dead exactly when it's less than its whole fiber, isn't spare and has nothing on either end. A spare is in use exactly when it's on a customer's way back. | The lists of idle fibers, unused spares and dead pieces, which list goes under which heading, and the names and order of pieces. |
 | **Loops.** At least one loop is found exactly when there is one. | That every loop is listed, once, with its own fibers. |
 | **Problems.** The customers without a path, and those over their limits, are found exactly. A plan is never found to have no problems if it has such a customer, a stranded fiber, a spare in use or a loop. | The wording, and the exit code. |
 | **Finishing.** Reading a plan's text, tracing it and writing each report never go on forever, whatever loops it has. | How long they take, and that they don't panic. |
@@ -89,11 +115,11 @@ assignments of ends. They stop at lists and at the cells of tables, before those
 Also only tested: that a correct plan is accepted and none of its lines is lost, splitting lines into
 words, reading numbers, names and ranges, the command line, and the layout and swatches.
 
-Besides examples, an independent model sends light forward through small random networks. It's
-compared with every table of the sheets, each budget and path, the status of each fiber and the
-fibers of each loop. Its limits are within 0.001 dB of the losses. Scripts run the built program on
-a full disk, the largest cables, a long ring and a city of 92,160 customers, which takes about 2
-seconds and 300 MB.
+Besides examples, an independent model sends light forward through small random networks, with
+openings and without. It's compared with every table of the sheets, each budget and path, the status
+of each piece and the pieces of each loop. Its limits are within 0.001 dB of the losses. Scripts run
+the built program on a full disk, the largest cables, a long ring, a cable with 50,000 openings and a
+city of 92,160 customers, which takes about 2 seconds and 310 MB.
 
 Indexes, overflow and a few assumptions, such as that every fiber has been traced, are checked at
 run time. If one failed, the tool would stop before it printed any report.
