@@ -203,6 +203,15 @@ fn add_pieces(edit out: Page, found: Survey, heading: Str, pieces: [Piece]) {
 }
 
 fn piece_entry(net: Network, piece: Piece, take note: Text) -> Entry {
+  claim result.fiber == piece.fiber
+  claim if net.cables.get(Int(piece.fiber.cable)) is some(cable) {
+    if piece == cable.whole(piece.fiber) {
+      result.name == cable.name
+    } else {
+      result.name.starts_with(cable.name)
+    }
+  }
+
   var name = net.cables[piece.fiber.cable].name
   if not net.is_whole(piece) {
     name.add(" ({net.place_name(:fiber(piece, :from))} to {net.place_name(:fiber(piece, :to))})")

@@ -205,6 +205,9 @@ pub fn Network.place_of(self, end: End) -> PlaceId {
 }
 
 pub fn Network.part_name(self, end: End) -> Str {
+  claim if end is :fiber(piece, _) { result == @cables[piece.fiber.cable].name }
+  claim if end is :input(id) | :output(id, _) { result == @splitters[id].name }
+
   match end {
     :fiber(piece, _) => @cables[piece.fiber.cable].name
     :input(splitter) | :output(splitter, _) => @splitters[splitter].name

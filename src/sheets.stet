@@ -275,9 +275,15 @@ fn looks_like_a_note(name: Str) -> Bool {
 fn add_loose_ends(edit out: Page, net: Network, contents: Contents) {
   loose = loose_ends(net, contents.stubs)
   fiber_table.add(edit out, net, "Leave unspliced", "Spare", loose, ((piece, side)) => {
-    name = sheet_name(net, :fiber(piece, side))
-    Entry { fiber: piece.fiber, name, note: yes_or_no(net.spares.has(piece.fiber)) }
+    loose_entry(net, piece, side)
   })
+}
+
+fn loose_entry(net: Network, piece: Piece, side: Side) -> Entry {
+  claim result.fiber == piece.fiber and names_part(net, :fiber(piece, side), result.name)
+
+  name = sheet_name(net, :fiber(piece, side))
+  Entry { fiber: piece.fiber, name, note: yes_or_no(net.spares.has(piece.fiber)) }
 }
 
 fn loose_ends(net: Network, stubs: [Stub]) -> List<(Piece, Side)> {
@@ -378,7 +384,7 @@ fn passing_pieces(net: Network, stubs: [Stub]) -> List<Piece> {
 }
 
 fn passing_entry(net: Network, piece: Piece, traffic: Map<End, Traffic>) -> Entry {
-  claim result.fiber == piece.fiber
+  claim result.fiber == piece.fiber and result.name == net.cables[piece.fiber.cable].name
   claim if is_traffic(net, traffic) {
     spec has_user = any customer in net.customers { runs_along(net, customer, piece) }
     result.note == if has_user { "yes" } else { "no" }
