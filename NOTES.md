@@ -1,13 +1,14 @@
 # Notes
 
 ## Open questions about the spec
-- **Is a cut end with a customer on it "unspliced", for a sheet's warning?** It's taken not to be, as
-  in "Leave unspliced". So if a customer is put on `D1:far:1` by mistake, the one farther along whose
-  way back now leads to them gets no warning on that sheet. The check reports both as having no path.
+- **What should `--short` print for two colors with the same code?** Blue and Black are both BL, so in
+  a standard tube of 12 that code would fit two fibers, which rule 1 forbids. Such colors keep their
+  full names, only in the cables that have both. If the trays say BK, should a plan be able to give a
+  color its own code?
 
 ## Rules that must always hold
 1. The tube and fiber colors on a sheet are the right ones in each cable, whatever size of tube the
-   other cable has, and they never fit two fibers of one cable.
+   other cable has, and they never fit two fibers of one cable, even as short codes.
 2. A fiber end that's assigned twice is always an error that names both assignments, and no sheet is
    printed from such a plan.
 3. A fiber or a customer is said to reach the office exactly when the splices lead there.
@@ -26,6 +27,8 @@
    there.
 10. A budget counts exactly the distance that the light travels, and openings that cut nothing on its
     path never change it.
+11. With or without `--short`, a sheet lists the same splices, customers and fibers in the same order,
+    and the exit code is the same. Without it, every color has its full name.
 
 ## Other rules
 - Every fiber that isn't declared spare is meant for service, even if nothing is spliced to it.
@@ -48,8 +51,16 @@
   Dead pieces come last, and are only counted if there are any.
 - At an opening, "Cables" and "Leave unspliced" have the side toward the cable's `from` place first.
   The sheets at a cable's own ends name it plainly, wherever its fibers are cut.
-- A sheet begins with a warning for each customer whose way back stops at a free end of a fiber that's
-  cut there. It warns of no other problem: those only go to standard error and the exit code.
+- A sheet begins with a warning for each customer whose way back stops at an end of a fiber that's cut
+  there, whether that end is free or has another customer on it. So two customers on the two cut ends
+  of one piece are each listed on the other's sheet. A sheet warns of no other problem: those only go
+  to standard error and the exit code.
+- A color's code is its first two letters as they look on paper, each made a capital if it has one.
+  Digits count as letters, and spaces and signs are skipped, so `t1` is T1 and `B-W` is BW. A name
+  with no letters is its own code.
+- A color keeps its full name under `--short` if its code reads like the code or the name of another
+  of the cable's tubes or, for a fiber's color, of its fibers. Colors of the sequence that the cable
+  doesn't reach don't count.
 - A color sequence never wraps around, so one that's too short for a cable is an error. Give striped
   tubes names of their own, such as `Blue-Black`.
 - In a plan, names are the same if they differ only in invisible characters, in the kind or amount of
