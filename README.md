@@ -89,7 +89,8 @@ examples/street.plan. Its distance is from the cable's `from` end, and a cable c
   of its own length, and `spare` covers them all.
 - A piece of a cut fiber is *dead* if it has no path, isn't spare and has no splice or customer on
   either end. That's normal, so it isn't stranded and isn't a problem.
-- If a customer's way back stops at a free end of a cut, that closure's sheet begins with a warning.
+- If a customer's way back stops at an unspliced end of a cut, even one that has another customer on
+  it, that closure's sheet begins with a warning.
 
 ## What's proved, and what's only tested
 
@@ -103,7 +104,7 @@ laid out as text.
 | **Double assignments.** A list of assignments is refused exactly when an end comes twice, and every repeat is paired with an earlier assignment of that end. In a plan that's accepted, no end has two mates or two customers, or one of each. | The message that names both assignments, and that nothing else is printed. |
 | **Wiring.** In a plan that's accepted, a splice has the same mate and loss from both of its ends. The splices that are traced are exactly those that are listed for the sheets. | That the office is connected to just the fibers that end in it, and that a splice's ends are in one closure. |
 | **Cuts.** A fiber is cut in mid-span exactly where one of its ends is assigned. Each piece runs from one cut or end of the cable to the next, and no piece that's traced runs across a cut. | That a line's `at` and `far` pick the right distance and side, and that a bad opening is refused. |
-| **Openings.** A fiber is listed to pass through exactly when neither of its ends there is used. "In use" says yes exactly when a customer's light runs along the listed piece, and light that passes there can be in no other piece of that fiber. In the rows of splices, customers and loose ends, an end at an opening is named by the cable's own end on that side. | Which customers and ends a warning lists. It's only proved that each such customer has no path, and each such end is free. |
+| **Openings.** A fiber is listed to pass through exactly when neither of its ends there is used. "In use" says yes exactly when a customer's light runs along the listed piece, and light that passes there can be in no other piece of that fiber. In the rows of splices, customers and loose ends, an end at an opening is named by the cable's own end on that side. | Which customers and ends a warning lists. It's only proved that each such customer has no path, and each such end has no splice. |
 | **Paths.** An end is said to reach the office exactly when light gets from there to it, along fibers or their pieces, across splices and from a splitter's input to its outputs. It has only one route. | Saying where a path breaks, and "Runs between". |
 | **Sheets.** Each splice and customer is sorted into its own place, in the plan's order. "Carries" names or counts exactly the customers whose light crosses the splice, and otherwise says whether light reaches either end. It never reads "(dark)" or "(no customer)" for a splice that carries one, whatever their name. "Leave unspliced" has exactly the fiber ends there that are free, so never one with a splice or a customer. | Giving each closure its own tables. The tables of cables and splitters, the "Spare" column, and the order of runs. |
 | **Budgets.** Each piece, splice and splitter of a customer's route counts once, and a piece counts just the distance between its two ends, whatever openings it passes. The total is their exact sum rounded up to 0.001 dB. The result is `OVER` exactly when the unrounded sum is over the limit, and `NO PATH` exactly when there's no route. | The other columns, the running totals of a path, and writing the numbers. |

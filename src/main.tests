@@ -898,3 +898,72 @@ test "a wrong opening or far end exits with 2, and prints only the error" with s
     expect run.exit_code == 2 and run.stdout == "" and run.stderr.starts_with("error: {error}")
   })
 }
+
+const tapped_street = """
+  colors Six Blue Orange Green Brown Slate White
+  defaults attenuation 0.35dB/km splice-loss 0.1dB limit 28dB
+  office CO
+  closure Hub
+  closure Ash
+  closure End
+  cable F1 from CO to Hub length 4km fibers 12 per-tube 6 colors Six
+  cable D1 from Hub to End length 1km fibers 8 per-tube 4 colors Six
+  opening D1 at Ash distance 250m
+  splitter S1 at Ash outputs 4 loss 7.2dB
+  splice F1:3-8 to D1:1-6 at Hub
+  splice D1:Blue/Orange to S1:in at Ash
+  customer Ann on S1:1 at Ash
+  customer Eve on D1:1 at End
+  spare F1:9-12
+  spare D1:7-8
+  """
+
+// Runs a command on the plan above, with `more` lines at its end.
+fn run_tapped(command: Str, more: Str = "") -> CommandResult {
+  write_file("a.plan", "{tapped_street}\n{more}")
+  run_command("{command} a.plan")
+}
+
+test "a sheet warns of a customer whose way back stops at another customer's end" with scenarios {
+  sheet = """
+    Splice sheet: Ash
+    =================
+
+    Warning: a cut here leaves a customer without a path
+      Part           No.  Tube  Fiber  Customer
+      D1 toward End    1  Blue  Blue   Eve
+
+    Cables
+      Cable  Goes to  Length  Fibers  Per tube
+      D1     Hub       250 m       8         4
+      D1     End       750 m       8         4
+
+    Splitters
+      Splitter  Split  Loss (dB)  Free outputs
+      S1        1x4        7.200             3
+
+    Splices
+      Part           No.  Tube  Fiber        Part  No.  Tube  Fiber  Carries
+      D1 toward Hub    2  Blue  Orange  <->  S1     in  -     -      Ann
+
+    Customers connected here
+      Part           No.  Tube  Fiber  Customer
+      S1               1  -     -      Ann
+      D1 toward End    1  Blue  Blue   Zed
+
+    Leave unspliced
+      Cable          Fibers  Tube  From    Through  Spare
+      D1 toward Hub       1  Blue  Blue             no
+      D1 toward End       2  Blue  Orange           no
+
+    Pass through, do not cut
+      Cable  Fibers  Tube    From   Through  In use
+      D1        3-4  Blue    Green  Brown    no
+      D1        5-8  Orange  Blue   Brown    no
+    """
+  stderr = "splicesheet: the plan has 2 customers without a path, 1 stranded fiber\n"
+  with_tool(() => {
+    expect run_tapped("sheets --closure Ash", "customer Zed on D1:far:1 at Ash")
+      == CommandResult { exit_code: 1, stdout: "{sheet}\n", stderr }
+  })
+}

@@ -436,9 +436,10 @@ fn World.expect_openings(self, sheet: Page, place: Str) {
   expect @notes_under(sheet, "Pass through, do not cut")
     == passing.map(end => ((end.part, end.number), yes_or_no(@is_in_use(end))))
 
-  // A customer's way back stops at a free end if light that was sent into it would reach them.
+  // A customer's way back stops at an unspliced end if light sent into it would reach them.
   var warnings = List<Text>()
-  cut_ends = @loose_at(place).filter(end => @is_at_opening(end))
+  cut_ends =
+    @ports_at(place).filter(end => @is_at_opening(end) and not @passes(end) and not @mates.has(end))
   for index, customer in @customers {
     for end in cut_ends {
       if @shine([end]).has(customer) { warnings.push("{@sheet_cells(end)} C{index}") }

@@ -106,16 +106,17 @@ fn find_traffic(found: Survey) -> Map<End, Traffic> {
   traffic
 }
 
-// Returns the free end of a cut, if that's where this customer's way back stops.
+// Returns the unspliced end of a cut, if that's where this customer's way back stops. Another
+// customer may be on it.
 fn severed_end(found: Survey, customer: Customer) -> End? {
   claim if result is some(end) {
-    not has_path(found.network.wiring, customer.end) and not found.network.wiring.targets.has(end)
+    not has_path(found.network.wiring, customer.end)
+      and found.network.wiring.targets.get(end) is none | some(:customer(_))
   }
 
   :dead_end(outlet) = found.origin(customer.end) else return none
   entry = try trace.inlet(outlet)
-  is_free = not found.network.wiring.targets.has(entry)
-  if is_free and found.network.opening_of(entry) is not none { entry } else { none }
+  if found.network.opening_of(entry) is not none { entry } else { none }
 }
 
 // The rows of each closure's warning, in the customers' order.

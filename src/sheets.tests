@@ -122,12 +122,28 @@ test "a sheet warns of each customer whose way back stops at a cut there, in the
   ]
 }
 
-test "there's no warning if the way back stops anywhere but at a free end of a cut here" {
+test "a cut end with a customer on it is unspliced for the warning, but isn't one to leave" {
+  extra = "{passing}\ncustomer Ann on P:1 at Elm\ncustomer Bo on P:1 at Oak"
+  expect rows_at_oak(extra, "Warning") == ["P toward Elm 1 Blue Blue Ann"]
+  expect rows_at_oak(extra, "Leave unspliced")[3..] == ["P toward CO 1 Blue Blue no"]
+}
+
+test "if a piece has a customer on each cut end, a sheet warns of the one at the other end" {
+  extra = """
+    {passing}
+    closure Ash
+    opening P at Ash distance 2km
+    customer Ann on P:far:1 at Oak
+    customer Bo on P:1 at Ash
+    """
+  expect rows_at_oak(extra, "Warning") == ["P toward CO 1 Blue Blue Bo"]
+}
+
+test "there's no warning if the way back stops anywhere but at an unspliced end of a cut here" {
   lines = each(
     "customer Ann on D:1 at Elm",  // It stops here, at the end of a cable.
     "customer Ann on P:1 at Oak",  // It starts at a cut here, and stops at Elm.
     "customer Ann on P:1 at Elm\nsplice P:1 to D:1 at Oak",
-    "customer Ann on P:1 at Elm\ncustomer Bo on P:1 at Oak",
     "customer Ann on P:1 at Elm\ncustomer Bo on P:far:1 at Ash",
   )
   expect rows_at_oak("{passing}\nclosure Ash\nopening P at Ash distance 2km\n{lines}", "Warning")

@@ -73,6 +73,7 @@ pub spec fn are_right(joints: Wiring, origins: Map<End, Origin>) -> Bool {
 
 pub spec fn is_origin(joints: Wiring, end: End, origin: Origin) -> Bool {
   (origin is :office) == has_path(joints, end)
+    and (if origin is :dead_end(last) { feed(joints, last) is :nothing })
     and if origin is :ring(outlet) {
       is_on_ring(joints, outlet)
     } else {
