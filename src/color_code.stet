@@ -5,8 +5,46 @@ import ./appearance
 // Names that look alike, or differ only in case, are the same color to a technician.
 fn color_key(name: Str) -> Text { unicode.name_key(appearance.of(name)) }
 
+// The first two letters or digits of a color's name, in capitals, as on a splice tray.
+fn code_of(name: Str) -> Text {
+  var code = "", letters = 0
+  shown = appearance.of(name)
+  for letter in unicode.graphemes(shown) {
+    if not letter.chars.any(c => unicode.is_letter(c) or unicode.is_digit(c)) { continue }
+    for c in letter.chars { code.push_char(unicode.upper_char(c)) }
+    letters += 1
+    if letters == 2 { break }
+  }
+
+  if letters == 0 { name } else { code }
+}
+
+// `rival` is the position of the first other color that the code would fit too, or else the
+// sequence's size.
+data Code { text: Text, rival: Size }
+
+fn find_codes(names: [Text], positions: Map<Text, Size>) -> List<Code> {
+  var codes = List<Code>(), firsts = Map<Text, Size>()
+  for position, name in names {
+    text = code_of(name)
+    key = color_key(text)
+    var rival: Size = names.size
+    if positions.get(key) is some(named) and named != position { rival = named }
+    if firsts.get(key) is some(first) {
+      rival = min(rival, first)
+      codes[first].rival = min(codes[first].rival, position)
+    } else {
+      firsts[key] = position
+    }
+
+    codes.push(Code { text, rival })
+  }
+
+  codes
+}
+
 // Colors in the order that a manufacturer uses them.
-pub type Sequence { pub readonly names: List<Text>, positions: Map<Text, Size> }
+pub type Sequence { pub readonly names: List<Text>, positions: Map<Text, Size>, codes: List<Code> }
   // No color comes twice.
   claim every i in 0..@names.size {
     every j in 0..i { @names[j] != @names[i] }
@@ -33,10 +71,16 @@ pub fn Sequence.new(names: [Text]) -> Sequence {
     positions[key] = position
   }
 
-  Sequence { names: copy names, positions }
+  Sequence { names: copy names, codes: find_codes(names, positions), positions }
 }
 
 fn Sequence.position(self, color: Str) -> Size? { @positions.get(color_key(color)) }
+
+// Blue and Black are both BL. So a color keeps its full name unless its code tells it from the
+// others in a cable, which has the first `used` of the sequence.
+fn Sequence.short_name(self, position: Int, used: Int) -> Str {
+  if @codes[position].rival < used { @names[position] } else { @codes[position].text }
+}
 
 pub data Colors { tube: Text, fiber: Text }
 
@@ -93,6 +137,16 @@ pub fn ColorCode.colors(self, number: Int) -> Colors {
   Colors {
     tube: @tube_colors.names[(number - 1) / @per_tube],
     fiber: @fiber_colors.names[(number - 1) % @per_tube],
+  }
+}
+
+// Returns what a sheet of short codes calls the fiber's colors.
+pub fn ColorCode.short_colors(self, number: Int) -> Colors {
+  require @has(number)
+
+  Colors {
+    tube: @tube_colors.short_name((number - 1) / @per_tube, @fiber_count.ceil_div(@per_tube)),
+    fiber: @fiber_colors.short_name((number - 1) % @per_tube, min(@per_tube, @fiber_count)),
   }
 }
 
