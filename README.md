@@ -13,7 +13,7 @@ assigned fiber ends, stranded fibers and splicing loops.
 
 | Command | Prints |
 |-|-|
-| `sheets FILE... [--closure NAME]` | each closure's splice sheet |
+| `sheets FILE... [--closure NAME] [--short]` | each closure's splice sheet |
 | `paths FILE... [--customer NAME]` | each customer's path, with the loss after every step |
 | `budgets FILE...` | each customer's losses, total, limit and margin |
 | `check FILE...` | the problems, and then the idle fibers, the declared spares and the dead pieces |
@@ -28,6 +28,17 @@ usual English color names also get a swatch.
       F1     12  Blue    Aqua    <->  D1      5  Blue    Slate  (no customer)
       F1     13  Orange  Blue    <->  D1      6  Blue    White  (no customer)
       F1     14  Orange  Orange  <->  D1      7  Orange  Blue   Clinic
+
+With `--short`, a sheet shows each color by its code, which is its first two letters in capitals. If
+two tubes of a cable would have one code, or two of its fibers' colors would, those keep their full
+names. Here F1 has both Blue and Black fibers, so neither is called BL. D1 has no Black one.
+
+    Splices
+      Part  No.  Tube  Fiber       Part  No.  Tube  Fiber  Carries
+      F1     11  BL    RO     <->  D1      4  BL    BR     2 customers
+      F1     12  BL    AQ     <->  D1      5  BL    SL     (no customer)
+      F1     13  OR    Blue   <->  D1      6  BL    WH     (no customer)
+      F1     14  OR    OR     <->  D1      7  OR    BL     Clinic
 
 | Exit code | Meaning |
 |-|-|

@@ -1,4 +1,5 @@
 // How fibers and their colors are shown in every report's tables.
+import ./color_code { ColorCode }
 import ./network { Network }
 import ./page { Cell, Page }
 import ./wiring { End, Fiber, Piece }
@@ -10,7 +11,7 @@ pub const end_titles: List<Str> = ["Part", "No.", "Tube", "Fiber"]
 pub spec fn shows_end(net: Network, end: End, name: Str, cells: [Cell]) -> Bool {
   match end {
     :fiber(Piece { fiber, .. }, _) => net.cables.get(Int(fiber.cable)) is some(cable)
-      and cells is [:text(shown), :number(number), :color(tube), :color(color)]
+      and cells is [:text(shown), :number(number), :color(tube, _), :color(color, _)]
       and shown == name
       and number == "{fiber.number}"
       and cable.code.counts_to(fiber.number, tube, color)
@@ -25,14 +26,21 @@ spec fn shows_port(name: Str, port_name: Str, cells: [Cell]) -> Bool {
     and number == port_name
 }
 
+// Returns the cells for a fiber's tube, and for its own color.
+fn color_cells(code: ColorCode, number: Int) -> (Cell, Cell) {
+  full = code.colors(number)
+  short = code.short_colors(number)
+  (:color(take full.tube, take short.tube), :color(take full.fiber, take short.fiber))
+}
+
 // Each end takes its colors from its own cable, whatever it's joined to.
 pub fn end_cells(net: Network, end: End, name: Str) -> List<Cell> {
   claim shows_end(net, end, name, result)
 
   match end {
     :fiber(Piece { fiber, .. }, _) => {
-      colors = net.cables[fiber.cable].code.colors(fiber.number)
-      [:text(name), :number("{fiber.number}"), :color(colors.tube), :color(colors.fiber)]
+      (tube, color) = color_cells(net.cables[fiber.cable].code, fiber.number)
+      [:text(name), :number("{fiber.number}"), tube, color]
     }
     :input(_) => [:text(name), :number("in"), :text("-"), :text("-")]
     :output(_, number) => [:text(name), :number("{number}"), :text("-"), :text("-")]
@@ -110,7 +118,8 @@ fn row(net: Network, run: Run) -> List<Cell> {
 
   // The row gives the colors of the run's first and last fibers, in their own cable.
   claim net.cables.get(Int(run.first.cable)) is some(own)
-    and result is [:text(name), :number(numbers), :color(tube), :color(from), through, :text(note)]
+    and result
+      is [:text(name), :number(numbers), :color(tube, _), :color(from, _), through, :text(note)]
     and name == run.name
     and note == run.note
     and own.code.counts_to(run.first.number, tube, from)
@@ -118,19 +127,19 @@ fn row(net: Network, run: Run) -> List<Cell> {
       numbers == "{run.last}" and through == :text("")
     } else {
       numbers == "{run.first.number}-{run.last}"
-        and through is :color(color)
+        and through is :color(color, _)
         and own.code.counts_to(run.last, tube, color)
     }
 
   cable = net.cables[run.first.cable]
-  first = cable.code.colors(run.first.number)
+  (tube_cell, from_cell) = color_cells(cable.code, run.first.number)
   is_single = run.first.number == run.last
   [
     :text(run.name),
     :number(if is_single { "{run.last}" } else { "{run.first.number}-{run.last}" }),
-    :color(first.tube),
-    :color(first.fiber),
-    if is_single { :text("") } else { :color(cable.code.colors(run.last).fiber) },
+    tube_cell,
+    from_cell,
+    if is_single { :text("") } else { color_cells(cable.code, run.last).1 },
     :text(run.note),
   ]
 }

@@ -26,6 +26,7 @@ type Files = List<cli.File> where it.size > 0
 
 data SheetOptions {
   closure: Text?,  // only this closure
+  short: Bool,     // show colors by their codes, such as OR for Orange
 }
 
 data PathOptions {
@@ -54,7 +55,9 @@ fn load(files: [cli.File]) -> Survey {
 
 fn write_report(options: Options, found: Survey, findings: Findings) -> Page {
   net = found.network
-  var out = Page(options.color or terminal.palette(:output) is :ansi256 | :true_color)
+  has_swatches = options.color or terminal.palette(:output) is :ansi256 | :true_color
+  has_short_colors = options.command is :sheets(_, chosen) and chosen.short
+  var out = Page(has_swatches, has_short_colors)
   match options.command {
     :report(_) => {
       sheets.add(edit out, found, none)

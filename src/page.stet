@@ -1,13 +1,8 @@
 // Lays out a report's headings and tables as text.
 import unicode
 
-pub type Cell = text(Text) | number(Text) | color(Text)
-
-fn Cell.content(self) -> Str {
-  match self {
-    :text(content) | :number(content) | :color(content) => content
-  }
-}
+// A color has its full name, and then what a page of short codes shows for it.
+pub type Cell = text(Text) | number(Text) | color(Text, Text)
 
 // The usual fiber colors, in a terminal's 256. Other names are the planner's own, and get a blank.
 table Swatch | code: Int {
@@ -36,14 +31,24 @@ fn swatch(color: Str) -> Text {
   "\u{1b}[38;5;{known.code}m██\u{1b}[0m "
 }
 
-// A swatch only ever goes beside its color's name, so nothing is lost on paper or in a pipe.
-pub type Page { pub readonly text: Text = "", has_swatches: Bool }
+// A swatch only ever goes beside its color's name or code, so nothing is lost on paper or in a
+// pipe.
+pub type Page { pub readonly text: Text = "", has_swatches: Bool, has_short_colors: Bool }
 
-pub fn Page.new(has_swatches: Bool = false) -> Page { Page { has_swatches } }
+pub fn Page.new(has_swatches: Bool = false, has_short_colors: Bool = false) -> Page {
+  Page { has_swatches, has_short_colors }
+}
+
+fn Page.content(self, cell: Cell) -> Str {
+  match cell {
+    :text(content) | :number(content) => content
+    :color(name, short) => if @has_short_colors { short } else { name }
+  }
+}
 
 fn Page.width(self, cell: Cell) -> Int {
-  unicode.display_width(cell.content())
-    + if @has_swatches and cell is :color(_) { swatch_width } else { 0 }
+  unicode.display_width(@content(cell))
+    + if @has_swatches and cell is :color(_, _) { swatch_width } else { 0 }
 }
 
 pub fn Page.line(edit self, line: Str) { @text.add("{line}\n") }
@@ -84,10 +89,11 @@ fn Page.row(edit self, cells: [Cell], widths: [Int]) {
   var line = ""
   for column, cell in cells {
     padding = " ".repeat(widths[column] - @width(cell))
+    content = @content(cell)
     line.add(match cell {
-      :number(content) => "  {padding}{content}"
-      :color(content) if @has_swatches => "  {swatch(content)}{content}{padding}"
-      :text(content) | :color(content) => "  {content}{padding}"
+      :number(_) => "  {padding}{content}"
+      :color(name, _) if @has_swatches => "  {swatch(name)}{content}{padding}"
+      :text(_) | :color(_, _) => "  {content}{padding}"
     })
   }
 
@@ -100,7 +106,7 @@ test "columns line up by their width on screen, and an empty table is left out" 
   page.table(
     "Tubes",
     ["Color", "No."],
-    [[:color("青"), :number("1")], [:color("Grün"), :number("1000")]],
+    [[:color("青", "青"), :number("1")], [:color("Grün", "GR"), :number("1000")]],
   )
   expect page.text == "Tubes\n  Color   No.\n  青        1\n  Grün   1000\n"
 }
@@ -116,7 +122,7 @@ test "a swatch goes before each known color, and the columns still line up" {
   page.table(
     "Tubes",
     ["Color", "No."],
-    [[:color("RED"), :number("1")], [:color("Grün"), :number("2")]],
+    [[:color("RED", "RE"), :number("1")], [:color("Grün", "GR"), :number("2")]],
   )
   expect page.text.lines()[1..]
     == ["  Color    No.", "  \u{1b}[38;5;196m██\u{1b}[0m RED     1", "     Grün    2"]
