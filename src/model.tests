@@ -8,7 +8,8 @@ import ./page { Page }
 import ./sheets
 import ./survey { Survey }
 
-const palette: List<Text> = ["Blue", "Orange", "Green", "Brown", "Slate", "White"]
+// Some of these begin with the same two letters.
+const palette: List<Text> = ["Blue", "Orange", "Green", "Brown", "Slate", "Black", "grey", "Blond"]
 
 // At the helpers' 0.4 dB/km, `loss` in thousandths of a dB takes 2.5 m each.
 table Line | title: Str | near: Str | far: Str | fibers: Int | loss: Int {
@@ -51,6 +52,8 @@ data World {
   cuts: Set<(Text, Text, Int)> = Set(),  // These are a place, a cable and a number.
   per_tube: Map<Text, Int> = Map(),
   tube_palettes: Map<Text, List<Text>> = Map(),
+  fiber_palettes: Map<Text, List<Text>> = Map(),
+  is_short: Bool = false,  // Whether the tables are expected to show codes.
   mates: Map<Port, Port> = Map(),
   splices: List<(Port, Port)> = [],
   splice_losses: Map<Port, Int> = Map(),
@@ -103,13 +106,14 @@ fn random_world(edit rng: random.Rng) -> World {
     world.per_tube[line.title] = per_tube
     (from, to) = if rng.below(2) == 0 { (line.near, line.far) } else { (line.far, line.near) }
     world.text.add("cable {line.title} from {from} to {to} length {line.loss * 5 / 2}m ")
-    world.text.add("fibers {line.fibers} per-tube {per_tube} colors Std tube-colors {line.title}\n")
+    world.text.add("fibers {line.fibers} per-tube {per_tube} ")
+    world.text.add("colors {line.title}-fibers tube-colors {line.title}-tubes\n")
     world.stops[line.title] = [Stop { place: from, loss: 0 }, Stop { place: to, loss: line.loss }]
     if has_openings { world.open(line, edit rng) }
-    var tube_palette = copy palette
-    rng.shuffle(edit tube_palette)
-    world.text.add("colors {line.title} {tube_palette.join(" ")}\n")
+    tube_palette = world.add_palette("{line.title}-tubes", edit rng)
     world.tube_palettes[line.title] = tube_palette
+    fiber_palette = world.add_palette("{line.title}-fibers", edit rng)
+    world.fiber_palettes[line.title] = fiber_palette
     for number in 1..=line.fibers {
       if rng.below(5) > 0 { continue }
       world.spares.add((line.title, number))
@@ -133,6 +137,13 @@ fn random_world(edit rng: random.Rng) -> World {
   }
 
   world
+}
+
+fn World.add_palette(edit self, name: Str, edit rng: random.Rng) -> List<Text> {
+  var colors = copy palette
+  rng.shuffle(edit colors)
+  @text.add("colors {name} {colors.join(" ")}\n")
+  colors
 }
 
 fn World.open(edit self, line: Line, edit rng: random.Rng) {
@@ -295,12 +306,26 @@ fn World.colors(self, end: Port) -> (Text, Text)? {
     tube += 1
   }
 
-  (@tube_palettes[end.part][tube], palette[left - 1])
+  (@tube_palettes[end.part][tube], @fiber_palettes[end.part][left - 1])
+}
+
+// A color is shown by its code unless that would also fit another of `colors`.
+fn shortened(color: Text, colors: [Text]) -> Text {
+  code = color[..2].upper_ascii()
+  has_rival = colors.any(other => other != color and other.upper_ascii().starts_with(code))
+  if has_rival { color } else { code }
 }
 
 fn World.cells(self, end: Port, name: Str) -> Text {
   (tube, fiber) = @colors(end) else return "{name} {end.word()} - -"
-  "{name} {end.number} {tube} {fiber}"
+  if not @is_short { return "{name} {end.number} {tube} {fiber}" }
+  line = end.line() else panic("only a fiber has colors")
+  in_cable = List
+    .filled_by(line.fibers, before => before + 1)
+    .filter_map(number => @colors(Port { ..end, number }))
+  short_tube = shortened(tube, in_cable.map(colors => colors.0))
+  short_fiber = shortened(fiber, in_cable.map(colors => colors.1))
+  "{name} {end.number} {short_tube} {short_fiber}"
 }
 
 fn World.sheet_name(self, end: Port) -> Text {
@@ -450,11 +475,12 @@ fn World.expect_openings(self, sheet: Page, place: Str) {
 }
 
 test "every table of every sheet matches the model" (seed: u64) {
-  var rng = random.new(seed), out = Page(), sheet_texts = List<Text>()
-  world = random_world(edit rng)
+  is_short = each(false, true)
+  var rng = random.new(seed), out = Page(has_short_colors: is_short), sheet_texts = List<Text>()
+  world = World { ..random_world(edit rng), is_short }
   found = Survey(network_of(world.text))
   for place in ["Ash", "Yew", "Oak", "Elm"] {
-    var sheet = Page()
+    var sheet = Page(has_short_colors: is_short)
     sheets.add(edit sheet, found, place)
     world.expect_equipment(sheet, place)
     world.expect_joints(sheet, place)

@@ -52,6 +52,10 @@ run 0 report common city
 expect_lines 2900 out '^Splice sheet: '
 expect_lines 92160 out ' 20\.450  28\.000 *7\.550  ok$'
 expect_lines 1 out '^187200 in service, 0 idle, 11520 spare, 0 stranded$'
+run 0 sheets --short common city
+expect_lines 2900 out '^Splice sheet: '
+expect_lines 20 out '^  F[0-9]*  *92  Black  Black  *<->  '
+expect_lines 2880 out '^  D[0-9.]*  *1  BL  *BL  *<->  '
 run 0 paths common city
 expect_lines 92160 out '^  fiber .* 20\.450$'
 
@@ -69,6 +73,19 @@ awk 'BEGIN {
 run 1 report common widest
 expect_lines 1 out 'F  *100000  c250  c400  *<->  D  *100000  c400  c250  *Far$'
 expect_lines 1 out ' 20001000\.000 .* OVER$'
+
+# The longest sequence that a cable can use, in which all but the last color share their codes.
+awk 'BEGIN {
+  printf "colors Most"
+  for (n = 1; n < 100000; n++) printf " c%d", n
+  print " Last\nclosure A\nclosure B"
+  print "cable F from CO to A length 1km fibers 100000 colors Most per-tube 100000"
+  print "cable D from A to B length 1km fibers 100000 colors Most per-tube 1"
+  print "splice F:1-100000 to D:1-100000 at A"
+}' > colorful
+run 0 sheets --short common colorful --closure A
+expect_lines 99999 out '^  F  *\([0-9]*\)  C1  *c\1  *<->  D  *\1  c\1  *C1  '
+expect_lines 1 out '^  F  *100000  C1  *LA  *<->  D  *100000  LA  *C1  '
 
 awk 'BEGIN {
   size = 50000
