@@ -19,32 +19,35 @@ fn code_of(name: Str) -> Text {
   if letters == 0 { name } else { code }
 }
 
-// `rival` is the position of the first other color that the code would fit too, or else the
-// sequence's size.
-data Code { text: Text, rival: Size }
+// What a sheet of short codes calls a color. Blue and Black are both BL, so a color keeps its full
+// name unless its code is its own.
+pub fn short_name(name: Str, has_own_code: Bool) -> Text {
+  if has_own_code { code_of(name) } else { name }
+}
 
-fn find_codes(names: [Text], positions: Map<Text, Size>) -> List<Code> {
-  var codes = List<Code>(), firsts = Map<Text, Size>()
+// For each color, returns the position of the first other one that its code would fit too, or else
+// the number of colors.
+fn find_rivals(names: [Text], positions: Map<Text, Size>) -> List<Size> {
+  var rivals = List<Size>(), firsts = Map<Text, Size>()
   for position, name in names {
-    text = code_of(name)
-    key = color_key(text)
+    key = color_key(code_of(name))
     var rival: Size = names.size
     if positions.get(key) is some(named) and named != position { rival = named }
     if firsts.get(key) is some(first) {
       rival = min(rival, first)
-      codes[first].rival = min(codes[first].rival, position)
+      rivals[first] = min(rivals[first], position)
     } else {
       firsts[key] = position
     }
 
-    codes.push(Code { text, rival })
+    rivals.push(rival)
   }
 
-  codes
+  rivals
 }
 
 // Colors in the order that a manufacturer uses them.
-pub type Sequence { pub readonly names: List<Text>, positions: Map<Text, Size>, codes: List<Code> }
+pub type Sequence { pub readonly names: List<Text>, positions: Map<Text, Size>, rivals: List<Size> }
   // No color comes twice.
   claim every i in 0..@names.size {
     every j in 0..i { @names[j] != @names[i] }
@@ -71,16 +74,10 @@ pub fn Sequence.new(names: [Text]) -> Sequence {
     positions[key] = position
   }
 
-  Sequence { names: copy names, codes: find_codes(names, positions), positions }
+  Sequence { names: copy names, rivals: find_rivals(names, positions), positions }
 }
 
 fn Sequence.position(self, color: Str) -> Size? { @positions.get(color_key(color)) }
-
-// Blue and Black are both BL. So a color keeps its full name unless its code tells it from the
-// others in a cable, which has the first `used` of the sequence.
-fn Sequence.short_name(self, position: Int, used: Int) -> Str {
-  if @codes[position].rival < used { @names[position] } else { @codes[position].text }
-}
 
 pub data Colors { tube: Text, fiber: Text }
 
@@ -140,14 +137,15 @@ pub fn ColorCode.colors(self, number: Int) -> Colors {
   }
 }
 
-// Returns what a sheet of short codes calls the fiber's colors.
-pub fn ColorCode.short_colors(self, number: Int) -> Colors {
+// Says whether the code of the fiber's tube fits no other tube of the cable, and then the same of
+// its own color among the fibers'. Colors that the cable doesn't reach don't count.
+pub fn ColorCode.has_own_codes(self, number: Int) -> (Bool, Bool) {
   require @has(number)
 
-  Colors {
-    tube: @tube_colors.short_name((number - 1) / @per_tube, @fiber_count.ceil_div(@per_tube)),
-    fiber: @fiber_colors.short_name((number - 1) % @per_tube, min(@per_tube, @fiber_count)),
-  }
+  (
+    @tube_colors.rivals[(number - 1) / @per_tube] >= @fiber_count.ceil_div(@per_tube),
+    @fiber_colors.rivals[(number - 1) % @per_tube] >= min(@per_tube, @fiber_count),
+  )
 }
 
 // Someone who counts past `tube` full tubes, and then past `place` fibers, sees the colors we give.

@@ -68,6 +68,12 @@ fn code_with(names: Str, fiber_count: Int, per_tube: Int) -> ColorCode {
   ColorCode(fiber_count, per_tube, colors, colors)
 }
 
+fn ColorCode.short_colors(self, number: Int) -> Colors {
+  full = @colors(number)
+  (tube, fiber) = @has_own_codes(number)
+  Colors { tube: short_name(full.tube, tube), fiber: short_name(full.fiber, fiber) }
+}
+
 // The short colors of the fibers in a cable's first tube.
 fn short_fibers(names: Str, fiber_count: Int, per_tube: Int) -> Text {
   code = code_with(names, fiber_count, per_tube)

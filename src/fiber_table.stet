@@ -29,8 +29,8 @@ spec fn shows_port(name: Str, port_name: Str, cells: [Cell]) -> Bool {
 // Returns the cells for a fiber's tube, and for its own color.
 fn color_cells(code: ColorCode, number: Int) -> (Cell, Cell) {
   full = code.colors(number)
-  short = code.short_colors(number)
-  (:color(take full.tube, take short.tube), :color(take full.fiber, take short.fiber))
+  (tube, fiber) = code.has_own_codes(number)
+  (:color(take full.tube, tube), :color(take full.fiber, fiber))
 }
 
 // Each end takes its colors from its own cable, whatever it's joined to.

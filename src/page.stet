@@ -1,8 +1,15 @@
 // Lays out a report's headings and tables as text.
 import unicode
+import ./color_code
 
-// A color has its full name, and then what a page of short codes shows for it.
-pub type Cell = text(Text) | number(Text) | color(Text, Text)
+// A color has its full name, and whether its code fits no other color in its cable.
+pub type Cell = text(Text) | number(Text) | color(Text, Bool)
+
+fn Cell.content(self) -> Str {
+  match self {
+    :text(content) | :number(content) | :color(content, _) => content
+  }
+}
 
 // The usual fiber colors, in a terminal's 256. Other names are the planner's own, and get a blank.
 table Swatch | code: Int {
@@ -39,15 +46,18 @@ pub fn Page.new(has_swatches: Bool = false, has_short_colors: Bool = false) -> P
   Page { has_swatches, has_short_colors }
 }
 
-fn Page.content(self, cell: Cell) -> Str {
-  match cell {
-    :text(content) | :number(content) => content
-    :color(name, short) => if @has_short_colors { short } else { name }
+// Returns what's printed in place of the cell's content, if this is a page of short codes.
+fn Page.shortened(self, cell: Cell) -> Text? {
+  if @has_short_colors and cell is :color(name, has_own_code) {
+    color_code.short_name(name, has_own_code)
+  } else {
+    none
   }
 }
 
 fn Page.width(self, cell: Cell) -> Int {
-  unicode.display_width(@content(cell))
+  short = @shortened(cell)
+  unicode.display_width(short else cell.content())
     + if @has_swatches and cell is :color(_, _) { swatch_width } else { 0 }
 }
 
@@ -89,7 +99,8 @@ fn Page.row(edit self, cells: [Cell], widths: [Int]) {
   var line = ""
   for column, cell in cells {
     padding = " ".repeat(widths[column] - @width(cell))
-    content = @content(cell)
+    short = @shortened(cell)
+    content: Str = short else cell.content()
     line.add(match cell {
       :number(_) => "  {padding}{content}"
       :color(name, _) if @has_swatches => "  {swatch(name)}{content}{padding}"
@@ -106,7 +117,7 @@ test "columns line up by their width on screen, and an empty table is left out" 
   page.table(
     "Tubes",
     ["Color", "No."],
-    [[:color("青", "青"), :number("1")], [:color("Grün", "GR"), :number("1000")]],
+    [[:color("青", true), :number("1")], [:color("Grün", true), :number("1000")]],
   )
   expect page.text == "Tubes\n  Color   No.\n  青        1\n  Grün   1000\n"
 }
@@ -122,7 +133,7 @@ test "a swatch goes before each known color, and the columns still line up" {
   page.table(
     "Tubes",
     ["Color", "No."],
-    [[:color("RED", "RE"), :number("1")], [:color("Grün", "GR"), :number("2")]],
+    [[:color("RED", true), :number("1")], [:color("Grün", true), :number("2")]],
   )
   expect page.text.lines()[1..]
     == ["  Color    No.", "  \u{1b}[38;5;196m██\u{1b}[0m RED     1", "     Grün    2"]
