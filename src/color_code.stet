@@ -25,12 +25,59 @@ pub fn short_name(name: Str, has_own_code: Bool) -> Text {
   if has_own_code { code_of(name) } else { name }
 }
 
+fn code_key(name: Str) -> Text { color_key(code_of(name)) }
+
+// The first color's code reads like the other's code, or like its full name.
+spec fn code_also_fits(name: Text, other: Text) -> Bool {
+  code_key(name) returns _
+    and (code_key(other) returns _ and code_key(other) == code_key(name)
+      or color_key(other) returns _ and color_key(other) == code_key(name))
+}
+
+spec fn are_first_rivals(names: [Text], rivals: [Size]) -> Bool {
+  rivals.size == names.size and every i, rival in rivals {
+    (rival == names.size
+        or rival < names.size and rival != i and code_also_fits(names[i], names[rival]))
+      and every j in 0..min(rival, names.size) { j == i or not code_also_fits(names[i], names[j]) }
+  }
+}
+
 // For each color, returns the position of the first other one that its code would fit too, or else
 // the number of colors.
 fn find_rivals(names: [Text], positions: Map<Text, Size>) -> List<Size> {
+  proved require every position, name in names {
+    if color_key(name) returns key { positions.get(key) == position }
+  }
+
+  proved require every key, position in positions {
+    position < names.size
+      and color_key(names[position]) returns _
+      and color_key(names[position]) == key
+  }
+
+  claim are_first_rivals(names, result)
+
   var rivals = List<Size>(), firsts = Map<Text, Size>()
   for position, name in names {
-    key = color_key(code_of(name))
+    invariant rivals.size == position
+    invariant every key, first in firsts {
+      first < position and code_key(names[first]) returns _ and code_key(names[first]) == key
+    }
+
+    invariant every i in 0..position {
+      code_key(names[i]) returns _
+        and firsts.get(code_key(names[i])) is some(first)
+        and first <= i
+        and (first == i or rivals[i] <= first and rivals[first] <= i)
+        and if positions.get(code_key(names[i])) is some(named) { named == i or rivals[i] <= named }
+    }
+
+    invariant every i, rival in rivals {
+      rival == names.size
+        or rival < names.size and rival != i and code_also_fits(names[i], names[rival])
+    }
+
+    key = code_key(name)
     var rival: Size = names.size
     if positions.get(key) is some(named) and named != position { rival = named }
     if firsts.get(key) is some(first) {
@@ -59,6 +106,7 @@ pub type Sequence { pub readonly names: List<Text>, positions: Map<Text, Size>, 
   claim every key, position in @positions {
     position < @names.size and if color_key(@names[position]) returns own { own == key }
   }
+  claim are_first_rivals(@names, @rivals)
 
 pub data RepeatedColor { name: Text }
 
@@ -137,10 +185,25 @@ pub fn ColorCode.colors(self, number: Int) -> Colors {
   }
 }
 
+// The code of the color at `position` fits no other of the first `used`.
+spec fn Sequence.stands_out(self, position: Int, used: Int) -> Bool {
+  0 <= position < @names.size and every other in 0..min(used, @names.size) {
+    other == position or not code_also_fits(@names[position], @names[other])
+  }
+}
+
+// Fiber `number` has its tube shown by a code exactly if that fits no other tube of this cable, and
+// its own color exactly if that fits no other in a tube.
+pub spec fn ColorCode.shortens(self, number: Int, tube: Bool, fiber: Bool) -> Bool {
+  tube == @tube_colors.stands_out((number - 1) / @per_tube, (@fiber_count - 1) / @per_tube + 1)
+    and fiber == @fiber_colors.stands_out((number - 1) % @per_tube, min(@per_tube, @fiber_count))
+}
+
 // Says whether the code of the fiber's tube fits no other tube of the cable, and then the same of
 // its own color among the fibers'. Colors that the cable doesn't reach don't count.
 pub fn ColorCode.has_own_codes(self, number: Int) -> (Bool, Bool) {
   require @has(number)
+  claim @shortens(number, result.0, result.1)
 
   (
     @tube_colors.rivals[(number - 1) / @per_tube] >= @fiber_count.ceil_div(@per_tube),
@@ -159,6 +222,15 @@ pub proof fn colors_follow_the_count(code: ColorCode, number: Int, tube: Size, p
 pub proof fn colors_fit_one_fiber(code: ColorCode, a: Int, b: Int) {
   require code.has(a), code.has(b), a != b
   claim code.colors(a) != code.colors(b)
+}
+
+// Nor can one who follows a sheet of short codes, even without minding case.
+pub proof fn short_colors_fit_one_fiber(code: ColorCode, a: Int, b: Int) {
+  require code.has(a), code.has(b), a != b
+  claim color_key(short_name(code.colors(a).tube, code.has_own_codes(a).0))
+      != color_key(short_name(code.colors(b).tube, code.has_own_codes(b).0))
+    or color_key(short_name(code.colors(a).fiber, code.has_own_codes(a).1))
+      != color_key(short_name(code.colors(b).fiber, code.has_own_codes(b).1))
 }
 
 // Returns the numbers of the first and last fibers in the tube of this color.

@@ -11,10 +11,11 @@ pub const end_titles: List<Str> = ["Part", "No.", "Tube", "Fiber"]
 pub spec fn shows_end(net: Network, end: End, name: Str, cells: [Cell]) -> Bool {
   match end {
     :fiber(Piece { fiber, .. }, _) => net.cables.get(Int(fiber.cable)) is some(cable)
-      and cells is [:text(shown), :number(number), :color(tube, _), :color(color, _)]
+      and cells is [:text(shown), :number(number), :color(tube, own_tube), :color(color, own_color)]
       and shown == name
       and number == "{fiber.number}"
       and cable.code.counts_to(fiber.number, tube, color)
+      and cable.code.shortens(fiber.number, own_tube, own_color)
     :input(_) => shows_port(name, "in", cells)
     :output(_, number) => shows_port(name, "{number}", cells)
   }
@@ -118,17 +119,25 @@ fn row(net: Network, run: Run) -> List<Cell> {
 
   // The row gives the colors of the run's first and last fibers, in their own cable.
   claim net.cables.get(Int(run.first.cable)) is some(own)
-    and result
-      is [:text(name), :number(numbers), :color(tube, _), :color(from, _), through, :text(note)]
+    and result is [
+      :text(name),
+      :number(numbers),
+      :color(tube, own_tube),
+      :color(from, own_from),
+      through,
+      :text(note),
+    ]
     and name == run.name
     and note == run.note
     and own.code.counts_to(run.first.number, tube, from)
+    and own.code.shortens(run.first.number, own_tube, own_from)
     and if run.first.number == run.last {
       numbers == "{run.last}" and through == :text("")
     } else {
       numbers == "{run.first.number}-{run.last}"
-        and through is :color(color, _)
+        and through is :color(color, own_color)
         and own.code.counts_to(run.last, tube, color)
+        and own.code.shortens(run.last, own_tube, own_color)
     }
 
   cable = net.cables[run.first.cable]
