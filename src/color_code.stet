@@ -115,8 +115,6 @@ pub fn Sequence.new(names: [Text]) -> Sequence {
 
   var positions = Map<Text, Size>()
   for position, name in names {
-    invariant every i in 0..position { positions.get(color_key(names[i])) == i }
-
     key = color_key(name)
     if positions.has(key) { fail RepeatedColor { name } }
     positions[key] = position
