@@ -112,6 +112,7 @@ laid out as text.
 | Proved | Where the proof stops, and only tests go on |
 |-|-|
 | **Colors.** Each side of a splice's row, and each customer's row, has the colors reached by counting through that fiber's own cable. So do the first and last fibers of a run, which never leaves its tube. No other fiber of the cable has the same pair, and that pair finds the fiber. | Giving a cable the sequences and tube size that its line names. The colors in paths, loops and messages. That colors which are typed differently but print alike count as one. Letters of two alphabets that look alike aren't caught. |
+| **Short codes.** No two fibers of a cable have the same pair under `--short`, even ignoring case. A color's cell is marked for its code exactly when that code reads like no other code or name among that cable's tubes or, for a fiber's color, its fibers. | Which letters make up a code, and that the page prints the marked codes with `--short` and the full names without. That the rows and the exit code are the same either way. |
 | **Double assignments.** A list of assignments is refused exactly when an end comes twice, and every repeat is paired with an earlier assignment of that end. In a plan that's accepted, no end has two mates or two customers, or one of each. | The message that names both assignments, and that nothing else is printed. |
 | **Wiring.** In a plan that's accepted, a splice has the same mate and loss from both of its ends. The splices that are traced are exactly those that are listed for the sheets. | That the office is connected to just the fibers that end in it, and that a splice's ends are in one closure. |
 | **Cuts.** A fiber is cut in mid-span exactly where one of its ends is assigned. Each piece runs from one cut or end of the cable to the next, and no piece that's traced runs across a cut. | That a line's `at` and `far` pick the right distance and side, and that a bad opening is refused. |
@@ -128,10 +129,11 @@ Also only tested: that a correct plan is accepted and none of its lines is lost,
 words, reading numbers, names and ranges, the command line, and the layout and swatches.
 
 Besides examples, an independent model sends light forward through small random networks, with
-openings and without. It's compared with every table of the sheets, each budget and path, the status
-of each piece and the pieces of each loop. Its limits are within 0.001 dB of the losses. Scripts run
-the built program on a full disk, the largest cables, a long ring, a cable with 50,000 openings and a
-city of 92,160 customers, which takes about 2 seconds and 310 MB.
+openings and without. It's compared with every table of the sheets, in full names and in codes, each
+budget and path, the status of each piece and the pieces of each loop. Its limits are within 0.001 dB
+of the losses. Scripts run the built program on a full disk, the largest cables, a sequence of 100,000
+colors, a long ring, a cable with 50,000 openings and a city of 92,160 customers, which takes about 2
+seconds and 310 MB.
 
 Indexes, overflow and a few assumptions, such as that every fiber has been traced, are checked at
 run time. If one failed, the tool would stop before it printed any report.
