@@ -1,5 +1,4 @@
 // These tests run the real main on a simulated machine.
-import arrays
 import server/scenarios { CommandResult, run_command, write_file }
 
 const example_network: [u8] = embed "../examples/network.plan"
@@ -1129,8 +1128,8 @@ test "--short leaves alone a place, a cable or a customer that's named like a co
 }
 
 test "a code has its color's swatch" with scenarios {
-  [bl, og, gr, br, sl, wh] =
-    arrays.map([27, 208, 34, 94, 245, 231], code => "\u{1b}[38;5;{code}m██\u{1b}[0m")
+  swatches = [27, 208, 34, 94, 245, 231].map(code => "\u{1b}[38;5;{code}m██\u{1b}[0m")
+  [bl, og, gr, br, sl, wh] = swatches else panic("there are six")
   sheet = """
     Splice sheet: Hub
     =================
