@@ -105,28 +105,42 @@ examples/street.plan. Its distance is from the cable's `from` end, and a cable c
 
 ## What's proved, and what's only tested
 
-The proofs about a network start once the plan's lines have been turned into cables, openings,
-splitters and assignments of ends. They stop at lists and at the cells of tables, before those are
-laid out as text.
+The proofs cover the middle of the job. These steps before and after it are only tested, for every
+rule below:
 
-| Proved | Where the proof stops, and only tests go on |
+- **Reading the plan:** that a correct plan is accepted, that no line is lost, and that each cable,
+  opening, splitter, splice, customer and spare gets the ends, colors, lengths, losses and limit that
+  its line gives.
+- **Printing:** that each list of results is printed in full, under the right heading and on the right
+  closure's sheet. Also the layout, swatches, messages, command line and exit code.
+
+A customer's *way back* is what you follow from their end toward the office, as far as the splices go.
+
+| Proved | Only tested |
 |-|-|
-| **Colors.** Each side of a splice's row, and each customer's row, has the colors reached by counting through that fiber's own cable. So do the first and last fibers of a run, which never leaves its tube. No other fiber of the cable has the same pair, and that pair finds the fiber. | Giving a cable the sequences and tube size that its line names. The colors in paths, loops and messages. That colors which are typed differently but print alike count as one. Letters of two alphabets that look alike aren't caught. |
-| **Short codes.** No two fibers of a cable have the same pair under `--short`, even ignoring case. A color's cell is marked for its code exactly when that code reads like no other code or name among that cable's tubes or, for a fiber's color, its fibers. | Which letters make up a code, and that the page prints the marked codes with `--short` and the full names without. That the rows and the exit code are the same either way. |
-| **Double assignments.** A list of assignments is refused exactly when an end comes twice, and every repeat is paired with an earlier assignment of that end. In a plan that's accepted, no end has two mates or two customers, or one of each. | The message that names both assignments, and that nothing else is printed. |
-| **Wiring.** In a plan that's accepted, a splice has the same mate and loss from both of its ends. The splices that are traced are exactly those that are listed for the sheets. | That the office is connected to just the fibers that end in it, and that a splice's ends are in one closure. |
-| **Cuts.** A fiber is cut in mid-span exactly where one of its ends is assigned. Each piece runs from one cut or end of the cable to the next, and no piece that's traced runs across a cut. | That a line's `at` and `far` pick the right distance and side, and that a bad opening is refused. |
-| **Openings.** A fiber is listed to pass through exactly when neither of its ends there is used. "In use" says yes exactly when a customer's light runs along the listed piece, and light that passes there can be in no other piece of that fiber. In the rows of splices, customers and loose ends, an end at an opening is named by the cable's own end on that side. | Which customers and ends a warning lists. It's only proved that each such customer has no path, and each such end has no splice. |
-| **Paths.** An end is said to reach the office exactly when light gets from there to it, along fibers or their pieces, across splices and from a splitter's input to its outputs. It has only one route. | Saying where a path breaks, and "Runs between". |
-| **Sheets.** Each splice and customer is sorted into its own place, in the plan's order. "Carries" names or counts exactly the customers whose light crosses the splice, and otherwise says whether light reaches either end. It never reads "(dark)" or "(no customer)" for a splice that carries one, whatever their name. "Leave unspliced" has exactly the fiber ends there that are free, so never one with a splice or a customer. | Giving each closure its own tables. The tables of cables and splitters, the "Spare" column, and the order of runs. |
-| **Budgets.** Each piece, splice and splitter of a customer's route counts once, and a piece counts just the distance between its two ends, whatever openings it passes. The total is their exact sum rounded up to 0.001 dB. The result is `OVER` exactly when the unrounded sum is over the limit, and `NO PATH` exactly when there's no route. | The other columns, the running totals of a path, and writing the numbers. |
-| **Stranded fibers and spares.** A fiber or piece is stranded exactly when it has no path and is neither spare nor dead. It's dead exactly when it's less than its whole fiber, isn't spare and has nothing on either end. A spare is in use exactly when it's on a customer's way back. | The lists of idle fibers, unused spares and dead pieces, which list goes under which heading, and the names and order of pieces. |
-| **Loops.** At least one loop is found exactly when there is one. | That every loop is listed, once, with its own fibers. |
-| **Problems.** The customers without a path, and those over their limits, are found exactly. A plan is never found to have no problems if it has such a customer, a stranded fiber, a spare in use or a loop. | The wording, and the exit code. |
-| **Finishing.** Reading a plan's text, tracing it and writing each report never go on forever, whatever loops it has. | How long they take, and that they don't panic. |
+| **Colors.** In a row for a splice or a customer, each fiber has the colors that you reach by counting through its own cable. A row for several fibers stays in one tube, and has the right colors for its first and last. No two fibers of a cable have the same pair of colors, and naming a pair in a plan picks that fiber. | The colors in warnings, paths, loops and messages. That names which differ only in case, spacing or how they were typed count as one color. |
+| **Short codes.** No two fibers of a cable have the same pair of colors under `--short`. A tube's color keeps its full name exactly when its code would also fit another tube of that cable, and likewise a fiber's color among the fibers. | Which letters make a code, and that codes are printed just when `--short` is given. That the rows and the exit code are the same either way. |
+| **Double assignments.** An end that's assigned twice is always found, and paired with an earlier assignment of it. No other end is reported. In an accepted plan, no end is joined to two different things. | That the error names both lines, and that no sheet is printed. |
+| **Wiring.** The splices that are traced are exactly those that are listed for the sheets. A splice joins the same two ends, with the same loss, in both directions. | That the office is connected to just the fibers that end in it, and that a splice's ends are in one closure. |
+| **Cuts.** A fiber is cut in mid-span exactly where a splice or a customer uses one of its ends. Each piece runs from one cut or end of the cable to the next. | That a bad opening is refused. |
+| **Openings.** A fiber is listed to pass through exactly when it isn't cut there. "In use" says yes exactly when a customer's light passes along it there. Each end of a cut has the right direction, as in `D1 toward Hub`. | |
+| **Warnings.** A customer in a sheet's warning really has no path, and the end that's listed has no splice. | That no customer is missed, and that the end is the one where their way back stops. |
+| **Paths.** A fiber or a customer is said to reach the office exactly when the office's light gets to it: along fibers, across splices, and from a splitter's input to its outputs. A customer never has two paths. | The rows that `paths` prints, where a path is said to break, and "Runs between". |
+| **Sheets.** Each splice and customer is listed for the place that it's in, in the plan's order. "Carries" names or counts exactly the customers whose light crosses the splice. It reads "(dark)" or "(no customer)" only if there are none, and "(dark)" exactly when neither end has light. "Leave unspliced" has exactly the fiber ends there that have nothing on them. | The tables of cables and splitters, the "Spare" column, and the order of the rows that list several fibers. |
+| **Budgets.** Each piece, splice and splitter on a customer's path counts once, and a piece counts just the distance between its two ends. The total is their exact sum, rounded up to 0.001 dB. The result is `OVER` exactly when the unrounded sum is over the limit, and `NO PATH` exactly when there's no path. | The other columns, and the running totals that `paths` prints. |
+| **Stranded fibers and spares.** A fiber or piece is stranded exactly when it has no path and is neither spare nor dead. It's dead exactly when it's a piece of a cut fiber, isn't spare and has nothing on either end. A spare is in use exactly when it's on a customer's way back. | The lists of idle fibers, unused spares and dead pieces, and the names and order of pieces. |
+| **Loops.** If the plan has any loop, at least one is found. If it has none, none is. | That every loop is listed, once, with its own fibers. |
+| **Problems.** Every customer who has no path or is over the limit is found, and no other. A plan is never called free of problems if it has such a customer, a stranded fiber, a spare in use or a loop. | |
+| **Finishing.** Reading a plan's text, tracing it and writing each report never go on forever, whatever loops it has. | How long they take, and that they don't crash. |
 
-Also only tested: that a correct plan is accepted and none of its lines is lost, splitting lines into
-words, reading numbers, names and ranges, the command line, and the layout and swatches.
+These rules promise less than you might expect in two ways:
+
+- A customer who has no path has no light, so "Carries" and "In use" leave them out. If the plan
+  lacks one of their splices, the rest of their fibers can look unused. Run `check` before you hand
+  out sheets.
+- Colors and codes are only told apart within one cable's tubes, or within its fibers. So BL can be
+  Blue in one column and Black in the next. Letters of two alphabets that look alike count as
+  different, in names and in codes.
 
 Besides examples, an independent model sends light forward through small random networks, with
 openings and without. It's compared with every table of the sheets, in full names and in codes, each
