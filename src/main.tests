@@ -1192,3 +1192,159 @@ test "with --short, Blue is spelled out among the fibers of a cable that has Bla
     expect run.exit_code == 0 and run.stdout.split_text("\n\n").has(splices)
   })
 }
+
+test "a sheet warns of a wrong cut whose far end is spliced" with scenarios {
+  sheet = """
+    Splice sheet: Birch
+    ===================
+
+    Warning: the plan has 2 customers without a path, 1 spare in use, 1 stranded fiber. Ask the planner before you cut.
+
+    Cables
+      Cable  Goes to  Length  Fibers  Per tube
+      D1     Hub       700 m       8         4
+      D1     End       300 m       8         4
+      R1     Mill       60 m       2         2
+
+    Splices
+      Part           No.  Tube    Fiber       Part  No.  Tube  Fiber   Carries
+      D1 toward Hub    5  Orange  Blue   <->  R1      1  Blue  Blue    Mill
+      D1 toward End    1  Blue    Blue   <->  R1      2  Blue  Orange  (dark)
+
+    Leave unspliced
+      Cable          Fibers  Tube    From  Through  Spare
+      D1 toward Hub       1  Blue    Blue           no
+      D1 toward End       5  Orange  Blue           no
+
+    Pass through, do not cut
+      Cable  Fibers  Tube    From    Through  In use
+      D1        2-4  Blue    Orange  Brown    no
+      D1        6-8  Orange  Orange  Brown    no
+    """
+  more = "splice D1:far:1 to R1:2 at Birch\ncustomer Zed on R1:2 at Mill"
+  stderr =
+    "splicesheet: the plan has 2 customers without a path, 1 spare in use, 1 stranded fiber\n"
+  with_tool(() => {
+    expect run_street("sheets --closure Birch", more)
+      == CommandResult { exit_code: 1, stdout: "{sheet}\n", stderr }
+  })
+}
+
+// Runs a command on the street, with one part of its text replaced.
+fn run_altered_street(command: Str, part: Str, replacement: Str) -> CommandResult {
+  write_file("street.plan", example_street.replace(part, replacement))
+  run_command("{command} street.plan")
+}
+
+test "every sheet warns if a missing splice makes a customer's fiber look unused" with scenarios {
+  printed = """
+    Splice sheet: Hub
+    =================
+
+    Warning: the plan has 1 customer without a path, 1 stranded fiber. Ask the planner before you cut.
+
+    Cables
+      Cable  Goes to  Length  Fibers  Per tube
+      F1     CO       4000 m      12        12
+      D1     End      1000 m       8         4
+
+    Splices
+      Part  No.  Tube  Fiber        Part  No.  Tube    Fiber   Carries
+      F1      2  Blue  Orange  <->  D1      2  Blue    Orange  Ann
+      F1      3  Blue  Green   <->  D1      3  Blue    Green   (no customer)
+      F1      4  Blue  Brown   <->  D1      4  Blue    Brown   (no customer)
+      F1      5  Blue  Slate   <->  D1      5  Orange  Blue    Mill
+      F1      6  Blue  White   <->  D1      6  Orange  Orange  (no customer)
+
+    Leave unspliced
+      Cable  Fibers  Tube    From   Through  Spare
+      F1          1  Blue    Blue            no
+      F1       7-12  Blue    Red    Aqua     yes
+      D1          1  Blue    Blue            no
+      D1        7-8  Orange  Green  Brown    yes
+
+    Splice sheet: Ash
+    =================
+
+    Warning: the plan has 1 customer without a path, 1 stranded fiber. Ask the planner before you cut.
+
+    Cables
+      Cable  Goes to  Length  Fibers  Per tube
+      D1     Hub       250 m       8         4
+      D1     End       750 m       8         4
+
+    Splitters
+      Splitter  Split  Loss (dB)  Free outputs
+      S1        1x4        7.200             3
+
+    Splices
+      Part           No.  Tube  Fiber        Part  No.  Tube  Fiber  Carries
+      D1 toward Hub    2  Blue  Orange  <->  S1     in  -     -      Ann
+
+    Customers connected here
+      Part  No.  Tube  Fiber  Customer
+      S1      1  -     -      Ann
+
+    Leave unspliced
+      Cable          Fibers  Tube  From    Through  Spare
+      D1 toward End       2  Blue  Orange           no
+
+    Pass through, do not cut
+      Cable  Fibers  Tube    From    Through  In use
+      D1          1  Blue    Blue             no
+      D1        3-4  Blue    Green   Brown    no
+      D1          5  Orange  Blue             yes
+      D1        6-8  Orange  Orange  Brown    no
+
+    Splice sheet: Birch
+    ===================
+
+    Warning: the plan has 1 customer without a path, 1 stranded fiber. Ask the planner before you cut.
+
+    Cables
+      Cable  Goes to  Length  Fibers  Per tube
+      D1     Hub       700 m       8         4
+      D1     End       300 m       8         4
+      R1     Mill       60 m       2         2
+
+    Splices
+      Part           No.  Tube    Fiber       Part  No.  Tube  Fiber  Carries
+      D1 toward Hub    5  Orange  Blue   <->  R1      1  Blue  Blue   Mill
+
+    Leave unspliced
+      Cable          Fibers  Tube    From    Through  Spare
+      D1 toward End       5  Orange  Blue             no
+      R1                  2  Blue    Orange           yes
+
+    Pass through, do not cut
+      Cable  Fibers  Tube    From    Through  In use
+      D1        1-4  Blue    Blue    Brown    no
+      D1        6-8  Orange  Orange  Brown    no
+
+    Splice sheet: End
+    =================
+
+    Warning: the plan has 1 customer without a path, 1 stranded fiber. Ask the planner before you cut.
+
+    Cables
+      Cable  Goes to  Length  Fibers  Per tube
+      D1     Hub      1000 m       8         4
+
+    No splices
+
+    Customers connected here
+      Part  No.  Tube  Fiber  Customer
+      D1      1  Blue  Blue   Eve
+
+    Leave unspliced
+      Cable  Fibers  Tube    From    Through  Spare
+      D1        2-4  Blue    Orange  Brown    no
+      D1        5-6  Orange  Blue    Orange   no
+      D1        7-8  Orange  Green   Brown    yes
+    """
+  stderr = "splicesheet: the plan has 1 customer without a path, 1 stranded fiber\n"
+  with_tool(() => {
+    expect run_altered_street("sheets", "F1:1-6 to D1:1-6", "F1:2-6 to D1:2-6")
+      == CommandResult { exit_code: 1, stdout: "{printed}\n", stderr }
+  })
+}
