@@ -1,7 +1,7 @@
 import ./network { Network }
 import ./plan
 
-const places = """
+pub const places = """
   colors Std Blue Orange Green Brown Slate White
   defaults attenuation 0.4dB/km splice-loss 0.1dB limit 28dB
   office CO

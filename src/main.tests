@@ -1,5 +1,8 @@
 // These tests run the real main on a simulated machine.
+import random
 import server/scenarios { CommandResult, run_command, write_file }
+import ./helpers
+import ./model
 
 const example_network: [u8] = embed "../examples/network.plan"
 const example_customers: [u8] = embed "../examples/customers.plan"
@@ -183,6 +186,18 @@ test "the check lists each kind of problem, and stranded fibers apart from spare
   })
 }
 
+// Each of these gives the example plan one problem, and they're in the order of the summary.
+const problem_lines: List<(Str, Str)> = [
+  (
+    "customer Mill on S2:1 at Oak\nsplitter S2 at Oak outputs 2 loss 3dB",
+    "customer without a path",
+  ),
+  ("customer Kiosk on S1:8 at Elm limit 12dB", "customer over the limit"),
+  ("splice D1:5 to D1:6 at Elm", "splicing loop"),
+  ("spare F1:11", "spare in use"),
+  ("cable X from Oak to Elm length 1m fibers 1 per-tube 1 colors TIA", "stranded fiber"),
+]
+
 test "every command exits with 1 for any one problem, and with 0 for none" with scenarios {
   // The exit code is about the whole plan, even if only a sound part of it is printed.
   command = each(
@@ -194,17 +209,7 @@ test "every command exits with 1 for any one problem, and with 0 for none" with 
     "sheets --closure Oak",
     "paths --customer Clinic",
   )
-  (extra, problem) = each(
-    ("", ""),
-    (
-      "customer Mill on S2:1 at Oak\nsplitter S2 at Oak outputs 2 loss 3dB",
-      "customer without a path",
-    ),
-    ("customer Kiosk on S1:8 at Elm limit 12dB", "customer over the limit"),
-    ("splice D1:5 to D1:6 at Elm", "splicing loop"),
-    ("spare F1:11", "spare in use"),
-    ("cable X from Oak to Elm length 1m fibers 1 per-tube 1 colors TIA", "stranded fiber"),
-  )
+  (extra, problem) = each(("", ""), each(problem_lines))
   with_tool(() => {
     run = run_example(command, extra)
     expect run.exit_code == if problem == "" { 0 } else { 1 }
@@ -1346,5 +1351,53 @@ test "every sheet warns if a missing splice makes a customer's fiber look unused
   with_tool(() => {
     expect run_altered_street("sheets", "F1:1-6 to D1:1-6", "F1:2-6 to D1:2-6")
       == CommandResult { exit_code: 1, stdout: "{printed}\n", stderr }
+  })
+}
+
+// The exit code is 1, and each sheet begins with a warning of them, just if there are problems.
+fn expect_warned(run: CommandResult, problems: [Text]) {
+  expect run.exit_code == if problems.is_empty() { 0 } else { 1 }
+
+  paragraphs = run.stdout.split_text("\n\n").list()
+  var openings = List<Str>()
+  for index, paragraph in paragraphs {
+    if paragraph.starts_with("Splice sheet: ") { openings.push(paragraphs[index + 1]) }
+  }
+
+  warning = "Warning: the plan has {problems.join(", ")}. Ask the planner before you cut."
+  warnings = paragraphs.filter(paragraph => paragraph.starts_with("Warning: the plan"))
+  expect not openings.is_empty()
+  if problems.is_empty() {
+    expect warnings.is_empty()
+  } else {
+    expect warnings == openings and warnings.all(each => each == warning)
+  }
+}
+
+fn any_sheet_command() -> Str {
+  each("report", "sheets", "sheets --short --color", "sheets --closure Ash")
+}
+
+test "whatever mix of problems a plan has, even an empty closure's sheet warns" with scenarios {
+  command = any_sheet_command()
+  var extra = "closure Ash\n", problems = List<Text>()
+  for (lines, problem) in problem_lines {
+    if each(false, true) {
+      extra.add("{lines}\n")
+      problems.push("1 {problem}")
+    }
+  }
+
+  with_tool(() => expect_warned(run_example(command, extra), problems))
+}
+
+test "every sheet of a random network warns of the problems that the model finds" (seed: u64)
+    with scenarios {
+  command = any_sheet_command()
+  var rng = random.new(seed)
+  world = model.random_world(edit rng)
+  with_tool(() => {
+    write_file("a.plan", "{helpers.places}\n{world.text}")
+    expect_warned(run_command("{command} a.plan"), world.problems())
   })
 }

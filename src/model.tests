@@ -46,7 +46,7 @@ fn decibels(thousandths: Int) -> Text {
 
 fn meters(loss: Int) -> Text { "{loss * 5 / 2}{if loss % 2 == 1 { ".5" } else { "" }}" }
 
-data World {
+pub data World {
   text: Text = "closure Ash\nclosure Yew\n",
   stops: Map<Text, List<Stop>> = Map(),  // Each cable's are in order, from end to end.
   cuts: Set<(Text, Text, Int)> = Set(),  // These are a place, a cable and a number.
@@ -98,7 +98,7 @@ fn World.ports_at(self, place: Str) -> List<Port> {
   ports
 }
 
-fn random_world(edit rng: random.Rng) -> World {
+pub fn random_world(edit rng: random.Rng) -> World {
   has_openings = each(false, true)
   var world = World {}
   for line in Line.all {
@@ -641,4 +641,34 @@ test "each of the model's loops is reported once, with all of its fibers" (seed:
   }
 
   expect reported.sorted() == world.loops()
+}
+
+// Counts the problems of each kind, in the words of the check's summary.
+pub fn World.problems(self) -> List<Text> {
+  lit = @light()
+  var cut_off = 0, over_limit = 0, in_use = 0, stranded = 0
+  for index, end in @customers {
+    match lit.get(end) {
+      none => cut_off += 1
+      some(legs) => if total(legs) > @limits[index] { over_limit += 1 }
+    }
+  }
+
+  for (end, name) in Line.all.flat_map(line => @pieces(line)) {
+    other = @other_end(end)
+    if @spares.has((end.part, end.number)) {
+      if @first_user(end) is not none { in_use += 1 }
+    } else if not lit.has(end) and not lit.has(other) {
+      if name == end.part or not @is_free(end) or not @is_free(other) { stranded += 1 }
+    }
+  }
+
+  counts = [
+    cut_off.with_noun("customer without a path", "customers without a path"),
+    over_limit.with_noun("customer over the limit", "customers over the limit"),
+    @loops().size.with_noun("splicing loop", "splicing loops"),
+    in_use.with_noun("spare in use", "spares in use"),
+    stranded.with_noun("stranded fiber", "stranded fibers"),
+  ]
+  counts.filter(count => not count.starts_with("0 "))
 }
