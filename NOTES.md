@@ -29,6 +29,7 @@
     path never change it.
 11. With or without `--short`, a sheet lists the same splices, customers and fibers in the same order,
     and the exit code is the same. Without it, every color has its full name.
+12. Every sheet warns that the plan has problems exactly when the exit code is 1.
 
 ## Other rules
 - Every fiber that isn't declared spare is meant for service, even if nothing is spliced to it.
@@ -51,10 +52,9 @@
   Dead pieces come last, and are only counted if there are any.
 - At an opening, "Cables" and "Leave unspliced" have the side toward the cable's `from` place first.
   The sheets at a cable's own ends name it plainly, wherever its fibers are cut.
-- A sheet begins with a warning for each customer whose way back stops at an end of a fiber that's cut
+- A sheet has a warning for each customer whose way back stops at an end of a fiber that's cut
   there, whether that end is free or has another customer on it. So two customers on the two cut ends
-  of one piece are each listed on the other's sheet. A sheet warns of no other problem: those only go
-  to standard error and the exit code.
+  of one piece are each listed on the other's sheet. This comes after the warning about the whole plan.
 - A color's code is its first two letters as they look on paper, each made a capital if it has one.
   Digits count as letters, and spaces and signs are skipped, so `t1` is T1 and `B-W` is BW. A name
   with no letters is its own code.

@@ -47,6 +47,11 @@ names. Here F1 has both Blue and Black fibers, so neither is called BL. D1 has n
 | 2 | The command line or the plan is wrong, as when an end is assigned twice. Only the errors are printed. |
 | 3 | The output couldn't be written. |
 
+Whenever the exit code is 1, every sheet has a warning like this under its title. The counts are those
+of `check`, for the whole plan, even with `--closure`.
+
+    Warning: the plan has 1 customer without a path, 1 stranded fiber. Ask the planner before you cut.
+
 ## Writing a plan
 
 A plan is UTF-8 text with one statement on each line. Files, lines and the fields after a
@@ -101,7 +106,7 @@ examples/street.plan. Its distance is from the cable's `from` end, and a cable c
 - A piece of a cut fiber is *dead* if it has no path, isn't spare and has no splice or customer on
   either end. That's normal, so it isn't stranded and isn't a problem.
 - If a customer's way back stops at an unspliced end of a cut, even one that has another customer on
-  it, that closure's sheet begins with a warning.
+  it, that closure's sheet has a second warning, which names them.
 
 ## What's proved, and what's only tested
 
@@ -124,7 +129,7 @@ A customer's *way back* is what you follow from their end toward the office, as 
 | **Wiring.** The splices that are traced are exactly those that are listed for the sheets. A splice joins the same two ends, with the same loss, in both directions. | That the office is connected to just the fibers that end in it, and that a splice's ends are in one closure. |
 | **Cuts.** A fiber is cut in mid-span exactly where a splice or a customer uses one of its ends. Each piece runs from one cut or end of the cable to the next. | That a bad opening is refused. |
 | **Openings.** A fiber is listed to pass through exactly when it isn't cut there. "In use" says yes exactly when a customer's light passes along it there. Each end of a cut has the right direction, as in `D1 toward Hub`. | |
-| **Warnings.** A customer in a sheet's warning really has no path, and the end that's listed has no splice. | That no customer is missed, and that the end is the one where their way back stops. |
+| **Warnings.** A customer in a sheet's warning about a cut really has no path, and the end that's listed has no splice. | That no customer is missed, and that the end is the one where their way back stops. |
 | **Paths.** A fiber or a customer is said to reach the office exactly when the office's light gets to it: along fibers, across splices, and from a splitter's input to its outputs. A customer never has two paths. | The rows that `paths` prints, where a path is said to break, and "Runs between". |
 | **Sheets.** Each splice and customer is listed for the place that it's in, in the plan's order. "Carries" names or counts exactly the customers whose light crosses the splice. It reads "(dark)" or "(no customer)" only if there are none, and "(dark)" exactly when neither end has light. "Leave unspliced" has exactly the fiber ends there that have nothing on them. | The tables of cables and splitters, the "Spare" column, and the order of the rows that list several fibers. |
 | **Budgets.** Each piece, splice and splitter on a customer's path counts once, and a piece counts just the distance between its two ends. The total is their exact sum, rounded up to 0.001 dB. The result is `OVER` exactly when the unrounded sum is over the limit, and `NO PATH` exactly when there's no path. | The other columns, and the running totals that `paths` prints. |
@@ -136,8 +141,8 @@ A customer's *way back* is what you follow from their end toward the office, as 
 These rules promise less than you might expect in two ways:
 
 - A customer who has no path has no light, so "Carries" and "In use" leave them out. If the plan
-  lacks one of their splices, the rest of their fibers can look unused. Run `check` before you hand
-  out sheets.
+  lacks one of their splices, the rest of their fibers can look unused. Every sheet then warns that
+  the plan has problems, but doesn't say which fibers those are.
 - Colors and codes are only told apart within one cable's tubes, or within its fibers. So BL can be
   Blue in one column and Black in the next. Letters of two alphabets that look alike count as
   different, in names and in codes.

@@ -60,7 +60,7 @@ fn write_report(options: Options, found: Survey, findings: Findings) -> Page {
   var out = Page(has_swatches, has_short_colors)
   match options.command {
     :report(_) => {
-      sheets.add(edit out, found, none)
+      sheets.add(edit out, found, findings, none)
       customers.add_budgets(edit out, found)
       check.add(edit out, found, findings)
     }
@@ -70,7 +70,7 @@ fn write_report(options: Options, found: Survey, findings: Findings) -> Page {
         fail NotInPlan { noun: "closure", name }
       }
 
-      sheets.add(edit out, found, only.closure)
+      sheets.add(edit out, found, findings, only.closure)
     }
     :paths(_, only) => {
       if only.customer is some(name) and not net.customers.any(each => each.name == name) {

@@ -238,7 +238,7 @@ test "a damaged plan is refused or reported, and never crashes" (position: u16, 
 
   found = Survey(net)
   var out = Page()
-  sheets.add(edit out, found, none)
+  sheets.add(edit out, found, Findings(found), none)
   customers.add_paths(edit out, found, none)
   customers.add_budgets(edit out, found)
   check.add(edit out, found, Findings(found))
@@ -635,6 +635,8 @@ test "a report warns of a tap on a fiber that serves someone farther along" with
     Splice sheet: Hub
     =================
 
+    Warning: the plan has 2 customers without a path, 1 spare in use, 2 stranded fibers. Ask the planner before you cut.
+
     Cables
       Cable  Goes to  Length  Fibers  Per tube
       F1     CO       4000 m      12        12
@@ -656,6 +658,8 @@ test "a report warns of a tap on a fiber that serves someone farther along" with
 
     Splice sheet: Ash
     =================
+
+    Warning: the plan has 2 customers without a path, 1 spare in use, 2 stranded fibers. Ask the planner before you cut.
 
     Warning: a cut here leaves a customer without a path
       Part           No.  Tube    Fiber  Customer
@@ -696,6 +700,8 @@ test "a report warns of a tap on a fiber that serves someone farther along" with
     Splice sheet: Birch
     ===================
 
+    Warning: the plan has 2 customers without a path, 1 spare in use, 2 stranded fibers. Ask the planner before you cut.
+
     Cables
       Cable  Goes to  Length  Fibers  Per tube
       D1     Hub       700 m       8         4
@@ -719,6 +725,8 @@ test "a report warns of a tap on a fiber that serves someone farther along" with
 
     Splice sheet: End
     =================
+
+    Warning: the plan has 2 customers without a path, 1 spare in use, 2 stranded fibers. Ask the planner before you cut.
 
     Cables
       Cable  Goes to  Length  Fibers  Per tube
@@ -934,6 +942,8 @@ test "a sheet warns of a customer whose way back stops at another customer's end
     Splice sheet: Ash
     =================
 
+    Warning: the plan has 2 customers without a path, 1 stranded fiber. Ask the planner before you cut.
+
     Warning: a cut here leaves a customer without a path
       Part           No.  Tube  Fiber  Customer
       D1 toward End    1  Blue  Blue   Eve
@@ -1056,6 +1066,8 @@ test "--short works with --closure, in a warning too, and keeps the exit code" w
   sheet = """
     Splice sheet: Ash
     =================
+
+    Warning: the plan has 1 customer without a path, 1 stranded fiber. Ask the planner before you cut.
 
     Warning: a cut here leaves a customer without a path
       Part           No.  Tube  Fiber  Customer

@@ -471,7 +471,7 @@ fn World.expect_openings(self, sheet: Page, place: Str) {
     }
   }
 
-  expect lines_under(sheet, "Warning") == warnings
+  expect lines_under(sheet, "Warning: a cut") == warnings
 }
 
 test "every table of every sheet matches the model" (seed: u64) {
@@ -481,14 +481,14 @@ test "every table of every sheet matches the model" (seed: u64) {
   found = Survey(network_of(world.text))
   for place in ["Ash", "Yew", "Oak", "Elm"] {
     var sheet = Page(has_short_colors: is_short)
-    sheets.add(edit sheet, found, place)
+    sheets.add(edit sheet, found, Findings(found), place)
     world.expect_equipment(sheet, place)
     world.expect_joints(sheet, place)
     world.expect_openings(sheet, place)
     sheet_texts.push(sheet.text)
   }
 
-  sheets.add(edit out, found, none)
+  sheets.add(edit out, found, Findings(found), none)
   expect out.text == sheet_texts.join("\n")
 }
 

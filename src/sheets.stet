@@ -2,6 +2,7 @@
 part sheet_terms
 
 import ./appearance
+import ./check { Findings }
 import ./cuts { Cut }
 import ./fiber_table { Entry, end_cells, end_titles, shows_end }
 import ./network { Cable, CableId, Customer, Network, PlaceId, Splice, SplitterId, Stub }
@@ -132,10 +133,11 @@ fn warnings_by_place(found: Survey) -> SideTable<PlaceId, List<List<Cell>>> {
 }
 
 // Adds the sheet of every closure, or only of the one named `only`.
-pub fn add(edit out: Page, found: Survey, only: Str?) {
+pub fn add(edit out: Page, found: Survey, findings: Findings, only: Str?) {
   claim terminates
 
   net = found.network
+  problems = findings.problems()
   contents = contents_by_place(net)
   traffic = find_traffic(found)
   warnings = warnings_by_place(found)
@@ -143,12 +145,18 @@ pub fn add(edit out: Page, found: Survey, only: Str?) {
   for id: PlaceId, place in net.places {
     if place.kind != :closure or (only is some(name) and name != place.name) { continue }
     out.title("Splice sheet: {place.name}")
+    if problems is some(counts) { warn_of_problems(edit out, counts) }
     out.table("Warning: a cut here leaves a customer without a path", warning_titles, warnings[id])
     add_equipment(edit out, net, contents[id])
     add_joints(edit out, found, contents[id], traffic)
     add_loose_ends(edit out, net, contents[id])
     add_passing_fibers(edit out, net, contents[id], traffic)
   }
+}
+
+// A technician never sees the exit code, and a problem anywhere can make a fiber here look unused.
+fn warn_of_problems(edit out: Page, counts: Str) {
+  out.paragraph("Warning: the plan has {counts}. Ask the planner before you cut.")
 }
 
 fn add_equipment(edit out: Page, net: Network, contents: Contents) {

@@ -8,7 +8,8 @@ const parts = """
 // The rows of one table on Oak's sheet, with single spaces between their words.
 fn rows_at_oak(extra: Str, heading: Str) -> List<Text> {
   var out = Page()
-  add(edit out, Survey(network_of("{parts}\n{extra}")), "Oak")
+  found = Survey(network_of("{parts}\n{extra}"))
+  add(edit out, found, Findings(found), "Oak")
   paragraph =
     out.text.split_text("\n\n").first_where(each => each.starts_with(heading)) else return []
   paragraph.lines()[2..].map(line => line.words().list().join(" "))
@@ -124,7 +125,7 @@ test "a sheet warns of each customer whose way back stops at a cut there, in the
 
 test "a cut end with a customer on it is unspliced for the warning, but isn't one to leave" {
   extra = "{passing}\ncustomer Ann on P:1 at Elm\ncustomer Bo on P:1 at Oak"
-  expect rows_at_oak(extra, "Warning") == ["P toward Elm 1 Blue Blue Ann"]
+  expect rows_at_oak(extra, "Warning: a cut") == ["P toward Elm 1 Blue Blue Ann"]
   expect rows_at_oak(extra, "Leave unspliced")[3..] == ["P toward CO 1 Blue Blue no"]
 }
 
@@ -136,7 +137,7 @@ test "if a piece has a customer on each cut end, a sheet warns of the one at the
     customer Ann on P:far:1 at Oak
     customer Bo on P:1 at Ash
     """
-  expect rows_at_oak(extra, "Warning") == ["P toward CO 1 Blue Blue Bo"]
+  expect rows_at_oak(extra, "Warning: a cut") == ["P toward CO 1 Blue Blue Bo"]
 }
 
 test "there's no warning if the way back stops anywhere but at an unspliced end of a cut here" {
@@ -146,6 +147,8 @@ test "there's no warning if the way back stops anywhere but at an unspliced end 
     "customer Ann on P:1 at Elm\nsplice P:1 to D:1 at Oak",
     "customer Ann on P:1 at Elm\ncustomer Bo on P:far:1 at Ash",
   )
-  expect rows_at_oak("{passing}\nclosure Ash\nopening P at Ash distance 2km\n{lines}", "Warning")
-    .is_empty()
+  expect rows_at_oak(
+    "{passing}\nclosure Ash\nopening P at Ash distance 2km\n{lines}",
+    "Warning: a cut",
+  ).is_empty()
 }

@@ -73,6 +73,7 @@ awk 'BEGIN {
 run 1 report common widest
 expect_lines 1 out 'F  *100000  c250  c400  *<->  D  *100000  c400  c250  *Far$'
 expect_lines 1 out ' 20001000\.000 .* OVER$'
+expect_lines 2 out '^Warning: the plan has 1 customer over the limit\. '
 
 # The longest sequence that a cable can use, in which all but the last color share their codes.
 awk 'BEGIN {
@@ -97,6 +98,8 @@ awk 'BEGIN {
 }' > ring
 run 1 check common ring
 expect_lines 1 err 'the plan has 1 splicing loop, 50,000 stranded fibers$'
+run 1 sheets common ring
+expect_lines 50000 out '^Warning: the plan has 1 splicing loop, 50,000 stranded fibers\. '
 
 # One cable is opened 50,000 times, from its far end back. Its first fiber is cut and joined again at
 # each opening, and its second passes them all.
