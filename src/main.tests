@@ -1413,3 +1413,119 @@ test "every sheet of a random network warns of the problems that the model finds
     expect_warned(run_command("{command} a.plan"), world.problems())
   })
 }
+
+// The tests write a bar for each left-to-right mark, which can't be seen.
+fn with_marks(text: Str) -> Text { text.replace("|", "\u{200e}") }
+
+const hebrew_plan = """
+  colors T כחול כתום
+  defaults attenuation 0.35dB/km splice-loss 0.1dB limit 28dB
+  office CO
+  closure צומת
+  closure End
+  cable F1 from CO to צומת length 1km fibers 4 per-tube 2 colors T
+  cable D1 from צומת to End length 1km fibers 1 per-tube 1 colors T
+  splice F1:2 to D1:1 at צומת
+  customer שרה on D1:1 at End
+  """
+
+test "Hebrew colors, places and customers stay under their headings" with scenarios {
+  report = """
+    Splice sheet: |צומת|
+    ==================
+
+    Cables
+      Cable  Goes to  Length  Fibers  Per tube
+      F1     CO       1000 m       4         2
+      D1     End      1000 m       1         1
+
+    Splices
+      Part  No.  Tube  Fiber       Part  No.  Tube  Fiber  Carries
+      F1      2  |כחול|  |כתום|   <->  D1      1  |כחול|  |כחול|   |שרה|
+
+    Leave unspliced
+      Cable  Fibers  Tube  From  Through  Spare
+      F1          1  |כחול|  |כחול|           no
+      F1        3-4  |כתום|  |כחול|  |כתום|     no
+
+    Splice sheet: End
+    =================
+
+    Cables
+      Cable  Goes to  Length  Fibers  Per tube
+      D1     |צומת|     1000 m       1         1
+
+    No splices
+
+    Customers connected here
+      Part  No.  Tube  Fiber  Customer
+      D1      1  |כחול|  |כחול|   |שרה|
+
+    Loss budgets
+    ============
+
+    Losses are in dB, with counts in parentheses
+      Customer  Length  Fiber    Splices  Splitters  Total   Limit  Margin  Result
+      |שרה|       2000 m  0.700  (1) 0.100  (0) 0.000  0.800  28.000  27.200  ok
+
+    Problems
+    ========
+
+    None
+
+    Fibers
+    ======
+
+    2 in service, 3 idle, 0 spare, 0 stranded
+
+    Idle: a path to the office, but no customer
+      Cable  Fibers  Tube  From  Through  Runs between
+      F1          1  |כחול|  |כחול|           the office and |צומת|
+      F1        3-4  |כתום|  |כחול|  |כתום|     the office and |צומת|
+    """
+  with_tool(() => {
+    write_file("a.plan", hebrew_plan)
+    expect run_command("report a.plan") == CommandResult { stdout: with_marks("{report}\n") }
+  })
+}
+
+test "Arabic short codes stay under their headings" with scenarios {
+  text = """
+    colors T أزرق برتقالي
+    defaults attenuation 0.35dB/km splice-loss 0.1dB limit 28dB
+    office CO
+    closure Hub
+    closure End
+    cable F1 from CO to Hub length 1km fibers 4 per-tube 2 colors T
+    cable D1 from Hub to End length 1km fibers 2 per-tube 2 colors T
+    splice F1:2 to D1:1 at Hub
+    customer Eve on D1:1 at End
+    """
+  sheet = """
+    Splice sheet: Hub
+    =================
+
+    Warning: the plan has 1 stranded fiber. Ask the planner before you cut.
+
+    Cables
+      Cable  Goes to  Length  Fibers  Per tube
+      F1     CO       1000 m       4         2
+      D1     End      1000 m       2         2
+
+    Splices
+      Part  No.  Tube  Fiber       Part  No.  Tube  Fiber  Carries
+      F1      2  |أز|    |بر|     <->  D1      1  |أز|    |أز|     Eve
+
+    Leave unspliced
+      Cable  Fibers  Tube  From  Through  Spare
+      F1          1  |أز|    |أز|             no
+      F1        3-4  |بر|    |أز|    |بر|       no
+      D1          2  |أز|    |بر|             no
+    """
+  stderr = "splicesheet: the plan has 1 stranded fiber\n"
+  with_tool(() => {
+    write_file("a.plan", text)
+    expect run_command("sheets --short --closure Hub a.plan")
+      == CommandResult { exit_code: 1, stdout: with_marks("{sheet}\n"), stderr }
+  })
+}
