@@ -3,6 +3,7 @@ import random
 import server/scenarios { CommandResult, run_command, write_file }
 import ./helpers
 import ./model
+import ./writing { Script }
 
 const example_network: [u8] = embed "../examples/network.plan"
 const example_customers: [u8] = embed "../examples/customers.plan"
@@ -1527,5 +1528,41 @@ test "Arabic short codes stay under their headings" with scenarios {
     write_file("a.plan", text)
     expect run_command("sheets --short --closure Hub a.plan")
       == CommandResult { exit_code: 1, stdout: with_marks("{sheet}\n"), stderr }
+  })
+}
+
+// Draws a script for each name in a random network. The colors and their codes share one, so that
+// the same codes clash.
+fn random_scripts(world: model.World, edit rng: random.Rng) -> Map<Text, Script> {
+  var scripts = Map<Text, Script>()
+  names = "CO Oak Elm Ash Yew F D E S T".words().map(name => "{name}")
+    + List.filled_by(world.customers.size, index => "C{index}")
+  for name in names { scripts[name] = Script.all[rng.below(Script.all.size)] }
+
+  for_colors = Script.all[rng.below(Script.all.size)]
+  for color in model.palette {
+    scripts[color] = for_colors
+    scripts[color[..2].upper_ascii()] = for_colors
+  }
+
+  scripts
+}
+
+test "in any script, each report keeps its columns, and differs only by the marks" (seed: u64)
+    with scenarios {
+  command = each("report", "paths", "sheets --short")
+  var rng = random.new(seed)
+  world = model.random_world(edit rng)
+  scripts = random_scripts(world, edit rng)
+  text = "{helpers.places}\n{world.text}"
+  with_tool(() => {
+    write_file("latin.plan", text)
+    write_file("other.plan", writing.respell(text, scripts, ""))
+    latin = run_command("{command} latin.plan")
+    other = run_command("{command} other.plan")
+    for line in other.stdout.lines() { expect writing.keeps_columns(line) }
+    expect other.exit_code != 2
+    expect other
+      == CommandResult { ..latin, stdout: writing.respell(latin.stdout, scripts, "\u{200e}") }
   })
 }

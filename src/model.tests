@@ -9,7 +9,9 @@ import ./sheets
 import ./survey { Survey }
 
 // Some of these begin with the same two letters.
-const palette: List<Text> = ["Blue", "Orange", "Green", "Brown", "Slate", "Black", "grey", "Blond"]
+pub const palette: List<Text> = [
+  "Blue", "Orange", "Green", "Brown", "Slate", "Black", "grey", "Blond",
+]
 
 // At the helpers' 0.4 dB/km, `loss` in thousandths of a dB takes 2.5 m each.
 table Line | title: Str | near: Str | far: Str | fibers: Int | loss: Int {
