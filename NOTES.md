@@ -30,6 +30,8 @@
 11. With or without `--short`, a sheet lists the same splices, customers and fibers in the same order,
     and the exit code is the same. Without it, every color has its full name.
 12. Every sheet warns that the plan has problems exactly when the exit code is 1.
+13. In a viewer that follows Unicode's right-to-left rules, a row's values stand in the order of their
+    headings, whatever script the names are in.
 
 ## Other rules
 - Every fiber that isn't declared spare is meant for service, even if nothing is spliced to it.
@@ -61,6 +63,9 @@
 - A color keeps its full name under `--short` if its code reads like the code or the name of another
   of the cable's tubes or, for a fiber's color, of its fibers. Colors of the sequence that the cable
   doesn't reach don't count.
+- A name, a color or a code gets left-to-right marks if it has a character of Unicode's bidirectional
+  class R, AL or AN. Persian digits such as ۳ are drawn as 0 to 9 are, so they don't count. A code goes
+  by its own letters, and not by the rest of its color's name.
 - A color sequence never wraps around, so one that's too short for a cable is an error. Give striped
   tubes names of their own, such as `Blue-Black`.
 - In a plan, names are the same if they differ only in invisible characters, in the kind or amount of

@@ -40,6 +40,10 @@ names. Here F1 has both Blue and Black fibers, so neither is called BL. D1 has n
       F1     13  OR    Blue   <->  D1      6  BL    WH     (no customer)
       F1     14  OR    OR     <->  D1      7  OR    BL     Clinic
 
+A name, a color or a code that has a right-to-left character or an Arabic-Indic digit, as Hebrew and
+Arabic ones do, is printed between two left-to-right marks (U+200E). They take no width, and keep it
+under its heading. Plans and options take names without the marks, and errors have none.
+
 | Exit code | Meaning |
 |-|-|
 | 0 | The plan has no problems. |
@@ -117,7 +121,7 @@ rule below:
   opening, splitter, splice, customer and spare gets the ends, colors, lengths, losses and limit that
   its line gives.
 - **Printing:** that each list of results is printed in full, under the right heading and on the right
-  closure's sheet. Also the layout, swatches, messages, command line and exit code.
+  closure's sheet. Also the layout, swatches, left-to-right marks, messages, command line and exit code.
 
 A customer's *way back* is what you follow from their end toward the office, as far as the splices go.
 

@@ -57,7 +57,7 @@ pub fn explain_break(found: Survey, customer: Customer) -> Text {
       entry = trace.inlet(outlet)
         else return "it leads into a splitter's input, {net.label(outlet)} at {net.place_name(outlet)}"
       if net.wiring.targets.get(entry) is some(:customer(other)) {
-        return "it leads to customer {net.customers[other].name} at {net.place_name(entry)}"
+        return "it leads to customer {net.customers[other].name.printed} at {net.place_name(entry)}"
       }
 
       "{net.label(entry)} isn't spliced at {net.place_name(entry)}"
@@ -78,7 +78,7 @@ pub fn add_budgets(edit out: Page, found: Survey) {
 }
 
 fn budget_row(found: Survey, customer: Customer) -> List<Cell> {
-  claim result.first() == Cell.text(customer.name)
+  claim result.first() == Cell.text(customer.name.printed)
     and result.last() is some(:text(verdict))
     and if not trace.has_path(found.network.wiring, customer.end) {
       verdict == "NO PATH"
@@ -93,7 +93,7 @@ fn budget_row(found: Survey, customer: Customer) -> List<Cell> {
     if answer is some(sums) { result.get(5) == Cell.number("{sums.total()}") }
   }
 
-  name = Cell.text(customer.name)
+  name = Cell.text(customer.name.printed)
   limit = Cell.number("{customer.limit}")
   unknown = Cell.number("-")
   sums = budget_of(found, customer) else return [
@@ -131,8 +131,8 @@ pub fn add_paths(edit out: Page, found: Survey, only: Str?) {
   titles.extend(end_titles)
   titles.extend(["Where", "Loss so far (dB)"])
   for customer in net.customers {
-    if only is some(name) and name != customer.name { continue }
-    heading = "{customer.name}, at {net.place_name(customer.end)}"
+    if only is some(name) and name != customer.name.written() { continue }
+    heading = "{customer.name.printed}, at {net.place_name(customer.end)}"
     route = found.route(customer.end) else {
       out.paragraph("{heading}\n  No path: {explain_break(found, customer)}")
       continue

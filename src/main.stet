@@ -66,14 +66,15 @@ fn write_report(options: Options, found: Survey, findings: Findings) -> Page {
     }
     :sheets(_, only) => {
       if only.closure is some(name)
-          and not net.places.any(place => place.kind == :closure and place.name == name) {
+          and not net.places.any(place => place.kind == :closure and place.name.written() == name) {
         fail NotInPlan { noun: "closure", name }
       }
 
       sheets.add(edit out, found, findings, only.closure)
     }
     :paths(_, only) => {
-      if only.customer is some(name) and not net.customers.any(each => each.name == name) {
+      if only.customer is some(name)
+          and not net.customers.any(each => each.name.written() == name) {
         fail NotInPlan { noun: "customer", name }
       }
 

@@ -1566,3 +1566,39 @@ test "in any script, each report keeps its columns, and differs only by the mark
       == CommandResult { ..latin, stdout: writing.respell(latin.stdout, scripts, "\u{200e}") }
   })
 }
+
+test "options take a right-to-left name without marks" with scenarios {
+  (option, name) = each(("sheets --closure", "צומת"), ("paths --customer", "שרה"))
+  with_tool(() => {
+    write_file("a.plan", hebrew_plan)
+    run = run_command("{option} {name} a.plan")
+    expect run.exit_code == 0 and run.stdout.contains(with_marks("|{name}|"))
+    expect run_command(with_marks("{option} |{name}| a.plan")).exit_code == 2
+  })
+}
+
+test "errors have no marks" with scenarios {
+  more = """
+    splitter מפצל at צומת outputs 2 loss 3dB
+    cable כבל from צומת to End length 1km fibers 1 per-tube 1 colors T
+    customer דן on כבל:1 at צומת
+    splice כבל:1 to מפצל:1 at צומת
+    splice כבל:9 to F1:1 at צומת
+    splice מפצל:9 to F1:1 at צומת
+    splice כבל:far:1 to F1:1 at צומת
+    """
+  errors = """
+    error: b.plan:5: cable `כבל` has no `9`: its fibers are 1-1, 1 to a tube
+    error: b.plan:6: splitter `מפצל` has no output `9`: its ports are `in` and 1-2
+    error: b.plan:7: cable `כבל` has no opening at `צומת`, so it has no `far` ends there
+    error: b.plan:4: כבל:1 (כחול/כחול) is assigned twice at צומת:
+      b.plan:3: serves customer דן
+      b.plan:4: spliced to מפצל:1
+    """
+  with_tool(() => {
+    write_file("a.plan", hebrew_plan)
+    write_file("b.plan", more)
+    expect run_command("check a.plan b.plan")
+      == CommandResult { exit_code: 2, stderr: "{errors}\n" }
+  })
+}

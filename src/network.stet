@@ -1,6 +1,7 @@
 // The network that a plan describes.
 import ./color_code { ColorCode }
 import ./cuts { Cut, Cuts }
+import ./direction { Name }
 import ./units { Attenuation, Count, Length, Loss }
 import ./wiring { End, Fiber, Piece, Side, Wiring }
 
@@ -10,11 +11,11 @@ pub type SplitterId = index of Network.splitters
 pub type CustomerId = index of Network.customers
 
 pub type PlaceKind = office | closure | premises
-pub data Place { name: Text, kind: PlaceKind }
+pub data Place { name: Name, kind: PlaceKind }
 
 // Light may run either way in a cable. Its ends are in different places, so a place names an end.
 pub data Cable {
-  name: Text,
+  name: Name,
   from: PlaceId,
   to: PlaceId,
   length: Length,
@@ -35,10 +36,10 @@ pub spec fn Stub.holds(self, piece: Piece) -> Bool {
 }
 
 // `loss` is from the input to any one output.
-pub data Splitter { name: Text, closure: PlaceId, output_count: Count, loss: Loss }
+pub data Splitter { name: Name, closure: PlaceId, output_count: Count, loss: Loss }
 
 // `end` is the fiber end or the splitter output that serves the customer.
-pub data Customer { name: Text, end: End, limit: Loss }
+pub data Customer { name: Name, end: End, limit: Loss }
 
 pub data Splice { left: End, right: End }
 
@@ -205,16 +206,16 @@ pub fn Network.place_of(self, end: End) -> PlaceId {
 }
 
 pub fn Network.part_name(self, end: End) -> Str {
-  claim if end is :fiber(piece, _) { result == @cables[piece.fiber.cable].name }
-  claim if end is :input(id) | :output(id, _) { result == @splitters[id].name }
+  claim if end is :fiber(piece, _) { result == @cables[piece.fiber.cable].name.printed }
+  claim if end is :input(id) | :output(id, _) { result == @splitters[id].name.printed }
 
   match end {
-    :fiber(piece, _) => @cables[piece.fiber.cable].name
-    :input(splitter) | :output(splitter, _) => @splitters[splitter].name
+    :fiber(piece, _) => @cables[piece.fiber.cable].name.printed
+    :input(splitter) | :output(splitter, _) => @splitters[splitter].name.printed
   }
 }
 
-pub fn Network.place_name(self, end: End) -> Str { @places[@place_of(end)].name }
+pub fn Network.place_name(self, end: End) -> Str { @places[@place_of(end)].name.printed }
 
 // Names an end as a plan does, and adds a fiber's colors, as in "F1:14 (Orange/Orange)".
 // `qualifier` goes between a cable's name and the number.
@@ -223,9 +224,10 @@ pub fn Network.label(self, end: End, qualifier: Str = "") -> Text {
     :fiber(Piece { fiber, .. }, _) => {
       cable = @cables[fiber.cable]
       colors = cable.code.colors(fiber.number)
-      "{cable.name}{qualifier}:{fiber.number} ({colors.tube}/{colors.fiber})"
+      pair = "{direction.marked(colors.tube)}/{direction.marked(colors.fiber)}"
+      "{cable.name.printed}{qualifier}:{fiber.number} ({pair})"
     }
-    :input(splitter) => "{@splitters[splitter].name}:in"
-    :output(splitter, number) => "{@splitters[splitter].name}:{number}"
+    :input(splitter) => "{@splitters[splitter].name.printed}:in"
+    :output(splitter, number) => "{@splitters[splitter].name.printed}:{number}"
   }
 }

@@ -1,6 +1,7 @@
 // Lays out a report's headings and tables as text.
 import unicode
 import ./color_code
+import ./direction
 
 // A color has its full name, and whether its code fits no other color in its cable.
 pub type Cell = text(Text) | number(Text) | color(Text, Bool)
@@ -103,8 +104,9 @@ fn Page.row(edit self, cells: [Cell], widths: [Int]) {
     content: Str = short else cell.content()
     line.add(match cell {
       :number(_) => "  {padding}{content}"
-      :color(name, _) if @has_swatches => "  {swatch(name)}{content}{padding}"
-      :text(_) | :color(_, _) => "  {content}{padding}"
+      :color(name, _) if @has_swatches => "  {swatch(name)}{direction.marked(content)}{padding}"
+      :color(_, _) => "  {direction.marked(content)}{padding}"
+      :text(_) => "  {content}{padding}"
     })
   }
 
@@ -137,4 +139,14 @@ test "a swatch goes before each known color, and the columns still line up" {
   )
   expect page.text.lines()[1..]
     == ["  Color    No.", "  \u{1b}[38;5;196m██\u{1b}[0m RED     1", "     Grün    2"]
+}
+
+test "a code gets marks by its own letters, after the room for a swatch" {
+  var page = Page(has_swatches: true, has_short_colors: true)
+  page.table(
+    "Tubes",
+    ["Color", "No."],
+    [[:color("כחול", true), :number("1")], [:color("Red-אדום", true), :number("2")]],
+  )
+  expect page.text.lines()[1..] == ["  Color  No.", "     \u{200e}כח\u{200e}    1", "     RE    2"]
 }

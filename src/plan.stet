@@ -2,6 +2,7 @@
 import ./appearance
 import ./color_code { ColorCode, Sequence }
 import ./cuts { Cut, Cuts }
+import ./direction { Name }
 import ./names { Names }
 import ./network {
   Cable, CableId, Customer, CustomerId, Network, Place, PlaceId, PlaceKind, Splice, Splitter,
@@ -92,8 +93,9 @@ pub fn read_network(files: [File]) -> Network {
 fn Reader.explain(self, clash: wiring.Clash) -> Mistake {
   first = @assignments[clash.first]
   second = @assignments[clash.second]
+  place = @network.places[@network.place_of(first.end)]
   message = """
-    {@label(first.end)} is assigned twice at {@network.place_name(first.end)}:
+    {@label(first.end)} is assigned twice at {place.name.written()}:
       {first.location}: {@purpose(first)}
       {second.location}: {@purpose(second)}
     """
@@ -104,14 +106,14 @@ fn Reader.purpose(self, assignment: Assignment) -> Text {
   match assignment.target {
     :office => "connected in the office"
     :splice(other, _) => "spliced to {@label(other)}"
-    :customer(id) => "serves customer {@network.customers[id].name}"
+    :customer(id) => "serves customer {@network.customers[id].name.written()}"
   }
 }
 
 // Both ends of a cut are in one closure, so this says which is meant.
 fn Reader.label(self, end: End) -> Text {
   is_far = end is :fiber(_, :from) and @network.opening_of(end) is not none
-  @network.label(end, if is_far { ":far" } else { "" })
+  direction.unmarked(@network.label(end, if is_far { ":far" } else { "" }))
 }
 
 fn Reader.add(edit self, line: Statement) {
@@ -160,7 +162,7 @@ fn Reader.add_office(edit self, line: Statement) {
 }
 
 fn Reader.add_place(edit self, line: Statement, kind: PlaceKind) {
-  @network.places.push(Place { name: line.subject(), kind })
+  @network.places.push(Place { name: Name(line.subject()), kind })
   @places.declare(line, PlaceId.at(@network.places, @network.places.size - 1))
 }
 
@@ -193,7 +195,7 @@ fn Reader.add_cable(edit self, line: Statement) {
   length = length_from(line.required("length"))
   attenuation = attenuation_from(@setting(line, "attenuation", "attenuation"))
   code = @color_code(line)
-  @network.cables.push(Cable { name: line.subject(), from, to, length, attenuation, code })
+  @network.cables.push(Cable { name: Name(line.subject()), from, to, length, attenuation, code })
   id = CableId.at(@network.cables, @network.cables.size - 1)
   @parts.declare(line, :cable(id))
   @connect_office(id, line.location)
@@ -265,7 +267,7 @@ fn Reader.add_splitter(edit self, line: Statement) {
   closure = @closure(line)
   output_count = count_from(line.required("outputs"))
   loss = loss_from(line.required("loss"))
-  @network.splitters.push(Splitter { name: line.subject(), closure, output_count, loss })
+  @network.splitters.push(Splitter { name: Name(line.subject()), closure, output_count, loss })
   @parts.declare(line, :splitter(SplitterId.at(@network.splitters, @network.splitters.size - 1)))
 }
 
@@ -303,7 +305,7 @@ fn Reader.add_customer(edit self, line: Statement) {
 
   limit = loss_from(@setting(line, "limit", "limit"))
   @customers.declare(line, ())
-  @network.customers.push(Customer { name: line.subject(), end, limit })
+  @network.customers.push(Customer { name: Name(line.subject()), end, limit })
   id = CustomerId.at(@network.customers, @network.customers.size - 1)
   @assignments.push(Assignment { end, target: :customer(id), location: line.location })
 }
@@ -333,7 +335,7 @@ fn Reader.split(self, word: Str) -> (Str, Bool, Str) {
 // Returns the ends in `place` that a word such as F1:1-12, D1:far:3 or S1:in selects.
 fn Reader.ends(self, word: Str, place: PlaceId) -> List<End> {
   (name, is_far, items) = @split(word)
-  place_name = @network.places[place].name
+  place_name = @network.places[place].name.written()
   match @parts.find(name) {
     :cable(id) => {
       cable = @network.cables[id]

@@ -126,7 +126,7 @@ fn warnings_by_place(found: Survey) -> SideTable<PlaceId, List<List<Cell>>> {
   var warnings = SideTable<PlaceId, List<List<Cell>>>.filled(net.places, [])
   for customer in net.customers {
     end = severed_end(found, customer) else continue
-    warnings[net.place_of(end)].push(sheet_cells(net, end) + [Cell.text(customer.name)])
+    warnings[net.place_of(end)].push(sheet_cells(net, end) + [Cell.text(customer.name.printed)])
   }
 
   warnings
@@ -143,8 +143,8 @@ pub fn add(edit out: Page, found: Survey, findings: Findings, only: Str?) {
   warnings = warnings_by_place(found)
   warning_titles = end_titles + ["Customer"]
   for id: PlaceId, place in net.places {
-    if place.kind != :closure or (only is some(name) and name != place.name) { continue }
-    out.title("Splice sheet: {place.name}")
+    if place.kind != :closure or (only is some(name) and name != place.name.written()) { continue }
+    out.title("Splice sheet: {place.name.printed}")
     if problems is some(counts) { warn_of_problems(edit out, counts) }
     out.table("Warning: a cut here leaves a customer without a path", warning_titles, warnings[id])
     add_equipment(edit out, net, contents[id])
@@ -170,8 +170,8 @@ fn cable_row(net: Network, stub: Stub) -> List<Cell> {
   cable = net.cables[stub.cable]
   far_side = stub.side.other()
   [
-    :text(cable.name),
-    :text(net.places[cable.place(far_side)].name),
+    :text(cable.name.printed),
+    :text(net.places[cable.place(far_side)].name.printed),
     :number(units.length_text((cable.distance(far_side) - stub.distance).abs())),
     :number("{cable.code.fiber_count}"),
     :number("{cable.code.per_tube}"),
@@ -186,7 +186,7 @@ fn splitter_row(net: Network, id: SplitterId) -> List<Cell> {
   }
 
   [
-    :text(splitter.name),
+    :text(splitter.name.printed),
     :text("1x{splitter.output_count}"),
     :number("{splitter.loss}"),
     :number("{free}"),
@@ -230,7 +230,7 @@ fn splice_row(found: Survey, splice: Splice, traffic: Map<End, Traffic>) -> List
 fn customer_row(net: Network, customer: Customer) -> List<Cell> {
   claim shows_customer(net, customer, result)
 
-  sheet_cells(net, customer.end) + [Cell.text(customer.name)]
+  sheet_cells(net, customer.end) + [Cell.text(customer.name.printed)]
 }
 
 fn sheet_cells(net: Network, end: End) -> List<Cell> {
@@ -246,7 +246,7 @@ fn sheet_name(net: Network, end: End) -> Text {
 
   if end is :fiber(piece, side) and net.opening_of(end) is not none {
     cable = net.cables[piece.fiber.cable]
-    return "{cable.name} toward {net.places[cable.place(side.other())].name}"
+    return "{cable.name.printed} toward {net.places[cable.place(side.other())].name.printed}"
   }
 
   net.part_name(end)
@@ -265,7 +265,7 @@ fn carries(found: Survey, splice: Splice, traffic: Map<End, Traffic>) -> Text {
   proof users_are_on_one_side(found.network, splice)
   if (traffic.get(splice.left) else traffic.get(splice.right)) is some(users) {
     if users.count > 1 { return "{users.count} customers" }
-    name = found.network.customers[users.first].name
+    name = found.network.customers[users.first].name.printed
     return if looks_like_a_note(name) { "1 customer: {name}" } else { name }
   }
 
@@ -393,14 +393,18 @@ fn passing_pieces(net: Network, stubs: [Stub]) -> List<Piece> {
 }
 
 fn passing_entry(net: Network, piece: Piece, traffic: Map<End, Traffic>) -> Entry {
-  claim result.fiber == piece.fiber and result.name == net.cables[piece.fiber.cable].name
+  claim result.fiber == piece.fiber and result.name == net.cables[piece.fiber.cable].name.printed
   claim if is_traffic(net, traffic) {
     spec has_user = any customer in net.customers { runs_along(net, customer, piece) }
     result.note == if has_user { "yes" } else { "no" }
   }
 
   is_in_use = traffic.has(:fiber(piece, :from)) or traffic.has(:fiber(piece, :to))
-  Entry { fiber: piece.fiber, name: net.cables[piece.fiber.cable].name, note: yes_or_no(is_in_use) }
+  Entry {
+    fiber: piece.fiber,
+    name: net.cables[piece.fiber.cable].name.printed,
+    note: yes_or_no(is_in_use),
+  }
 }
 
 fn yes_or_no(answer: Bool) -> Str {
