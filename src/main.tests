@@ -1602,3 +1602,19 @@ test "errors have no marks" with scenarios {
       == CommandResult { exit_code: 2, stderr: "{errors}\n" }
   })
 }
+
+test "curly quotes are refused, and don't shift the colors after them" with scenarios {
+  text = """
+    colors X “Light Blue” Orange Green
+    defaults attenuation 0.35dB/km splice-loss 0.1dB limit 28dB
+    office CO
+    closure Hub
+    cable F1 from CO to Hub length 1km fibers 3 per-tube 3 colors X
+    customer Ann on F1:3 at Hub
+    """
+  stderr = "error: a.plan:1: a word can't begin with “: use straight double quotes (\")\n"
+  with_tool(() => {
+    write_file("a.plan", text)
+    expect run_command("sheets a.plan") == CommandResult { exit_code: 2, stderr }
+  })
+}
