@@ -101,3 +101,36 @@ test "whatever is typed in or after a word, the line is read whole or refused" {
 
   expect statements == [words]
 }
+
+// Every character that Unicode calls a quotation mark, and the ornaments that are named as one.
+fn any_quotation_mark() -> Char {
+  ranges = unicode.property_ranges("Quotation_Mark") else panic("Unicode has that property")
+  var marks = "❛❜\u{275d}\u{275e}❟❠❮❯🙶🙷🙸".char_list()
+  for range in ranges.chunks(2) {
+    for code in range[0]..=range[1] { marks.push(Char.of(u32(code)) else panic("it's assigned")) }
+  }
+
+  each(marks)
+}
+
+test "whatever it's quoted with, a name is read as one word or the line is refused" {
+  mark = any_quotation_mark()
+  var words: List<Text> = ["colors", "X", "Orange", "Green"]
+  at = each(0..words.size)
+  quoted = "{each("", "\u{200b}")}{mark}Light Blue{mark}"
+  line = (words[..at] + [quoted] + words[at..]).join(each(" ", "\t", "\u{a0}"))
+  if mark == '"' {
+    words.insert(at, quoted.replace(`"`, ""))
+    expect split_words(line) == words
+  } else {
+    expect mistakes_in(line)
+      == ["plan:1: a word can't begin with {mark}: use straight double quotes (\")"]
+  }
+}
+
+test "another quotation mark is kept inside a word or straight quotes, and skipped in a comment" {
+  mark = any_quotation_mark()
+  if mark == '"' { return }
+  expect split_words("O{mark}Brien Jones{mark} \"{mark}s {mark}t\" # {mark}old{mark}")
+    == ["O{mark}Brien", "Jones{mark}", "{mark}s {mark}t"]
+}
