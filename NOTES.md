@@ -76,6 +76,8 @@
 - Places, customers and color sequences each have their own names. Cables and splitters share theirs.
 - Lines end in LF or CR LF. Any other line break between two pieces of text, such as a lone CR, is
   an error, even in a comment.
+- The quotation marks that can't begin a word are those with Unicode's Quotation_Mark property, and the
+  ornaments that are named as one, such as ❝. Invisible characters before one don't hide it.
 - A `#` that touches the word before it, outside quotes, is an error. After a space it always begins
   a comment, even in `Unit #4`.
 - A range has to rise. Declaring a fiber spare twice is harmless.

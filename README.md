@@ -85,6 +85,13 @@ optional.
 - Lengths are in `m` or `km`. A loss or a limit comes from its own line, or else from `defaults`.
   The tool has no built-in losses or colors.
 
+These forms are refused, because they could be misread without any sign of it:
+
+- **A word that begins with any quotation mark but the straight double one,** such as ' ‘ ’ “ ” „ or «.
+  Write `"Light Blue"` and `"'s-Hertogenbosch"`. Such a mark is fine later in a word, as in `O'Brien`,
+  and inside straight double quotes or a comment. Signs that aren't quotation marks, such as a
+  backtick, ´ or ″, are ordinary characters, so they don't hold a name together and aren't refused.
+
 A fiber is *stranded* if it has no path to the office and isn't declared spare. It's *idle*, which
 isn't a problem, if it has a path but no customer. A *loop* is a closed ring, perhaps through
 splitters, or a run whose two ends are both at the office or at splitter outputs. Each loop is

@@ -53,9 +53,17 @@ pub fn Statement.required(self, field: Str) -> Str {
   @optional(field) else fail Invalid { message: "this {@keyword.name} needs `{field}`" }
 }
 
+// Unicode's quotation marks, and the ornaments that are named as such, but not the straight double.
+fn is_other_quote(c: Char) -> Bool {
+  c is '\'' | '«' | '»' | '\u{2018}'..='\u{201f}' | '‹' | '›' | '\u{275b}'..='\u{2760}' | '❮' | '❯'
+    | '⹂' | '「'..='』' | '\u{301d}'..='\u{301f}' | '﹁'..='﹄' | '\u{ff02}' | '\u{ff07}' | '｢'
+    | '｣' | '\u{1f676}'..='\u{1f678}'
+}
+
 // Double quotes keep spaces and # in a word. Between words, # begins a comment.
 fn split_words(line: Str) -> List<Text> {
   var words = List<Text>(), word: Text? = none, is_quoted = false
+  var has_begun = false  // Whether anything that can be seen has been typed in this word.
   for c in line.chars {
     if not is_quoted and c == '#' {
       // Unit#4 may be a name and Red#new a comment, and a wrong guess would change the plan.
@@ -66,6 +74,7 @@ fn split_words(line: Str) -> List<Text> {
 
     if not is_quoted and c.is_space() {
       if word.take() is some(finished) { words.push(finished) }
+      has_begun = false
       continue
     }
 
@@ -74,6 +83,12 @@ fn split_words(line: Str) -> List<Text> {
       fail Invalid { message: "the control character U+{Int(c).hex(4)} can't be in a word" }
     }
 
+    // It wouldn't hold a name together, and an extra word in a sequence shifts the later colors.
+    if not has_begun and is_other_quote(c) {
+      fail Invalid { message: "a word can't begin with {c}: use straight double quotes (\")" }
+    }
+
+    has_begun = has_begun or not unicode.is_default_ignorable(c)
     var longer = word.take() else ""
     if c == '"' { is_quoted = not is_quoted } else { longer.push_char(c) }
     word = longer
