@@ -1618,3 +1618,19 @@ test "curly quotes are refused, and don't shift the colors after them" with scen
     expect run_command("sheets a.plan") == CommandResult { exit_code: 2, stderr }
   })
 }
+
+test "a unit's number isn't taken for a comment that hides the customer's limit" with scenarios {
+  more = """
+    premises Unit #4
+    cable U from End to Unit length 50m fibers 1 per-tube 1 colors TIA
+    splice D1:3 to U:1 at End
+    customer Kim on U:1 at Unit #4 limit 1dB
+    """
+  message = "a # before a digit may be part of a name: quote the name, or put a space after the #"
+  with_tool(() => {
+    stderr = [1, 4].map(line => "error: more.plan:{line}: {message}\n").join("")
+    expect run_street("budgets", more) == CommandResult { exit_code: 2, stderr }
+    expect run_street("budgets", more.replace(" #4", "").replace("Unit", `"Unit #4"`)).stderr
+      == "splicesheet: the plan has 1 customer over the limit\n"
+  })
+}
