@@ -134,3 +134,26 @@ test "another quotation mark is kept inside a word or straight quotes, and skipp
   expect split_words("O{mark}Brien Jones{mark} \"{mark}s {mark}t\" # {mark}old{mark}")
     == ["O{mark}Brien", "Jones{mark}", "{mark}s {mark}t"]
 }
+
+// The zero of each script that has digits.
+fn any_zero() -> Int {
+  ranges = unicode.category_ranges("Nd") else panic("Unicode has that category")
+  each(ranges.chunks(2).map(range => range[0]))
+}
+
+test "a number after any word, in any script, never hides the rest of the line" {
+  digit = Char.of(u32(any_zero() + each(0, 9))) else panic("digits come in tens")
+  var words: List<Text> = ["customer", "Kim", "on", "U:1", "at", "Unit", "limit", "1dB"]
+  words[each(0..words.size)].add(" #{each("", "\u{200f}")}{digit}")
+  [mistake] = mistakes_in(words.join(" ")) else panic("the line was cut short without a word")
+  expect mistake.starts_with("plan:1: a # before a digit")
+}
+
+test "any other # after a space, and any that begins a line, is still a comment" {
+  typed = Char(u8(each(32..=126)))
+  expect statements_in("{each("", " \t")}#{typed}4 #4") == List<List<Text>>()
+  if typed.is_digit() { return }
+  expect split_words(`premises "Unit #4" #` + "{typed}4 #4") == ["premises", "Unit #4"]
+}
+
+expect split_words("closure Oak #") == ["closure", "Oak"]
