@@ -78,8 +78,8 @@
   an error, even in a comment.
 - The quotation marks that can't begin a word are those with Unicode's Quotation_Mark property, and the
   ornaments that are named as one, such as ❝. Invisible characters before one don't hide it.
-- A `#` that touches the word before it, outside quotes, is an error. After a space it always begins
-  a comment, even in `Unit #4`.
+- A `#` that touches the word before it, outside quotes, is an error.
+- The digit in the refused `Unit #4` can be of any script, and invisible characters don't hide it.
 - A range has to rise. Declaring a fiber spare twice is harmless.
 - Counts go up to 100,000, lengths to 10,000 km, losses to 1,000 dB and attenuations to 1,000 dB/km,
   so that sums can't overflow. A loss with over three decimals, or a length finer than a millimeter,

@@ -91,6 +91,10 @@ These forms are refused, because they could be misread without any sign of it:
   Write `"Light Blue"` and `"'s-Hertogenbosch"`. Such a mark is fine later in a word, as in `O'Brien`,
   and inside straight double quotes or a comment. Signs that aren't quotation marks, such as a
   backtick, ´ or ″, are ordinary characters, so they don't hold a name together and aren't refused.
+- **A `#` with a digit directly after it, where it would begin a comment after a statement's words,**
+  as in `at Unit #4 limit 1dB`. Write `"Unit #4"` for a name, or `# 4 spare` for a comment. A line
+  that holds only a comment can begin with `#4`, and `#old` is fine anywhere. So `Unit #B` still begins
+  a comment, and the rest of its line is lost unless you quote it.
 
 A fiber is *stranded* if it has no path to the office and isn't declared spare. It's *idle*, which
 isn't a problem, if it has a path but no customer. A *loop* is a closed ring, perhaps through

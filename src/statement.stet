@@ -60,14 +60,27 @@ fn is_other_quote(c: Char) -> Bool {
     | '｣' | '\u{1f676}'..='\u{1f678}'
 }
 
+// In `at Unit #4 limit 1dB`, what looks like a comment is the rest of the statement.
+fn refuse_number(comment: Str) {
+  first = comment.chars.first_where(c => not unicode.is_default_ignorable(c)) else return
+  if unicode.is_digit(first) {
+    hint = "quote the name, or put a space after the #"
+    fail Invalid { message: "a # before a digit may be part of a name: {hint}" }
+  }
+}
+
 // Double quotes keep spaces and # in a word. Between words, # begins a comment.
 fn split_words(line: Str) -> List<Text> {
   var words = List<Text>(), word: Text? = none, is_quoted = false
   var has_begun = false  // Whether anything that can be seen has been typed in this word.
-  for c in line.chars {
+  for (at, c) in unicode.char_indices(line) {
     if not is_quoted and c == '#' {
       // Unit#4 may be a name and Red#new a comment, and a wrong guess would change the plan.
-      touching = word else break
+      touching = word else {
+        if not words.is_empty() { refuse_number(line[at + 1..]) }
+        break
+      }
+
       hint = "put quotes around a name that has one, or a space before a comment"
       fail Invalid { message: "`{touching}` runs into a #: {hint}" }
     }
