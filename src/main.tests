@@ -1634,3 +1634,50 @@ test "a unit's number isn't taken for a comment that hides the customer's limit"
       == "splicesheet: the plan has 1 customer over the limit\n"
   })
 }
+
+test "80.000m is refused, and doesn't pass a customer who is 80 km away" with scenarios {
+  stderr =
+    "error: street.plan:10: `80.000m` can be read two ways, as a dot may separate thousands: "
+      + "write it in `km`, or without the dot\n"
+  with_tool(() => {
+    expect run_altered_street("budgets", "4km", "80.000m") == CommandResult { exit_code: 2, stderr }
+    expect run_altered_street("budgets", "4km", each("80.000km", "80000m")).stderr
+      == "splicesheet: the plan has 3 customers over the limit\n"
+  })
+}
+
+test "what only resembles a refused quote, # or length keeps its meaning" with scenarios {
+  text = """
+    #1 feeder, 80.000m away from “the old one”
+      #2 is a comment too
+    colors X "Light Blue" Orange Green # 3 colors, 'as supplied'
+    defaults attenuation 0.35dB/km splice-loss 0.1dB limit 28dB
+    office CO
+    closure "'s-Hertogenbosch" #old
+    closure Ash
+    premises "Unit #4"
+    cable F1 from CO to "'s-Hertogenbosch" length 4.250km fibers 3 per-tube 3 colors X
+    cable D1 from "'s-Hertogenbosch" to "Unit #4" length 1250.500m fibers 1 per-tube 1 colors X
+    opening F1 at Ash distance 4.25m
+    closure Elm
+    opening D1 at Elm distance 0.250m
+    splice F1:3 to D1:1 at "'s-Hertogenbosch"
+    customer O'Brien on D1:1 at "Unit #4" limit 2dB
+    """
+  paths = """
+    Paths from the office
+    =====================
+
+    O'Brien, at Unit #4
+      Step    Part  No.  Tube        Fiber       Where                                  Loss so far (dB)
+      fiber   F1      3  Light Blue  Green       CO to 's-Hertogenbosch, 4250 m                    1.488
+      splice                                     's-Hertogenbosch                                  1.588
+      fiber   D1      1  Light Blue  Light Blue  's-Hertogenbosch to Unit #4, 1250.5 m             2.026
+    """
+  stderr = "splicesheet: the plan has 1 customer over the limit\n"
+  with_tool(() => {
+    write_file("a.plan", text)
+    expect run_command("paths a.plan")
+      == CommandResult { exit_code: 1, stdout: "{paths}\n", stderr }
+  })
+}
