@@ -344,3 +344,47 @@ test "each end of a cut is assigned once, and the error says which end it is" {
       """,
   ]
 }
+
+// The millimeters that a word gives as a cable's length or an opening's distance, unless it's
+// refused for having two readings.
+fn millimeters_in(word: Str) -> Int? {
+  is_distance = each(false, true)
+  text = "cable F from CO to Oak fibers 1 per-tube 1 colors Std length "
+    + if is_distance { "10000km\nopening F at Elm distance {word}" } else { word }
+  if mistakes_in(text) is [mistake] {
+    expect mistake.starts_with("plan:{text.lines().size}: `{word}` can be read two ways")
+    return none
+  }
+
+  cable = network_of(text).cables[0]
+  if is_distance { cable.openings.keys()[0].units } else { cable.length.units }
+}
+
+type Kilometers = Int where 1 <= it <= 999
+type Remainder = Int where 0 <= it <= 999
+
+test "meters with a dot between thousands are refused" (thousands: Kilometers, rest: Remainder) {
+  expect millimeters_in("{each("", "+")}{thousands}.{rest.zero_pad(3)}m") is none
+}
+
+test "every other way to write a length keeps its meaning" (whole: Kilometers, rest: Remainder) {
+  decimals = rest.zero_pad(3)
+  exact = whole * 1000 + rest
+  (word, millimeters) = each(
+    ("{whole}{decimals}m", exact * 1000),
+    ("{whole}.{decimals}km", exact * 1000),
+    ("{whole}.{decimals}0m", exact),
+    ("{whole}.{decimals[..2]}m", exact - rest % 10),
+    ("{whole}.{decimals[..1]}e0m", exact - rest % 100),
+    ("0{whole % 100}.{decimals[..2]}1m", whole % 100 * 1000 + rest - rest % 10 + 1),
+    (".{whole.zero_pad(3)}m", whole),
+    ("{1000 + whole}.{decimals}m", 1_000_000 + exact),
+  )
+  expect millimeters_in(word) == millimeters
+}
+
+test "a length with two readings is an error in the first round, and a name like it is none" {
+  mistakes = mistakes_in("colors T\nclosure\n{feeder.replace("2km", "2.000m")}")
+  expect mistakes.map(mistake => mistake.cut(' ').0) == ["plan:2:", "plan:3:"]
+  expect mistakes_in("closure 2.000m\n{feeder.replace("Oak", "2.000m")}").is_empty()
+}
