@@ -84,6 +84,7 @@
 - Counts go up to 100,000, lengths to 10,000 km, losses to 1,000 dB and attenuations to 1,000 dB/km,
   so that sums can't overflow. A loss with over three decimals, or a length finer than a millimeter,
   is refused and not rounded.
+- `+80.000m` and `"80.000m"` are refused as lengths, like `80.000m`.
 - A total that equals the limit passes.
 - Errors come in rounds: the form of lines, then colors and places, then cables and splitters, then
   openings, then splices, customers and spares. Only the first round that has any is reported.

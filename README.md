@@ -95,6 +95,10 @@ These forms are refused, because they could be misread without any sign of it:
   as in `at Unit #4 limit 1dB`. Write `"Unit #4"` for a name, or `# 4 spare` for a comment. A line
   that holds only a comment can begin with `#4`, and `#old` is fine anywhere. So `Unit #B` still begins
   a comment, and the rest of its line is lost unless you quote it.
+- **A length or a distance in `m` with one to three digits, the first not 0, then a dot and exactly
+  three digits.** `80.000m` could be 80 m or 80 km, so write `0.08km` or `80m` for one, and `80km` or
+  `80000m` for the other. In every other form the dot is a decimal point, as in `4.250km`, `4.25m`,
+  `0.250m` and `1250.500m`, and in every loss.
 
 A fiber is *stranded* if it has no path to the office and isn't declared spare. It's *idle*, which
 isn't a problem, if it has a path but no customer. A *loop* is a closed ring, perhaps through

@@ -24,7 +24,7 @@ test "a budget adds distance, splices and splitters, each with its own loss" {
 
 test "a loss that equals the limit passes, and a millimeter more doesn't" {
   expect budget_over("2km", "100m").is_within(4.55)
-  expect not budget_over("2km", "100.001m").is_within(4.55)
+  expect not budget_over("2km", "0.100001km").is_within(4.55)
 }
 
 test "lengths aren't rounded one by one" { expect budget_over("1m", "0.6m").fiber_loss() == 0.001 }
@@ -39,7 +39,7 @@ fn budget_past_openings(lines: Str) -> Budget? {
   Budget.of(steps_along(found.network, try found.route(found.network.customers[0].end)))
 }
 
-const openings = "opening F at Elm distance 666.667m\nopening F at Oak distance 333.333m"
+const openings = "opening F at Elm distance 0.666667km\nopening F at Oak distance 0.333333km"
 
 test "openings that cut nothing on a path don't change its budget" {
   cuts = each("", "splice F:2 to F:far:2 at Oak\ncustomer Bo on F:2 at Elm")

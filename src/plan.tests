@@ -266,7 +266,7 @@ test "a bad opening is refused" {
 }
 
 test "an opening can be a millimeter from another or from an end, and can come before its cable" {
-  distance = each("0.001m", "249.999m", "250.001m", "999.999m")
+  distance = each("0.001m", "0.249999km", "0.250001km", "0.999999km")
   expect mistakes_in("opening D at Yew distance {distance}\n{street}").is_empty()
 }
 

@@ -2,6 +2,7 @@
 // and then fields in any order, as in `splitter S1 at Oak outputs 8 loss 10.5dB`.
 import unicode
 import ./appearance
+import ./units
 
 pub data Location { file: Text, line: Int }
 
@@ -132,6 +133,13 @@ fn read_fields(keyword: Keyword, words: [Text]) -> List<(Text, Text)> {
 
     value = pair.get(1) else fail Invalid { message: "`{name}` needs a value" }
     if fields.any(field => field.0 == name) { fail Invalid { message: "`{name}` is given twice" } }
+    if name is "length" | "distance" and units.has_two_readings(value) {
+      hint = "write it in `km`, or without the dot"
+      fail Invalid {
+        message: "`{value}` can be read two ways, as a dot may separate thousands: {hint}",
+      }
+    }
+
     fields.push((name, value))
   }
 

@@ -35,6 +35,16 @@ pub fn read_length(word: Str) -> Length? {
   Length.of(try Meters.read(try word.strip_suffix("m")))
 }
 
+// 80.000m is 80 m with a decimal point, and 80 km where a dot goes between thousands.
+pub fn has_two_readings(length: Str) -> Bool {
+  meters = length.trim_prefix("+").strip_suffix("m") else return false
+  (before, some(after)) = meters.cut('.') else return false
+  1 <= before.size <= 3
+    and before[0] != '0'
+    and after.size == 3
+    and (before + after).bytes.all(byte => byte.is_digit())
+}
+
 pub fn read_count(word: Str) -> Count? { Count.of(try word.parse_digits(10)) }
 
 pub fn length_text(length: Meters) -> Text { "{length.text().without_trailing_zeros()} m" }
