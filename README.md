@@ -134,9 +134,10 @@ rule below:
 
 - **Reading the plan:** that a correct plan is accepted, that no line is lost, and that each cable,
   opening, splitter, splice, customer and spare gets the ends, colors, lengths, losses and limit that
-  its line gives.
+  its line gives. Also that the quotes, `#` and lengths that could be misread are refused.
 - **Printing:** that each list of results is printed in full, under the right heading and on the right
-  closure's sheet. Also the layout, swatches, left-to-right marks, messages, command line and exit code.
+  closure's sheet. Also the layout, swatches, left-to-right marks, messages, command line and,
+  except as a row says, the exit code.
 
 A customer's *way back* is what you follow from their end toward the office, as far as the splices go.
 
@@ -148,7 +149,8 @@ A customer's *way back* is what you follow from their end toward the office, as 
 | **Wiring.** The splices that are traced are exactly those that are listed for the sheets. A splice joins the same two ends, with the same loss, in both directions. | That the office is connected to just the fibers that end in it, and that a splice's ends are in one closure. |
 | **Cuts.** A fiber is cut in mid-span exactly where a splice or a customer uses one of its ends. Each piece runs from one cut or end of the cable to the next. | That a bad opening is refused. |
 | **Openings.** A fiber is listed to pass through exactly when it isn't cut there. "In use" says yes exactly when a customer's light passes along it there. Each end of a cut has the right direction, as in `D1 toward Hub`. | |
-| **Warnings.** A customer in a sheet's warning about a cut really has no path, and the end that's listed has no splice. | That no customer is missed, and that the end is the one where their way back stops. |
+| **Warnings about the plan.** If a problem is found, there are as many such warnings as sheets, and otherwise there are none. When sheets have been printed, the exit code is 1 if a problem was found, and otherwise 0. | That each sheet's warning is directly under its title, and its words and counts. |
+| **Warnings about a cut.** A customer in such a warning really has no path, and the end that's listed has no splice. | That no customer is missed, and that the end is the one where their way back stops. |
 | **Paths.** A fiber or a customer is said to reach the office exactly when the office's light gets to it: along fibers, across splices, and from a splitter's input to its outputs. A customer never has two paths. | The rows that `paths` prints, where a path is said to break, and "Runs between". |
 | **Sheets.** Each splice and customer is listed for the place that it's in, in the plan's order. "Carries" names or counts exactly the customers whose light crosses the splice. It reads "(dark)" or "(no customer)" only if there are none, and "(dark)" exactly when neither end has light. "Leave unspliced" has exactly the fiber ends there that have nothing on them. | The tables of cables and splitters, the "Spare" column, and the order of the rows that list several fibers. |
 | **Budgets.** Each piece, splice and splitter on a customer's path counts once, and a piece counts just the distance between its two ends. The total is their exact sum, rounded up to 0.001 dB. The result is `OVER` exactly when the unrounded sum is over the limit, and `NO PATH` exactly when there's no path. | The other columns, and the running totals that `paths` prints. |

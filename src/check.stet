@@ -74,7 +74,7 @@ pub type Findings {
   over_limit: List<(Customer, Decibels)>,
 }
 
-spec fn Findings.is_empty(self) -> Bool {
+pub spec fn Findings.is_empty(self) -> Bool {
   @cut_off.is_empty()
     and @over_limit.is_empty()
     and @loops.is_empty()

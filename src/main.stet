@@ -98,6 +98,11 @@ fn complain(exit_code: u8, message: Str) -> u8 {
 }
 
 fn main() -> u8 {
+  // If sheets were written, the exit code is 1 for just the findings that they warn of.
+  claim every sheets.add(_, _, given, _) returned _ {
+    result == exit_output_lost or result == if given.is_empty() { 0 } else { exit_problems }
+  }
+
   options = cli.read<Options>("splicesheet") catch e { return cli.report(e) }
   found = load(options.command.files()) catch e {
     match e {

@@ -134,6 +134,8 @@ fn warnings_by_place(found: Survey) -> SideTable<PlaceId, List<List<Cell>>> {
 
 // Adds the sheet of every closure, or only of the one named `only`.
 pub fn add(edit out: Page, found: Survey, findings: Findings, only: Str?) {
+  // A sheet has one warning about the plan if anything was found, and none otherwise.
+  claim warn_of_problems.calls.size == if findings.is_empty() { 0 } else { Page.title.calls.size }
   claim terminates
 
   net = found.network
