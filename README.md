@@ -171,9 +171,10 @@ These rules promise less than you might expect in two ways:
 Besides examples, an independent model sends light forward through small random networks, with
 openings and without. It's compared with every table of the sheets, in full names and in codes, each
 budget and path, the status of each piece and the pieces of each loop. Its limits are within 0.001 dB
-of the losses. Scripts run the built program on a full disk, the largest cables, a sequence of 100,000
-colors, a long ring, a cable with 50,000 openings and a city of 92,160 customers, which takes about 2
-seconds and 310 MB.
+of the losses. The same networks are printed with their names in other scripts, and a small model of a
+viewer checks that no value changes columns. Scripts run the built program on a full disk, the largest
+cables, a sequence of 100,000 colors, a long ring, a cable with 50,000 openings and a city of 92,160
+customers, which takes about 2 seconds and 310 MB, or 3 seconds with Hebrew names.
 
 Indexes, overflow and a few assumptions, such as that every fiber has been traced, are checked at
 run time. If one failed, the tool would stop before it printed any report.

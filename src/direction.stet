@@ -5,9 +5,9 @@ import unicode
 // It has no width, and a plan's words can't have one.
 const left_to_right_mark = "\u{200e}"
 
-// Whether the character's bidirectional class is R, AL or AN, which `unicode` has no table of. The
-// first list is the blocks that are set aside for such scripts. The second is their signs and
-// digits that are drawn as Latin ones are, such as the Arabic comma and the Persian digits.
+// Whether the character's bidirectional class is R, AL or AN, as of Unicode 15. The library has no
+// table of those. The first list is the blocks that are set aside for such scripts. The second is
+// what in them is drawn as in Latin text, such as the Arabic comma and the Persian digits.
 fn is_right_to_left(c: Char) -> Bool {
   code = Int(c)
   code is 0x590..=0x8ff | 0xfb1d..=0xfdff | 0xfe70..=0xfefe | 0x10800..=0x10fff | 0x1e800..=0x1efff

@@ -59,6 +59,14 @@ expect_lines 2880 out '^  D[0-9.]*  *1  BL  *BL  *<->  '
 run 0 paths common city
 expect_lines 92160 out '^  fiber .* 20\.450$'
 
+# The same city, with its homes and one color named in Hebrew.
+sed 's/ H\([0-9]\)/ בית\1/g' city > hebrew_city
+sed 's/Blue/כחול/' common > hebrew_common
+mark=$(printf '\342\200\216')
+run 0 report hebrew_common hebrew_city
+expect_lines 92160 out "^  ${mark}בית[0-9.]*$mark .* ok$"
+expect_lines 92160 out "<->  ${mark}בית[0-9.]*$mark  *1  ${mark}כחול$mark  ${mark}כחול$mark "
+
 # The largest count, length and attenuation that a plan can give.
 awk 'BEGIN {
   printf "colors Many"
