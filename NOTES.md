@@ -1,10 +1,8 @@
 # Notes
 
 ## Open questions about the spec
-- **What should `--short` print for two colors with the same code?** Blue and Black are both BL, so in
-  a standard tube of 12 that code would fit two fibers, which rule 1 forbids. Such colors keep their
-  full names, only in the cables that have both. If the trays say BK, should a plan be able to give a
-  color its own code?
+- **Should a word that begins with a backtick, ´ or ″ be refused too?** They aren't quotation marks, so
+  they're accepted. But a planner who quotes a color's name with them still shifts the later colors.
 
 ## Rules that must always hold
 1. The tube and fiber colors on a sheet are the right ones in each cable, whatever size of tube the
@@ -62,7 +60,7 @@
   with no letters is its own code.
 - A color keeps its full name under `--short` if its code reads like the code or the name of another
   of the cable's tubes or, for a fiber's color, of its fibers. Colors of the sequence that the cable
-  doesn't reach don't count.
+  doesn't reach don't count. A plan can't give a color its own code.
 - A name, a color or a code gets left-to-right marks if it has a character of Unicode's bidirectional
   class R, AL or AN. Persian digits such as ۳ are drawn as 0 to 9 are, so they don't count. A code goes
   by its own letters, and not by the rest of its color's name.

@@ -149,7 +149,7 @@ A customer's *way back* is what you follow from their end toward the office, as 
 | **Wiring.** The splices that are traced are exactly those that are listed for the sheets. A splice joins the same two ends, with the same loss, in both directions. | That the office is connected to just the fibers that end in it, and that a splice's ends are in one closure. |
 | **Cuts.** A fiber is cut in mid-span exactly where a splice or a customer uses one of its ends. Each piece runs from one cut or end of the cable to the next. | That a bad opening is refused. |
 | **Openings.** A fiber is listed to pass through exactly when it isn't cut there. "In use" says yes exactly when a customer's light passes along it there. Each end of a cut has the right direction, as in `D1 toward Hub`. | |
-| **Warnings about the plan.** If a problem is found, there are as many such warnings as sheets, and otherwise there are none. When sheets have been printed, the exit code is 1 if a problem was found, and otherwise 0. | That each sheet's warning is directly under its title, and its words and counts. |
+| **Warnings about the plan.** If a problem is found, there are as many such warnings as sheets, and otherwise there are none. The exit code is then 1 if a problem was found and 0 if none was, or else it's 3. | That each sheet's warning is directly under its title, and its words and counts. That the exit code is 3 only if output was lost. |
 | **Warnings about a cut.** A customer in such a warning really has no path, and the end that's listed has no splice. | That no customer is missed, and that the end is the one where their way back stops. |
 | **Paths.** A fiber or a customer is said to reach the office exactly when the office's light gets to it: along fibers, across splices, and from a splitter's input to its outputs. A customer never has two paths. | The rows that `paths` prints, where a path is said to break, and "Runs between". |
 | **Sheets.** Each splice and customer is listed for the place that it's in, in the plan's order. "Carries" names or counts exactly the customers whose light crosses the splice. It reads "(dark)" or "(no customer)" only if there are none, and "(dark)" exactly when neither end has light. "Leave unspliced" has exactly the fiber ends there that have nothing on them. | The tables of cables and splitters, the "Spare" column, and the order of the rows that list several fibers. |
