@@ -24,7 +24,7 @@ fn sort_pieces(found: Survey) -> PiecesByStatus {
       == (found.network.has_piece(piece)
         and not found.network.spares.has(piece.fiber)
         and not found.is_connected(piece)
-        and not survey.is_offcut(found.network, piece))
+        and not survey.is_dead_unless_spare(found.network, piece))
   }
 
   claim every piece: Piece {
@@ -44,7 +44,7 @@ fn sort_pieces(found: Survey) -> PiecesByStatus {
         == (pieces[..done].has(other)
           and not found.network.spares.has(other.fiber)
           and not found.is_connected(other)
-          and not survey.is_offcut(found.network, other))
+          and not survey.is_dead_unless_spare(found.network, other))
     }
 
     invariant every other: Piece {
@@ -70,12 +70,12 @@ fn sort_pieces(found: Survey) -> PiecesByStatus {
 pub type Findings {
   pieces: PiecesByStatus,
   loops: List<Loop>,
-  cut_off: List<Customer>,
+  without_path: List<Customer>,
   over_limit: List<(Customer, Decibels)>,
 }
 
 pub spec fn Findings.is_empty(self) -> Bool {
-  @cut_off.is_empty()
+  @without_path.is_empty()
     and @over_limit.is_empty()
     and @loops.is_empty()
     and @pieces.spare_in_use.is_empty()
@@ -84,7 +84,7 @@ pub spec fn Findings.is_empty(self) -> Bool {
 
 pub fn Findings.new(found: Survey) -> Findings {
   claim every customer: Customer {
-    result.cut_off.has(customer)
+    result.without_path.has(customer)
       == (found.network.customers.has(customer)
         and not trace.has_path(found.network.wiring, customer.end))
   }
@@ -110,7 +110,7 @@ pub fn Findings.new(found: Survey) -> Findings {
         if found.network.spares.has(piece.fiber) {
           not survey.is_needed(found.network, piece)
         } else {
-          found.is_connected(piece) or survey.is_offcut(found.network, piece)
+          found.is_connected(piece) or survey.is_dead_unless_spare(found.network, piece)
         }
       }
     }
@@ -119,17 +119,17 @@ pub fn Findings.new(found: Survey) -> Findings {
   claim result.loops.is_empty() == not loops.has_loop(found.network.wiring)
   claim terminates
 
-  var cut_off = List<Customer>(), over_limit = List<(Customer, Decibels)>()
+  var without_path = List<Customer>(), over_limit = List<(Customer, Decibels)>()
   for customer in found.network.customers {
     match customers.budget_of(found, customer) {
-      none => cut_off.push(customer)
+      none => without_path.push(customer)
       some(sums) => if not sums.is_within(customer.limit) {
         over_limit.push((customer, sums.total()))
       }
     }
   }
 
-  Findings { pieces: sort_pieces(found), loops: loops.find(found), cut_off, over_limit }
+  Findings { pieces: sort_pieces(found), loops: loops.find(found), without_path, over_limit }
 }
 
 // Counts the problems of each kind, as in "2 stranded fibers, 1 splicing loop".
@@ -137,7 +137,7 @@ pub fn Findings.problems(self) -> Text? {
   claim (result is none) == @is_empty()
 
   counts: List<(Int, Str, Str)> = [
-    (@cut_off.size, "customer without a path", "customers without a path"),
+    (@without_path.size, "customer without a path", "customers without a path"),
     (@over_limit.size, "customer over the limit", "customers over the limit"),
     (@loops.size, "splicing loop", "splicing loops"),
     (@pieces.spare_in_use.size, "spare in use", "spares in use"),
@@ -180,13 +180,13 @@ pub fn add(edit out: Page, found: Survey, findings: Findings) {
 }
 
 fn add_customer_problems(edit out: Page, found: Survey, findings: Findings) {
-  breaks = findings.cut_off.map(customer => cut_off_row(found, customer))
+  breaks = findings.without_path.map(customer => no_path_row(found, customer))
   out.table("No path to the office", ["Customer", "Going back toward the office"], breaks)
   excesses = findings.over_limit.map(((customer, total)) => over_limit_row(customer, total))
   out.table("Over the loss limit", ["Customer", "Total (dB)", "Limit (dB)"], excesses)
 }
 
-fn cut_off_row(found: Survey, customer: Customer) -> List<Cell> {
+fn no_path_row(found: Survey, customer: Customer) -> List<Cell> {
   [:text(customer.name.printed), :text(customers.explain_break(found, customer))]
 }
 

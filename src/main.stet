@@ -56,7 +56,7 @@ fn load(files: [cli.File]) -> Survey {
 fn write_report(options: Options, found: Survey, findings: Findings) -> Page {
   net = found.network
   has_swatches = options.color or terminal.palette(:output) is :ansi256 | :true_color
-  has_short_colors = options.command is :sheets(_, chosen) and chosen.short
+  has_short_colors = options.command is :sheets(_, sheet_options) and sheet_options.short
   var out = Page(has_swatches, has_short_colors)
   match options.command {
     :report(_) => {
@@ -64,21 +64,21 @@ fn write_report(options: Options, found: Survey, findings: Findings) -> Page {
       customers.add_budgets(edit out, found)
       check.add(edit out, found, findings)
     }
-    :sheets(_, only) => {
-      if only.closure is some(name)
+    :sheets(_, sheet_options) => {
+      if sheet_options.closure is some(name)
           and not net.places.any(place => place.kind == :closure and place.name.written() == name) {
         fail NotInPlan { noun: "closure", name }
       }
 
-      sheets.add(edit out, found, findings, only.closure)
+      sheets.add(edit out, found, findings, sheet_options.closure)
     }
-    :paths(_, only) => {
-      if only.customer is some(name)
+    :paths(_, path_options) => {
+      if path_options.customer is some(name)
           and not net.customers.any(each => each.name.written() == name) {
         fail NotInPlan { noun: "customer", name }
       }
 
-      customers.add_paths(edit out, found, only.customer)
+      customers.add_paths(edit out, found, path_options.customer)
     }
     :budgets(_) => customers.add_budgets(edit out, found)
     :check(_) => check.add(edit out, found, findings)

@@ -350,15 +350,15 @@ fn World.carries(self, left: Port, right: Port) -> Text {
   opened.mates.retain((end, _) => end != left and end != right)
   lit = @light()
   still_lit = opened.light()
-  var cut_off = List<Text>()
+  var gone_dark = List<Text>()
   for index, end in @customers {
-    if lit.has(end) and not still_lit.has(end) { cut_off.push("C{index}") }
+    if lit.has(end) and not still_lit.has(end) { gone_dark.push("C{index}") }
   }
 
-  match cut_off {
+  match gone_dark {
     [] => if lit.has(left) or lit.has(right) { "(no customer)" } else { "(dark)" }
     [name] => name
-    else => "{cut_off.size} customers"
+    else => "{gone_dark.size} customers"
   }
 }
 
@@ -432,7 +432,7 @@ fn World.expect_equipment(self, sheet: Page, place: Str) {
   })
 }
 
-fn World.expect_joints(self, sheet: Page, place: Str) {
+fn World.expect_splices_and_customers(self, sheet: Page, place: Str) {
   splices = @splices.filter(((left, _)) => left.place == place)
   expect lines_under(sheet, "Splices") == splices.map(((left, right)) => {
     "{@sheet_cells(left)} <-> {@sheet_cells(right)} {@carries(left, right)}"
@@ -485,7 +485,7 @@ test "every table of every sheet matches the model" (seed: u64) {
     var sheet = Page(has_short_colors: is_short)
     sheets.add(edit sheet, found, Findings(found), place)
     world.expect_equipment(sheet, place)
-    world.expect_joints(sheet, place)
+    world.expect_splices_and_customers(sheet, place)
     world.expect_openings(sheet, place)
     sheet_texts.push(sheet.text)
   }
@@ -499,13 +499,13 @@ fn World.budget_line(self, index: Int) -> Text {
   lit = @light()
   legs = lit.get(@customers[index]) else return "C{index} - - - - - {decibels(limit)} - NO PATH"
   fiber_loss = total(legs.filter(leg => leg.kind == :fiber))
-  joints = [LegKind.splice, :splitter].map(kind => {
+  counted = [LegKind.splice, :splitter].map(kind => {
     of_kind = legs.filter(leg => leg.kind == kind)
     "({of_kind.size}) {decibels(total(of_kind))}"
   })
 
   sum = total(legs)
-  "C{index} {meters(fiber_loss)} m {decibels(fiber_loss)} {joints.join(" ")} {decibels(sum)} "
+  "C{index} {meters(fiber_loss)} m {decibels(fiber_loss)} {counted.join(" ")} {decibels(sum)} "
     + "{decibels(limit)} {decibels(limit - sum)} {if sum <= limit { "ok" } else { "OVER" }}"
 }
 
@@ -535,12 +535,12 @@ test "every budget and path matches the model, and so do the customers' problems
     == List.filled_by(world.customers.size, index => world.budget_line(index))
 
   lit = world.light()
-  var cut_off = List<Text>(), over_limit = List<Text>()
+  var without_path = List<Text>(), over_limit = List<Text>()
   for index, end in world.customers {
     heading = "C{index}, at {end.place}"
     legs = lit.get(end) else {
       expect out.text.contains("\n{heading}\n  No path: ")
-      cut_off.push("C{index}")
+      without_path.push("C{index}")
       continue
     }
 
@@ -551,7 +551,7 @@ test "every budget and path matches the model, and so do the customers' problems
     }
   }
 
-  expect rows_under(out, "No path to the office").map(row => row[0]) == cut_off
+  expect rows_under(out, "No path to the office").map(row => row[0]) == without_path
   expect lines_under(out, "Over the loss limit") == over_limit
 }
 
@@ -648,10 +648,10 @@ test "each of the model's loops is reported once, with all of its fibers" (seed:
 // Counts the problems of each kind, in the words of the check's summary.
 pub fn World.problems(self) -> List<Text> {
   lit = @light()
-  var cut_off = 0, over_limit = 0, in_use = 0, stranded = 0
+  var without_path = 0, over_limit = 0, in_use = 0, stranded = 0
   for index, end in @customers {
     match lit.get(end) {
-      none => cut_off += 1
+      none => without_path += 1
       some(legs) => if total(legs) > @limits[index] { over_limit += 1 }
     }
   }
@@ -666,7 +666,7 @@ pub fn World.problems(self) -> List<Text> {
   }
 
   counts = [
-    cut_off.with_noun("customer without a path", "customers without a path"),
+    without_path.with_noun("customer without a path", "customers without a path"),
     over_limit.with_noun("customer over the limit", "customers over the limit"),
     @loops().size.with_noun("splicing loop", "splicing loops"),
     in_use.with_noun("spare in use", "spares in use"),

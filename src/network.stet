@@ -1,7 +1,7 @@
 // The network that a plan describes.
 import ./color_code { ColorCode }
 import ./cuts { Cut, Cuts }
-import ./direction { Name }
+import ./right_to_left { Name }
 import ./units { Attenuation, Count, Length, Loss }
 import ./wiring { End, Fiber, Piece, Side, Wiring }
 
@@ -224,7 +224,7 @@ pub fn Network.label(self, end: End, qualifier: Str = "") -> Text {
     :fiber(Piece { fiber, .. }, _) => {
       cable = @cables[fiber.cable]
       colors = cable.code.colors(fiber.number)
-      pair = "{direction.marked(colors.tube)}/{direction.marked(colors.fiber)}"
+      pair = "{right_to_left.marked(colors.tube)}/{right_to_left.marked(colors.fiber)}"
       "{cable.name.printed}{qualifier}:{fiber.number} ({pair})"
     }
     :input(splitter) => "{@splitters[splitter].name.printed}:in"

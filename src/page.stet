@@ -1,7 +1,7 @@
 // Lays out a report's headings and tables as text.
 import unicode
 import ./color_code
-import ./direction
+import ./right_to_left
 
 // A color has its full name, and whether its code fits no other color in its cable.
 pub type Cell = text(Text) | number(Text) | color(Text, Bool)
@@ -104,8 +104,8 @@ fn Page.row(edit self, cells: [Cell], widths: [Int]) {
     content: Str = short else cell.content()
     line.add(match cell {
       :number(_) => "  {padding}{content}"
-      :color(name, _) if @has_swatches => "  {swatch(name)}{direction.marked(content)}{padding}"
-      :color(_, _) => "  {direction.marked(content)}{padding}"
+      :color(name, _) if @has_swatches => "  {swatch(name)}{right_to_left.marked(content)}{padding}"
+      :color(_, _) => "  {right_to_left.marked(content)}{padding}"
       :text(_) => "  {content}{padding}"
     })
   }

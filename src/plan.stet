@@ -2,7 +2,7 @@
 import ./appearance
 import ./color_code { ColorCode, Sequence }
 import ./cuts { Cut, Cuts }
-import ./direction { Name }
+import ./right_to_left { Name }
 import ./names { Names }
 import ./network {
   Cable, CableId, Customer, CustomerId, Network, Place, PlaceId, PlaceKind, Splice, Splitter,
@@ -113,7 +113,7 @@ fn Reader.purpose(self, assignment: Assignment) -> Text {
 // Both ends of a cut are in one closure, so this says which is meant.
 fn Reader.label(self, end: End) -> Text {
   is_far = end is :fiber(_, :from) and @network.opening_of(end) is not none
-  direction.unmarked(@network.label(end, if is_far { ":far" } else { "" }))
+  right_to_left.unmarked(@network.label(end, if is_far { ":far" } else { "" }))
 }
 
 fn Reader.add(edit self, line: Statement) {

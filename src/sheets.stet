@@ -120,16 +120,16 @@ fn severed_end(found: Survey, customer: Customer) -> End? {
   if found.network.opening_of(entry) is not none { entry } else { none }
 }
 
-// The rows of each closure's warning, in the customers' order.
-fn warnings_by_place(found: Survey) -> SideTable<PlaceId, List<List<Cell>>> {
+// Lists the customers whom each closure's cuts leave without a path, as rows in the plan's order.
+fn severed_rows_by_place(found: Survey) -> SideTable<PlaceId, List<List<Cell>>> {
   net = found.network
-  var warnings = SideTable<PlaceId, List<List<Cell>>>.filled(net.places, [])
+  var rows = SideTable<PlaceId, List<List<Cell>>>.filled(net.places, [])
   for customer in net.customers {
     end = severed_end(found, customer) else continue
-    warnings[net.place_of(end)].push(sheet_cells(net, end) + [Cell.text(customer.name.printed)])
+    rows[net.place_of(end)].push(sheet_cells(net, end) + [Cell.text(customer.name.printed)])
   }
 
-  warnings
+  rows
 }
 
 // Adds the sheet of every closure, or only of the one named `only`.
@@ -142,15 +142,14 @@ pub fn add(edit out: Page, found: Survey, findings: Findings, only: Str?) {
   problems = findings.problems()
   contents = contents_by_place(net)
   traffic = find_traffic(found)
-  warnings = warnings_by_place(found)
-  warning_titles = end_titles + ["Customer"]
+  severed_rows = severed_rows_by_place(found)
   for id: PlaceId, place in net.places {
     if place.kind != :closure or (only is some(name) and name != place.name.written()) { continue }
     out.title("Splice sheet: {place.name.printed}")
     if problems is some(counts) { warn_of_problems(edit out, counts) }
-    out.table("Warning: a cut here leaves a customer without a path", warning_titles, warnings[id])
+    warn_of_severed_customers(edit out, severed_rows[id])
     add_equipment(edit out, net, contents[id])
-    add_joints(edit out, found, contents[id], traffic)
+    add_splices_and_customers(edit out, found, contents[id], traffic)
     add_loose_ends(edit out, net, contents[id])
     add_passing_fibers(edit out, net, contents[id], traffic)
   }
@@ -159,6 +158,11 @@ pub fn add(edit out: Page, found: Survey, findings: Findings, only: Str?) {
 // A technician never sees the exit code, and a problem anywhere can make a fiber here look unused.
 fn warn_of_problems(edit out: Page, counts: Str) {
   out.paragraph("Warning: the plan has {counts}. Ask the planner before you cut.")
+}
+
+fn warn_of_severed_customers(edit out: Page, rows: [List<Cell>]) {
+  if rows.is_empty() { return }
+  out.table("Warning: a cut here leaves a customer without a path", end_titles + ["Customer"], rows)
 }
 
 fn add_equipment(edit out: Page, net: Network, contents: Contents) {
@@ -195,7 +199,12 @@ fn splitter_row(net: Network, id: SplitterId) -> List<Cell> {
   ]
 }
 
-fn add_joints(edit out: Page, found: Survey, contents: Contents, traffic: Map<End, Traffic>) {
+fn add_splices_and_customers(
+  edit out: Page,
+  found: Survey,
+  contents: Contents,
+  traffic: Map<End, Traffic>,
+) {
   proved require is_traffic(found.network, traffic)
   proved require every splice in contents.splices { found.network.splices.has(splice) }
 

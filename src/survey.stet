@@ -143,19 +143,19 @@ pub spec fn Survey.is_connected(self, piece: Piece) -> Bool {
 }
 
 // This piece is less than its whole fiber, and has nothing on either end.
-pub spec fn is_offcut(net: Network, piece: Piece) -> Bool {
+pub spec fn is_dead_unless_spare(net: Network, piece: Piece) -> Bool {
   net.cables.get(Int(piece.fiber.cable)) is some(cable)
     and (piece.from != 0 or piece.to != cable.length)
     and not net.wiring.targets.has(:fiber(piece, :from))
     and not net.wiring.targets.has(:fiber(piece, :to))
 }
 
-proof fn offcut_is_not_needed(net: Network, piece: Piece) {
+proof fn dead_piece_is_not_needed(net: Network, piece: Piece) {
   require net.is_wired_as_listed()
-  claim if is_offcut(net, piece) { not is_needed(net, piece) }
+  claim if is_dead_unless_spare(net, piece) { not is_needed(net, piece) }
 
   prove every customer in net.customers {
-    if is_offcut(net, piece) { not needs(net, customer, piece) }
+    if is_dead_unless_spare(net, piece) { not needs(net, customer, piece) }
   } by {
     ways.stays_wired(net.wiring, customer.end, :fiber(piece, :from))
 
@@ -167,14 +167,15 @@ proof fn offcut_is_not_needed(net: Network, piece: Piece) {
 pub fn Survey.status(self, piece: Piece) -> Status {
   claim (result is :stranded | :dead)
     == (not @network.spares.has(piece.fiber) and not @is_connected(piece))
-  claim (result is :dead) == (not @network.spares.has(piece.fiber) and is_offcut(@network, piece))
+  claim (result is :dead)
+    == (not @network.spares.has(piece.fiber) and is_dead_unless_spare(@network, piece))
   claim (result is :spare | :spare_in_use(_)) == @network.spares.has(piece.fiber)
 
   // A piece that a customer depends on is never called idle, dead or just spare.
   claim (result is :in_service | :spare_in_use(_))
     == (is_needed(@network, piece) and result is not :stranded)
 
-  proof offcut_is_not_needed(@network, piece)
+  proof dead_piece_is_not_needed(@network, piece)
   customer = @needed_by.get(piece)
   if @network.spares.has(piece.fiber) {
     return if customer is some(id) { :spare_in_use(id) } else { :spare }
