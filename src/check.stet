@@ -163,7 +163,7 @@ pub fn add(edit out: Page, found: Survey, findings: Findings) {
   heading = "Declared spare, but a customer depends on them"
   fiber_table.add(edit out, found.network, heading, "Customer", pieces.spare_in_use, piece => {
     :spare_in_use(id) = found.status(piece) else panic("it was sorted by its status")
-    piece_entry(found.network, piece, found.network.customers[id].name.printed)
+    piece_entry(found.network, piece, found.network.customers[id].name.printed())
   })
 
   add_pieces(edit out, found, "Stranded: not spare, and no path to the office", pieces.stranded)
@@ -187,11 +187,11 @@ fn add_customer_problems(edit out: Page, found: Survey, findings: Findings) {
 }
 
 fn no_path_row(found: Survey, customer: Customer) -> List<Cell> {
-  [:text(customer.name.printed), :text(customers.explain_break(found, customer))]
+  [:text(customer.name.printed()), :text(customers.explain_break(found, customer))]
 }
 
 fn over_limit_row(customer: Customer, total: Decibels) -> List<Cell> {
-  [:text(customer.name.printed), :number("{total}"), :number("{customer.limit}")]
+  [:text(customer.name.printed()), :number("{total}"), :number("{customer.limit}")]
 }
 
 // The last column says how far each piece's splices lead both ways, which shows where to look.
@@ -206,13 +206,13 @@ fn piece_entry(net: Network, piece: Piece, take note: Text) -> Entry {
   claim result.fiber == piece.fiber
   claim if net.cables.get(Int(piece.fiber.cable)) is some(cable) {
     if piece == cable.whole(piece.fiber) {
-      result.name == cable.name.printed
+      result.name == cable.name.printed()
     } else {
-      result.name.starts_with(cable.name.printed)
+      result.name.starts_with(cable.name.printed())
     }
   }
 
-  var name = net.cables[piece.fiber.cable].name.printed
+  var name = net.cables[piece.fiber.cable].name.printed()
   if not net.is_whole(piece) {
     name.add(" ({net.place_name(:fiber(piece, :from))} to {net.place_name(:fiber(piece, :to))})")
   }

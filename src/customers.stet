@@ -57,7 +57,7 @@ pub fn explain_break(found: Survey, customer: Customer) -> Text {
       entry = trace.inlet(outlet)
         else return "it leads into a splitter's input, {net.label(outlet)} at {net.place_name(outlet)}"
       if net.wiring.targets.get(entry) is some(:customer(other)) {
-        return "it leads to customer {net.customers[other].name.printed} at {net.place_name(entry)}"
+        return "it leads to customer {net.customers[other].name.printed()} at {net.place_name(entry)}"
       }
 
       "{net.label(entry)} isn't spliced at {net.place_name(entry)}"
@@ -78,7 +78,7 @@ pub fn add_budgets(edit out: Page, found: Survey) {
 }
 
 fn budget_row(found: Survey, customer: Customer) -> List<Cell> {
-  claim result.first() == Cell.text(customer.name.printed)
+  claim result.first() == Cell.text(customer.name.printed())
     and result.last() is some(:text(verdict))
     and if not trace.has_path(found.network.wiring, customer.end) {
       verdict == "NO PATH"
@@ -93,7 +93,7 @@ fn budget_row(found: Survey, customer: Customer) -> List<Cell> {
     if answer is some(sums) { result.get(5) == Cell.number("{sums.total()}") }
   }
 
-  name = Cell.text(customer.name.printed)
+  name = Cell.text(customer.name.printed())
   limit = Cell.number("{customer.limit}")
   unknown = Cell.number("-")
   sums = budget_of(found, customer) else return [
@@ -131,8 +131,8 @@ pub fn add_paths(edit out: Page, found: Survey, only: Str?) {
   titles.extend(end_titles)
   titles.extend(["Where", "Loss so far (dB)"])
   for customer in net.customers {
-    if only is some(name) and name != customer.name.written() { continue }
-    heading = "{customer.name.printed}, at {net.place_name(customer.end)}"
+    if only is some(name) and name != customer.name.written { continue }
+    heading = "{customer.name.printed()}, at {net.place_name(customer.end)}"
     route = found.route(customer.end) else {
       out.paragraph("{heading}\n  No path: {explain_break(found, customer)}")
       continue
@@ -153,7 +153,9 @@ fn step_cells(net: Network, step: Step) -> List<Cell> {
     :fiber(outlet, length, _) => {
       entry = trace.inlet(outlet) else panic("a fiber has two ends")
       span = "{net.place_name(entry)} to {net.place_name(outlet)}, {units.length_text(length)}"
-      [Cell.text("fiber")] + end_cells(net, outlet, net.part_name(outlet)) + [Cell.text(span)]
+      [Cell.text("fiber")]
+        + end_cells(net, outlet, net.part_name(outlet).printed())
+        + [Cell.text(span)]
     }
     :splice(entry, _) => [
       :text("splice"),
@@ -164,7 +166,7 @@ fn step_cells(net: Network, step: Step) -> List<Cell> {
       :text(net.place_name(entry)),
     ]
     :splitter(outlet, _) => [Cell.text("splitter")]
-      + end_cells(net, outlet, net.part_name(outlet))
+      + end_cells(net, outlet, net.part_name(outlet).printed())
       + [Cell.text(net.place_name(outlet))]
   }
 }

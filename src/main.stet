@@ -66,7 +66,7 @@ fn write_report(options: Options, found: Survey, findings: Findings) -> Page {
     }
     :sheets(_, sheet_options) => {
       if sheet_options.closure is some(name)
-          and not net.places.any(place => place.kind == :closure and place.name.written() == name) {
+          and not net.places.any(place => place.kind == :closure and place.name.written == name) {
         fail NotInPlan { noun: "closure", name }
       }
 
@@ -74,7 +74,7 @@ fn write_report(options: Options, found: Survey, findings: Findings) -> Page {
     }
     :paths(_, path_options) => {
       if path_options.customer is some(name)
-          and not net.customers.any(each => each.name.written() == name) {
+          and not net.customers.any(each => each.name.written == name) {
         fail NotInPlan { noun: "customer", name }
       }
 

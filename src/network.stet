@@ -205,29 +205,33 @@ pub fn Network.place_of(self, end: End) -> PlaceId {
   }
 }
 
-pub fn Network.part_name(self, end: End) -> Str {
-  claim if end is :fiber(piece, _) { result == @cables[piece.fiber.cable].name.printed }
-  claim if end is :input(id) | :output(id, _) { result == @splitters[id].name.printed }
+// Returns the name of the cable or the splitter that has this end.
+pub fn Network.part_name(self, end: End) -> read Name {
+  claim if end is :fiber(piece, _) { result == @cables[piece.fiber.cable].name }
+  claim if end is :input(id) | :output(id, _) { result == @splitters[id].name }
 
   match end {
-    :fiber(piece, _) => @cables[piece.fiber.cable].name.printed
-    :input(splitter) | :output(splitter, _) => @splitters[splitter].name.printed
+    :fiber(piece, _) => @cables[piece.fiber.cable].name
+    :input(splitter) | :output(splitter, _) => @splitters[splitter].name
   }
 }
 
-pub fn Network.place_name(self, end: End) -> Str { @places[@place_of(end)].name.printed }
+// Names the place that an end is in, for a report.
+pub fn Network.place_name(self, end: End) -> Text { @places[@place_of(end)].name.printed() }
 
-// Names an end as a plan does, and adds a fiber's colors, as in "F1:14 (Orange/Orange)".
-// `qualifier` goes between a cable's name and the number.
-pub fn Network.label(self, end: End, qualifier: Str = "") -> Text {
+// Names an end for a report, as in "F1:14 (Orange/Orange)" or "S1:in".
+pub fn Network.label(self, end: End) -> Text {
+  "{@part_name(end).printed()}:{@label_in_part(end, color => right_to_left.marked(color))}"
+}
+
+// Returns what follows the colon in a label: the end's number, and a fiber's colors.
+pub fn Network.label_in_part(self, end: End, show_color: fn(Str) -> Text) -> Text {
   match end {
     :fiber(Piece { fiber, .. }, _) => {
-      cable = @cables[fiber.cable]
-      colors = cable.code.colors(fiber.number)
-      pair = "{right_to_left.marked(colors.tube)}/{right_to_left.marked(colors.fiber)}"
-      "{cable.name.printed}{qualifier}:{fiber.number} ({pair})"
+      colors = @cables[fiber.cable].code.colors(fiber.number)
+      "{fiber.number} ({show_color(colors.tube)}/{show_color(colors.fiber)})"
     }
-    :input(splitter) => "{@splitters[splitter].name.printed}:in"
-    :output(splitter, number) => "{@splitters[splitter].name.printed}:{number}"
+    :input(_) => "in"
+    :output(_, number) => "{number}"
   }
 }

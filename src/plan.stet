@@ -95,7 +95,7 @@ fn Reader.explain(self, clash: wiring.Clash) -> Mistake {
   second = @assignments[clash.second]
   place = @network.places[@network.place_of(first.end)]
   message = """
-    {@label(first.end)} is assigned twice at {place.name.written()}:
+    {@label(first.end)} is assigned twice at {place.name.written}:
       {first.location}: {@purpose(first)}
       {second.location}: {@purpose(second)}
     """
@@ -106,14 +106,15 @@ fn Reader.purpose(self, assignment: Assignment) -> Text {
   match assignment.target {
     :office => "connected in the office"
     :splice(other, _) => "spliced to {@label(other)}"
-    :customer(id) => "serves customer {@network.customers[id].name.written()}"
+    :customer(id) => "serves customer {@network.customers[id].name.written}"
   }
 }
 
 // Both ends of a cut are in one closure, so this says which is meant.
 fn Reader.label(self, end: End) -> Text {
   is_far = end is :fiber(_, :from) and @network.opening_of(end) is not none
-  right_to_left.unmarked(@network.label(end, if is_far { ":far" } else { "" }))
+  part = "{@network.part_name(end).written}{if is_far { ":far" } else { "" }}"
+  "{part}:{@network.label_in_part(end, color => Text(color))}"
 }
 
 fn Reader.add(edit self, line: Statement) {
@@ -335,7 +336,7 @@ fn Reader.split(self, word: Str) -> (Str, Bool, Str) {
 // Returns the ends in `place` that a word such as F1:1-12, D1:far:3 or S1:in selects.
 fn Reader.ends(self, word: Str, place: PlaceId) -> List<End> {
   (name, is_far, items) = @split(word)
-  place_name = @network.places[place].name.written()
+  place_name = @network.places[place].name.written
   match @parts.find(name) {
     :cable(id) => {
       cable = @network.cables[id]

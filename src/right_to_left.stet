@@ -17,29 +17,26 @@ fn is_right_to_left(c: Char) -> Bool {
     and unicode.category(c) != :nonspacing_mark
 }
 
-// Returns a name, a color or a code as a report prints it.
+// Returns a name, a color or a code as a report prints it. Each is stored as the plan has it, which
+// is how options and errors use it, and only gets its marks on the way into a report.
 pub fn marked(word: Str) -> Text {
   if word.is_ascii() or not word.chars.any(c => is_right_to_left(c)) { return word }
   "{left_to_right_mark}{word}{left_to_right_mark}"
 }
 
-pub fn unmarked(text: Str) -> Text { text.replace(left_to_right_mark, "") }
+// The name of a place, a part or a customer. It's a type so that each use has to choose its form.
+pub type Name { pub readonly written: Text }
 
-// The name of a place, a part or a customer. It's a type so that no report can print one unmarked
-// by accident.
-pub type Name { pub readonly printed: Text }
+pub fn Name.new(written: Str) -> Name { Name { written } }
 
-pub fn Name.new(written: Str) -> Name { Name { printed: marked(written) } }
-
-// Options and errors use the name as the plan has it.
-pub fn Name.written(self) -> Text { unmarked(@printed) }
+pub fn Name.printed(self) -> Text { marked(@written) }
 
 test "one right-to-left character or Arabic-Indic digit gets the whole name a pair of marks" {
   name = "{each("", "Unit ")}{each("א", "ع", "٣", "؟", "ﻻ", "שׁ", "𞤀")}{each("", " (4)")}"
-  expect Name(name).printed == "\u{200e}{name}\u{200e}" and Name(name).written() == name
+  expect Name(name).printed() == "\u{200e}{name}\u{200e}" and Name(name).written == name
 }
 
 test "no other name gets marks" {
   name = each("Oak 3", "Grün", "青", "Синий", "३", "۳", "A،B", "A\u{5b0}", "A\u{feff}")
-  expect Name(name).printed == name and Name(name).written() == name
+  expect Name(name).printed() == name and Name(name).written == name
 }

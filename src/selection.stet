@@ -21,7 +21,7 @@ pub fn fibers(cable: Cable, items: Str) -> List<Int> {
     }
 
     found else fail Invalid {
-      message: "cable `{cable.name.written()}` has no `{item}`: its fibers are "
+      message: "cable `{cable.name.written}` has no `{item}`: its fibers are "
         + "1-{cable.code.fiber_count}, {cable.code.per_tube} to a tube",
     }
   })
@@ -30,7 +30,7 @@ pub fn fibers(cable: Cable, items: Str) -> List<Int> {
 pub fn outputs(splitter: Splitter, items: Str) -> List<Int> {
   select(items, item => {
     read_range(item, splitter.output_count) else fail Invalid {
-      message: "splitter `{splitter.name.written()}` has no output `{item}`: its ports are "
+      message: "splitter `{splitter.name.written}` has no output `{item}`: its ports are "
         + "`in` and 1-{splitter.output_count}",
     }
   })

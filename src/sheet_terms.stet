@@ -46,12 +46,12 @@ spec fn names_part(net: Network, end: End, name: Str) -> Bool {
   match end {
     :fiber(piece, side) => {
       cable = net.cables.get(Int(piece.fiber.cable)) else return false
-      if not cable.openings.has(piece.distance(side)) { return name == cable.name.printed }
+      if not cable.openings.has(piece.distance(side)) { return name == cable.name.printed() }
       net.places.get(Int(if side == :to { cable.from } else { cable.to })) is some(place)
-        and name == "{cable.name.printed} toward {place.name.printed}"
+        and name == "{cable.name.printed()} toward {place.name.printed()}"
     }
     :input(id) | :output(id, _) =>
-      net.splitters.get(Int(id)) is some(splitter) and name == splitter.name.printed
+      net.splitters.get(Int(id)) is some(splitter) and name == splitter.name.printed()
   }
 }
 
@@ -72,7 +72,7 @@ spec fn shows_splice(net: Network, splice: Splice, row: [Cell]) -> Bool {
 spec fn shows_customer(net: Network, customer: Customer, row: [Cell]) -> Bool {
   row.size == 5
     and shows_on_sheet(net, customer.end, row[..4])
-    and row[4] == :text(customer.name.printed)
+    and row[4] == :text(customer.name.printed())
 }
 
 spec fn relies_on(net: Network, customer: Customer, splice: Splice) -> Bool {
@@ -87,7 +87,7 @@ spec fn says_load(net: Network, splice: Splice, note: Str) -> Bool {
   if count == 1 {
     return any customer in net.customers {
       relies_on(net, customer, splice)
-        and (note == customer.name.printed or note == "1 customer: {customer.name.printed}")
+        and (note == customer.name.printed() or note == "1 customer: {customer.name.printed()}")
     }
   }
 

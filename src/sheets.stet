@@ -126,7 +126,7 @@ fn severed_rows_by_place(found: Survey) -> SideTable<PlaceId, List<List<Cell>>> 
   var rows = SideTable<PlaceId, List<List<Cell>>>.filled(net.places, [])
   for customer in net.customers {
     end = severed_end(found, customer) else continue
-    rows[net.place_of(end)].push(sheet_cells(net, end) + [Cell.text(customer.name.printed)])
+    rows[net.place_of(end)].push(sheet_cells(net, end) + [Cell.text(customer.name.printed())])
   }
 
   rows
@@ -144,8 +144,8 @@ pub fn add(edit out: Page, found: Survey, findings: Findings, only: Str?) {
   traffic = find_traffic(found)
   severed_rows = severed_rows_by_place(found)
   for id: PlaceId, place in net.places {
-    if place.kind != :closure or (only is some(name) and name != place.name.written()) { continue }
-    out.title("Splice sheet: {place.name.printed}")
+    if place.kind != :closure or (only is some(name) and name != place.name.written) { continue }
+    out.title("Splice sheet: {place.name.printed()}")
     if problems is some(counts) { warn_of_problems(edit out, counts) }
     warn_of_severed_customers(edit out, severed_rows[id])
     add_equipment(edit out, net, contents[id])
@@ -176,8 +176,8 @@ fn cable_row(net: Network, stub: Stub) -> List<Cell> {
   cable = net.cables[stub.cable]
   far_side = stub.side.other()
   [
-    :text(cable.name.printed),
-    :text(net.places[cable.place(far_side)].name.printed),
+    :text(cable.name.printed()),
+    :text(net.places[cable.place(far_side)].name.printed()),
     :number(units.length_text((cable.distance(far_side) - stub.distance).abs())),
     :number("{cable.code.fiber_count}"),
     :number("{cable.code.per_tube}"),
@@ -192,7 +192,7 @@ fn splitter_row(net: Network, id: SplitterId) -> List<Cell> {
   }
 
   [
-    :text(splitter.name.printed),
+    :text(splitter.name.printed()),
     :text("1x{splitter.output_count}"),
     :number("{splitter.loss}"),
     :number("{free}"),
@@ -241,7 +241,7 @@ fn splice_row(found: Survey, splice: Splice, traffic: Map<End, Traffic>) -> List
 fn customer_row(net: Network, customer: Customer) -> List<Cell> {
   claim shows_customer(net, customer, result)
 
-  sheet_cells(net, customer.end) + [Cell.text(customer.name.printed)]
+  sheet_cells(net, customer.end) + [Cell.text(customer.name.printed())]
 }
 
 fn sheet_cells(net: Network, end: End) -> List<Cell> {
@@ -257,10 +257,10 @@ fn sheet_name(net: Network, end: End) -> Text {
 
   if end is :fiber(piece, side) and net.opening_of(end) is not none {
     cable = net.cables[piece.fiber.cable]
-    return "{cable.name.printed} toward {net.places[cable.place(side.other())].name.printed}"
+    return "{cable.name.printed()} toward {net.places[cable.place(side.other())].name.printed()}"
   }
 
-  net.part_name(end)
+  net.part_name(end).printed()
 }
 
 // Says whose service would be cut if the splice were opened.
@@ -276,7 +276,7 @@ fn carries(found: Survey, splice: Splice, traffic: Map<End, Traffic>) -> Text {
   proof users_are_on_one_side(found.network, splice)
   if (traffic.get(splice.left) else traffic.get(splice.right)) is some(users) {
     if users.count > 1 { return "{users.count} customers" }
-    name = found.network.customers[users.first].name.printed
+    name = found.network.customers[users.first].name.printed()
     return if looks_like_a_note(name) { "1 customer: {name}" } else { name }
   }
 
@@ -404,7 +404,7 @@ fn passing_pieces(net: Network, stubs: [Stub]) -> List<Piece> {
 }
 
 fn passing_entry(net: Network, piece: Piece, traffic: Map<End, Traffic>) -> Entry {
-  claim result.fiber == piece.fiber and result.name == net.cables[piece.fiber.cable].name.printed
+  claim result.fiber == piece.fiber and result.name == net.cables[piece.fiber.cable].name.printed()
   claim if is_traffic(net, traffic) {
     spec has_user = any customer in net.customers { runs_along(net, customer, piece) }
     result.note == if has_user { "yes" } else { "no" }
@@ -413,7 +413,7 @@ fn passing_entry(net: Network, piece: Piece, traffic: Map<End, Traffic>) -> Entr
   is_in_use = traffic.has(:fiber(piece, :from)) or traffic.has(:fiber(piece, :to))
   Entry {
     fiber: piece.fiber,
-    name: net.cables[piece.fiber.cable].name.printed,
+    name: net.cables[piece.fiber.cable].name.printed(),
     note: yes_or_no(is_in_use),
   }
 }
