@@ -19,10 +19,14 @@ fn code_of(name: Str) -> Text {
   if letters == 0 { name } else { code }
 }
 
+// A color as one cable uses it. Its code is its own if that fits no other of the cable's tubes or,
+// for a fiber's color, no other of its fibers.
+pub data Color { name: Text, has_own_code: Bool }
+
 // What a sheet of short codes calls a color. Blue and Black are both BL, so a color keeps its full
 // name unless its code is its own.
-pub fn short_name(name: Str, has_own_code: Bool) -> Text {
-  if has_own_code { code_of(name) } else { name }
+pub fn Color.short_name(self) -> Text {
+  if @has_own_code { code_of(@name) } else { @name }
 }
 
 fn code_key(name: Str) -> Text { color_key(code_of(name)) }
@@ -190,23 +194,33 @@ spec fn Sequence.stands_out(self, position: Int, used: Int) -> Bool {
   }
 }
 
-// Fiber `number` has its tube shown by a code exactly if that fits no other tube of this cable, and
-// its own color exactly if that fits no other in a tube.
-pub spec fn ColorCode.shortens(self, number: Int, tube: Bool, fiber: Bool) -> Bool {
-  tube == @tube_colors.stands_out((number - 1) / @per_tube, (@fiber_count - 1) / @per_tube + 1)
-    and fiber == @fiber_colors.stands_out((number - 1) % @per_tube, min(@per_tube, @fiber_count))
+// These are the colors of fiber `number`. Its tube is shown by a code exactly if that fits no other
+// tube of this cable, and its own color exactly if that fits no other in a tube.
+pub spec fn ColorCode.shows(self, number: Int, tube: Color, fiber: Color) -> Bool {
+  @counts_to(number, tube.name, fiber.name)
+    and tube.has_own_code
+      == @tube_colors.stands_out((number - 1) / @per_tube, (@fiber_count - 1) / @per_tube + 1)
+    and fiber.has_own_code
+      == @fiber_colors.stands_out((number - 1) % @per_tube, min(@per_tube, @fiber_count))
 }
 
-// Says whether the code of the fiber's tube fits no other tube of the cable, and then the same of
-// its own color among the fibers'. Colors that the cable doesn't reach don't count.
-pub fn ColorCode.has_own_codes(self, number: Int) -> (Bool, Bool) {
-  require @has(number)
-  claim @shortens(number, result.0, result.1)
+// What a table needs to show a fiber's two colors, in full or by their codes.
+pub data CellColors { tube: Color, fiber: Color }
 
-  (
-    @tube_colors.rivals[(number - 1) / @per_tube] >= @fiber_count.ceil_div(@per_tube),
-    @fiber_colors.rivals[(number - 1) % @per_tube] >= min(@per_tube, @fiber_count),
-  )
+// Colors that the cable doesn't reach don't count against a code.
+pub fn ColorCode.cell_colors(self, number: Int) -> CellColors {
+  require @has(number)
+  claim @shows(number, result.tube, result.fiber)
+
+  full = @colors(number)
+  tube_rival = @tube_colors.rivals[(number - 1) / @per_tube]
+  fiber_rival = @fiber_colors.rivals[(number - 1) % @per_tube]
+  tube_count = @fiber_count.ceil_div(@per_tube)
+  fibers_in_a_tube = min(@per_tube, @fiber_count)
+  CellColors {
+    tube: Color { name: take full.tube, has_own_code: tube_rival >= tube_count },
+    fiber: Color { name: take full.fiber, has_own_code: fiber_rival >= fibers_in_a_tube },
+  }
 }
 
 // Someone who counts past `tube` full tubes, and then past `place` fibers, sees the colors we give.
@@ -225,10 +239,10 @@ pub proof fn colors_fit_one_fiber(code: ColorCode, a: Int, b: Int) {
 // Nor can one who follows a sheet of short codes, even without minding case.
 pub proof fn short_colors_fit_one_fiber(code: ColorCode, a: Int, b: Int) {
   require code.has(a), code.has(b), a != b
-  claim color_key(short_name(code.colors(a).tube, code.has_own_codes(a).0))
-      != color_key(short_name(code.colors(b).tube, code.has_own_codes(b).0))
-    or color_key(short_name(code.colors(a).fiber, code.has_own_codes(a).1))
-      != color_key(short_name(code.colors(b).fiber, code.has_own_codes(b).1))
+  claim color_key(code.cell_colors(a).tube.short_name())
+      != color_key(code.cell_colors(b).tube.short_name())
+    or color_key(code.cell_colors(a).fiber.short_name())
+      != color_key(code.cell_colors(b).fiber.short_name())
 }
 
 // Returns the numbers of the first and last fibers in the tube of this color.

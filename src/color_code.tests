@@ -69,9 +69,8 @@ fn code_with(names: Str, fiber_count: Int, per_tube: Int) -> ColorCode {
 }
 
 fn ColorCode.short_colors(self, number: Int) -> Colors {
-  full = @colors(number)
-  (tube, fiber) = @has_own_codes(number)
-  Colors { tube: short_name(full.tube, tube), fiber: short_name(full.fiber, fiber) }
+  colors = @cell_colors(number)
+  Colors { tube: colors.tube.short_name(), fiber: colors.fiber.short_name() }
 }
 
 // The short colors of the fibers in a cable's first tube.

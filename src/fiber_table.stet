@@ -1,5 +1,4 @@
 // How fibers and their colors are shown in every report's tables.
-import ./color_code { ColorCode }
 import ./network { Network }
 import ./page { Cell, Page }
 import ./wiring { End, Fiber, Piece }
@@ -11,11 +10,10 @@ pub const end_titles: List<Str> = ["Part", "No.", "Tube", "Fiber"]
 pub spec fn shows_end(net: Network, end: End, name: Str, cells: [Cell]) -> Bool {
   match end {
     :fiber(Piece { fiber, .. }, _) => net.cables.get(Int(fiber.cable)) is some(cable)
-      and cells is [:text(shown), :number(number), :color(tube, own_tube), :color(color, own_color)]
+      and cells is [:text(shown), :number(number), :color(tube), :color(color)]
       and shown == name
       and number == "{fiber.number}"
-      and cable.code.counts_to(fiber.number, tube, color)
-      and cable.code.shortens(fiber.number, own_tube, own_color)
+      and cable.code.shows(fiber.number, tube, color)
     :input(_) => shows_port(name, "in", cells)
     :output(_, number) => shows_port(name, "{number}", cells)
   }
@@ -27,21 +25,14 @@ spec fn shows_port(name: Str, port_name: Str, cells: [Cell]) -> Bool {
     and number == port_name
 }
 
-// Returns the cells for a fiber's tube, and for its own color.
-fn color_cells(code: ColorCode, number: Int) -> (Cell, Cell) {
-  full = code.colors(number)
-  (tube, fiber) = code.has_own_codes(number)
-  (:color(take full.tube, tube), :color(take full.fiber, fiber))
-}
-
 // Each end takes its colors from its own cable, whatever it's joined to.
 pub fn end_cells(net: Network, end: End, name: Str) -> List<Cell> {
   claim shows_end(net, end, name, result)
 
   match end {
     :fiber(Piece { fiber, .. }, _) => {
-      (tube, color) = color_cells(net.cables[fiber.cable].code, fiber.number)
-      [:text(name), :number("{fiber.number}"), tube, color]
+      colors = net.cables[fiber.cable].code.cell_colors(fiber.number)
+      [:text(name), :number("{fiber.number}"), :color(take colors.tube), :color(take colors.fiber)]
     }
     :input(_) => [:text(name), :number("in"), :text("-"), :text("-")]
     :output(_, number) => [:text(name), :number("{number}"), :text("-"), :text("-")]
@@ -119,36 +110,27 @@ fn row(net: Network, run: Run) -> List<Cell> {
 
   // The row gives the colors of the run's first and last fibers, in their own cable.
   claim net.cables.get(Int(run.first.cable)) is some(own)
-    and result is [
-      :text(name),
-      :number(numbers),
-      :color(tube, own_tube),
-      :color(from, own_from),
-      through,
-      :text(note),
-    ]
+    and result is [:text(name), :number(numbers), :color(tube), :color(from), through, :text(note)]
     and name == run.name
     and note == run.note
-    and own.code.counts_to(run.first.number, tube, from)
-    and own.code.shortens(run.first.number, own_tube, own_from)
+    and own.code.shows(run.first.number, tube, from)
     and if run.first.number == run.last {
       numbers == "{run.last}" and through == :text("")
     } else {
       numbers == "{run.first.number}-{run.last}"
-        and through is :color(color, own_color)
-        and own.code.counts_to(run.last, tube, color)
-        and own.code.shortens(run.last, own_tube, own_color)
+        and through is :color(color)
+        and own.code.shows(run.last, tube, color)
     }
 
   cable = net.cables[run.first.cable]
-  (tube_cell, from_cell) = color_cells(cable.code, run.first.number)
+  first = cable.code.cell_colors(run.first.number)
   is_single = run.first.number == run.last
   [
     :text(run.name),
     :number(if is_single { "{run.last}" } else { "{run.first.number}-{run.last}" }),
-    tube_cell,
-    from_cell,
-    if is_single { :text("") } else { color_cells(cable.code, run.last).1 },
+    :color(take first.tube),
+    :color(take first.fiber),
+    if is_single { :text("") } else { :color(cable.code.cell_colors(run.last).fiber) },
     :text(run.note),
   ]
 }

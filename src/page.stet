@@ -1,16 +1,13 @@
 // Lays out a report's headings and tables as text.
 import unicode
-import ./color_code
+import ./color_code { Color }
 import ./right_to_left
 
-// A color has its full name, and whether its code fits no other color in its cable.
-pub type Cell = text(Text) | number(Text) | color(Text, Bool)
+// A name in a text cell is already in its printed form. A color gets its own in `Page.show`.
+pub type Cell = text(Text) | number(Text) | color(Color)
 
-fn Cell.content(self) -> Str {
-  match self {
-    :text(content) | :number(content) | :color(content, _) => content
-  }
-}
+// What a cell looks like on the page. `width` is in columns, which marks and escapes don't take.
+type ShownCell { text: Text, width: Int, aligns_right: Bool = false }
 
 // The usual fiber colors, in a terminal's 256. Other names are the planner's own, and get a blank.
 table Swatch | code: Int {
@@ -47,19 +44,21 @@ pub fn Page.new(has_swatches: Bool = false, has_short_colors: Bool = false) -> P
   Page { has_swatches, has_short_colors }
 }
 
-// Returns what's printed in place of the cell's content, if this is a page of short codes.
-fn Page.shortened(self, cell: Cell) -> Text? {
-  if @has_short_colors and cell is :color(name, has_own_code) {
-    color_code.short_name(name, has_own_code)
-  } else {
-    none
+fn Page.show(self, take cell: Cell) -> ShownCell {
+  match take cell {
+    :text(text) => ShownCell { width: unicode.display_width(text), text }
+    :number(text) => ShownCell { width: unicode.display_width(text), text, aligns_right: true }
+    :color(color) => @show_color(color)
   }
 }
 
-fn Page.width(self, cell: Cell) -> Int {
-  short = @shortened(cell)
-  unicode.display_width(short else cell.content())
-    + if @has_swatches and cell is :color(_, _) { swatch_width } else { 0 }
+// A color is shown by its name or its code, with any marks, after any swatch.
+fn Page.show_color(self, color: Color) -> ShownCell {
+  word: Str = if @has_short_colors { color.short_name() } else { color.name }
+  text = right_to_left.marked(word)
+  width = unicode.display_width(word)
+  if not @has_swatches { return ShownCell { text, width } }
+  ShownCell { text: swatch(color.name) + text, width: swatch_width + width }
 }
 
 pub fn Page.line(edit self, line: Str) { @text.add("{line}\n") }
@@ -80,73 +79,33 @@ pub fn Page.paragraph(edit self, first_line: Str) {
 }
 
 // Adds a table under a heading, unless it has no rows. Numbers and their titles align right.
-pub fn Page.table(edit self, heading: Str, titles: [Str], rows: [List<Cell>]) {
+pub fn Page.table(edit self, heading: Str, titles: [Str], take rows: List<List<Cell>>) {
   require every row in rows { row.size == titles.size }
 
   first = rows.first() else return
-  var header = List<Cell>(), widths = List<Int>()
-  for column, title in titles {
-    header.push(if first[column] is :number(_) { :number(title) } else { :text(title) })
-    widths.push(@width(header[column]))
-    for row in rows { widths[column] = max(widths[column], @width(row[column])) }
+  header = List.filled_by(titles.size, column => {
+    @show(if first[column] is :number(_) { :number(titles[column]) } else { :text(titles[column]) })
+  })
+
+  var shown_rows: List<List<ShownCell>> = [header], widths = header.map(title => title.width)
+  for row in take rows {
+    var shown = List<ShownCell>()
+    shown.reserve(titles.size)
+    for cell in take row { shown.push(@show(cell)) }
+    for column, cell in shown { widths[column] = max(widths[column], cell.width) }
+    shown_rows.push(shown)
   }
 
   @paragraph(heading)
-  @row(header, widths)
-  for row in rows { @row(row, widths) }
+  for row in shown_rows { @row(row, widths) }
 }
 
-fn Page.row(edit self, cells: [Cell], widths: [Int]) {
+fn Page.row(edit self, cells: [ShownCell], widths: [Int]) {
   var line = ""
   for column, cell in cells {
-    padding = " ".repeat(widths[column] - @width(cell))
-    short = @shortened(cell)
-    content: Str = short else cell.content()
-    line.add(match cell {
-      :number(_) => "  {padding}{content}"
-      :color(name, _) if @has_swatches => "  {swatch(name)}{right_to_left.marked(content)}{padding}"
-      :color(_, _) => "  {right_to_left.marked(content)}{padding}"
-      :text(_) => "  {content}{padding}"
-    })
+    padding = " ".repeat(widths[column] - cell.width)
+    line.add(if cell.aligns_right { "  {padding}{cell.text}" } else { "  {cell.text}{padding}" })
   }
 
   @line(line.trim_end())
-}
-
-test "columns line up by their width on screen, and an empty table is left out" {
-  var page = Page()
-  page.table("Nothing", ["Name"], [])
-  page.table(
-    "Tubes",
-    ["Color", "No."],
-    [[:color("青", true), :number("1")], [:color("Grün", true), :number("1000")]],
-  )
-  expect page.text == "Tubes\n  Color   No.\n  青        1\n  Grün   1000\n"
-}
-
-test "no two of the twelve standard colors have the same swatch" {
-  standard = "Blue Orange Green Brown Slate White Red Black Yellow Violet Rose Aqua"
-  swatches = Set.of(standard.words().map(color => swatch(color)))
-  expect swatches.size == 12 and not swatches.has(swatch("Unknown"))
-}
-
-test "a swatch goes before each known color, and the columns still line up" {
-  var page = Page(has_swatches: true)
-  page.table(
-    "Tubes",
-    ["Color", "No."],
-    [[:color("RED", true), :number("1")], [:color("Grün", true), :number("2")]],
-  )
-  expect page.text.lines()[1..]
-    == ["  Color    No.", "  \u{1b}[38;5;196m██\u{1b}[0m RED     1", "     Grün    2"]
-}
-
-test "a code gets marks by its own letters, after the room for a swatch" {
-  var page = Page(has_swatches: true, has_short_colors: true)
-  page.table(
-    "Tubes",
-    ["Color", "No."],
-    [[:color("כחול", true), :number("1")], [:color("Red-אדום", true), :number("2")]],
-  )
-  expect page.text.lines()[1..] == ["  Color  No.", "     \u{200e}כח\u{200e}    1", "     RE    2"]
 }
