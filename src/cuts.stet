@@ -1,7 +1,8 @@
 // Where fibers are cut, and the pieces that this leaves. A fiber is given as `whole`, the piece
 // that it would be with no cuts.
+import ./network { Cable, Customer, Network, Splice, Stub }
 import ./units { Length }
-import ./wiring { Piece, Side }
+import ./wiring { Assignment, End, Fiber, Piece, Side }
 
 pub data Cut { whole: Piece, distance: Length }
 
@@ -95,4 +96,77 @@ fn piece_after(whole: Piece, distances: [Length], passed: Int) -> Piece {
   from = if passed == 0 { whole.from } else { distances[passed - 1] }
   to = if passed == distances.size { whole.to } else { distances[passed] }
   Piece { fiber: whole.fiber, from, to }
+}
+
+// Any line may cut this fiber somewhere else, so its piece runs on to the end of the cable until
+// `cut_fibers` has seen them all.
+pub fn end_in(cable: Cable, stub: Stub, number: Int) -> End {
+  whole = cable.whole(Fiber { cable: stub.cable, number: u32(number) })
+  match stub.side {
+    :from => :fiber(Piece { ..whole, from: stub.distance }, :from)
+    :to => :fiber(Piece { ..whole, to: stub.distance }, :to)
+  }
+}
+
+// Cuts a fiber wherever one of its ends is assigned in mid-span, and gives each end its own piece.
+pub fn cut_fibers(edit net: Network, edit assignments: List<Assignment>) {
+  claim assignments.size == (old assignments).size
+  claim every i, given in old assignments { stays_put(net.cables, given.end, assignments[i].end) }
+
+  claim every given in assignments {
+    if given.end is :fiber(piece, _) { network.is_piece(net.cables, net.cuts, piece) }
+  }
+
+  claim every cut: Cut {
+    net.cuts.has(cut.whole, cut.distance)
+      == any given in assignments { network.is_end_of(net.cables, given.end, cut) }
+  }
+
+  cables = net.cables
+  cuts = Cuts(assignments.filter_map(given => cut_for(cables, given.end)))
+  assignments = assignments.map(given => {
+    end = trimmed(cables, cuts, given.end)
+    :splice(other, loss) = given.target else return Assignment { ..given, end }
+    Assignment { ..given, end, target: :splice(trimmed(cables, cuts, other), loss) }
+  })
+
+  net.splices = net.splices.map(splice => {
+    Splice { left: trimmed(cables, cuts, splice.left), right: trimmed(cables, cuts, splice.right) }
+  })
+
+  net.customers = net.customers.map(customer => {
+    Customer { ..customer, end: trimmed(cables, cuts, customer.end) }
+  })
+
+  net.cuts = cuts
+}
+
+// An end that's somewhere on its cable is still there, on the same fiber and the same side.
+spec fn stays_put(cables: [Cable], before: End, after: End) -> Bool {
+  :fiber(was, side) = before else return after == before
+  cable = cables.get(Int(was.fiber.cable)) else return false
+  distance = was.distance(side)
+  after is :fiber(now, same_side)
+    and same_side == side
+    and now.fiber == was.fiber
+    and if 0 < distance < cable.length or distance == cable.distance(side) {
+      now.distance(side) == distance
+    }
+}
+
+// Returns the cut that it takes to use this end.
+fn cut_for(cables: [Cable], end: End) -> Cut? {
+  claim every cut: Cut { (result == cut) == network.is_end_of(cables, end, cut) }
+
+  :fiber(piece, side) = end else return none
+  whole = cables[Int(piece.fiber.cable)].whole(piece.fiber)
+  distance = piece.distance(side)
+  if whole.from < distance < whole.to { Cut { whole, distance } } else { none }
+}
+
+// Returns the same end, with its piece stopping at the next cut.
+fn trimmed(cables: [Cable], cuts: Cuts, end: End) -> End {
+  :fiber(piece, side) = end else return end
+  whole = cables[Int(piece.fiber.cable)].whole(piece.fiber)
+  :fiber(cuts.piece_at(whole, piece.distance(side), side), side)
 }

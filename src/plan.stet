@@ -1,7 +1,8 @@
 // Reads a plan's files into a network, or says what's wrong with them.
 import ./appearance
+import ./clashes
 import ./color_code { ColorCode, Sequence }
-import ./cuts { Cut, Cuts }
+import ./cuts
 import ./right_to_left { Name }
 import ./names { Names }
 import ./network {
@@ -11,7 +12,7 @@ import ./network {
 import ./selection
 import ./statement { Invalid, Keyword, Location, Mistake, Statement }
 import ./units { Attenuation, Count, Length, Loss }
-import ./wiring { Assignment, End, Fiber, Piece, Wiring }
+import ./wiring { Assignment, End, Fiber, Wiring }
 
 pub data File { name: Text, text: Text }
 pub data Rejected { mistakes: List<Mistake> }
@@ -80,41 +81,16 @@ pub fn read_network(files: [File]) -> Network {
     }
   }
 
-  reader.cut_fibers()
+  cuts.cut_fibers(edit reader.network, edit reader.assignments)
   wired = Wiring(reader.assignments) catch doubled {
-    fail Rejected { mistakes: mistakes + doubled.clashes.map(clash => reader.explain(clash)) }
+    repeats =
+      doubled.clashes.map(clash => clashes.explain(reader.network, reader.assignments, clash))
+    fail Rejected { mistakes: mistakes + repeats }
   }
 
   if not mistakes.is_empty() { fail Rejected { mistakes } }
   reader.network.wiring = wired
   take reader.network
-}
-
-fn Reader.explain(self, clash: wiring.Clash) -> Mistake {
-  first = @assignments[clash.first]
-  second = @assignments[clash.second]
-  place = @network.places[@network.place_of(first.end)]
-  message = """
-    {@label(first.end)} is assigned twice at {place.name.written}:
-      {first.location}: {@purpose(first)}
-      {second.location}: {@purpose(second)}
-    """
-  Mistake { location: second.location, message }
-}
-
-fn Reader.purpose(self, assignment: Assignment) -> Text {
-  match assignment.target {
-    :office => "connected in the office"
-    :splice(other, _) => "spliced to {@label(other)}"
-    :customer(id) => "serves customer {@network.customers[id].name.written}"
-  }
-}
-
-// Both ends of a cut are in one closure, so this says which is meant.
-fn Reader.label(self, end: End) -> Text {
-  is_far = end is :fiber(_, :from) and @network.opening_of(end) is not none
-  part = "{@network.part_name(end).written}{if is_far { ":far" } else { "" }}"
-  "{part}:{@network.label_in_part(end, color => Text(color))}"
 }
 
 fn Reader.add(edit self, line: Statement) {
@@ -348,7 +324,7 @@ fn Reader.ends(self, word: Str, place: PlaceId) -> List<End> {
         },
       }
 
-      selection.fibers(cable, items).map(number => end_in(cable, stub, number))
+      selection.fibers(cable, items).map(number => cuts.end_in(cable, stub, number))
     }
     :splitter(id) => {
       splitter = @network.splitters[id]
@@ -375,81 +351,6 @@ fn Reader.stub(self, id: CableId, place: PlaceId, is_far: Bool) -> Stub? {
   cable = @network.cables[id]
   side = try cable.side_at(place)
   Stub { cable: id, distance: cable.distance(side), side }
-}
-
-// Any line may cut this fiber somewhere else, so its piece runs on to the end of the cable until
-// `cut_fibers` has seen them all.
-fn end_in(cable: Cable, stub: Stub, number: Int) -> End {
-  whole = cable.whole(Fiber { cable: stub.cable, number: u32(number) })
-  match stub.side {
-    :from => :fiber(Piece { ..whole, from: stub.distance }, :from)
-    :to => :fiber(Piece { ..whole, to: stub.distance }, :to)
-  }
-}
-
-// Cuts a fiber wherever one of its ends is assigned in mid-span, and gives each end its own piece.
-fn Reader.cut_fibers(edit self) {
-  claim @assignments.size == (old @assignments).size
-  claim every i, given in old @assignments {
-    stays_put(@network.cables, given.end, @assignments[i].end)
-  }
-
-  claim every given in @assignments {
-    if given.end is :fiber(piece, _) { network.is_piece(@network.cables, @network.cuts, piece) }
-  }
-
-  claim every cut: Cut {
-    @network.cuts.has(cut.whole, cut.distance)
-      == any given in @assignments { network.is_end_of(@network.cables, given.end, cut) }
-  }
-
-  cables = @network.cables
-  cuts = Cuts(@assignments.filter_map(given => cut_for(cables, given.end)))
-  @assignments = @assignments.map(given => {
-    end = trimmed(cables, cuts, given.end)
-    :splice(other, loss) = given.target else return Assignment { ..given, end }
-    Assignment { ..given, end, target: :splice(trimmed(cables, cuts, other), loss) }
-  })
-
-  @network.splices = @network.splices.map(splice => {
-    Splice { left: trimmed(cables, cuts, splice.left), right: trimmed(cables, cuts, splice.right) }
-  })
-
-  @network.customers = @network.customers.map(customer => {
-    Customer { ..customer, end: trimmed(cables, cuts, customer.end) }
-  })
-
-  @network.cuts = cuts
-}
-
-// An end that's somewhere on its cable is still there, on the same fiber and the same side.
-spec fn stays_put(cables: [Cable], before: End, after: End) -> Bool {
-  :fiber(was, side) = before else return after == before
-  cable = cables.get(Int(was.fiber.cable)) else return false
-  distance = was.distance(side)
-  after is :fiber(now, same_side)
-    and same_side == side
-    and now.fiber == was.fiber
-    and if 0 < distance < cable.length or distance == cable.distance(side) {
-      now.distance(side) == distance
-    }
-}
-
-// Returns the cut that it takes to use this end.
-fn cut_for(cables: [Cable], end: End) -> Cut? {
-  claim every cut: Cut { (result == cut) == network.is_end_of(cables, end, cut) }
-
-  :fiber(piece, side) = end else return none
-  whole = cables[Int(piece.fiber.cable)].whole(piece.fiber)
-  distance = piece.distance(side)
-  if whole.from < distance < whole.to { Cut { whole, distance } } else { none }
-}
-
-// Returns the same end, with its piece stopping at the next cut.
-fn trimmed(cables: [Cable], cuts: Cuts, end: End) -> End {
-  :fiber(piece, side) = end else return end
-  whole = cables[Int(piece.fiber.cable)].whole(piece.fiber)
-  :fiber(cuts.piece_at(whole, piece.distance(side), side), side)
 }
 
 // Returns the closure that the line's `at` names.
