@@ -1,5 +1,6 @@
 // Words the error for an end that's assigned twice.
 import ./network { Network }
+import ./selection
 import ./statement { Mistake }
 import ./wiring { Assignment, Clash, End }
 
@@ -26,6 +27,6 @@ fn purpose(net: Network, assignment: Assignment) -> Text {
 // Names an end as a plan does. Both ends of a cut are in one closure, so this says which is meant.
 fn label(net: Network, end: End) -> Text {
   is_far = end is :fiber(_, :from) and net.opening_of(end) is not none
-  part = "{net.part_name(end).written}{if is_far { ":far" } else { "" }}"
+  part = "{net.part_name(end).written}{if is_far { selection.far_suffix } else { "" }}"
   "{part}:{net.label_in_part(end, color => Text(color))}"
 }

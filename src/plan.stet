@@ -3,13 +3,13 @@ import ./appearance
 import ./clashes
 import ./color_code { ColorCode, Sequence }
 import ./cuts
+import ./parts { Parts }
 import ./right_to_left { Name }
 import ./names { Names }
 import ./network {
   Cable, CableId, Customer, CustomerId, Network, Place, PlaceId, PlaceKind, Splice, Splitter,
-  SplitterId, Stub,
+  SplitterId,
 }
-import ./selection
 import ./statement { Invalid, Keyword, Location, Mistake, Statement }
 import ./units { Attenuation, Count, Length, Loss }
 import ./wiring { Assignment, End, Fiber, Wiring }
@@ -17,18 +17,12 @@ import ./wiring { Assignment, End, Fiber, Wiring }
 pub data File { name: Text, text: Text }
 pub data Rejected { mistakes: List<Mistake> }
 
-// Cables and splitters share their names, since a splice can name either.
-type Part = cable(CableId) | splitter(SplitterId)
-
-type Opening { distance: Length, location: Location }
-
 type Reader {
   network: Network = Network {},
   sequences: Names<Frozen<Sequence>> = Names("color sequence"),
   places: Names<PlaceId> = Names("place"),
-  parts: Names<Part> = Names("cable or splitter"),
+  parts: Parts = Parts(),
   customers: Names<()> = Names("customer"),  // No line refers to a customer.
-  openings: Map<(CableId, PlaceId), Opening> = Map(),
   assignments: List<Assignment> = [],
   office: Location? = none,
   defaults: Statement? = none,
@@ -225,19 +219,7 @@ fn Reader.add_opening(edit self, line: Statement) {
     fail Invalid { message: "the distance has to be over 0 m and under the cable's {length}" }
   }
 
-  if @openings.get((id, closure)) is some(earlier) {
-    fail Invalid {
-      message: "cable `{name}` is already opened in `{place_name}`, at {earlier.location}",
-    }
-  }
-
-  if cable.openings.get(distance) is some(other) {
-    location = @openings[(id, other)].location
-    fail Invalid { message: "cable `{name}` is already opened at that distance, at {location}" }
-  }
-
-  @openings[(id, closure)] = Opening { distance, location: line.location }
-  @network.cables[id].openings[distance] = closure
+  @parts.open(edit @network, id, closure, distance, line)
 }
 
 fn Reader.add_splitter(edit self, line: Statement) {
@@ -251,8 +233,8 @@ fn Reader.add_splitter(edit self, line: Statement) {
 // The first end on the left is spliced to the first on the right, and so on.
 fn Reader.add_splices(edit self, line: Statement) {
   closure = @closure(line)
-  lefts = @ends(line.subject(), closure)
-  rights = @ends(line.required("to"), closure)
+  lefts = @parts.ends(@network, line.subject(), closure)
+  rights = @parts.ends(@network, line.required("to"), closure)
   if lefts.size != rights.size {
     fail Invalid { message: "can't splice {lefts.size.with_noun("end", "ends")} to {rights.size}" }
   }
@@ -273,7 +255,7 @@ fn Reader.add_customer(edit self, line: Statement) {
     fail Invalid { message: "a customer has to be at premises or a closure, and not the office" }
   }
 
-  [end] = @ends(line.required("on"), place)
+  [end] = @parts.ends(@network, line.required("on"), place)
     else fail Invalid { message: "a customer is on exactly one fiber or splitter output" }
 
   if end is :input(_) {
@@ -288,69 +270,7 @@ fn Reader.add_customer(edit self, line: Statement) {
 }
 
 fn Reader.add_spares(edit self, line: Statement) {
-  (name, is_far, items) = @split(line.subject())
-  :cable(cable) = @parts.find(name) else fail Invalid { message: "only fibers can be spare" }
-  if is_far {
-    fail Invalid { message: "a spare is a whole fiber, so it can't be `far`" }
-  }
-
-  for number in selection.fibers(@network.cables[cable], items) {
-    @network.spares.add(Fiber { cable, number: u32(number) })
-  }
-}
-
-// Returns the part's name in a word such as D1:far:1-4, whether the word says `far`, and its items.
-fn Reader.split(self, word: Str) -> (Str, Bool, Str) {
-  (name, items) = selection.split(word)
-  if name.strip_suffix(":far") is some(shorter) and not @parts.has(name) and @parts.has(shorter) {
-    return (shorter, true, items)
-  }
-
-  (name, false, items)
-}
-
-// Returns the ends in `place` that a word such as F1:1-12, D1:far:3 or S1:in selects.
-fn Reader.ends(self, word: Str, place: PlaceId) -> List<End> {
-  (name, is_far, items) = @split(word)
-  place_name = @network.places[place].name.written
-  match @parts.find(name) {
-    :cable(id) => {
-      cable = @network.cables[id]
-      stub = @stub(id, place, is_far) else fail Invalid {
-        message: if is_far {
-          "cable `{name}` has no opening at `{place_name}`, so it has no `far` ends there"
-        } else {
-          "cable `{name}` doesn't end at `{place_name}`"
-        },
-      }
-
-      selection.fibers(cable, items).map(number => cuts.end_in(cable, stub, number))
-    }
-    :splitter(id) => {
-      splitter = @network.splitters[id]
-      if is_far {
-        fail Invalid { message: "splitter `{name}` has no `far` ends" }
-      }
-
-      if splitter.closure != place {
-        fail Invalid { message: "splitter `{name}` isn't at `{place_name}`" }
-      }
-
-      if items == "in" { return [:input(id)] }
-      selection.outputs(splitter, items).map(number => End.output(id, number))
-    }
-  }
-}
-
-fn Reader.stub(self, id: CableId, place: PlaceId, is_far: Bool) -> Stub? {
-  if @openings.get((id, place)) is some(opening) {
-    return Stub { cable: id, distance: opening.distance, side: if is_far { :from } else { :to } }
-  }
-
-  if is_far { return none }
-  cable = @network.cables[id]
-  side = try cable.side_at(place)
-  Stub { cable: id, distance: cable.distance(side), side }
+  for fiber in @parts.spare_fibers(@network, line.subject()) { @network.spares.add(fiber) }
 }
 
 // Returns the closure that the line's `at` names.

@@ -89,7 +89,7 @@ test "every fiber that ends in the office is connected there, and at no other en
     == Map.of(net.pieces(), piece => (End.fiber(piece, side), wiring.Target.office))
 }
 
-const parts = """
+const equipment = """
   cable F from CO to Oak length 2km fibers 12 per-tube 6 colors Std
   cable D from Oak to Elm length 1km fibers 12 per-tube 4 colors Std
   splitter S at Oak outputs 4 loss 7dB
@@ -112,11 +112,13 @@ table BadUse     | text: Str                      | message: Str {
 
 test "a bad splice, customer or spare is refused" {
   line = each(BadUse.all)
-  expect mistakes_in("{parts}\n{line.text}") == ["plan:4: {line.message}"]
+  expect mistakes_in("{equipment}\n{line.text}") == ["plan:4: {line.message}"]
 }
 
 test "an end that's assigned twice is an error that names both assignments" {
-  expect mistakes_in("{parts}\nsplice F:5-6 to D:4-5 at Oak\ncustomer Ann on D:Orange/Blue at Oak")
+  expect mistakes_in(
+    "{equipment}\nsplice F:5-6 to D:4-5 at Oak\ncustomer Ann on D:Orange/Blue at Oak"
+  )
     == [
       """
         plan:5: D:5 (Orange/Blue) is assigned twice at Oak:
@@ -140,7 +142,7 @@ fn assigning(end: Str, line: Int) -> (Text, Text) {
 test "any two ways of assigning one end clash, however each of them names it" {
   (first, first_purpose) = assigning(each("D:5", "D:Orange/Blue"), 4)
   (second, second_purpose) = assigning(each("D:5-5", "D:orange/BLUE"), 5)
-  expect mistakes_in("{parts}\n{first}\n{second}") == [
+  expect mistakes_in("{equipment}\n{first}\n{second}") == [
     """
       plan:5: D:5 (Orange/Blue) is assigned twice at Oak:
         plan:4: {first_purpose}
@@ -150,7 +152,7 @@ test "any two ways of assigning one end clash, however each of them names it" {
 }
 
 test "an end that's listed twice on one line is assigned twice" {
-  expect mistakes_in("{parts}\nsplice S:1,1 to D:1-2 at Oak") == [
+  expect mistakes_in("{equipment}\nsplice S:1,1 to D:1-2 at Oak") == [
     """
       plan:4: S:1 is assigned twice at Oak:
         plan:4: spliced to D:1 (Blue/Blue)
@@ -161,19 +163,19 @@ test "an end that's listed twice on one line is assigned twice" {
 
 test "a double assignment doesn't hide the round's other mistakes" {
   lines = "spare X:1\ncustomer Ann on S:1 at Oak\ncustomer Bo on S:1 at Oak"
-  expect mistakes_in("{parts}\n{lines}").map(message => message.lines()[0][..]).join("; ")
+  expect mistakes_in("{equipment}\n{lines}").map(message => message.lines()[0][..]).join("; ")
     == "plan:4: there's no cable or splitter named `X`; plan:6: S:1 is assigned twice at Oak:"
 }
 
 test "every repeat is reported, even of an end whose first splice was itself a repeat" {
   splices = "splice F:1 to S:in at Oak\nsplice F:2 to S:in at Oak\nsplice F:2 to D:1 at Oak"
-  expect mistakes_in("{parts}\n{splices}").map(message => message.lines()[0][..]).join("; ")
+  expect mistakes_in("{equipment}\n{splices}").map(message => message.lines()[0][..]).join("; ")
     == "plan:5: S:in is assigned twice at Oak:; plan:6: F:2 (Blue/Orange) is assigned twice at Oak:"
 }
 
 test "an end can't be spliced to itself, but a fiber's two ends are assigned separately" {
-  expect mistakes_in("{parts}\nsplice D:1 to D:1 at Oak").size == 1
-  expect mistakes_in("{parts}\nsplice D:1 to D:2 at Oak\nsplice D:1 to D:2 at Elm").is_empty()
+  expect mistakes_in("{equipment}\nsplice D:1 to D:1 at Oak").size == 1
+  expect mistakes_in("{equipment}\nsplice D:1 to D:2 at Oak\nsplice D:1 to D:2 at Elm").is_empty()
 }
 
 test "a color can't come twice by hiding a character that doesn't show" {
@@ -209,7 +211,7 @@ fn declaring(a: Str, b: Str) -> Text {
     "closure \"{a}\"\npremises \"{b}\"",
     "cable \"{a}\" {cable}\ncable \"{b}\" {cable}",
     "cable \"{a}\" {cable}\nsplitter \"{b}\" at Oak outputs 2 loss 3dB",
-    "{parts}\ncustomer \"{a}\" on F:1 at Oak\ncustomer \"{b}\" on F:2 at Oak",
+    "{equipment}\ncustomer \"{a}\" on F:1 at Oak\ncustomer \"{b}\" on F:2 at Oak",
   )
 }
 
@@ -238,7 +240,7 @@ test "what doesn't show can't be a whole color, or hide that one begins with a d
 
 // D runs past Ash, and may be opened at Yew too.
 const street = """
-  {parts}
+  {equipment}
   closure Ash
   closure Yew
   opening D at Ash distance 250m

@@ -3,6 +3,9 @@ import ./network { Cable, Splitter }
 import ./statement { Invalid }
 import ./units
 
+// After a cable's name at an opening, this selects the ends toward its `to` place, as in D1:far:3.
+pub const far_suffix = ":far"
+
 // Returns the name of the cable or splitter, and the items after the colon.
 pub fn split(word: Str) -> (Str, Str) {
   (name, some(items)) = word.cut_last(':') else fail Invalid {
