@@ -110,6 +110,8 @@ pub fn end_in(cable: Cable, stub: Stub, number: Int) -> End {
 
 // Cuts a fiber wherever one of its ends is assigned in mid-span, and gives each end its own piece.
 pub fn cut_fibers(edit net: Network, edit assignments: List<Assignment>) {
+  proved require wiring.are_paired(assignments), net.lists(assignments)
+  claim wiring.are_paired(assignments) and net.lists(assignments)
   claim assignments.size == (old assignments).size
   claim every i, given in old assignments { stays_put(net.cables, given.end, assignments[i].end) }
 

@@ -3,7 +3,7 @@ import ./color_code { ColorCode }
 import ./cuts { Cut, Cuts }
 import ./right_to_left { Name }
 import ./units { Attenuation, Count, Length, Loss }
-import ./wiring { End, Fiber, Piece, Side, Wiring }
+import ./wiring { Assignment, End, Fiber, Piece, Side, Wiring }
 
 pub type PlaceId = index of Network.places
 pub type CableId = index of Network.cables
@@ -63,6 +63,23 @@ pub spec fn Network.is_wired_as_listed(self) -> Bool {
     })
     and every end, target in @wiring.targets {
       if target is :splice(other, _) { @lists_splice(end, other) }
+    }
+}
+
+// Each splice and customer has its assignment, and no splice is assigned without being listed.
+pub spec fn Network.lists(self, assignments: [Assignment]) -> Bool {
+  (every splice in @splices {
+    any given in assignments {
+      given.end == splice.left and given.target is :splice(other, _) and other == splice.right
+    }
+  })
+    and (every id, customer in @customers {
+      any given in assignments {
+        given.end == customer.end and given.target is :customer(served) and Int(served) == id
+      }
+    })
+    and every given in assignments {
+      if given.target is :splice(other, _) { @lists_splice(given.end, other) }
     }
 }
 

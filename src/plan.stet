@@ -28,20 +28,7 @@ type Reader {
   defaults: Statement? = none,
 }
   claim wiring.are_paired(@assignments)
-  // Each splice and customer has its assignment, and no splice is assigned without being listed.
-  claim every splice in @network.splices {
-    any given in @assignments {
-      given.end == splice.left and given.target is :splice(other, _) and other == splice.right
-    }
-  }
-  claim every id, customer in @network.customers {
-    any given in @assignments {
-      given.end == customer.end and given.target is :customer(served) and Int(served) == id
-    }
-  }
-  claim every given in @assignments {
-    if given.target is :splice(other, _) { @network.lists_splice(given.end, other) }
-  }
+  claim @network.lists(@assignments)
 
 // A statement only names things from earlier stages, so lines and files can come in any order.
 table stage_of(keyword: Keyword) -> Int {
