@@ -1,11 +1,13 @@
+import unicode
+
 fn mistakes_in(text: Str) -> List<Text> {
   var mistakes = List<Mistake>()
   _ = read_file("plan", text, edit mistakes)
   mistakes.map(mistake => mistake.text())
 }
 
-expect split_words(`  spare   F1:1 # not "this`) == ["spare", "F1:1"]
-expect split_words(`on "Main St #2":4`) == ["on", "Main St #2:4"]
+expect line_words.read(`  spare   F1:1 # not "this`) == ["spare", "F1:1"]
+expect line_words.read(`on "Main St #2":4`) == ["on", "Main St #2:4"]
 
 test "fields come in any order, after a byte-order mark, comments and CR LF" {
   var mistakes = List<Mistake>()
@@ -39,6 +41,21 @@ test "every malformed line is reported" {
     "plan:8: the control character U+001b can't be in a word",
   ]
   expect mistakes_in("tube T1")[0].starts_with("plan:1: unexpected `tube`: a line begins with")
+}
+
+test "a line with several faults gets the error for its leftmost, and a blank name comes last" {
+  (line, error) = each(
+    ("closure \u{200e}“Oak", "the control character U+200e"),
+    ("closure \u{200b}“O\u{1b}ak", "a word can't begin with “"),
+    ("closure \"O\u{1b}ak", "the control character U+001b"),
+    ("closure “Oak #4", "a word can't begin with “"),
+    ("closure \"\" \"O k\"#4", "`O k` runs into a #"),
+    ("closure \"\" #4", "a # before a digit"),
+    ("closure \"\" \"Oak", "a quote isn't closed"),
+    ("cable F length 2.000m size 1", "`2.000m` can be read two ways"),
+    ("cable F size 1 length 2.000m", "unexpected `size`"),
+  )
+  expect mistakes_in(line) is [mistake] and mistake.starts_with("plan:1: {error}")
 }
 
 // The words of each statement, or none if the text is refused.
@@ -121,7 +138,7 @@ test "whatever it's quoted with, a name is read as one word or the line is refus
   line = (words[..at] + [quoted] + words[at..]).join(each(" ", "\t", "\u{a0}"))
   if mark == '"' {
     words.insert(at, quoted.replace(`"`, ""))
-    expect split_words(line) == words
+    expect line_words.read(line) == words
   } else {
     expect mistakes_in(line)
       == ["plan:1: a word can't begin with {mark}: use straight double quotes (\")"]
@@ -131,7 +148,7 @@ test "whatever it's quoted with, a name is read as one word or the line is refus
 test "another quotation mark is kept inside a word or straight quotes, and skipped in a comment" {
   mark = any_quotation_mark()
   if mark == '"' { return }
-  expect split_words("O{mark}Brien Jones{mark} \"{mark}s {mark}t\" # {mark}old{mark}")
+  expect line_words.read("O{mark}Brien Jones{mark} \"{mark}s {mark}t\" # {mark}old{mark}")
     == ["O{mark}Brien", "Jones{mark}", "{mark}s {mark}t"]
 }
 
@@ -153,7 +170,7 @@ test "any other # after a space, and any that begins a line, is still a comment"
   typed = Char(u8(each(32..=126)))
   expect statements_in("{each("", " \t")}#{typed}4 #4") == List<List<Text>>()
   if typed.is_digit() { return }
-  expect split_words(`premises "Unit #4" #` + "{typed}4 #4") == ["premises", "Unit #4"]
+  expect line_words.read(`premises "Unit #4" #` + "{typed}4 #4") == ["premises", "Unit #4"]
 }
 
-expect split_words("closure Oak #") == ["closure", "Oak"]
+expect line_words.read("closure Oak #") == ["closure", "Oak"]
