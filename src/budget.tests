@@ -1,17 +1,22 @@
 import ./helpers { network_of }
 import ./survey { Survey }
 
+// The budget of the plan's first customer, unless they have no path.
+fn first_budget(text: Str) -> Budget? {
+  found = Survey(network_of(text))
+  Budget.of(steps_along(found.network, try found.route(found.network.customers[0].end)))
+}
+
 fn budget_over(first_length: Str, second_length: Str) -> Budget {
-  found = Survey(network_of("""
+  first_budget("""
     cable F from CO to Oak length {first_length} fibers 1 per-tube 1 colors Std
     cable D from Home to Oak length {second_length} fibers 1 per-tube 1 colors Std attenuation 1dB/km
     splitter S at Oak outputs 2 loss 3.5dB
     splice F:1 to S:in at Oak
     splice D:1 to S:2 at Oak loss 0.05dB
     customer Ann on D:1 at Home
-    """))
-  route = found.route(found.network.customers[0].end) else panic("Ann has a path")
-  Budget.of(steps_along(found.network, route))
+    """)
+    else panic("Ann has a path")
 }
 
 test "a budget adds distance, splices and splitters, each with its own loss" {
@@ -31,12 +36,11 @@ test "lengths aren't rounded one by one" { expect budget_over("1m", "0.6m").fibe
 
 // Ann's budget at the end of a cable that runs past Oak and Elm.
 fn budget_past_openings(lines: Str) -> Budget? {
-  found = Survey(network_of("""
+  first_budget("""
     cable F from CO to Home length 1km fibers 2 per-tube 2 colors Std
     customer Ann on F:1 at Home
     {lines}
-    """))
-  Budget.of(steps_along(found.network, try found.route(found.network.customers[0].end)))
+    """)
 }
 
 const openings = "opening F at Elm distance 0.666667km\nopening F at Oak distance 0.333333km"
@@ -55,12 +59,11 @@ test "light only crosses a cut by a splice, and each piece counts its own length
 
 test "light that doubles back along a cable counts that distance again" {
   splices = "splice F:1 to F:2 at Elm\nsplice F:far:2 to F:far:3 at Oak"
-  found = Survey(network_of("""
+  budget = first_budget("""
     cable F from CO to Home length 1km fibers 3 per-tube 3 colors Std
     customer Ann on F:3 at Home
     {openings}
     {splices}
-    """))
-  route = found.route(found.network.customers[0].end) else panic("Ann has a path")
-  expect Budget.of(steps_along(found.network, route)).length == 1666.668
+    """)
+  expect budget?.length == 1666.668
 }

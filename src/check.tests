@@ -1,23 +1,20 @@
-import ./helpers { network_of }
+import ./helpers { network_of, squeezed_lines }
 
-test "stranded fibers say how far their splices lead, even into a ring" {
-  found = Survey(network_of("""
-    cable D from Oak to Elm length 1km fibers 3 per-tube 3 colors Std
-    splice D:1 to D:2 at Oak
-    splice D:1 to D:2 at Elm
-    """))
-  var out = Page()
-  add(edit out, found, Findings(found))
-  lines = out.text.lines().map(line => line.words().list().join(" "))
-  expect lines.has(each("D 1-2 Blue Blue Orange a loop and a loop", "D 3 Blue Green Oak and Elm"))
-}
-
-// The lines of the check, with single spaces between their words.
+// The squeezed lines of the check.
 fn check_lines(text: Str) -> List<Text> {
   found = Survey(network_of(text))
   var out = Page()
   add(edit out, found, Findings(found))
-  out.text.lines().map(line => line.words().list().join(" "))
+  squeezed_lines(out.text)
+}
+
+test "stranded fibers say how far their splices lead, even into a ring" {
+  lines = check_lines("""
+    cable D from Oak to Elm length 1km fibers 3 per-tube 3 colors Std
+    splice D:1 to D:2 at Oak
+    splice D:1 to D:2 at Elm
+    """)
+  expect lines.has(each("D 1-2 Blue Blue Orange a loop and a loop", "D 3 Blue Green Oak and Elm"))
 }
 
 test "pieces go by start, then end, then number, and only those of one name share a row" {

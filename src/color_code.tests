@@ -1,25 +1,30 @@
-const standard: List<Text> = ["Blue", "Orange", "Green", "Brown", "Slate", "White"]
+const six = "Blue Orange Green Brown Slate White"
+const twelve = "Blue Orange Green Brown Slate White Red Black Yellow Violet Rose Aqua"
 
-fn code_for(fiber_count: Int, per_tube: Int) -> ColorCode {
-  colors = Frozen.of(Sequence(standard))
-  ColorCode(fiber_count, per_tube, colors, colors)
+fn sequence_of(names: Str) -> Frozen<Sequence> {
+  Frozen.of(Sequence(names.words().map(name => "{name}")))
+}
+
+// A cable whose tubes and fibers follow one sequence.
+fn code_with(names: Str, fiber_count: Int, per_tube: Int) -> ColorCode {
+  ColorCode(fiber_count, per_tube, sequence_of(names), sequence_of(names))
 }
 
 test "the same fiber number has other colors when the tubes are another size" {
-  expect code_for(12, 6).colors(5) == Colors { tube: "Blue", fiber: "Slate" }
-  expect code_for(12, 4).colors(5) == Colors { tube: "Orange", fiber: "Blue" }
-  expect code_for(12, 4).colors(4) == Colors { tube: "Blue", fiber: "Brown" }
+  expect code_with(six, 12, 6).colors(5) == Colors { tube: "Blue", fiber: "Slate" }
+  expect code_with(six, 12, 4).colors(5) == Colors { tube: "Orange", fiber: "Blue" }
+  expect code_with(six, 12, 4).colors(4) == Colors { tube: "Blue", fiber: "Brown" }
 }
 
 test "tubes and fibers can follow different sequences" {
-  code = ColorCode(4, 2, Frozen.of(Sequence(["Red", "Green"])), Frozen.of(Sequence(standard)))
+  code = ColorCode(4, 2, sequence_of("Red Green"), sequence_of(six))
   expect code.colors(3) == Colors { tube: "Green", fiber: "Blue" }
   expect code.find_fiber("Green", "Blue") == 3
 }
 
 test "every fiber is found again by its colors" {
   per_tube = each(1..=6)
-  code = code_for(each(1..=6 * per_tube), per_tube)
+  code = code_with(six, each(1..=6 * per_tube), per_tube)
   for number in 1..=code.fiber_count {
     colors = code.colors(number)
     expect code.find_fiber(colors.tube, colors.fiber) == number
@@ -27,7 +32,7 @@ test "every fiber is found again by its colors" {
 }
 
 test "a color that the cable doesn't reach finds nothing" {
-  code = code_for(10, 4)
+  code = code_with(six, 10, 4)
   expect code.find_tube("GREEN") == (9, 10)
   expect code.find_tube("Brown") is none
   expect code.find_fiber("Blue", "Slate") is none
@@ -37,8 +42,8 @@ test "a color that the cable doesn't reach finds nothing" {
 
 test "colors are never reused" {
   expect Sequence(["Blue", "Red", "blue"]) fails RepeatedColor { name: "blue" }
-  expect code_for(7, 7) fails :for_fibers(7)
-  expect code_for(13, 2) fails :for_tubes(7)
+  expect code_with(six, 7, 7) fails :for_fibers(7)
+  expect code_with(six, 13, 2) fails :for_tubes(7)
 }
 
 test "a color's code is its first two letters, in capitals" {
@@ -59,13 +64,6 @@ test "a color's code is its first two letters, in capitals" {
     ("***", "***"),
   )
   expect code_of(name) == code
-}
-
-const twelve = "Blue Orange Green Brown Slate White Red Black Yellow Violet Rose Aqua"
-
-fn code_with(names: Str, fiber_count: Int, per_tube: Int) -> ColorCode {
-  colors = Frozen.of(Sequence(names.words().map(name => "{name}")))
-  ColorCode(fiber_count, per_tube, colors, colors)
 }
 
 fn ColorCode.short_colors(self, number: Int) -> Colors {

@@ -51,7 +51,7 @@ test "a sheet has each cable's own colors where tubes of 12 meet tubes of 6" wit
 test "every closure gets a sheet, with its splitters and customers" with scenarios {
   with_tool(() => {
     extra = "closure Ash\ncustomer Kiosk on S1:8 at Elm\nsplice D1:1 to Drop2:2 at Elm"
-    lines = run_example("sheets", extra).stdout.lines().map(line => line.words().list().join(" "))
+    lines = helpers.squeezed_lines(run_example("sheets", extra).stdout)
     expect lines.filter(line => line.starts_with("Splice sheet:"))
       == ["Splice sheet: Oak", "Splice sheet: Elm", "Splice sheet: Ash"]
     expect lines.has(

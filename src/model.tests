@@ -3,7 +3,7 @@
 import random
 import ./check { Findings }
 import ./customers
-import ./helpers { network_of }
+import ./helpers { lines_under, network_of }
 import ./page { Page }
 import ./sheets
 import ./survey { Survey }
@@ -375,17 +375,7 @@ fn World.is_free(self, end: Port) -> Bool { not @mates.has(end) and not @custome
 
 // The words of each row in the tables whose headings begin with `heading`.
 fn rows_under(out: Page, heading: Str) -> List<List<Text>> {
-  var rows = List<List<Text>>()
-  for paragraph in out.text.split_text("\n\n") {
-    if not paragraph.starts_with(heading) { continue }
-    for line in paragraph.lines()[2..] { rows.push(line.words().map(word => "{word}")) }
-  }
-
-  rows
-}
-
-fn lines_under(out: Page, heading: Str) -> List<Text> {
-  rows_under(out, heading).map(row => row.join(" "))
+  lines_under(out, heading).map(line => line.words().map(word => "{word}"))
 }
 
 // Lists each fiber in a table of runs with its row's note, and checks the colors of each run.
@@ -581,38 +571,56 @@ fn World.pieces(self, line: Line) -> List<(Port, Text)> {
   pieces
 }
 
+// The pieces of each status, by name and number. A spare in use has its first customer too.
+data Statuses {
+  in_service: List<(Text, Int)> = [],
+  idle: List<(Text, Int)> = [],
+  stranded: List<(Text, Int)> = [],
+  dead: List<(Text, Int)> = [],
+  spare: List<(Text, Int)> = [],
+  spare_in_use: List<((Text, Int), Text)> = [],
+}
+
+fn World.statuses(self) -> Statuses {
+  lit = @light()
+  var found = Statuses {}
+  for (end, name) in Line.all.flat_map(line => @pieces(line)) {
+    piece = (name, end.number)
+    user = @first_user(end)
+    other = @other_end(end)
+    if @spares.has((end.part, end.number)) {
+      if user is some(index) {
+        found.spare_in_use.push((piece, "C{index}"))
+      } else {
+        found.spare.push(piece)
+      }
+    } else if not lit.has(end) and not lit.has(other) {
+      is_dead = name != end.part and @is_free(end) and @is_free(other)
+      if is_dead { found.dead.push(piece) } else { found.stranded.push(piece) }
+    } else if user is none {
+      found.idle.push(piece)
+    } else {
+      found.in_service.push(piece)
+    }
+  }
+
+  found
+}
+
 test "every fiber is listed under the status that the model gives it" (seed: u64) {
   var rng = random.new(seed), out = Page()
   world = random_world(edit rng)
   found = Survey(network_of(world.text))
   check.add(edit out, found, Findings(found))
 
-  lit = world.light()
-  var stranded = List<(Text, Int)>(), idle = List<(Text, Int)>(), spare = List<(Text, Int)>()
-  var in_use = List<((Text, Int), Text)>(), dead = List<(Text, Int)>(), in_service = 0
-  for (end, name) in Line.all.flat_map(line => world.pieces(line)) {
-    fiber = (name, end.number)
-    user = world.first_user(end)
-    other = world.other_end(end)
-    if world.spares.has((end.part, end.number)) {
-      if user is some(index) { in_use.push((fiber, "C{index}")) } else { spare.push(fiber) }
-    } else if not lit.has(end) and not lit.has(other) {
-      is_dead = name != end.part and world.is_free(end) and world.is_free(other)
-      if is_dead { dead.push(fiber) } else { stranded.push(fiber) }
-    } else if user is none {
-      idle.push(fiber)
-    } else {
-      in_service += 1
-    }
-  }
-
+  Statuses { in_service, idle, stranded, dead, spare, spare_in_use } = world.statuses()
   expect world.fibers_under(out, "Stranded") == stranded
   expect world.fibers_under(out, "Idle") == idle
   expect world.fibers_under(out, "Declared spares") == spare
-  expect world.notes_under(out, "Declared spare, but") == in_use
+  expect world.notes_under(out, "Declared spare, but") == spare_in_use
   expect world.fibers_under(out, "Dead") == dead
   expect out.text.lines().has(
-    "{in_service} in service, {idle.size} idle, {spare.size + in_use.size} spare, "
+    "{in_service.size} in service, {idle.size} idle, {spare.size + spare_in_use.size} spare, "
       + "{stranded.size} stranded{if dead.is_empty() { "" } else { ", {dead.size} dead" }}"
   )
 }
@@ -648,7 +656,7 @@ test "each of the model's loops is reported once, with all of its fibers" (seed:
 // Counts the problems of each kind, in the words of the check's summary.
 pub fn World.problems(self) -> List<Text> {
   lit = @light()
-  var without_path = 0, over_limit = 0, in_use = 0, stranded = 0
+  var without_path = 0, over_limit = 0
   for index, end in @customers {
     match lit.get(end) {
       none => without_path += 1
@@ -656,21 +664,13 @@ pub fn World.problems(self) -> List<Text> {
     }
   }
 
-  for (end, name) in Line.all.flat_map(line => @pieces(line)) {
-    other = @other_end(end)
-    if @spares.has((end.part, end.number)) {
-      if @first_user(end) is not none { in_use += 1 }
-    } else if not lit.has(end) and not lit.has(other) {
-      if name == end.part or not @is_free(end) or not @is_free(other) { stranded += 1 }
-    }
-  }
-
+  statuses = @statuses()
   counts = [
     without_path.with_noun("customer without a path", "customers without a path"),
     over_limit.with_noun("customer over the limit", "customers over the limit"),
     @loops().size.with_noun("splicing loop", "splicing loops"),
-    in_use.with_noun("spare in use", "spares in use"),
-    stranded.with_noun("stranded fiber", "stranded fibers"),
+    statuses.spare_in_use.size.with_noun("spare in use", "spares in use"),
+    statuses.stranded.size.with_noun("stranded fiber", "stranded fibers"),
   ]
   counts.filter(count => not count.starts_with("0 "))
 }

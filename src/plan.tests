@@ -2,14 +2,6 @@ import ./helpers { mistakes_in, network_of }
 
 const feeder = "cable F from CO to Oak length 2km fibers 12 per-tube 6 colors Std"
 
-fn mistake_alone(text: Str) -> Text {
-  _ = read_network([File { name: "plan", text }]) catch rejected {
-    return rejected.mistakes.map(mistake => mistake.text()).join("\n")
-  }
-
-  ""
-}
-
 test "a cable takes the plan's attenuation unless it has its own, and can name a later line" {
   cables = network_of("""
     {feeder}
@@ -60,13 +52,17 @@ test "nothing is declared twice" {
 }
 
 test "the planner has to supply the office and the losses" {
-  expect mistake_alone("") == "the plan has no `office` line"
-  expect mistake_alone("office CO\nclosure Oak\n{feeder}")
-    == "plan:3: this cable needs `attenuation`, or `attenuation` in a `defaults` line"
-  expect mistake_alone("office CO\ndefaults limit 28") == "plan:2: `28` isn't {units.loss_form}"
-  expect mistake_alone("office CO\ndefaults splice-loss 1") == "plan:2: `1` isn't {units.loss_form}"
-  expect mistake_alone("office CO\ndefaults attenuation 1dB")
-    == "plan:2: `1dB` isn't {units.attenuation_form}"
+  (text, mistake) = each(
+    ("", "the plan has no `office` line"),
+    (
+      "office CO\nclosure Oak\n{feeder}",
+      "plan:3: this cable needs `attenuation`, or `attenuation` in a `defaults` line",
+    ),
+    ("office CO\ndefaults limit 28", "plan:2: `28` isn't {units.loss_form}"),
+    ("office CO\ndefaults splice-loss 1", "plan:2: `1` isn't {units.loss_form}"),
+    ("office CO\ndefaults attenuation 1dB", "plan:2: `1dB` isn't {units.attenuation_form}"),
+  )
+  expect mistakes_in(text, beside: "") == [mistake]
 }
 
 test "only the first round of errors is reported" {

@@ -1,18 +1,16 @@
-import ./helpers { network_of }
+import ./helpers { lines_under, network_of }
 
 const parts = """
   cable F from CO to Oak length 2km fibers 2 per-tube 2 colors Std
   cable D from Oak to Elm length 1km fibers 4 per-tube 2 colors Std
   """
 
-// The rows of one table on Oak's sheet, with single spaces between their words.
+// The squeezed rows of one table on Oak's sheet.
 fn rows_at_oak(extra: Str, heading: Str) -> List<Text> {
   var out = Page()
   found = Survey(network_of("{parts}\n{extra}"))
   add(edit out, found, Findings(found), "Oak")
-  paragraph =
-    out.text.split_text("\n\n").first_where(each => each.starts_with(heading)) else return []
-  paragraph.lines()[2..].map(line => line.words().list().join(" "))
+  lines_under(out, heading)
 }
 
 test "a splice says what it carries, whichever side the office is written on" {

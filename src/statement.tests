@@ -1,6 +1,7 @@
 import unicode
 
-fn mistakes_in(text: Str) -> List<Text> {
+// The errors in the form of lines, which is all that this module checks.
+fn form_errors_in(text: Str) -> List<Text> {
   var mistakes = List<Mistake>()
   _ = read_file("plan", text, edit mistakes)
   mistakes.map(mistake => mistake.text())
@@ -30,7 +31,7 @@ test "every malformed line is reported" {
     splitter S1 in Oak
     closure O\u{1b}ak
     """
-  expect mistakes_in(text) == [
+  expect form_errors_in(text) == [
     "plan:1: unexpected `Street`: put quotes around a name that has spaces",
     "plan:2: a quote isn't closed",
     "plan:3: a name can't be blank",
@@ -40,7 +41,7 @@ test "every malformed line is reported" {
     "plan:7: unexpected `in`: the fields of `splitter` are at, outputs, loss",
     "plan:8: the control character U+001b can't be in a word",
   ]
-  expect mistakes_in("tube T1")[0].starts_with("plan:1: unexpected `tube`: a line begins with")
+  expect form_errors_in("tube T1")[0].starts_with("plan:1: unexpected `tube`: a line begins with")
 }
 
 test "a line with several faults gets the error for its leftmost, and a blank name comes last" {
@@ -55,7 +56,7 @@ test "a line with several faults gets the error for its leftmost, and a blank na
     ("cable F length 2.000m size 1", "`2.000m` can be read two ways"),
     ("cable F size 1 length 2.000m", "unexpected `size`"),
   )
-  expect mistakes_in(line) is [mistake] and mistake.starts_with("plan:1: {error}")
+  expect form_errors_in(line) is [mistake] and mistake.starts_with("plan:1: {error}")
 }
 
 // The words of each statement, or none if the text is refused.
@@ -140,7 +141,7 @@ test "whatever it's quoted with, a name is read as one word or the line is refus
     words.insert(at, quoted.replace(`"`, ""))
     expect line_words.read(line) == words
   } else {
-    expect mistakes_in(line)
+    expect form_errors_in(line)
       == ["plan:1: a word can't begin with {mark}: use straight double quotes (\")"]
   }
 }
@@ -162,7 +163,7 @@ test "a number after any word, in any script, never hides the rest of the line" 
   digit = Char.of(u32(any_zero() + each(0, 9))) else panic("digits come in tens")
   var words: List<Text> = ["customer", "Kim", "on", "U:1", "at", "Unit", "limit", "1dB"]
   words[each(0..words.size)].add(" #{each("", "\u{200f}")}{digit}")
-  [mistake] = mistakes_in(words.join(" ")) else panic("the line was cut short without a word")
+  [mistake] = form_errors_in(words.join(" ")) else panic("the line was cut short without a word")
   expect mistake.starts_with("plan:1: a # before a digit")
 }
 
