@@ -3,21 +3,72 @@ import random
 import server/scenarios { CommandResult, run_command, write_file }
 import ./helpers
 import ./model
+import ./plan { File }
 import ./writing { Script }
 
-const example_network: [u8] = embed "../examples/network.plan"
-const example_customers: [u8] = embed "../examples/customers.plan"
+const example_network: Str = embed "../examples/network.plan"
+const example_customers: Str = embed "../examples/customers.plan"
 const example_faults: Str = embed "../examples/faults.plan"
 
-// Runs a command on the example plan, with `extra` as a third file.
-fn run_example(command: Str, extra: Str = "") -> CommandResult {
-  write_file("network", example_network)
-  write_file("customers", example_customers)
-  write_file("extra", extra)
-  run_command("{command} customers network extra")
+// A street whose cable is opened in mid-span.
+const example_street: Str = embed "../examples/street.plan"
+
+// More lines for the street. One far end is fed from a splitter, and one fiber is cut and rejoined.
+const far_ends = """
+  splice S1:2 to D1:far:Blue/Orange at Ash
+  customer Bo on D1:2 at Birch limit 9.145dB
+  splice D1:3 to D1:far:3 at Ash loss 0.05dB
+  customer Cy on D1:3 at End
+  """
+
+// A shorter street, with one opening, and with colors that all have their own codes.
+const tapped_street = """
+  colors Six Blue Orange Green Brown Slate White
+  defaults attenuation 0.35dB/km splice-loss 0.1dB limit 28dB
+  office CO
+  closure Hub
+  closure Ash
+  closure End
+  cable F1 from CO to Hub length 4km fibers 12 per-tube 6 colors Six
+  cable D1 from Hub to End length 1km fibers 8 per-tube 4 colors Six
+  opening D1 at Ash distance 250m
+  splitter S1 at Ash outputs 4 loss 7.2dB
+  splice F1:3-8 to D1:1-6 at Hub
+  splice D1:Blue/Orange to S1:in at Ash
+  customer Ann on S1:1 at Ash
+  customer Eve on D1:1 at End
+  spare F1:9-12
+  spare D1:7-8
+  """
+
+// The example's network and customers, with `extra` as a third file.
+fn example(extra: Str = "") -> List<File> {
+  [
+    File { name: "customers", text: example_customers },
+    File { name: "network", text: example_network },
+    File { name: "extra", text: extra },
+  ]
+}
+
+// The street, with `more` as a second file.
+fn street(more: Str = "") -> List<File> {
+  [File { name: "street.plan", text: example_street }, File { name: "more.plan", text: more }]
+}
+
+// Puts `text` in a.plan, and `more` in b.plan if it's given.
+fn files_of(text: Str, more: Str? = none) -> List<File> {
+  var files: List<File> = [File { name: "a.plan", text }]
+  if more is some(second) { files.push(File { name: "b.plan", text: second }) }
+  files
 }
 
 fn with_tool(scene: fn()) { scenarios.run(main, autostart: false, scene) }
+
+// Writes the files, and runs the command with their names after it.
+fn run_on(command: Str, files: [File]) -> CommandResult {
+  for file in files { write_file(file.name, file.text) }
+  run_command("{command} {files.map(file => file.name).join(" ")}")
+}
 
 test "a sheet has each cable's own colors where tubes of 12 meet tubes of 6" with scenarios {
   sheet = """
@@ -44,14 +95,14 @@ test "a sheet has each cable's own colors where tubes of 12 meet tubes of 6" wit
       D1       8-12  Orange  Orange  White    yes
     """
   with_tool(() => {
-    expect run_example("sheets --closure Oak") == CommandResult { stdout: "{sheet}\n" }
+    expect run_on("sheets --closure Oak", example()) == CommandResult { stdout: "{sheet}\n" }
   })
 }
 
 test "every closure gets a sheet, with its splitters and customers" with scenarios {
   with_tool(() => {
     extra = "closure Ash\ncustomer Kiosk on S1:8 at Elm\nsplice D1:1 to Drop2:2 at Elm"
-    lines = helpers.squeezed_lines(run_example("sheets", extra).stdout)
+    lines = helpers.squeezed_lines(run_on("sheets", example(extra)).stdout)
     expect lines.filter(line => line.starts_with("Splice sheet:"))
       == ["Splice sheet: Oak", "Splice sheet: Elm", "Splice sheet: Ash"]
     expect lines.has(
@@ -76,7 +127,7 @@ test "no sheet is printed if an end is assigned twice, even in two files" with s
     """
   command = each("report", "sheets", "paths", "budgets", "check")
   with_tool(() => {
-    expect run_example(command, "splice F1:1 to D1:7 at Oak")
+    expect run_on(command, example("splice F1:1 to D1:7 at Oak"))
       == CommandResult { exit_code: 2, stderr: "{message}\n" }
   })
 }
@@ -85,7 +136,7 @@ test "a missing file or closure exits with 2" with scenarios {
   with_tool(() => {
     expect run_command("sheets x")
       == CommandResult { exit_code: 2, stderr: "splicesheet: \"x\": no such file or folder\n" }
-    expect run_example("sheets --closure CO")
+    expect run_on("sheets --closure CO", example())
       == CommandResult { exit_code: 2, stderr: "splicesheet: there's no closure named `CO`\n" }
     expect run_command("sheets").exit_code == 2
   })
@@ -105,7 +156,9 @@ test "each customer's budget is compared with their limit" with scenarios {
       Mill           -      -          -           -       -  28.000       -  NO PATH
     """
   extra = "customer Kiosk on S1:8 at Elm limit 12.467dB\ncustomer Mill on D1:12 at Elm"
-  with_tool(() => { expect run_example("budgets", extra).stdout == "{budgets}\n" })
+  with_tool(() => {
+    expect run_on("budgets", example(extra)).stdout == "{budgets}\n"
+  })
 }
 
 test "a path lists every step from the office" with scenarios {
@@ -124,8 +177,8 @@ test "a path lists every step from the office" with scenarios {
       fiber     Drop1    1  Blue  Blue   Elm to 12 Elm St, 60 m            12.589
     """
   with_tool(() => {
-    expect run_example(`paths --customer "Ann Lee"`) == CommandResult { stdout: "{path}\n" }
-    expect run_example("paths --customer Zed")
+    expect run_on(`paths --customer "Ann Lee"`, example()) == CommandResult { stdout: "{path}\n" }
+    expect run_on("paths --customer Zed", example())
       == CommandResult { exit_code: 2, stderr: "splicesheet: there's no customer named `Zed`\n" }
   })
 }
@@ -182,7 +235,7 @@ test "the check lists each kind of problem, and stranded fibers apart from spare
     """
   with_tool(() => {
     stderr = "splicesheet: the plan has {report.lines()[3]}\n"
-    expect run_example("check", example_faults)
+    expect run_on("check", example(example_faults))
       == CommandResult { exit_code: 1, stdout: "{report}\n", stderr }
   })
 }
@@ -212,7 +265,7 @@ test "every command exits with 1 for any one problem, and with 0 for none" with 
   )
   (extra, problem) = each(("", ""), each(problem_lines))
   with_tool(() => {
-    run = run_example(command, extra)
+    run = run_on(command, example(extra))
     expect run.exit_code == if problem == "" { 0 } else { 1 }
     expect run.stderr == if problem == "" { "" } else { "splicesheet: the plan has 1 {problem}\n" }
   })
@@ -220,8 +273,8 @@ test "every command exits with 1 for any one problem, and with 0 for none" with 
 
 test "a report is the sheets, the budgets and the check" with scenarios {
   with_tool(() => {
-    parts = ["sheets", "budgets", "check"].map(command => run_example(command).stdout)
-    expect run_example("report") == CommandResult { stdout: parts.join("\n") }
+    parts = ["sheets", "budgets", "check"].map(command => run_on(command, example()).stdout)
+    expect run_on("report", example()) == CommandResult { stdout: parts.join("\n") }
   })
 }
 
@@ -232,7 +285,7 @@ test "a damaged plan is refused or reported, and never crashes" (position: u16, 
   )
   index = Int(position) % input.size
   if new_byte is some(byte) { input[index] = byte } else { _ = input.remove(index) }
-  net = plan.read_network([plan.File { name: "plan", text: input.utf8_lossy() }]) catch rejected {
+  net = plan.read_network([File { name: "plan", text: input.utf8_lossy() }]) catch rejected {
     expect not rejected.mistakes.is_empty()
     return
   }
@@ -247,14 +300,14 @@ test "a damaged plan is refused or reported, and never crashes" (position: u16, 
 
 test "--color adds swatches to piped output" with scenarios {
   with_tool(() => {
-    expect run_example("sheets --color").stdout.contains("\u{1b}[38;5;218m██\u{1b}[0m Rose")
+    expect run_on("sheets --color", example()).stdout.contains("\u{1b}[38;5;218m██\u{1b}[0m Rose")
   })
 }
 
 test "a file whose lines end in CR is refused, and not taken for one comment" with scenarios {
   message = "error: extra:1: U+000d splits this line in two: end each line with LF or CR LF\n"
   with_tool(() => {
-    expect run_example("sheets", "# Repairs\rsplice F1:1 to D1:7 at Oak\r")
+    expect run_on("sheets", example("# Repairs\rsplice F1:1 to D1:7 at Oak\r"))
       == CommandResult { exit_code: 2, stderr: message }
   })
 }
@@ -270,19 +323,10 @@ test "a # in a name doesn't silently drop the customer's own limit" with scenari
     "`Unit` runs into a #: put quotes around a name that has one, or a space before a comment"
   with_tool(() => {
     stderr = [1, 2, 4].map(line => "error: extra:{line}: {message}\n").join("")
-    expect run_example("budgets", extra) == CommandResult { exit_code: 2, stderr }
-    expect run_example("budgets", extra.replace("Unit#4", `"Unit#4"`)).stderr
+    expect run_on("budgets", example(extra)) == CommandResult { exit_code: 2, stderr }
+    expect run_on("budgets", example(extra.replace("Unit#4", `"Unit#4"`))).stderr
       == "splicesheet: the plan has 1 customer over the limit\n"
   })
-}
-
-const example_street: [u8] = embed "../examples/street.plan"
-
-// Runs a command on the street whose cable is opened in mid-span, with `more` as a second file.
-fn run_street(command: Str, more: Str = "") -> CommandResult {
-  write_file("street.plan", example_street)
-  write_file("more.plan", more)
-  run_command("{command} street.plan more.plan")
 }
 
 test "a street's report has only the splices that someone should make" with scenarios {
@@ -421,17 +465,9 @@ test "a street's report has only the splices that someone should make" with scen
       D1 (Birch to End)       5  Orange  Blue             Birch and End
     """
   with_tool(() => {
-    expect run_street("report") == CommandResult { stdout: "{report}\n" }
+    expect run_on("report", street()) == CommandResult { stdout: "{report}\n" }
   })
 }
-
-// One far end is fed from a splitter, and one fiber is cut and joined again.
-const far_ends = """
-  splice S1:2 to D1:far:Blue/Orange at Ash
-  customer Bo on D1:2 at Birch limit 9.145dB
-  splice D1:3 to D1:far:3 at Ash loss 0.05dB
-  customer Cy on D1:3 at End
-  """
 
 test "each piece is one step of a path, with its own length" with scenarios {
   paths = """
@@ -479,7 +515,7 @@ test "each piece is one step of a path, with its own length" with scenarios {
       fiber   D1      3  Blue  Green  Ash to End, 750 m             1.900
     """
   with_tool(() => {
-    expect run_street("paths", far_ends) == CommandResult { stdout: "{paths}\n" }
+    expect run_on("paths", street(far_ends)) == CommandResult { stdout: "{paths}\n" }
   })
 }
 
@@ -627,7 +663,7 @@ test "a report shows what the far ends of cuts are joined to" with scenarios {
       D1 (Birch to End)       5  Orange  Blue             Birch and End
     """
   with_tool(() => {
-    expect run_street("report", far_ends) == CommandResult { stdout: "{report}\n" }
+    expect run_on("report", street(far_ends)) == CommandResult { stdout: "{report}\n" }
   })
 }
 
@@ -802,7 +838,7 @@ test "a report warns of a tap on a fiber that serves someone farther along" with
   stderr =
     "splicesheet: the plan has 2 customers without a path, 1 spare in use, 2 stranded fibers\n"
   with_tool(() => {
-    expect run_street("report", "customer Kiosk on D1:5 at Ash\ncustomer Fay on D1:7 at Ash")
+    expect run_on("report", street("customer Kiosk on D1:5 at Ash\ncustomer Fay on D1:7 at Ash"))
       == CommandResult { exit_code: 1, stdout: "{report}\n", stderr }
   })
 }
@@ -890,8 +926,7 @@ test "a cable that runs toward the office is tapped by its far ends" with scenar
       B1 (Yard to Gate)       3  Green  Red            Yard and Gate
     """
   with_tool(() => {
-    write_file("back.plan", back)
-    expect run_command("report back.plan") == CommandResult { stdout: "{report}\n" }
+    expect run_on("report", files_of(back)) == CommandResult { stdout: "{report}\n" }
   })
 }
 
@@ -908,34 +943,9 @@ test "a wrong opening or far end exits with 2, and prints only the error" with s
     ("customer Bo on D1:far:3 at End", "more.plan:1: cable `D1` has no opening at `End`"),
   )
   with_tool(() => {
-    run = run_street("check", more)
+    run = run_on("check", street(more))
     expect run.exit_code == 2 and run.stdout == "" and run.stderr.starts_with("error: {error}")
   })
-}
-
-const tapped_street = """
-  colors Six Blue Orange Green Brown Slate White
-  defaults attenuation 0.35dB/km splice-loss 0.1dB limit 28dB
-  office CO
-  closure Hub
-  closure Ash
-  closure End
-  cable F1 from CO to Hub length 4km fibers 12 per-tube 6 colors Six
-  cable D1 from Hub to End length 1km fibers 8 per-tube 4 colors Six
-  opening D1 at Ash distance 250m
-  splitter S1 at Ash outputs 4 loss 7.2dB
-  splice F1:3-8 to D1:1-6 at Hub
-  splice D1:Blue/Orange to S1:in at Ash
-  customer Ann on S1:1 at Ash
-  customer Eve on D1:1 at End
-  spare F1:9-12
-  spare D1:7-8
-  """
-
-// Runs a command on the plan above, with `more` lines at its end.
-fn run_tapped(command: Str, more: Str = "") -> CommandResult {
-  write_file("a.plan", "{tapped_street}\n{more}")
-  run_command("{command} a.plan")
 }
 
 test "a sheet warns of a customer whose way back stops at another customer's end" with scenarios {
@@ -979,8 +989,10 @@ test "a sheet warns of a customer whose way back stops at another customer's end
     """
   stderr = "splicesheet: the plan has 2 customers without a path, 1 stranded fiber\n"
   with_tool(() => {
-    expect run_tapped("sheets --closure Ash", "customer Zed on D1:far:1 at Ash")
-      == CommandResult { exit_code: 1, stdout: "{sheet}\n", stderr }
+    expect run_on(
+      "sheets --closure Ash",
+      files_of(tapped_street, "customer Zed on D1:far:1 at Ash"),
+    ) == CommandResult { exit_code: 1, stdout: "{sheet}\n", stderr }
   })
 }
 
@@ -1059,7 +1071,8 @@ test "--short shows the colors of every table by their codes" with scenarios {
       D1        7-8  OR    GR    BR       yes
     """
   with_tool(() => {
-    expect run_tapped("sheets --short") == CommandResult { stdout: "{printed}\n" }
+    expect run_on("sheets --short", files_of(tapped_street))
+      == CommandResult { stdout: "{printed}\n" }
   })
 }
 
@@ -1103,8 +1116,10 @@ test "--short works with --closure, in a warning too, and keeps the exit code" w
     """
   stderr = "splicesheet: the plan has 1 customer without a path, 1 stranded fiber\n"
   with_tool(() => {
-    expect run_tapped("sheets --short --closure Ash", "customer Zed on D1:1 at Ash")
-      == CommandResult { exit_code: 1, stdout: "{sheet}\n", stderr }
+    expect run_on(
+      "sheets --short --closure Ash",
+      files_of(tapped_street, "customer Zed on D1:1 at Ash"),
+    ) == CommandResult { exit_code: 1, stdout: "{sheet}\n", stderr }
   })
 }
 
@@ -1140,8 +1155,7 @@ test "--short leaves alone a place, a cable or a customer that's named like a co
       Green       6  X     GR             no
     """
   with_tool(() => {
-    write_file("a.plan", text)
-    expect run_command("sheets --short a.plan") == CommandResult { stdout: "{sheet}\n" }
+    expect run_on("sheets --short", files_of(text)) == CommandResult { stdout: "{sheet}\n" }
   })
 }
 
@@ -1173,7 +1187,7 @@ test "a code has its color's swatch" with scenarios {
       D1        7-8  {og} OR  {gr} GR  {br} BR    yes
     """
   with_tool(() => {
-    expect run_tapped("sheets --short --color --closure Hub")
+    expect run_on("sheets --short --color --closure Hub", files_of(tapped_street))
       == CommandResult { stdout: "{sheet}\n" }
   })
 }
@@ -1181,17 +1195,19 @@ test "a code has its color's swatch" with scenarios {
 test "the other commands refuse --short like any unknown option" with scenarios {
   command = each("report", "paths", "budgets", "check")
   with_tool(() => {
-    stderr = run_tapped("{command} --bogus").stderr.replace("--bogus", "--short")
+    stderr =
+      run_on("{command} --bogus", files_of(tapped_street)).stderr.replace("--bogus", "--short")
     expect stderr.contains("--short")
-    expect run_tapped("{command} --short") == CommandResult { exit_code: 2, stderr }
+    expect run_on("{command} --short", files_of(tapped_street))
+      == CommandResult { exit_code: 2, stderr }
   })
 }
 
 test "with --short, plans and errors still use the full names" with scenarios {
   more = each("splice F1:1 to D1:2 at Hub", "spare D1:OR")
   with_tool(() => {
-    run = run_tapped("sheets --short", more)
-    expect run.exit_code == 2 and run == run_tapped("sheets", more)
+    run = run_on("sheets --short", files_of(tapped_street, more))
+    expect run.exit_code == 2 and run == run_on("sheets", files_of(tapped_street, more))
   })
 }
 
@@ -1206,7 +1222,7 @@ test "with --short, Blue is spelled out among the fibers of a cable that has Bla
       F1     20  OR    Black  <->  D1      1  BL    BL     (no customer)
     """
   with_tool(() => {
-    run = run_example("sheets --short --closure Oak", "splice F1:20 to D1:1 at Oak")
+    run = run_on("sheets --short --closure Oak", example("splice F1:20 to D1:1 at Oak"))
     expect run.exit_code == 0 and run.stdout.split_text("\n\n").has(splices)
   })
 }
@@ -1243,15 +1259,9 @@ test "a sheet warns of a wrong cut whose far end is spliced" with scenarios {
   stderr =
     "splicesheet: the plan has 2 customers without a path, 1 spare in use, 1 stranded fiber\n"
   with_tool(() => {
-    expect run_street("sheets --closure Birch", more)
+    expect run_on("sheets --closure Birch", street(more))
       == CommandResult { exit_code: 1, stdout: "{sheet}\n", stderr }
   })
-}
-
-// Runs a command on the street, with one part of its text replaced.
-fn run_altered_street(command: Str, part: Str, replacement: Str) -> CommandResult {
-  write_file("street.plan", example_street.replace(part, replacement))
-  run_command("{command} street.plan")
 }
 
 test "every sheet warns if a missing splice makes a customer's fiber look unused" with scenarios {
@@ -1362,8 +1372,10 @@ test "every sheet warns if a missing splice makes a customer's fiber look unused
     """
   stderr = "splicesheet: the plan has 1 customer without a path, 1 stranded fiber\n"
   with_tool(() => {
-    expect run_altered_street("sheets", "F1:1-6 to D1:1-6", "F1:2-6 to D1:2-6")
-      == CommandResult { exit_code: 1, stdout: "{printed}\n", stderr }
+    expect run_on(
+      "sheets",
+      files_of(example_street.replace("F1:1-6 to D1:1-6", "F1:2-6 to D1:2-6")),
+    ) == CommandResult { exit_code: 1, stdout: "{printed}\n", stderr }
   })
 }
 
@@ -1401,7 +1413,7 @@ test "whatever mix of problems a plan has, even an empty closure's sheet warns" 
     }
   }
 
-  with_tool(() => expect_warned(run_example(command, extra), problems))
+  with_tool(() => expect_warned(run_on(command, example(extra)), problems))
 }
 
 test "every sheet of a random network warns of the problems that the model finds" (seed: u64)
@@ -1410,8 +1422,7 @@ test "every sheet of a random network warns of the problems that the model finds
   var rng = random.new(seed)
   world = model.random_world(edit rng)
   with_tool(() => {
-    write_file("a.plan", "{helpers.places}\n{world.text}")
-    expect_warned(run_command("{command} a.plan"), world.problems())
+    expect_warned(run_on(command, files_of("{helpers.places}\n{world.text}")), world.problems())
   })
 }
 
@@ -1485,8 +1496,8 @@ test "Hebrew colors, places and customers stay under their headings" with scenar
       F1        3-4  |כתום|  |כחול|  |כתום|     the office and |צומת|
     """
   with_tool(() => {
-    write_file("a.plan", hebrew_plan)
-    expect run_command("report a.plan") == CommandResult { stdout: with_marks("{report}\n") }
+    expect run_on("report", files_of(hebrew_plan))
+      == CommandResult { stdout: with_marks("{report}\n") }
   })
 }
 
@@ -1525,8 +1536,7 @@ test "Arabic short codes stay under their headings" with scenarios {
     """
   stderr = "splicesheet: the plan has 1 stranded fiber\n"
   with_tool(() => {
-    write_file("a.plan", text)
-    expect run_command("sheets --short --closure Hub a.plan")
+    expect run_on("sheets --short --closure Hub", files_of(text))
       == CommandResult { exit_code: 1, stdout: with_marks("{sheet}\n"), stderr }
   })
 }
@@ -1556,10 +1566,8 @@ test "in any script, each report keeps its columns, and differs only by the mark
   scripts = random_scripts(world, edit rng)
   text = "{helpers.places}\n{world.text}"
   with_tool(() => {
-    write_file("latin.plan", text)
-    write_file("other.plan", writing.respell(text, scripts, ""))
-    latin = run_command("{command} latin.plan")
-    other = run_command("{command} other.plan")
+    latin = run_on(command, files_of(text))
+    other = run_on(command, files_of(writing.respell(text, scripts, "")))
     for line in other.stdout.lines() { expect writing.keeps_columns(line) }
     expect other.exit_code != 2
     expect other
@@ -1570,10 +1578,9 @@ test "in any script, each report keeps its columns, and differs only by the mark
 test "options take a right-to-left name without marks" with scenarios {
   (option, name) = each(("sheets --closure", "צומת"), ("paths --customer", "שרה"))
   with_tool(() => {
-    write_file("a.plan", hebrew_plan)
-    run = run_command("{option} {name} a.plan")
+    run = run_on("{option} {name}", files_of(hebrew_plan))
     expect run.exit_code == 0 and run.stdout.contains(with_marks("|{name}|"))
-    expect run_command(with_marks("{option} |{name}| a.plan")).exit_code == 2
+    expect run_on(with_marks("{option} |{name}|"), files_of(hebrew_plan)).exit_code == 2
   })
 }
 
@@ -1596,9 +1603,7 @@ test "errors have no marks" with scenarios {
       b.plan:4: spliced to מפצל:1
     """
   with_tool(() => {
-    write_file("a.plan", hebrew_plan)
-    write_file("b.plan", more)
-    expect run_command("check a.plan b.plan")
+    expect run_on("check", files_of(hebrew_plan, more))
       == CommandResult { exit_code: 2, stderr: "{errors}\n" }
   })
 }
@@ -1614,8 +1619,7 @@ test "curly quotes are refused, and don't shift the colors after them" with scen
     """
   stderr = "error: a.plan:1: a word can't begin with “: use straight double quotes (\")\n"
   with_tool(() => {
-    write_file("a.plan", text)
-    expect run_command("sheets a.plan") == CommandResult { exit_code: 2, stderr }
+    expect run_on("sheets", files_of(text)) == CommandResult { exit_code: 2, stderr }
   })
 }
 
@@ -1629,20 +1633,22 @@ test "a unit's number isn't taken for a comment that hides the customer's limit"
   message = "a # before a digit may be part of a name: quote the name, or put a space after the #"
   with_tool(() => {
     stderr = [1, 4].map(line => "error: more.plan:{line}: {message}\n").join("")
-    expect run_street("budgets", more) == CommandResult { exit_code: 2, stderr }
-    expect run_street("budgets", more.replace(" #4", "").replace("Unit", `"Unit #4"`)).stderr
+    expect run_on("budgets", street(more)) == CommandResult { exit_code: 2, stderr }
+    expect run_on("budgets", street(more.replace(" #4", "").replace("Unit", `"Unit #4"`))).stderr
       == "splicesheet: the plan has 1 customer over the limit\n"
   })
 }
 
 test "80.000m is refused, and doesn't pass a customer who is 80 km away" with scenarios {
-  stderr =
-    "error: street.plan:10: `80.000m` can be read two ways, as a dot may separate thousands: "
-      + "write it in `km`, or without the dot\n"
+  stderr = "error: a.plan:10: `80.000m` can be read two ways, as a dot may separate thousands: "
+    + "write it in `km`, or without the dot\n"
   with_tool(() => {
-    expect run_altered_street("budgets", "4km", "80.000m") == CommandResult { exit_code: 2, stderr }
-    expect run_altered_street("budgets", "4km", each("80.000km", "80000m")).stderr
-      == "splicesheet: the plan has 3 customers over the limit\n"
+    expect run_on("budgets", files_of(example_street.replace("4km", "80.000m")))
+      == CommandResult { exit_code: 2, stderr }
+    expect run_on(
+      "budgets",
+      files_of(example_street.replace("4km", each("80.000km", "80000m"))),
+    ).stderr == "splicesheet: the plan has 3 customers over the limit\n"
   })
 }
 
@@ -1676,8 +1682,7 @@ test "what only resembles a refused quote, # or length keeps its meaning" with s
     """
   stderr = "splicesheet: the plan has 1 customer over the limit\n"
   with_tool(() => {
-    write_file("a.plan", text)
-    expect run_command("paths a.plan")
+    expect run_on("paths", files_of(text))
       == CommandResult { exit_code: 1, stdout: "{paths}\n", stderr }
   })
 }
