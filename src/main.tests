@@ -329,143 +329,182 @@ test "a # in a name doesn't silently drop the customer's own limit" with scenari
   })
 }
 
+const street_sheets = """
+  Splice sheet: Hub
+  =================
+
+  Cables
+    Cable  Goes to  Length  Fibers  Per tube
+    F1     CO       4000 m      12        12
+    D1     End      1000 m       8         4
+
+  Splices
+    Part  No.  Tube  Fiber        Part  No.  Tube    Fiber   Carries
+    F1      1  Blue  Blue    <->  D1      1  Blue    Blue    Eve
+    F1      2  Blue  Orange  <->  D1      2  Blue    Orange  Ann
+    F1      3  Blue  Green   <->  D1      3  Blue    Green   (no customer)
+    F1      4  Blue  Brown   <->  D1      4  Blue    Brown   (no customer)
+    F1      5  Blue  Slate   <->  D1      5  Orange  Blue    Mill
+    F1      6  Blue  White   <->  D1      6  Orange  Orange  (no customer)
+
+  Leave unspliced
+    Cable  Fibers  Tube    From   Through  Spare
+    F1       7-12  Blue    Red    Aqua     yes
+    D1        7-8  Orange  Green  Brown    yes
+
+  Splice sheet: Ash
+  =================
+
+  Cables
+    Cable  Goes to  Length  Fibers  Per tube
+    D1     Hub       250 m       8         4
+    D1     End       750 m       8         4
+
+  Splitters
+    Splitter  Split  Loss (dB)  Free outputs
+    S1        1x4        7.200             3
+
+  Splices
+    Part           No.  Tube  Fiber        Part  No.  Tube  Fiber  Carries
+    D1 toward Hub    2  Blue  Orange  <->  S1     in  -     -      Ann
+
+  Customers connected here
+    Part  No.  Tube  Fiber  Customer
+    S1      1  -     -      Ann
+
+  Leave unspliced
+    Cable          Fibers  Tube  From    Through  Spare
+    D1 toward End       2  Blue  Orange           no
+
+  Pass through, do not cut
+    Cable  Fibers  Tube    From    Through  In use
+    D1          1  Blue    Blue             yes
+    D1        3-4  Blue    Green   Brown    no
+    D1          5  Orange  Blue             yes
+    D1        6-8  Orange  Orange  Brown    no
+
+  Splice sheet: Birch
+  ===================
+
+  Cables
+    Cable  Goes to  Length  Fibers  Per tube
+    D1     Hub       700 m       8         4
+    D1     End       300 m       8         4
+    R1     Mill       60 m       2         2
+
+  Splices
+    Part           No.  Tube    Fiber       Part  No.  Tube  Fiber  Carries
+    D1 toward Hub    5  Orange  Blue   <->  R1      1  Blue  Blue   Mill
+
+  Leave unspliced
+    Cable          Fibers  Tube    From    Through  Spare
+    D1 toward End       5  Orange  Blue             no
+    R1                  2  Blue    Orange           yes
+
+  Pass through, do not cut
+    Cable  Fibers  Tube    From    Through  In use
+    D1          1  Blue    Blue             yes
+    D1        2-4  Blue    Orange  Brown    no
+    D1        6-8  Orange  Orange  Brown    no
+
+  Splice sheet: End
+  =================
+
+  Cables
+    Cable  Goes to  Length  Fibers  Per tube
+    D1     Hub      1000 m       8         4
+
+  No splices
+
+  Customers connected here
+    Part  No.  Tube  Fiber  Customer
+    D1      1  Blue  Blue   Eve
+
+  Leave unspliced
+    Cable  Fibers  Tube    From    Through  Spare
+    D1        2-4  Blue    Orange  Brown    no
+    D1        5-6  Orange  Blue    Orange   no
+    D1        7-8  Orange  Green   Brown    yes
+  """
+
+const street_budgets_and_check = """
+  Loss budgets
+  ============
+
+  Losses are in dB, with counts in parentheses
+    Customer  Length  Fiber    Splices  Splitters  Total   Limit  Margin  Result
+    Ann       4250 m  1.488  (2) 0.200  (1) 7.200  8.888  28.000  19.112  ok
+    Mill      4760 m  1.666  (2) 0.200  (0) 0.000  1.866  28.000  26.134  ok
+    Eve       5000 m  1.750  (1) 0.100  (0) 0.000  1.850  28.000  26.150  ok
+
+  Problems
+  ========
+
+  None
+
+  Fibers
+  ======
+
+  7 in service, 6 idle, 9 spare, 0 stranded, 2 dead
+
+  Idle: a path to the office, but no customer
+    Cable  Fibers  Tube    From    Through  Runs between
+    F1        3-4  Blue    Green   Brown    the office and End
+    F1          6  Blue    White            the office and End
+    D1        3-4  Blue    Green   Brown    the office and End
+    D1          6  Orange  Orange           the office and End
+
+  Declared spares
+    Cable  Fibers  Tube    From    Through  Runs between
+    F1       7-12  Blue    Red     Aqua     the office and Hub
+    D1        7-8  Orange  Green   Brown    Hub and End
+    R1          2  Blue    Orange           Birch and Mill
+
+  Dead: cut off, with nothing on either end
+    Cable              Fibers  Tube    From    Through  Runs between
+    D1 (Ash to End)         2  Blue    Orange           Ash and End
+    D1 (Birch to End)       5  Orange  Blue             Birch and End
+  """
+
+const street_report: Text = "{street_sheets}\n\n{street_budgets_and_check}"
+
+// Applies changes that are written as in a diff. A line that begins with a space or a - skips ahead
+// to the next line like it, and keeps or removes that. One that begins with a + is added there.
+fn changed(original: Str, changes: Str) -> Text {
+  lines = original.lines()
+  var result_lines = List<Str>(), done = 0
+  for change in changes.lines() {
+    line = change[min(2, change.size)..]
+    if not change.starts_with("+") {
+      skipped = lines[done..].find(line) else panic("the original has no more of `{line}`")
+      result_lines.extend(lines[done..done + skipped])
+      done += skipped + 1
+    }
+
+    if not change.starts_with("-") { result_lines.push(line) }
+  }
+
+  result_lines.extend(lines[done..])
+  result_lines.join("\n")
+}
+
+expect changed("a\nb\nc\nb\nd", "  c\n- b\n+ x\n+") == "a\nb\nc\nx\n\nd"
+
+// How a run ends if it prints `report` for a plan that has these problems: with a warning under the
+// title of each sheet.
+fn warned(report: Str, problems: Str) -> CommandResult {
+  warning = "Warning: the plan has {problems}. Ask the planner before you cut."
+  paragraphs = report.split_text("\n\n").map(paragraph => {
+    if paragraph.starts_with("Splice sheet: ") { "{paragraph}\n\n{warning}" } else { "{paragraph}" }
+  })
+
+  stderr = "splicesheet: the plan has {problems}\n"
+  CommandResult { exit_code: 1, stdout: "{paragraphs.join("\n\n")}\n", stderr }
+}
+
 test "a street's report has only the splices that someone should make" with scenarios {
-  report = """
-    Splice sheet: Hub
-    =================
-
-    Cables
-      Cable  Goes to  Length  Fibers  Per tube
-      F1     CO       4000 m      12        12
-      D1     End      1000 m       8         4
-
-    Splices
-      Part  No.  Tube  Fiber        Part  No.  Tube    Fiber   Carries
-      F1      1  Blue  Blue    <->  D1      1  Blue    Blue    Eve
-      F1      2  Blue  Orange  <->  D1      2  Blue    Orange  Ann
-      F1      3  Blue  Green   <->  D1      3  Blue    Green   (no customer)
-      F1      4  Blue  Brown   <->  D1      4  Blue    Brown   (no customer)
-      F1      5  Blue  Slate   <->  D1      5  Orange  Blue    Mill
-      F1      6  Blue  White   <->  D1      6  Orange  Orange  (no customer)
-
-    Leave unspliced
-      Cable  Fibers  Tube    From   Through  Spare
-      F1       7-12  Blue    Red    Aqua     yes
-      D1        7-8  Orange  Green  Brown    yes
-
-    Splice sheet: Ash
-    =================
-
-    Cables
-      Cable  Goes to  Length  Fibers  Per tube
-      D1     Hub       250 m       8         4
-      D1     End       750 m       8         4
-
-    Splitters
-      Splitter  Split  Loss (dB)  Free outputs
-      S1        1x4        7.200             3
-
-    Splices
-      Part           No.  Tube  Fiber        Part  No.  Tube  Fiber  Carries
-      D1 toward Hub    2  Blue  Orange  <->  S1     in  -     -      Ann
-
-    Customers connected here
-      Part  No.  Tube  Fiber  Customer
-      S1      1  -     -      Ann
-
-    Leave unspliced
-      Cable          Fibers  Tube  From    Through  Spare
-      D1 toward End       2  Blue  Orange           no
-
-    Pass through, do not cut
-      Cable  Fibers  Tube    From    Through  In use
-      D1          1  Blue    Blue             yes
-      D1        3-4  Blue    Green   Brown    no
-      D1          5  Orange  Blue             yes
-      D1        6-8  Orange  Orange  Brown    no
-
-    Splice sheet: Birch
-    ===================
-
-    Cables
-      Cable  Goes to  Length  Fibers  Per tube
-      D1     Hub       700 m       8         4
-      D1     End       300 m       8         4
-      R1     Mill       60 m       2         2
-
-    Splices
-      Part           No.  Tube    Fiber       Part  No.  Tube  Fiber  Carries
-      D1 toward Hub    5  Orange  Blue   <->  R1      1  Blue  Blue   Mill
-
-    Leave unspliced
-      Cable          Fibers  Tube    From    Through  Spare
-      D1 toward End       5  Orange  Blue             no
-      R1                  2  Blue    Orange           yes
-
-    Pass through, do not cut
-      Cable  Fibers  Tube    From    Through  In use
-      D1          1  Blue    Blue             yes
-      D1        2-4  Blue    Orange  Brown    no
-      D1        6-8  Orange  Orange  Brown    no
-
-    Splice sheet: End
-    =================
-
-    Cables
-      Cable  Goes to  Length  Fibers  Per tube
-      D1     Hub      1000 m       8         4
-
-    No splices
-
-    Customers connected here
-      Part  No.  Tube  Fiber  Customer
-      D1      1  Blue  Blue   Eve
-
-    Leave unspliced
-      Cable  Fibers  Tube    From    Through  Spare
-      D1        2-4  Blue    Orange  Brown    no
-      D1        5-6  Orange  Blue    Orange   no
-      D1        7-8  Orange  Green   Brown    yes
-
-    Loss budgets
-    ============
-
-    Losses are in dB, with counts in parentheses
-      Customer  Length  Fiber    Splices  Splitters  Total   Limit  Margin  Result
-      Ann       4250 m  1.488  (2) 0.200  (1) 7.200  8.888  28.000  19.112  ok
-      Mill      4760 m  1.666  (2) 0.200  (0) 0.000  1.866  28.000  26.134  ok
-      Eve       5000 m  1.750  (1) 0.100  (0) 0.000  1.850  28.000  26.150  ok
-
-    Problems
-    ========
-
-    None
-
-    Fibers
-    ======
-
-    7 in service, 6 idle, 9 spare, 0 stranded, 2 dead
-
-    Idle: a path to the office, but no customer
-      Cable  Fibers  Tube    From    Through  Runs between
-      F1        3-4  Blue    Green   Brown    the office and End
-      F1          6  Blue    White            the office and End
-      D1        3-4  Blue    Green   Brown    the office and End
-      D1          6  Orange  Orange           the office and End
-
-    Declared spares
-      Cable  Fibers  Tube    From    Through  Runs between
-      F1       7-12  Blue    Red     Aqua     the office and Hub
-      D1        7-8  Orange  Green   Brown    Hub and End
-      R1          2  Blue    Orange           Birch and Mill
-
-    Dead: cut off, with nothing on either end
-      Cable              Fibers  Tube    From    Through  Runs between
-      D1 (Ash to End)         2  Blue    Orange           Ash and End
-      D1 (Birch to End)       5  Orange  Blue             Birch and End
-    """
   with_tool(() => {
-    expect run_on("report", street()) == CommandResult { stdout: "{report}\n" }
+    expect run_on("report", street()) == CommandResult { stdout: "{street_report}\n" }
   })
 }
 
@@ -520,326 +559,151 @@ test "each piece is one step of a path, with its own length" with scenarios {
 }
 
 test "a report shows what the far ends of cuts are joined to" with scenarios {
-  report = """
-    Splice sheet: Hub
-    =================
-
-    Cables
-      Cable  Goes to  Length  Fibers  Per tube
-      F1     CO       4000 m      12        12
-      D1     End      1000 m       8         4
-
-    Splices
-      Part  No.  Tube  Fiber        Part  No.  Tube    Fiber   Carries
-      F1      1  Blue  Blue    <->  D1      1  Blue    Blue    Eve
-      F1      2  Blue  Orange  <->  D1      2  Blue    Orange  2 customers
-      F1      3  Blue  Green   <->  D1      3  Blue    Green   Cy
-      F1      4  Blue  Brown   <->  D1      4  Blue    Brown   (no customer)
-      F1      5  Blue  Slate   <->  D1      5  Orange  Blue    Mill
-      F1      6  Blue  White   <->  D1      6  Orange  Orange  (no customer)
-
-    Leave unspliced
-      Cable  Fibers  Tube    From   Through  Spare
-      F1       7-12  Blue    Red    Aqua     yes
-      D1        7-8  Orange  Green  Brown    yes
-
-    Splice sheet: Ash
-    =================
-
-    Cables
-      Cable  Goes to  Length  Fibers  Per tube
-      D1     Hub       250 m       8         4
-      D1     End       750 m       8         4
-
-    Splitters
-      Splitter  Split  Loss (dB)  Free outputs
-      S1        1x4        7.200             2
-
-    Splices
-      Part           No.  Tube  Fiber        Part           No.  Tube  Fiber   Carries
-      D1 toward Hub    2  Blue  Orange  <->  S1              in  -     -       2 customers
-      S1               2  -     -       <->  D1 toward End    2  Blue  Orange  Bo
-      D1 toward Hub    3  Blue  Green   <->  D1 toward End    3  Blue  Green   Cy
-
-    Customers connected here
-      Part  No.  Tube  Fiber  Customer
-      S1      1  -     -      Ann
-
-    Pass through, do not cut
-      Cable  Fibers  Tube    From    Through  In use
-      D1          1  Blue    Blue             yes
-      D1          4  Blue    Brown            no
-      D1          5  Orange  Blue             yes
-      D1        6-8  Orange  Orange  Brown    no
-
-    Splice sheet: Birch
-    ===================
-
-    Cables
-      Cable  Goes to  Length  Fibers  Per tube
-      D1     Hub       700 m       8         4
-      D1     End       300 m       8         4
-      R1     Mill       60 m       2         2
-
-    Splices
-      Part           No.  Tube    Fiber       Part  No.  Tube  Fiber  Carries
-      D1 toward Hub    5  Orange  Blue   <->  R1      1  Blue  Blue   Mill
-
-    Customers connected here
-      Part           No.  Tube  Fiber   Customer
-      D1 toward Hub    2  Blue  Orange  Bo
-
-    Leave unspliced
-      Cable          Fibers  Tube    From    Through  Spare
-      D1 toward End       2  Blue    Orange           no
-      D1 toward End       5  Orange  Blue             no
-      R1                  2  Blue    Orange           yes
-
-    Pass through, do not cut
-      Cable  Fibers  Tube    From    Through  In use
-      D1          1  Blue    Blue             yes
-      D1          3  Blue    Green            yes
-      D1          4  Blue    Brown            no
-      D1        6-8  Orange  Orange  Brown    no
-
-    Splice sheet: End
-    =================
-
-    Cables
-      Cable  Goes to  Length  Fibers  Per tube
-      D1     Hub      1000 m       8         4
-
-    No splices
-
-    Customers connected here
-      Part  No.  Tube  Fiber  Customer
-      D1      1  Blue  Blue   Eve
-      D1      3  Blue  Green  Cy
-
-    Leave unspliced
-      Cable  Fibers  Tube    From    Through  Spare
-      D1          2  Blue    Orange           no
-      D1          4  Blue    Brown            no
-      D1        5-6  Orange  Blue    Orange   no
-      D1        7-8  Orange  Green   Brown    yes
-
-    Loss budgets
-    ============
-
-    Losses are in dB, with counts in parentheses
-      Customer  Length  Fiber    Splices  Splitters  Total   Limit  Margin  Result
-      Ann       4250 m  1.488  (2) 0.200  (1) 7.200  8.888  28.000  19.112  ok
-      Mill      4760 m  1.666  (2) 0.200  (0) 0.000  1.866  28.000  26.134  ok
-      Eve       5000 m  1.750  (1) 0.100  (0) 0.000  1.850  28.000  26.150  ok
-      Bo        4700 m  1.645  (3) 0.300  (1) 7.200  9.145   9.145   0.000  ok
-      Cy        5000 m  1.750  (2) 0.150  (0) 0.000  1.900  28.000  26.100  ok
-
-    Problems
-    ========
-
-    None
-
-    Fibers
-    ======
-
-    11 in service, 4 idle, 9 spare, 0 stranded, 2 dead
-
-    Idle: a path to the office, but no customer
-      Cable  Fibers  Tube    From    Through  Runs between
-      F1          4  Blue    Brown            the office and End
-      F1          6  Blue    White            the office and End
-      D1          4  Blue    Brown            the office and End
-      D1          6  Orange  Orange           the office and End
-
-    Declared spares
-      Cable  Fibers  Tube    From    Through  Runs between
-      F1       7-12  Blue    Red     Aqua     the office and Hub
-      D1        7-8  Orange  Green   Brown    Hub and End
-      R1          2  Blue    Orange           Birch and Mill
-
-    Dead: cut off, with nothing on either end
-      Cable              Fibers  Tube    From    Through  Runs between
-      D1 (Birch to End)       2  Blue    Orange           Birch and End
-      D1 (Birch to End)       5  Orange  Blue             Birch and End
-    """
+  report = changed(street_report, """
+      Splice sheet: Hub
+      Splices
+    -   F1      2  Blue  Orange  <->  D1      2  Blue    Orange  Ann
+    -   F1      3  Blue  Green   <->  D1      3  Blue    Green   (no customer)
+    +   F1      2  Blue  Orange  <->  D1      2  Blue    Orange  2 customers
+    +   F1      3  Blue  Green   <->  D1      3  Blue    Green   Cy
+      Splice sheet: Ash
+      Splitters
+    -   S1        1x4        7.200             3
+    +   S1        1x4        7.200             2
+      Splices
+    -   Part           No.  Tube  Fiber        Part  No.  Tube  Fiber  Carries
+    -   D1 toward Hub    2  Blue  Orange  <->  S1     in  -     -      Ann
+    +   Part           No.  Tube  Fiber        Part           No.  Tube  Fiber   Carries
+    +   D1 toward Hub    2  Blue  Orange  <->  S1              in  -     -       2 customers
+    +   S1               2  -     -       <->  D1 toward End    2  Blue  Orange  Bo
+    +   D1 toward Hub    3  Blue  Green   <->  D1 toward End    3  Blue  Green   Cy
+    - Leave unspliced
+    -   Cable          Fibers  Tube  From    Through  Spare
+    -   D1 toward End       2  Blue  Orange           no
+    -
+      Pass through, do not cut
+    -   D1        3-4  Blue    Green   Brown    no
+    +   D1          4  Blue    Brown            no
+      Splice sheet: Birch
+        D1 toward Hub    5  Orange  Blue   <->  R1      1  Blue  Blue   Mill
+    +
+    + Customers connected here
+    +   Part           No.  Tube  Fiber   Customer
+    +   D1 toward Hub    2  Blue  Orange  Bo
+      Leave unspliced
+        Cable          Fibers  Tube    From    Through  Spare
+    +   D1 toward End       2  Blue    Orange           no
+      Pass through, do not cut
+    -   D1        2-4  Blue    Orange  Brown    no
+    +   D1          3  Blue    Green            yes
+    +   D1          4  Blue    Brown            no
+      Splice sheet: End
+      Customers connected here
+        D1      1  Blue  Blue   Eve
+    +   D1      3  Blue  Green  Cy
+      Leave unspliced
+    -   D1        2-4  Blue    Orange  Brown    no
+    +   D1          2  Blue    Orange           no
+    +   D1          4  Blue    Brown            no
+      Loss budgets
+      Losses are in dB, with counts in parentheses
+        Eve       5000 m  1.750  (1) 0.100  (0) 0.000  1.850  28.000  26.150  ok
+    +   Bo        4700 m  1.645  (3) 0.300  (1) 7.200  9.145   9.145   0.000  ok
+    +   Cy        5000 m  1.750  (2) 0.150  (0) 0.000  1.900  28.000  26.100  ok
+      Fibers
+    - 7 in service, 6 idle, 9 spare, 0 stranded, 2 dead
+    + 11 in service, 4 idle, 9 spare, 0 stranded, 2 dead
+      Idle: a path to the office, but no customer
+    -   F1        3-4  Blue    Green   Brown    the office and End
+    +   F1          4  Blue    Brown            the office and End
+    -   D1        3-4  Blue    Green   Brown    the office and End
+    +   D1          4  Blue    Brown            the office and End
+      Dead: cut off, with nothing on either end
+    -   D1 (Ash to End)         2  Blue    Orange           Ash and End
+    +   D1 (Birch to End)       2  Blue    Orange           Birch and End
+    """)
   with_tool(() => {
     expect run_on("report", street(far_ends)) == CommandResult { stdout: "{report}\n" }
   })
 }
 
 test "a report warns of a tap on a fiber that serves someone farther along" with scenarios {
-  report = """
-    Splice sheet: Hub
-    =================
-
-    Warning: the plan has 2 customers without a path, 1 spare in use, 2 stranded fibers. Ask the planner before you cut.
-
-    Cables
-      Cable  Goes to  Length  Fibers  Per tube
-      F1     CO       4000 m      12        12
-      D1     End      1000 m       8         4
-
-    Splices
-      Part  No.  Tube  Fiber        Part  No.  Tube    Fiber   Carries
-      F1      1  Blue  Blue    <->  D1      1  Blue    Blue    Eve
-      F1      2  Blue  Orange  <->  D1      2  Blue    Orange  Ann
-      F1      3  Blue  Green   <->  D1      3  Blue    Green   (no customer)
-      F1      4  Blue  Brown   <->  D1      4  Blue    Brown   (no customer)
-      F1      5  Blue  Slate   <->  D1      5  Orange  Blue    Kiosk
-      F1      6  Blue  White   <->  D1      6  Orange  Orange  (no customer)
-
-    Leave unspliced
-      Cable  Fibers  Tube    From   Through  Spare
-      F1       7-12  Blue    Red    Aqua     yes
-      D1        7-8  Orange  Green  Brown    yes
-
-    Splice sheet: Ash
-    =================
-
-    Warning: the plan has 2 customers without a path, 1 spare in use, 2 stranded fibers. Ask the planner before you cut.
-
-    Warning: a cut here leaves a customer without a path
-      Part           No.  Tube    Fiber  Customer
-      D1 toward End    5  Orange  Blue   Mill
-
-    Cables
-      Cable  Goes to  Length  Fibers  Per tube
-      D1     Hub       250 m       8         4
-      D1     End       750 m       8         4
-
-    Splitters
-      Splitter  Split  Loss (dB)  Free outputs
-      S1        1x4        7.200             3
-
-    Splices
-      Part           No.  Tube  Fiber        Part  No.  Tube  Fiber  Carries
-      D1 toward Hub    2  Blue  Orange  <->  S1     in  -     -      Ann
-
-    Customers connected here
-      Part           No.  Tube    Fiber  Customer
-      S1               1  -       -      Ann
-      D1 toward Hub    5  Orange  Blue   Kiosk
-      D1 toward Hub    7  Orange  Green  Fay
-
-    Leave unspliced
-      Cable          Fibers  Tube    From    Through  Spare
-      D1 toward End       2  Blue    Orange           no
-      D1 toward End       5  Orange  Blue             no
-      D1 toward End       7  Orange  Green            yes
-
-    Pass through, do not cut
-      Cable  Fibers  Tube    From    Through  In use
-      D1          1  Blue    Blue             yes
-      D1        3-4  Blue    Green   Brown    no
-      D1          6  Orange  Orange           no
-      D1          8  Orange  Brown            no
-
-    Splice sheet: Birch
-    ===================
-
-    Warning: the plan has 2 customers without a path, 1 spare in use, 2 stranded fibers. Ask the planner before you cut.
-
-    Cables
-      Cable  Goes to  Length  Fibers  Per tube
-      D1     Hub       700 m       8         4
-      D1     End       300 m       8         4
-      R1     Mill       60 m       2         2
-
-    Splices
-      Part           No.  Tube    Fiber       Part  No.  Tube  Fiber  Carries
-      D1 toward Hub    5  Orange  Blue   <->  R1      1  Blue  Blue   (dark)
-
-    Leave unspliced
-      Cable          Fibers  Tube    From    Through  Spare
-      D1 toward End       5  Orange  Blue             no
-      R1                  2  Blue    Orange           yes
-
-    Pass through, do not cut
-      Cable  Fibers  Tube    From    Through  In use
-      D1          1  Blue    Blue             yes
-      D1        2-4  Blue    Orange  Brown    no
-      D1        6-8  Orange  Orange  Brown    no
-
-    Splice sheet: End
-    =================
-
-    Warning: the plan has 2 customers without a path, 1 spare in use, 2 stranded fibers. Ask the planner before you cut.
-
-    Cables
-      Cable  Goes to  Length  Fibers  Per tube
-      D1     Hub      1000 m       8         4
-
-    No splices
-
-    Customers connected here
-      Part  No.  Tube  Fiber  Customer
-      D1      1  Blue  Blue   Eve
-
-    Leave unspliced
-      Cable  Fibers  Tube    From    Through  Spare
-      D1        2-4  Blue    Orange  Brown    no
-      D1        5-6  Orange  Blue    Orange   no
-      D1        7-8  Orange  Green   Brown    yes
-
-    Loss budgets
-    ============
-
-    Losses are in dB, with counts in parentheses
-      Customer  Length  Fiber    Splices  Splitters  Total   Limit  Margin  Result
-      Ann       4250 m  1.488  (2) 0.200  (1) 7.200  8.888  28.000  19.112  ok
-      Mill           -      -          -          -      -  28.000       -  NO PATH
-      Eve       5000 m  1.750  (1) 0.100  (0) 0.000  1.850  28.000  26.150  ok
-      Kiosk     4250 m  1.488  (1) 0.100  (0) 0.000  1.588  28.000  26.412  ok
-      Fay            -      -          -          -      -  28.000       -  NO PATH
-
-    Problems
-    ========
-
-    2 customers without a path, 1 spare in use, 2 stranded fibers
-
-    No path to the office
-      Customer  Going back toward the office
-      Mill      D1:5 (Orange/Blue) isn't spliced at Ash
-      Fay       D1:7 (Orange/Green) isn't spliced at Hub
-
-    Declared spare, but a customer depends on them
-      Cable            Fibers  Tube    From   Through  Customer
-      D1 (Hub to Ash)       7  Orange  Green           Fay
-
-    Stranded: not spare, and no path to the office
-      Cable              Fibers  Tube    From  Through  Runs between
-      D1 (Ash to Birch)       5  Orange  Blue           Ash and Mill
-      R1                      1  Blue    Blue           Ash and Mill
-
-    Fibers
-    ======
-
-    6 in service, 6 idle, 10 spare, 2 stranded, 2 dead
-
-    Idle: a path to the office, but no customer
-      Cable  Fibers  Tube    From    Through  Runs between
-      F1        3-4  Blue    Green   Brown    the office and End
-      F1          6  Blue    White            the office and End
-      D1        3-4  Blue    Green   Brown    the office and End
-      D1          6  Orange  Orange           the office and End
-
-    Declared spares
-      Cable            Fibers  Tube    From    Through  Runs between
-      F1                 7-12  Blue    Red     Aqua     the office and Hub
-      D1                    8  Orange  Brown            Hub and End
-      D1 (Ash to End)       7  Orange  Green            Ash and End
-      R1                    2  Blue    Orange           Birch and Mill
-
-    Dead: cut off, with nothing on either end
-      Cable              Fibers  Tube    From    Through  Runs between
-      D1 (Ash to End)         2  Blue    Orange           Ash and End
-      D1 (Birch to End)       5  Orange  Blue             Birch and End
-    """
-  stderr =
-    "splicesheet: the plan has 2 customers without a path, 1 spare in use, 2 stranded fibers\n"
+  report = changed(street_report, """
+      Splice sheet: Hub
+      Splices
+    -   F1      5  Blue  Slate   <->  D1      5  Orange  Blue    Mill
+    +   F1      5  Blue  Slate   <->  D1      5  Orange  Blue    Kiosk
+      Splice sheet: Ash
+      =================
+    +
+    + Warning: a cut here leaves a customer without a path
+    +   Part           No.  Tube    Fiber  Customer
+    +   D1 toward End    5  Orange  Blue   Mill
+      Customers connected here
+    -   Part  No.  Tube  Fiber  Customer
+    -   S1      1  -     -      Ann
+    +   Part           No.  Tube    Fiber  Customer
+    +   S1               1  -       -      Ann
+    +   D1 toward Hub    5  Orange  Blue   Kiosk
+    +   D1 toward Hub    7  Orange  Green  Fay
+      Leave unspliced
+    -   Cable          Fibers  Tube  From    Through  Spare
+    -   D1 toward End       2  Blue  Orange           no
+    +   Cable          Fibers  Tube    From    Through  Spare
+    +   D1 toward End       2  Blue    Orange           no
+    +   D1 toward End       5  Orange  Blue             no
+    +   D1 toward End       7  Orange  Green            yes
+      Pass through, do not cut
+    -   D1          5  Orange  Blue             yes
+    -   D1        6-8  Orange  Orange  Brown    no
+    +   D1          6  Orange  Orange           no
+    +   D1          8  Orange  Brown            no
+      Splice sheet: Birch
+      Splices
+    -   D1 toward Hub    5  Orange  Blue   <->  R1      1  Blue  Blue   Mill
+    +   D1 toward Hub    5  Orange  Blue   <->  R1      1  Blue  Blue   (dark)
+      Loss budgets
+      Losses are in dB, with counts in parentheses
+    -   Mill      4760 m  1.666  (2) 0.200  (0) 0.000  1.866  28.000  26.134  ok
+    +   Mill           -      -          -          -      -  28.000       -  NO PATH
+        Eve       5000 m  1.750  (1) 0.100  (0) 0.000  1.850  28.000  26.150  ok
+    +   Kiosk     4250 m  1.488  (1) 0.100  (0) 0.000  1.588  28.000  26.412  ok
+    +   Fay            -      -          -          -      -  28.000       -  NO PATH
+      Problems
+    - None
+    + 2 customers without a path, 1 spare in use, 2 stranded fibers
+    +
+    + No path to the office
+    +   Customer  Going back toward the office
+    +   Mill      D1:5 (Orange/Blue) isn't spliced at Ash
+    +   Fay       D1:7 (Orange/Green) isn't spliced at Hub
+    +
+    + Declared spare, but a customer depends on them
+    +   Cable            Fibers  Tube    From   Through  Customer
+    +   D1 (Hub to Ash)       7  Orange  Green           Fay
+    +
+    + Stranded: not spare, and no path to the office
+    +   Cable              Fibers  Tube    From  Through  Runs between
+    +   D1 (Ash to Birch)       5  Orange  Blue           Ash and Mill
+    +   R1                      1  Blue    Blue           Ash and Mill
+      Fibers
+    - 7 in service, 6 idle, 9 spare, 0 stranded, 2 dead
+    + 6 in service, 6 idle, 10 spare, 2 stranded, 2 dead
+      Declared spares
+    -   Cable  Fibers  Tube    From    Through  Runs between
+    -   F1       7-12  Blue    Red     Aqua     the office and Hub
+    -   D1        7-8  Orange  Green   Brown    Hub and End
+    -   R1          2  Blue    Orange           Birch and Mill
+    +   Cable            Fibers  Tube    From    Through  Runs between
+    +   F1                 7-12  Blue    Red     Aqua     the office and Hub
+    +   D1                    8  Orange  Brown            Hub and End
+    +   D1 (Ash to End)       7  Orange  Green            Ash and End
+    +   R1                    2  Blue    Orange           Birch and Mill
+    """)
+  problems = "2 customers without a path, 1 spare in use, 2 stranded fibers"
+  taps = "customer Kiosk on D1:5 at Ash\ncustomer Fay on D1:7 at Ash"
   with_tool(() => {
-    expect run_on("report", street("customer Kiosk on D1:5 at Ash\ncustomer Fay on D1:7 at Ash"))
-      == CommandResult { exit_code: 1, stdout: "{report}\n", stderr }
+    expect run_on("report", street(taps)) == warned(report, problems)
   })
 }
 
@@ -1265,117 +1129,29 @@ test "a sheet warns of a wrong cut whose far end is spliced" with scenarios {
 }
 
 test "every sheet warns if a missing splice makes a customer's fiber look unused" with scenarios {
-  printed = """
-    Splice sheet: Hub
-    =================
-
-    Warning: the plan has 1 customer without a path, 1 stranded fiber. Ask the planner before you cut.
-
-    Cables
-      Cable  Goes to  Length  Fibers  Per tube
-      F1     CO       4000 m      12        12
-      D1     End      1000 m       8         4
-
-    Splices
-      Part  No.  Tube  Fiber        Part  No.  Tube    Fiber   Carries
-      F1      2  Blue  Orange  <->  D1      2  Blue    Orange  Ann
-      F1      3  Blue  Green   <->  D1      3  Blue    Green   (no customer)
-      F1      4  Blue  Brown   <->  D1      4  Blue    Brown   (no customer)
-      F1      5  Blue  Slate   <->  D1      5  Orange  Blue    Mill
-      F1      6  Blue  White   <->  D1      6  Orange  Orange  (no customer)
-
-    Leave unspliced
-      Cable  Fibers  Tube    From   Through  Spare
-      F1          1  Blue    Blue            no
-      F1       7-12  Blue    Red    Aqua     yes
-      D1          1  Blue    Blue            no
-      D1        7-8  Orange  Green  Brown    yes
-
-    Splice sheet: Ash
-    =================
-
-    Warning: the plan has 1 customer without a path, 1 stranded fiber. Ask the planner before you cut.
-
-    Cables
-      Cable  Goes to  Length  Fibers  Per tube
-      D1     Hub       250 m       8         4
-      D1     End       750 m       8         4
-
-    Splitters
-      Splitter  Split  Loss (dB)  Free outputs
-      S1        1x4        7.200             3
-
-    Splices
-      Part           No.  Tube  Fiber        Part  No.  Tube  Fiber  Carries
-      D1 toward Hub    2  Blue  Orange  <->  S1     in  -     -      Ann
-
-    Customers connected here
-      Part  No.  Tube  Fiber  Customer
-      S1      1  -     -      Ann
-
-    Leave unspliced
-      Cable          Fibers  Tube  From    Through  Spare
-      D1 toward End       2  Blue  Orange           no
-
-    Pass through, do not cut
-      Cable  Fibers  Tube    From    Through  In use
-      D1          1  Blue    Blue             no
-      D1        3-4  Blue    Green   Brown    no
-      D1          5  Orange  Blue             yes
-      D1        6-8  Orange  Orange  Brown    no
-
-    Splice sheet: Birch
-    ===================
-
-    Warning: the plan has 1 customer without a path, 1 stranded fiber. Ask the planner before you cut.
-
-    Cables
-      Cable  Goes to  Length  Fibers  Per tube
-      D1     Hub       700 m       8         4
-      D1     End       300 m       8         4
-      R1     Mill       60 m       2         2
-
-    Splices
-      Part           No.  Tube    Fiber       Part  No.  Tube  Fiber  Carries
-      D1 toward Hub    5  Orange  Blue   <->  R1      1  Blue  Blue   Mill
-
-    Leave unspliced
-      Cable          Fibers  Tube    From    Through  Spare
-      D1 toward End       5  Orange  Blue             no
-      R1                  2  Blue    Orange           yes
-
-    Pass through, do not cut
-      Cable  Fibers  Tube    From    Through  In use
-      D1        1-4  Blue    Blue    Brown    no
-      D1        6-8  Orange  Orange  Brown    no
-
-    Splice sheet: End
-    =================
-
-    Warning: the plan has 1 customer without a path, 1 stranded fiber. Ask the planner before you cut.
-
-    Cables
-      Cable  Goes to  Length  Fibers  Per tube
-      D1     Hub      1000 m       8         4
-
-    No splices
-
-    Customers connected here
-      Part  No.  Tube  Fiber  Customer
-      D1      1  Blue  Blue   Eve
-
-    Leave unspliced
-      Cable  Fibers  Tube    From    Through  Spare
-      D1        2-4  Blue    Orange  Brown    no
-      D1        5-6  Orange  Blue    Orange   no
-      D1        7-8  Orange  Green   Brown    yes
-    """
-  stderr = "splicesheet: the plan has 1 customer without a path, 1 stranded fiber\n"
+  printed = changed(street_sheets, """
+      Splice sheet: Hub
+      Splices
+    -   F1      1  Blue  Blue    <->  D1      1  Blue    Blue    Eve
+      Leave unspliced
+        Cable  Fibers  Tube    From   Through  Spare
+    +   F1          1  Blue    Blue            no
+        F1       7-12  Blue    Red    Aqua     yes
+    +   D1          1  Blue    Blue            no
+      Splice sheet: Ash
+      Pass through, do not cut
+    -   D1          1  Blue    Blue             yes
+    +   D1          1  Blue    Blue             no
+      Splice sheet: Birch
+      Pass through, do not cut
+    -   D1          1  Blue    Blue             yes
+    -   D1        2-4  Blue    Orange  Brown    no
+    +   D1        1-4  Blue    Blue    Brown    no
+    """)
+  problems = "1 customer without a path, 1 stranded fiber"
+  text = example_street.replace("F1:1-6 to D1:1-6", "F1:2-6 to D1:2-6")
   with_tool(() => {
-    expect run_on(
-      "sheets",
-      files_of(example_street.replace("F1:1-6 to D1:1-6", "F1:2-6 to D1:2-6")),
-    ) == CommandResult { exit_code: 1, stdout: "{printed}\n", stderr }
+    expect run_on("sheets", files_of(text)) == warned(printed, problems)
   })
 }
 
