@@ -1,7 +1,7 @@
 // The reports on customers.
 import server/scenarios { CommandResult }
 import ../main { run_on, with_tool }
-import ./plans { example, far_ends, street }
+import ./plans { example, far_ends, farm_and_mill, files_of, street }
 
 test "each customer's budget is compared with their limit" with scenarios {
   budgets = """
@@ -91,5 +91,38 @@ test "each piece is one step of a path, with its own length" with scenarios {
     """
   with_tool(() => {
     expect run_on("paths", street(far_ends)) == CommandResult { stdout: "{paths}\n" }
+  })
+}
+
+test "a millimeter over the limit doesn't pass, whichever way a cable is written" with scenarios {
+  printed = """
+    Loss budgets
+    ============
+
+    Losses are in dB, with counts in parentheses
+      Customer      Length  Fiber    Splices  Splitters  Total   Limit  Margin  Result
+      Ann           3000 m  1.050  (2) 0.150  (1) 7.000  8.200   8.200   0.000  ok
+      Bo        3000.001 m  1.051  (2) 0.150  (1) 7.000  8.201   8.200  -0.001  OVER
+      Cy                 -      -          -          -      -  28.000       -  NO PATH
+    """
+  stderr = "splicesheet: the plan has 1 customer without a path, 1 customer over the limit, 1 stranded fiber\n"
+  with_tool(() => {
+    expect run_on("budgets", files_of(farm_and_mill))
+      == CommandResult { exit_code: 1, stdout: "{printed}\n", stderr }
+  })
+}
+
+test "a customer without a path is told where it breaks" with scenarios {
+  printed = """
+    Paths from the office
+    =====================
+
+    Cy, at Farm
+      No path: A:2 (Blue/Orange) isn't spliced at Hub
+    """
+  stderr = "splicesheet: the plan has 1 customer without a path, 1 customer over the limit, 1 stranded fiber\n"
+  with_tool(() => {
+    expect run_on("paths --customer Cy", files_of(farm_and_mill))
+      == CommandResult { exit_code: 1, stdout: "{printed}\n", stderr }
   })
 }

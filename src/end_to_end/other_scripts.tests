@@ -188,3 +188,55 @@ test "errors have no marks" with scenarios {
       == CommandResult { exit_code: 2, stderr: "{errors}\n" }
   })
 }
+
+const opened_hebrew_cable = """
+  colors T Red כתום
+  defaults attenuation 0.35dB/km splice-loss 0.1dB limit 28dB
+  office CO
+  closure צומת
+  closure קצה
+  cable כבל from CO to קצה length 1km fibers 4 per-tube 2 colors T
+  opening כבל at צומת distance 400m
+  splice כבל:2 to כבל:far:2 at צומת
+  customer שרה on כבל:2 at קצה
+  """
+
+test "each name at an opening has its own marks, and a color's come after its swatch"
+    with scenarios {
+  red = "\u{1b}[38;5;196m██\u{1b}[0m"
+  printed = """
+    Splice sheet: |צומת|
+    ==================
+
+    Cables
+      Cable  Goes to  Length  Fibers  Per tube
+      |כבל|    CO        400 m       4         2
+      |כבל|    |קצה|       600 m       4         2
+
+    Splices
+      Part           No.  Tube    Fiber         Part            No.  Tube    Fiber    Carries
+      |כבל| toward CO    2  {red} Red     |כתום|  <->  |כבל| toward |קצה|    2  {red} Red     |כתום|  |שרה|
+
+    Pass through, do not cut
+      Cable  Fibers  Tube     From    Through  In use
+      |כבל|         1  {red} Red   {red} Red           no
+      |כבל|       3-4     |כתום|  {red} Red     |כתום|  no
+    """
+  with_tool(() => {
+    expect run_on("sheets --color --closure צומת", files_of(opened_hebrew_cable))
+      == CommandResult { stdout: with_marks("{printed}\n") }
+  })
+}
+
+test "the error for a far end that's assigned twice says `far`, and has no marks" with scenarios {
+  error = """
+    error: b.plan:1: כבל:far:2 (Red/כתום) is assigned twice at צומת:
+      a.plan:8: spliced to כבל:2 (Red/כתום)
+      b.plan:1: serves customer דן
+    """
+  more = "customer דן on כבל:far:Red/כתום at צומת"
+  with_tool(() => {
+    expect run_on("check", files_of(opened_hebrew_cable, more))
+      == CommandResult { exit_code: 2, stderr: "{error}\n" }
+  })
+}

@@ -68,3 +68,23 @@ pub fn files_of(text: Str, more: Str? = none) -> List<File> {
   if more is some(second) { files.push(File { name: "b.plan", text: second }) }
   files
 }
+
+// Ann is exactly at her limit, Bo is a millimeter farther away, and Cy's fiber isn't spliced.
+pub const farm_and_mill = """
+  colors TIA Blue Orange Green Brown Slate White Red Black Yellow Violet Rose Aqua
+  defaults attenuation 0.35dB/km splice-loss 0.1dB limit 28dB
+  office CO
+  closure Hub
+  premises Farm
+  premises Mill
+  cable F1 from CO to Hub length 2km fibers 2 per-tube 2 colors TIA
+  cable A from Hub to Farm length 1km fibers 2 per-tube 2 colors TIA
+  cable B from Mill to Hub length 1.000001km fibers 1 per-tube 1 colors TIA
+  splitter S1 at Hub outputs 4 loss 7dB
+  splice F1:1 to S1:in at Hub
+  splice S1:1 to A:1 at Hub loss 0.05dB
+  splice B:1 to S1:2 at Hub loss 0.05dB
+  customer Ann on A:1 at Farm limit 8.2dB
+  customer Bo on B:1 at Mill limit 8.2dB
+  customer Cy on A:2 at Farm
+  """

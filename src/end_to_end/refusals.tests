@@ -1,7 +1,7 @@
 // Plans that are wrong or could be misread, for which only the errors are printed.
 import server/scenarios { CommandResult }
 import ../main { run_on, with_tool }
-import ./plans { example, example_street, files_of, street }
+import ./plans { example, example_street, farm_and_mill, files_of, street }
 
 test "no sheet is printed if an end is assigned twice, even in two files" with scenarios {
   message = """
@@ -135,5 +135,28 @@ test "what only resembles a refused quote, # or length keeps its meaning" with s
   with_tool(() => {
     expect run_on("paths", files_of(text))
       == CommandResult { exit_code: 1, stdout: "{paths}\n", stderr }
+  })
+}
+
+test "a length with two readings is reported before a repeated color" with scenarios {
+  text = """
+    colors TIA Blue Orange Green Brown Slate White Red Black Yellow Violet Rose Aqua
+    defaults attenuation 0.35dB/km splice-loss 0.1dB limit 28dB
+    office CO
+    colors T Red RED
+    closure Hub
+    cable F1 from CO to Hub length 2.000m fibers 1 per-tube 1 colors TIA
+    """
+  stderr = "error: a.plan:6: `2.000m` can be read two ways, as a dot may separate thousands: write it in `km`, or without the dot\n"
+  with_tool(() => {
+    expect run_on("check", files_of(text)) == CommandResult { exit_code: 2, stderr }
+  })
+}
+
+test "premises have no sheet to ask for" with scenarios {
+  stderr = "splicesheet: there's no closure named `Farm`\n"
+  with_tool(() => {
+    expect run_on("sheets --closure Farm", files_of(farm_and_mill))
+      == CommandResult { exit_code: 2, stderr }
   })
 }

@@ -233,3 +233,46 @@ test "with --short, plans and errors still use the full names" with scenarios {
     expect run.exit_code == 2 and run == run_on("sheets", files_of(tapped_street, more))
   })
 }
+
+test "with --short, one cable spells out Blue and Black while the other uses BL" with scenarios {
+  text = """
+    colors TIA Blue Orange Green Brown Slate White Red Black Yellow Violet Rose Aqua
+    defaults attenuation 0.35dB/km splice-loss 0.1dB limit 28dB
+    office CO
+    closure Hub
+    closure End
+    cable F1 from CO to Hub length 2km fibers 12 per-tube 12 colors TIA
+    cable D1 from Hub to End length 1km fibers 8 per-tube 4 colors TIA
+    splice F1:1-8 to D1:1-8 at Hub
+    customer Eve on D1:8 at End
+    spare F1:9-12
+    """
+  printed = """
+    Splice sheet: Hub
+    =================
+
+    Cables
+      Cable  Goes to  Length  Fibers  Per tube
+      F1     CO       2000 m      12        12
+      D1     End      1000 m       8         4
+
+    Splices
+      Part  No.  Tube  Fiber       Part  No.  Tube  Fiber  Carries
+      F1      1  BL    Blue   <->  D1      1  BL    BL     (no customer)
+      F1      2  BL    OR     <->  D1      2  BL    OR     (no customer)
+      F1      3  BL    GR     <->  D1      3  BL    GR     (no customer)
+      F1      4  BL    BR     <->  D1      4  BL    BR     (no customer)
+      F1      5  BL    SL     <->  D1      5  OR    BL     (no customer)
+      F1      6  BL    WH     <->  D1      6  OR    OR     (no customer)
+      F1      7  BL    RE     <->  D1      7  OR    GR     (no customer)
+      F1      8  BL    Black  <->  D1      8  OR    BR     Eve
+
+    Leave unspliced
+      Cable  Fibers  Tube  From  Through  Spare
+      F1       9-12  BL    YE    AQ       yes
+    """
+  with_tool(() => {
+    expect run_on("sheets --short --closure Hub", files_of(text))
+      == CommandResult { stdout: "{printed}\n" }
+  })
+}
