@@ -1,15 +1,98 @@
 # splicesheet
 
-Traces optical fibers from the central office through closures and splitters. It prints a
-color-coded splice sheet for every closure and a loss budget for every customer, and finds doubly
-assigned fiber ends, stranded fibers and splicing loops.
+This command is for people who plan fiber networks. You describe the cables, splices and customers in
+a text file, called a *plan*. The program traces each fiber from the central office, tells the
+technician which colors to join, and works out whether enough light reaches each customer. It also
+finds fiber ends that are assigned twice, fibers that have no path to the office, and loops.
+
+These words are used throughout:
+
+- A *cable* holds tubes of fibers. Each fiber is known by the color of its tube and by its own color.
+- A *splice* joins two fibers end to end.
+- A *closure* is a sealed box where cables meet and their fibers are spliced. Its *splice sheet* tells
+  the technician what to join there, and what to leave alone.
+- A *splitter* sits in a closure, and divides the light from one input among several outputs.
+- A customer's *loss budget* adds up the light that's lost on the way from the office, in fibers,
+  splices and splitters. It compares that total, in decibels (dB), with an allowed limit.
+
+## A first plan
+
+This plan is in examples/small.plan. One fiber from the office is split between two customers.
+
+    colors Std Blue Orange Green Brown
+    defaults attenuation 0.35dB/km splice-loss 0.1dB limit 28dB
+    office CO
+    closure Oak
+    premises Farm
+    cable F1 from CO to Oak length 2km fibers 4 per-tube 4 colors Std
+    cable D1 from Oak to Farm length 400m fibers 4 per-tube 2 colors Std
+    splitter S1 at Oak outputs 2 loss 3.5dB
+    splice F1:1 to S1:in at Oak
+    splice S1:1-2 to D1:3-4 at Oak
+    customer Ann on D1:3 at Farm
+    customer Bo on D1:4 at Farm
+    spare F1:2-4
+    spare D1:1-2
+
+From the top of this project, build the program and ask it for a report:
+
+    stet build && cp tmp/main tmp/splicesheet
+    tmp/splicesheet report examples/small.plan
+
+It prints the closure's sheet, the customers' budgets and a check for problems:
+
+    Splice sheet: Oak
+    =================
+
+    Cables
+      Cable  Goes to  Length  Fibers  Per tube
+      F1     CO       2000 m       4         4
+      D1     Farm      400 m       4         2
+
+    Splitters
+      Splitter  Split  Loss (dB)  Free outputs
+      S1        1x2        3.500             0
+
+    Splices
+      Part  No.  Tube  Fiber       Part  No.  Tube    Fiber   Carries
+      F1      1  Blue  Blue   <->  S1     in  -       -       2 customers
+      S1      1  -     -      <->  D1      3  Orange  Blue    Ann
+      S1      2  -     -      <->  D1      4  Orange  Orange  Bo
+
+    Leave unspliced
+      Cable  Fibers  Tube  From    Through  Spare
+      F1        2-4  Blue  Orange  Brown    yes
+      D1        1-2  Blue  Blue    Orange   yes
+
+    Loss budgets
+    ============
+
+    Losses are in dB, with counts in parentheses
+      Customer  Length  Fiber    Splices  Splitters  Total   Limit  Margin  Result
+      Ann       2400 m  0.840  (2) 0.200  (1) 3.500  4.540  28.000  23.460  ok
+      Bo        2400 m  0.840  (2) 0.200  (1) 3.500  4.540  28.000  23.460  ok
+
+    Problems
+    ========
+
+    None
+
+    Fibers
+    ======
+
+    3 in service, 0 idle, 5 spare, 0 stranded
+
+    Declared spares
+      Cable  Fibers  Tube  From    Through  Runs between
+      F1        2-4  Blue  Orange  Brown    the office and Oak
+      D1        1-2  Blue  Blue    Orange   Oak and Farm
+
+The last splice tells the technician to join the splitter's second output to the orange fiber in D1's
+orange tube, and says that Bo depends on it.
 
 ## Running it
 
-    stet build && cp tmp/main tmp/splicesheet
-    tmp/splicesheet report examples/network.plan examples/customers.plan
-    tmp/splicesheet check examples/network.plan examples/customers.plan examples/faults.plan
-    tmp/splicesheet report examples/street.plan
+Each command reads one plan, which may be spread over several files.
 
 | Command | Prints |
 |-|-|
@@ -19,30 +102,26 @@ assigned fiber ends, stranded fibers and splicing loops.
 | `check FILE...` | the problems, and then the idle fibers, the declared spares and the dead pieces |
 | `report FILE...` | the sheets, the budgets and the check |
 
-Here's part of a sheet, where tubes of 12 meet tubes of 6. On a terminal, or with `--color`, the
-usual English color names also get a swatch.
+There are larger plans to try. The first of these commands reads a plan in two files, the second adds
+a file with each kind of problem, and the third reads a street whose cable is opened along its way.
 
-    Splices
-      Part  No.  Tube    Fiber        Part  No.  Tube    Fiber  Carries
-      F1     11  Blue    Rose    <->  D1      4  Blue    Brown  2 customers
-      F1     12  Blue    Aqua    <->  D1      5  Blue    Slate  (no customer)
-      F1     13  Orange  Blue    <->  D1      6  Blue    White  (no customer)
-      F1     14  Orange  Orange  <->  D1      7  Orange  Blue   Clinic
+    tmp/splicesheet report examples/network.plan examples/customers.plan
+    tmp/splicesheet check examples/network.plan examples/customers.plan examples/faults.plan
+    tmp/splicesheet report examples/street.plan
 
-With `--short`, a sheet shows each color by its code, which is its first two letters in capitals. If
-two tubes of a cable would have one code, or two of its fibers' colors would, those keep their full
-names. Here F1 has both Blue and Black fibers, so neither is called BL. D1 has no Black one.
+On a terminal of 256 colors, or with `--color`, the usual English color names also get a *swatch*,
+which is a block of that color.
 
-    Splices
-      Part  No.  Tube  Fiber       Part  No.  Tube  Fiber  Carries
-      F1     11  BL    RO     <->  D1      4  BL    BR     2 customers
-      F1     12  BL    AQ     <->  D1      5  BL    SL     (no customer)
-      F1     13  OR    Blue   <->  D1      6  BL    WH     (no customer)
-      F1     14  OR    OR     <->  D1      7  OR    BL     Clinic
+With `--short`, a sheet shows each color by its code, which is its first two letters in capitals, so
+Orange is OR. If two tubes of a cable would have one code, or two of its fibers' colors would, those
+keep their full names. So Blue is spelled out in a cable that also has Black fibers, and is BL in one
+that doesn't.
 
 A name, a color or a code that has a right-to-left character or an Arabic-Indic digit, as Hebrew and
 Arabic ones do, is printed between two left-to-right marks (U+200E). They take no width, and keep it
 under its heading. Plans and options take names without the marks, and errors have none.
+
+The exit code says whether the plan is sound.
 
 | Exit code | Meaning |
 |-|-|
@@ -52,9 +131,16 @@ under its heading. Plans and options take names without the marks, and errors ha
 | 3 | The output couldn't be written. |
 
 Whenever the exit code is 1, every sheet has a warning like this under its title. The counts are those
-of `check`, for the whole plan, even with `--closure`.
+of `check`. They and the exit code are about the whole plan, even with `--closure` or `--customer`.
 
     Warning: the plan has 1 customer without a path, 1 stranded fiber. Ask the planner before you cut.
+
+## Limits to keep in mind
+
+- Connectors add no loss, so the planner has to allow for them in the limit.
+- Swatches need a terminal of 256 colors, or `--color`. The colors' names or codes are always printed.
+- A file that's left off the command line may go unnoticed. Without the file of customers, live
+  splices read "(no customer)", and the exit code can be 0.
 
 ## Writing a plan
 
@@ -129,6 +215,9 @@ examples/street.plan. Its distance is from the cable's `from` end, and a cable c
 
 ## What's proved, and what's only tested
 
+A rule that's *proved* has been checked by the compiler for every possible input. One that's *only
+tested* has been tried on examples, and often on random plans too.
+
 The proofs cover the middle of the job. These steps before and after it are only tested, for every
 rule below:
 
@@ -137,29 +226,109 @@ rule below:
   its line gives. Also that the quotes, `#` and lengths that could be misread are refused.
 - **Printing:** that each list of results is printed in full, under the right heading and on the right
   closure's sheet. Also the layout, swatches, left-to-right marks, messages, command line and,
-  except as a row says, the exit code.
+  except as stated below, the exit code.
 
 A customer's *way back* is what you follow from their end toward the office, as far as the splices go.
 
-| Proved | Only tested |
-|-|-|
-| **Colors.** In a row for a splice or a customer, each fiber has the colors that you reach by counting through its own cable. A row for several fibers stays in one tube, and has the right colors for its first and last. No two fibers of a cable have the same pair of colors, and naming a pair in a plan picks that fiber. | The colors in warnings, paths, loops and messages. That names which differ only in case, spacing or how they were typed count as one color. |
-| **Short codes.** No two fibers of a cable have the same pair of colors under `--short`. A tube's color keeps its full name exactly when its code would also fit another tube of that cable, and likewise a fiber's color among the fibers. | Which letters make a code, and that codes are printed just when `--short` is given. That the rows and the exit code are the same either way. |
-| **Double assignments.** An end that's assigned twice is always found, and paired with an earlier assignment of it. No other end is reported. In an accepted plan, no end is joined to two different things. | That the error names both lines, and that no sheet is printed. |
-| **Wiring.** The splices that are traced are exactly those that are listed for the sheets. A splice joins the same two ends, with the same loss, in both directions. | That the office is connected to just the fibers that end in it, and that a splice's ends are in one closure. |
-| **Cuts.** A fiber is cut in mid-span exactly where a splice or a customer uses one of its ends. Each piece runs from one cut or end of the cable to the next. | That a bad opening is refused. |
-| **Openings.** A fiber is listed to pass through exactly when it isn't cut there. "In use" says yes exactly when a customer's light passes along it there. Each end of a cut has the right direction, as in `D1 toward Hub`. | |
-| **Warnings about the plan.** If a problem is found, there are as many such warnings as sheets, and otherwise there are none. The exit code is then 1 if a problem was found and 0 if none was, or else it's 3. | That each sheet's warning is directly under its title, and its words and counts. That the exit code is 3 only if output was lost. |
-| **Warnings about a cut.** A customer in such a warning really has no path, and the end that's listed has no splice. | That no customer is missed, and that the end is the one where their way back stops. |
-| **Paths.** A fiber or a customer is said to reach the office exactly when the office's light gets to it: along fibers, across splices, and from a splitter's input to its outputs. A customer never has two paths. | The rows that `paths` prints, where a path is said to break, and "Runs between". |
-| **Sheets.** Each splice and customer is listed for the place that it's in, in the plan's order. "Carries" names or counts exactly the customers whose light crosses the splice. It reads "(dark)" or "(no customer)" only if there are none, and "(dark)" exactly when neither end has light. "Leave unspliced" has exactly the fiber ends there that have nothing on them. | The tables of cables and splitters, the "Spare" column, and the order of the rows that list several fibers. |
-| **Budgets.** Each piece, splice and splitter on a customer's path counts once, and a piece counts just the distance between its two ends. The total is their exact sum, rounded up to 0.001 dB. The result is `OVER` exactly when the unrounded sum is over the limit, and `NO PATH` exactly when there's no path. | The other columns, and the running totals that `paths` prints. |
-| **Stranded fibers and spares.** A fiber or piece is stranded exactly when it has no path and is neither spare nor dead. It's dead exactly when it's a piece of a cut fiber, isn't spare and has nothing on either end. A spare is in use exactly when it's on a customer's way back. | The lists of idle fibers, unused spares and dead pieces, and the names and order of pieces. |
-| **Loops.** If the plan has any loop, at least one is found. If it has none, none is. | That every loop is listed, once, with its own fibers. |
-| **Problems.** Every customer who has no path or is over the limit is found, and no other. A plan is never called free of problems if it has such a customer, a stranded fiber, a spare in use or a loop. | |
-| **Finishing.** Reading a plan's text, tracing it and writing each report never go on forever, whatever loops it has. | How long they take, and that they don't crash. |
+### The sheets
 
-These rules promise less than you might expect in two ways:
+**Colors**
+- In a row for a splice or a customer, each fiber is proved to have the colors that you reach by
+  counting through its own cable.
+- A row for several fibers is proved to stay in one tube, and to have the right colors for its first
+  and last.
+- It's proved that no two fibers of a cable have the same pair of colors, and that naming a pair in a
+  plan picks that fiber.
+- The colors in warnings, paths, loops and messages are only tested. So is the rule that names which
+  differ only in case, spacing or how they were typed count as one color.
+
+**Short codes**
+- It's proved that no two fibers of a cable have the same pair of colors under `--short`.
+- It's proved that a tube's color keeps its full name exactly when its code would also fit another
+  tube of that cable. The same goes for a fiber's color among the fibers.
+- It's only tested which letters make a code, that codes are printed just when `--short` is given, and
+  that the rows and the exit code are the same either way.
+
+**What a sheet lists**
+- Each splice and customer is proved to be listed for the place that it's in, in the plan's order.
+- "Carries" is proved to name or count exactly the customers whose light crosses the splice. It reads
+  "(dark)" or "(no customer)" only if there are none, and "(dark)" exactly when neither end has light.
+- "Leave unspliced" is proved to have exactly the fiber ends there that have nothing on them.
+- The tables of cables and splitters, the "Spare" column, and the order of the rows that list several
+  fibers are only tested.
+
+**Cuts and openings**
+- A fiber is proved to be cut in mid-span exactly where a splice or a customer uses one of its ends.
+  Each piece runs from one cut or end of the cable to the next.
+- A fiber is proved to be listed as passing through exactly when it isn't cut there. "In use" says yes
+  exactly when a customer's light passes along it there.
+- Each end of a cut is proved to have the right direction, as in `D1 toward Hub`.
+- It's only tested that a bad opening is refused.
+
+**Warnings about the plan**
+- It's proved that there are as many such warnings as sheets if a problem is found, and none otherwise.
+  The exit code is then 1 if a problem was found and 0 if none was, or else it's 3.
+- A warning's words, its counts and its place directly under the title are only tested. So is the rule
+  that the exit code is 3 only if output was lost.
+
+**Warnings about a cut**
+- It's proved that a customer in such a warning really has no path, and that the end that's listed has
+  no splice.
+- It's only tested that no customer is missed, and that the end is the one where their way back stops.
+
+### Paths and budgets
+
+**Wiring**
+- It's proved that the splices that are traced are exactly those that are listed for the sheets. A
+  splice joins the same two ends, with the same loss, in both directions.
+- It's only tested that the office is connected to just the fibers that end in it, and that a splice's
+  ends are in one closure.
+
+**Paths**
+- It's proved that a fiber or a customer is said to reach the office exactly when the office's light
+  gets to it. Light goes along fibers, across splices, and from a splitter's input to its outputs.
+- It's proved that a customer never has two paths.
+- The rows that `paths` prints, where a path is said to break, and "Runs between" are only tested.
+
+**Budgets**
+- Each piece, splice and splitter on a customer's path is proved to count once, and a piece counts just
+  the distance between its two ends. The total is their exact sum, rounded up to 0.001 dB.
+- The result is proved to be `OVER` exactly when the unrounded sum is over the limit, and `NO PATH`
+  exactly when there's no path.
+- The other columns, and the running totals that `paths` prints, are only tested.
+
+### Errors and problems
+
+**Double assignments**
+- It's proved that an end that's assigned twice is always found, and paired with an earlier assignment
+  of it. No other end is reported.
+- It's proved that no end in an accepted plan is joined to two different things.
+- It's only tested that the error names both lines, and that no sheet is printed.
+
+**Stranded fibers and spares**
+- A fiber or piece is proved to be stranded exactly when it has no path and is neither spare nor dead.
+  It's dead exactly when it's a piece of a cut fiber, isn't spare and has nothing on either end.
+- A spare is proved to be in use exactly when it's on a customer's way back.
+- The lists of idle fibers, unused spares and dead pieces are only tested, as are the names and order
+  of pieces.
+
+**Loops**
+- It's proved that at least one loop is found if the plan has any, and that none is if it has none.
+- It's only tested that every loop is listed, once, with its own fibers.
+
+**Problems**
+- It's proved that every customer who has no path or is over the limit is found, and no other.
+- It's proved that a plan is never called free of problems if it has such a customer, a stranded fiber,
+  a spare in use or a loop.
+
+**Finishing**
+- It's proved that reading a plan's text, tracing it and writing each report never go on forever,
+  whatever loops it has.
+- It's only tested how long they take, and that they don't crash.
+
+### Gaps, tests and run-time checks
+
+The proved rules promise less than you might expect in two ways:
 
 - A customer who has no path has no light, so "Carries" and "In use" leave them out. If the plan
   lacks one of their splices, the rest of their fibers can look unused. Every sheet then warns that
