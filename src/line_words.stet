@@ -10,7 +10,7 @@ pub fn read(line: Str) -> List<Text> {
   split_line = split(line)
   for typed in split_line.words { refuse_misleading_characters(typed) }
 
-  words = split_line.words.map(typed => typed.replace(`"`, ""))
+  words = split_line.words.map(typed => without_quotes(typed))
   refuse_unclear_ending(words, split_line.ending)
   if words.any(word => appearance.of(word).is_empty()) {
     fail Invalid { message: "a name can't be blank" }
@@ -44,6 +44,11 @@ fn split(line: Str) -> SplitLine {
 
   if start < line.size { words.push(line[start..]) }
   SplitLine { words, ending: if is_quoted { :open_quote } else { :nothing } }
+}
+
+// Most words have none, and looking first is quicker than `replace` alone.
+fn without_quotes(typed: Str) -> Text {
+  if typed.has('"') { typed.replace(`"`, "") } else { typed }
 }
 
 // Some editors show two lines where there's one of these and others don't, so there's no telling
