@@ -29,7 +29,13 @@ pub type Name { pub readonly written: Text }
 
 pub fn Name.new(written: Str) -> Name { Name { written } }
 
-pub fn Name.printed(self) -> Text { marked(@written) }
+pub fn Name.printed(self) -> Text {
+  // The claims on reports call this, and rely on its returning.
+  claim never panics
+  claim terminates
+
+  marked(@written)
+}
 
 test "one right-to-left character or Arabic-Indic digit gets the whole name a pair of marks" {
   name = "{each("", "Unit ")}{each("א", "ع", "٣", "؟", "ﻻ", "שׁ", "𞤀")}{each("", " (4)")}"
